@@ -6,3 +6,8 @@ pub fn is_id(text: Str) -> Bool {
 }
 
 pub type PatternId = distinct Text where is_id(Str(it)), "must be 1 to 40 of A-Z, a-z, 0-9, - and _"
+
+pub type CylinderId = distinct Text
+  where is_id(Str(it)), "must be 1 to 40 of A-Z, a-z, 0-9, - and _"
+
+pub type LockId = distinct Text where is_id(Str(it)), "must be 1 to 40 of A-Z, a-z, 0-9, - and _"

@@ -8,11 +8,15 @@ import server/auth
 import server/config
 import server/http
 import server/saved_state
+import ./routes/cylinders
+import ./routes/locks
 import ./routes/patterns
 import ./state { database }
 
 fn add_routes(edit router: http.Router<Text>) {
   patterns.add_routes(edit router)
+  cylinders.add_routes(edit router)
+  locks.add_routes(edit router)
   router.health("/healthz", () => true)
 }
 

@@ -1,4 +1,5 @@
 // These tests run the real server on a simulated network, disk and clock.
+import json
 import server/scenarios { Reply, TestClient, anonymous, as_user, kill, start }
 
 with scenarios
@@ -23,6 +24,24 @@ fn post(path: Str, body: Str = "") -> ignorable Reply {
 // Returns the status and the code of a refusal, as in "409 id_taken".
 fn refusal(reply: Reply) -> Text { "{reply.status()} {reply.text_at("error")}" }
 
+fn cylinder(id: Str, patterns: List<Text>) -> Text {
+  json.object().put("id", id).put("profile", "oval").put("patterns", patterns).finish()
+}
+
+fn lock(id: Str, kind: Str, cylinder_json: Str) -> Text {
+  "\{\"id\":\"{id}\",\"kind\":\"{kind}\",\"cylinder\":{cylinder_json}}"
+}
+
+// Each flat's key also opens the laundry and the entrance. The service key opens just those two.
+fn add_locks() {
+  for id in ["A1", "A2", "SV"] { post("/patterns", json.object().put("id", id).finish()) }
+
+  post("/locks", lock("flat1", "private", cylinder("c1", ["A1"])))
+  post("/locks", lock("flat2", "private", cylinder("c2", ["A2"])))
+  post("/locks", lock("laundry", "shared", cylinder("c3", ["A1", "A2", "SV"])))
+  post("/locks", lock("entrance", "shared", cylinder("c4", ["A1", "A2", "SV"])))
+}
+
 test "a pattern survives a crash, and its id can't be used again" {
   with_server(() => {
     post("/patterns", `{"id":"A1"}`)
@@ -45,5 +64,32 @@ test "only a caretaker gets in" {
     for client in [anonymous(), anonymous().with_header("authorization", "Bearer a-wrong-guess")] {
       expect client.post("/patterns", `{"id":"A1"}`).status() == 401
     }
+  })
+}
+
+test "a cylinder is in one lock or is a spare, and only a spare can be scrapped" {
+  with_server(() => {
+    add_locks()
+    expect post("/cylinders", cylinder("s1", ["A2"])).json_at("lock") == "null"
+    expect caretaker().get("/cylinders/c1").text_at("lock") == "flat1"
+    expect refusal(caretaker().post("/cylinders", cylinder("s2", ["X"]))) == "404 unknown_pattern"
+    for used in ["c1", "s1"] {
+      attic = lock("attic", "shared", cylinder(used, ["A2"]))
+      expect refusal(caretaker().post("/locks", attic)) == "409 id_taken"
+    }
+
+    expect refusal(caretaker().delete("/cylinders/c1")) == "409 not_a_spare"
+    expect caretaker().delete("/cylinders/s1").status() == 204
+    expect caretaker().get("/cylinders/s1").status() == 404
+  })
+}
+
+test "a list comes in pages" {
+  with_server(() => {
+    add_locks()
+    first = caretaker().get("/locks?limit=3")
+    expect first.int_at("items.size") == 3
+    last = caretaker().get("/locks?limit=3&from={first.text_at("next")}")
+    expect last.text_at("items.0.id") == "laundry" and not last.contains("next")
   })
 }

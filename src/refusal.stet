@@ -1,5 +1,8 @@
 // Every reason that the service gives for refusing a well-formed request. A case's name is the
 // error's code.
-pub table Refusal | status: u16 | message: Literal {
-  id_taken        | 409         | "That id is already in use."
+pub table Refusal  | status: u16 | message: Literal {
+  unknown_pattern  | 404         | "There's no such key pattern."
+  unknown_cylinder | 404         | "There's no such cylinder."
+  id_taken         | 409         | "That id is already in use."
+  not_a_spare      | 409         | "The cylinder is in a lock."
 }

@@ -1,6 +1,6 @@
 // The register of one building. Other modules can read it, but can only change it by its methods.
 import server/store
-import ./ids { PatternId }
+import ./ids { CylinderId, LockId, PatternId }
 import ./refusal { Refusal }
 
 pub type Description = Text where it.size <= 200
@@ -8,7 +8,26 @@ pub type Description = Text where it.size <= 200
 // One way of cutting a key. All of its copies open the same cylinders.
 pub data Pattern { description: Description }
 
-pub type Register { pub readonly patterns: store.Table<PatternId, Pattern> = store.Table() }
+// A cylinder's shape, such as "oval" or "round". It only fits a lock that has the same.
+pub type Profile = Text where 1 <= it.size <= 40
+
+// `patterns` are those that open it. They never change, so a lock only changes with its cylinder.
+pub data Cylinder { profile: Profile, patterns: Set<PatternId> }
+
+pub type LockKind = private | shared
+pub data Lock { kind: LockKind, cylinder: CylinderId }
+
+pub data LockIndexes { cylinder: store.Index<CylinderId> }
+
+LockIndexes is store.Indexes<LockId, Lock> {
+  fn add_keys(edit self, _id: LockId, lock: Lock) { @cylinder.add_unique(lock.cylinder) }
+}
+
+pub type Register {
+  pub readonly patterns: store.Table<PatternId, Pattern> = store.Table(),
+  pub readonly cylinders: store.Table<CylinderId, Cylinder> = store.Table(),
+  pub readonly locks: store.Table<LockId, Lock, store.InMemory, LockIndexes> = store.Table(),
+}
 
 pub Register is store.Tables
 
@@ -17,4 +36,35 @@ pub fn Register.new() -> Register { Register {} }
 pub fn Register.add_pattern(edit self, id: PatternId, description: Description) {
   if @patterns.has(id) { fail Refusal.id_taken }
   @patterns.insert(id, Pattern { description })
+}
+
+// Returns the lock that a cylinder is in, or none for a spare.
+pub fn Register.lock_with(self, cylinder: CylinderId) -> LockId? {
+  (id, _) = try @locks.find(it => it.cylinder, cylinder)
+  id
+}
+
+pub fn Register.add_spare(edit self, id: CylinderId, cylinder: Cylinder) {
+  if @cylinders.has(id) { fail Refusal.id_taken }
+  if not cylinder.patterns.all(pattern => @patterns.has(pattern)) { fail Refusal.unknown_pattern }
+  @cylinders.insert(id, cylinder)
+}
+
+pub fn Register.scrap_spare(edit self, id: CylinderId) {
+  if not @cylinders.has(id) { fail Refusal.unknown_cylinder }
+  if @lock_with(id) is not none { fail Refusal.not_a_spare }
+  @cylinders.remove(id)
+}
+
+// Records a lock along with the cylinder that's already in it. That can't be one of the spares.
+pub fn Register.add_lock(
+  edit self,
+  id: LockId,
+  kind: LockKind,
+  cylinder_id: CylinderId,
+  cylinder: Cylinder,
+) {
+  if @locks.has(id) { fail Refusal.id_taken }
+  @add_spare(cylinder_id, cylinder)
+  @locks.insert(id, Lock { kind, cylinder: cylinder_id })
 }

@@ -1,0 +1,43 @@
+// The routes for locks.
+import error
+import json { Json }
+import server/http { Request, Response }
+import server/verbs { Verbs }
+import ../ids { CylinderId, LockId }
+import ../register { Lock, LockKind, Register }
+import ../state { Caretaker, database, write }
+import ./cylinders { NewCylinder }
+import ./pages { Page, Wanted }
+
+pub fn add_routes(edit router: http.Router<Text>) {
+  router.read("GET /locks", list)
+  router.read("GET /locks/:id", show)
+  router.write("POST /locks", add)
+}
+
+data LockView is Json { id: LockId, kind: LockKind, cylinder: CylinderId }
+
+fn view(register: Register, id: LockId) -> LockView {
+  Lock { kind, cylinder } = error.found(register.locks.get(id))
+  LockView { id, kind, cylinder }
+}
+
+fn list(_: Caretaker, request: Request, wanted: Wanted) -> Page<LockView> {
+  database.read(request, state => {
+    rows = state.register.locks.all()
+    Page(rows.page(wanted.from, wanted.limit, (id, _) => view(state.register, id)))
+  })
+}
+
+fn show(_: Caretaker, request: Request, id: LockId) -> LockView {
+  database.read(request, state => view(state.register, id))
+}
+
+data NewLock is Json { id: LockId, kind: LockKind, cylinder: NewCylinder }
+
+fn add(caller: Caretaker, request: Request, new: NewLock) -> Response {
+  write(request, caller, (state, _) => {
+    state.register.add_lock(new.id, new.kind, new.cylinder.id, new.cylinder.row())
+    http.json_of(201, view(state.register, new.id))
+  })
+}
