@@ -11,3 +11,4 @@ pub type CylinderId = distinct Text
   where is_id(Str(it)), "must be 1 to 40 of A-Z, a-z, 0-9, - and _"
 
 pub type LockId = distinct Text where is_id(Str(it)), "must be 1 to 40 of A-Z, a-z, 0-9, - and _"
+pub type HolderId = distinct Text where is_id(Str(it)), "must be 1 to 40 of A-Z, a-z, 0-9, - and _"

@@ -9,6 +9,7 @@ import server/config
 import server/http
 import server/saved_state
 import ./routes/cylinders
+import ./routes/holders
 import ./routes/locks
 import ./routes/patterns
 import ./state { database }
@@ -17,6 +18,7 @@ fn add_routes(edit router: http.Router<Text>) {
   patterns.add_routes(edit router)
   cylinders.add_routes(edit router)
   locks.add_routes(edit router)
+  holders.add_routes(edit router)
   router.health("/healthz", () => true)
 }
 

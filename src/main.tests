@@ -42,6 +42,17 @@ fn add_locks() {
   post("/locks", lock("entrance", "shared", cylinder("c4", ["A1", "A2", "SV"])))
 }
 
+fn holder(id: Str, role: Str, entitled: List<Text>) -> Text {
+  json.object().put("id", id).put("name", id).put("role", role).put("locks", entitled).finish()
+}
+
+fn add_holders() {
+  post("/holders", holder("ann", "resident", ["flat1", "laundry", "entrance"]))
+  post("/holders", holder("bo", "resident", ["flat1", "laundry", "entrance"]))
+  post("/holders", holder("cia", "resident", ["flat2", "laundry", "entrance"]))
+  post("/holders", holder("plumber", "contractor", ["laundry", "entrance"]))
+}
+
 test "a pattern survives a crash, and its id can't be used again" {
   with_server(() => {
     post("/patterns", `{"id":"A1"}`)
@@ -91,5 +102,20 @@ test "a list comes in pages" {
     expect first.int_at("items.size") == 3
     last = caretaker().get("/locks?limit=3&from={first.text_at("next")}")
     expect last.text_at("items.0.id") == "laundry" and not last.contains("next")
+  })
+}
+
+test "a holder is only entitled to locks that exist" {
+  with_server(() => {
+    add_locks()
+    add_holders()
+    expect refusal(caretaker().post("/holders", holder("ann", "resident", []))) == "409 id_taken"
+    dan = holder("dan", "resident", ["attic"])
+    expect refusal(caretaker().post("/holders", dan)) == "404 unknown_lock"
+
+    details = `{"name":"Ann Åberg","role":"resident","locks":["flat2"]}`
+    expect caretaker().put("/holders/ann", details).status() == 200
+    expect caretaker().get("/holders/ann").json_at("locks") == `["flat2"]`
+    expect refusal(caretaker().put("/holders/dan", details)) == "404 unknown_holder"
   })
 }

@@ -3,6 +3,8 @@
 pub table Refusal  | status: u16 | message: Literal {
   unknown_pattern  | 404         | "There's no such key pattern."
   unknown_cylinder | 404         | "There's no such cylinder."
+  unknown_lock     | 404         | "There's no such lock."
+  unknown_holder   | 404         | "There's no such holder."
   id_taken         | 409         | "That id is already in use."
   not_a_spare      | 409         | "The cylinder is in a lock."
 }

@@ -1,6 +1,6 @@
 // The register of one building. Other modules can read it, but can only change it by its methods.
 import server/store
-import ./ids { CylinderId, LockId, PatternId }
+import ./ids { CylinderId, HolderId, LockId, PatternId }
 import ./refusal { Refusal }
 
 pub type Description = Text where it.size <= 200
@@ -23,10 +23,17 @@ LockIndexes is store.Indexes<LockId, Lock> {
   fn add_keys(edit self, _id: LockId, lock: Lock) { @cylinder.add_unique(lock.cylinder) }
 }
 
+pub type Name = Text where not it.is_blank() and it.size <= 200, "must have 1 to 200 bytes"
+pub type Role = resident | contractor
+
+// `locks` are those that the holder is entitled to open, whichever keys they have.
+pub data Holder { name: Name, role: Role, locks: Set<LockId> }
+
 pub type Register {
   pub readonly patterns: store.Table<PatternId, Pattern> = store.Table(),
   pub readonly cylinders: store.Table<CylinderId, Cylinder> = store.Table(),
   pub readonly locks: store.Table<LockId, Lock, store.InMemory, LockIndexes> = store.Table(),
+  pub readonly holders: store.Table<HolderId, Holder> = store.Table(),
 }
 
 pub Register is store.Tables
@@ -67,4 +74,19 @@ pub fn Register.add_lock(
   if @locks.has(id) { fail Refusal.id_taken }
   @add_spare(cylinder_id, cylinder)
   @locks.insert(id, Lock { kind, cylinder: cylinder_id })
+}
+
+pub fn Register.add_holder(edit self, id: HolderId, holder: Holder) {
+  if @holders.has(id) { fail Refusal.id_taken }
+  @put_holder(id, holder)
+}
+
+pub fn Register.update_holder(edit self, id: HolderId, holder: Holder) {
+  if not @holders.has(id) { fail Refusal.unknown_holder }
+  @put_holder(id, holder)
+}
+
+fn Register.put_holder(edit self, id: HolderId, holder: Holder) {
+  if not holder.locks.all(lock => @locks.has(lock)) { fail Refusal.unknown_lock }
+  @holders.put(id, holder)
 }

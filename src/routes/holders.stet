@@ -1,0 +1,52 @@
+// The routes for the residents and contractors who hold keys.
+import error
+import json { Json }
+import server/http { Request, Response }
+import server/verbs { Verbs }
+import ../ids { HolderId, LockId }
+import ../register { Holder, Name, Register, Role }
+import ../state { Caretaker, database, write }
+import ./pages { Page, Wanted }
+
+pub fn add_routes(edit router: http.Router<Text>) {
+  router.read("GET /holders", list)
+  router.read("GET /holders/:id", show)
+  router.write("POST /holders", add)
+  router.write("PUT /holders/:id", update)
+}
+
+data HolderView is Json { id: HolderId, name: Name, role: Role, locks: Set<LockId> }
+
+fn view(register: Register, id: HolderId) -> HolderView {
+  Holder { name, role, locks } = error.found(register.holders.get(id))
+  HolderView { id, name, role, locks }
+}
+
+fn list(_: Caretaker, request: Request, wanted: Wanted) -> Page<HolderView> {
+  database.read(request, state => {
+    rows = state.register.holders.all()
+    Page(rows.page(wanted.from, wanted.limit, (id, _) => view(state.register, id)))
+  })
+}
+
+fn show(_: Caretaker, request: Request, id: HolderId) -> HolderView {
+  database.read(request, state => view(state.register, id))
+}
+
+data NewHolder is Json { id: HolderId, name: Name, role: Role, locks: Set<LockId> }
+
+fn add(caller: Caretaker, request: Request, new: NewHolder) -> Response {
+  write(request, caller, (state, _) => {
+    state.register.add_holder(new.id, Holder { name: new.name, role: new.role, locks: new.locks })
+    http.json_of(201, view(state.register, new.id))
+  })
+}
+
+data Details is Json { name: Name, role: Role, locks: Set<LockId> }
+
+fn update(caller: Caretaker, request: Request, id: HolderId, new: Details) -> Response {
+  write(request, caller, (state, _) => {
+    state.register.update_holder(id, Holder { name: new.name, role: new.role, locks: new.locks })
+    http.json_of(200, view(state.register, id))
+  })
+}
