@@ -1,5 +1,6 @@
 // These tests run the real server on a simulated network, disk and clock.
 import json
+import tasks
 import server/scenarios { Reply, TestClient, anonymous, as_user, kill, start }
 
 with scenarios
@@ -52,6 +53,28 @@ fn add_holders() {
   post("/holders", holder("cia", "resident", ["flat2", "laundry", "entrance"]))
   post("/holders", holder("plumber", "contractor", ["laundry", "entrance"]))
 }
+
+fn issue(key: Str, to: Str) -> ignorable Reply {
+  caretaker().post("/patterns/{key}/issue", json.object().put("holder", to).finish())
+}
+
+// Everyone gets a key, and the third copy of A1 stays in stock.
+fn with_building(scene: fn()) {
+  with_server(() => {
+    add_locks()
+    add_holders()
+    post("/patterns/A1/copies", `{"count":3}`)
+    post("/patterns/A2/copies", `{"count":1}`)
+    post("/patterns/SV/copies", `{"count":1}`)
+    expect issue("A1/copies/1", "ann").status() == 200
+    expect issue("A1/copies/2", "bo").status() == 200
+    expect issue("A2/copies/1", "cia").status() == 200
+    expect issue("SV/copies/1", "plumber").status() == 200
+    scene()
+  })
+}
+
+fn counts(pattern: Str) -> Text { caretaker().get("/patterns/{pattern}").json_at("counts") }
 
 test "a pattern survives a crash, and its id can't be used again" {
   with_server(() => {
@@ -117,5 +140,44 @@ test "a holder is only entitled to locks that exist" {
     expect caretaker().put("/holders/ann", details).status() == 200
     expect caretaker().get("/holders/ann").json_at("locks") == `["flat2"]`
     expect refusal(caretaker().put("/holders/dan", details)) == "404 unknown_holder"
+  })
+}
+
+test "each copy is counted once, whatever happens to it" {
+  with_building(() => {
+    post("/patterns/A1/copies/3/destroy")
+    expect post("/patterns/A1/copies", `{"count":2}`).int_at("items.0.number") == 4
+    expect post("/patterns/A1/copies/1/lose").text_at("holder") == "ann"
+    expect counts("A1") == `{"cut":5,"in_stock":2,"issued":1,"lost":1,"destroyed":1}`
+    expect caretaker().get("/holders/ann").json_at("keys") == "[]"
+    expect caretaker().get("/holders/bo").json_at("keys") == `[{"pattern":"A1","number":2}]`
+
+    post("/patterns/A1/copies/1/find")
+    post("/patterns/A1/copies/2/return")
+    expect counts("A1") == `{"cut":5,"in_stock":4,"issued":0,"lost":0,"destroyed":1}`
+    expect caretaker().get("/patterns/A1/copies").text_at("items.2.status") == "destroyed"
+  })
+}
+
+test "only a copy in stock is issued, and a lost one can only be found" {
+  with_building(() => {
+    expect refusal(issue("A1/copies/1", "cia")) == "409 wrong_status"
+    expect refusal(issue("A1/copies/4", "cia")) == "404 unknown_copy"
+    expect refusal(issue("A1/copies/3", "dan")) == "404 unknown_holder"
+
+    post("/patterns/A1/copies/3/lose")
+    expect refusal(issue("A1/copies/3", "ann")) == "409 wrong_status"
+    for action in ["return", "lose", "destroy"] {
+      expect refusal(caretaker().post("/patterns/A1/copies/3/{action}", "")) == "409 wrong_status"
+    }
+  })
+}
+
+test "when two caretakers issue the same copy at once, only one person gets it" {
+  with_building(() => {
+    people = ["ann", "bo"]
+    statuses =
+      simulate(only: [], () => tasks.map_index(2, i => issue("A1/copies/3", people[i]).status()))
+    expect statuses.sorted() == [200, 409]
   })
 }

@@ -5,6 +5,8 @@ pub table Refusal  | status: u16 | message: Literal {
   unknown_cylinder | 404         | "There's no such cylinder."
   unknown_lock     | 404         | "There's no such lock."
   unknown_holder   | 404         | "There's no such holder."
+  unknown_copy     | 404         | "No copy with that number has been cut."
   id_taken         | 409         | "That id is already in use."
+  wrong_status     | 409         | "That can't be done to the copy in its present status."
   not_a_spare      | 409         | "The cylinder is in a lock."
 }

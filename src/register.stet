@@ -1,5 +1,6 @@
 // The register of one building. Other modules can read it, but can only change it by its methods.
 import server/store
+import ./copies { CopyId, Counts, Event, Status }
 import ./ids { CylinderId, HolderId, LockId, PatternId }
 import ./refusal { Refusal }
 
@@ -7,6 +8,14 @@ pub type Description = Text where it.size <= 200
 
 // One way of cutting a key. All of its copies open the same cylinders.
 pub data Pattern { description: Description }
+
+pub data CopyIndexes { issued_to: store.Index<HolderId> }
+
+CopyIndexes is store.Indexes<(PatternId, Int), Status> {
+  fn add_keys(edit self, _id: (PatternId, Int), status: Status) {
+    if status is :issued(holder) { @issued_to.add(holder) }
+  }
+}
 
 // A cylinder's shape, such as "oval" or "round". It only fits a lock that has the same.
 pub type Profile = Text where 1 <= it.size <= 40
@@ -31,6 +40,8 @@ pub data Holder { name: Name, role: Role, locks: Set<LockId> }
 
 pub type Register {
   pub readonly patterns: store.Table<PatternId, Pattern> = store.Table(),
+  pub readonly copies: store.Table<(PatternId, Int), Status, store.InMemory, CopyIndexes> =
+    store.Table(),
   pub readonly cylinders: store.Table<CylinderId, Cylinder> = store.Table(),
   pub readonly locks: store.Table<LockId, Lock, store.InMemory, LockIndexes> = store.Table(),
   pub readonly holders: store.Table<HolderId, Holder> = store.Table(),
@@ -43,6 +54,42 @@ pub fn Register.new() -> Register { Register {} }
 pub fn Register.add_pattern(edit self, id: PatternId, description: Description) {
   if @patterns.has(id) { fail Refusal.id_taken }
   @patterns.insert(id, Pattern { description })
+}
+
+// Adds copies to the stock, and returns the number of the first.
+pub fn Register.cut(edit self, pattern: PatternId, count: Size) -> ignorable Int {
+  if not @patterns.has(pattern) { fail Refusal.unknown_pattern }
+  first = @copies.count_under(pattern) + 1
+  for number in first..first + count {
+    invariant every key: (PatternId, Int) {
+      if (old @copies).row(key) is some(status) { @copies.row(key) == some(status) }
+    }
+
+    @copies.insert((pattern, number), :in_stock)
+  }
+
+  first
+}
+
+// Records what has happened to a copy, and returns its new status.
+pub fn Register.record(edit self, id: CopyId, event: Event) -> ignorable Status {
+  was = @copies.get((id.pattern, id.number)) else fail Refusal.unknown_copy
+  if event is :issue(holder) and not @holders.has(holder) { fail Refusal.unknown_holder }
+  status = was.after(event) else fail Refusal.wrong_status
+  @copies.put((id.pattern, id.number), status)
+  status
+}
+
+pub fn Register.counts(self, pattern: PatternId) -> Counts {
+  claim result.cut == @copies.count_under(pattern)
+  claim result.cut == result.in_stock + result.issued + result.lost + result.destroyed
+
+  Counts.of(@copies.all().under(pattern).values())
+}
+
+pub fn Register.keys_of(self, holder: HolderId) -> List<CopyId> {
+  held = @copies.all_with_key(it => it.issued_to, holder).keys()
+  held.map(((pattern, number)) => CopyId { pattern, number })
 }
 
 // Returns the lock that a cylinder is in, or none for a spare.

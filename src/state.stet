@@ -11,7 +11,17 @@ pub type State { pub register: Register = Register() }
 pub State is store.Tables
 
 pub State is saved_state.Stored {
-  fn rules(_before: State, _after: State, edit _tx: Tx) {}
+  fn rules(before: State, after: State, edit tx: Tx) {
+    was = before.register
+    now = after.register
+
+    copies_remain = now.copies.all_changes(was.copies, (_, old_status, new_status) => {
+      new_status is not none and old_status is not some(:destroyed)
+    })
+
+    kept_copies = tx.keeps_rule("no copy vanishes, or returns once it's destroyed", copies_remain)
+    proved require kept_copies
+  }
 }
 
 pub const database = saved_state.Database<State>.new()

@@ -3,6 +3,7 @@ import error
 import json { Json }
 import server/http { Request, Response }
 import server/verbs { Verbs }
+import ../copies { CopyId }
 import ../ids { HolderId, LockId }
 import ../register { Holder, Name, Register, Role }
 import ../state { Caretaker, database, write }
@@ -15,11 +16,17 @@ pub fn add_routes(edit router: http.Router<Text>) {
   router.write("PUT /holders/:id", update)
 }
 
-data HolderView is Json { id: HolderId, name: Name, role: Role, locks: Set<LockId> }
+data HolderView is Json {
+  id: HolderId,
+  name: Name,
+  role: Role,
+  locks: Set<LockId>,
+  keys: List<CopyId>,
+}
 
 fn view(register: Register, id: HolderId) -> HolderView {
   Holder { name, role, locks } = error.found(register.holders.get(id))
-  HolderView { id, name, role, locks }
+  HolderView { id, name, role, locks, keys: register.keys_of(id) }
 }
 
 fn list(_: Caretaker, request: Request, wanted: Wanted) -> Page<HolderView> {
