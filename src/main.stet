@@ -11,6 +11,7 @@ import server/saved_state
 import ./routes/cylinders
 import ./routes/holders
 import ./routes/locks
+import ./routes/losses
 import ./routes/patterns
 import ./state { database }
 
@@ -19,6 +20,7 @@ fn add_routes(edit router: http.Router<Text>) {
   cylinders.add_routes(edit router)
   locks.add_routes(edit router)
   holders.add_routes(edit router)
+  losses.add_routes(edit router)
   router.health("/healthz", () => true)
 }
 

@@ -181,3 +181,33 @@ test "when two caretakers issue the same copy at once, only one person gets it" 
     expect statuses.sorted() == [200, 409]
   })
 }
+
+test "a lost key compromises just the locks that it opens, until it's found" {
+  with_building(() => {
+    post("/patterns/A1/copies/1/lose")
+    expect caretaker().get("/losses").json_at("items")
+      == `[{"pattern":"A1","number":1,"holder":"ann","opens":["entrance","flat1","laundry"]}]`
+    expect caretaker().get("/locks/laundry").json_at("is_compromised") == "true"
+    expect caretaker().get("/locks/flat2").json_at("is_compromised") == "false"
+
+    post("/patterns/A1/copies/1/find")
+    expect caretaker().get("/losses").json_at("items") == "[]"
+    expect caretaker().get("/locks/laundry").json_at("is_compromised") == "false"
+  })
+}
+
+test "a key that isn't returned at a move-out is lost" {
+  with_building(() => {
+    issue("A1/copies/3", "ann")
+    not_hers =
+      caretaker().post("/holders/ann/move-out", `{"returned":[{"pattern":"A1","number":2}]}`)
+    expect refusal(not_hers) == "409 not_their_key"
+    expect caretaker().get("/holders/ann").int_at("locks.size") == 3
+
+    moved = post("/holders/ann/move-out", `{"returned":[{"pattern":"A1","number":1}]}`)
+    expect moved.json_at("lost") == `[{"pattern":"A1","number":3}]`
+    expect counts("A1") == `{"cut":3,"in_stock":1,"issued":1,"lost":1,"destroyed":0}`
+    ann = caretaker().get("/holders/ann")
+    expect ann.json_at("locks") == "[]" and ann.json_at("keys") == "[]"
+  })
+}

@@ -8,5 +8,6 @@ pub table Refusal  | status: u16 | message: Literal {
   unknown_copy     | 404         | "No copy with that number has been cut."
   id_taken         | 409         | "That id is already in use."
   wrong_status     | 409         | "That can't be done to the copy in its present status."
+  not_their_key    | 409         | "A returned key isn't one that this holder has."
   not_a_spare      | 409         | "The cylinder is in a lock."
 }

@@ -9,11 +9,12 @@ pub type Description = Text where it.size <= 200
 // One way of cutting a key. All of its copies open the same cylinders.
 pub data Pattern { description: Description }
 
-pub data CopyIndexes { issued_to: store.Index<HolderId> }
+pub data CopyIndexes { issued_to: store.Index<HolderId>, lost: store.Index<PatternId> }
 
 CopyIndexes is store.Indexes<(PatternId, Int), Status> {
-  fn add_keys(edit self, _id: (PatternId, Int), status: Status) {
+  fn add_keys(edit self, id: (PatternId, Int), status: Status) {
     if status is :issued(holder) { @issued_to.add(holder) }
+    if status is :lost(_) { @lost.add(id.0) }
   }
 }
 
@@ -56,14 +57,22 @@ pub fn Register.add_pattern(edit self, id: PatternId, description: Description) 
   @patterns.insert(id, Pattern { description })
 }
 
+spec fn Register.accounts_for_copies_of(self, earlier: Register) -> Bool {
+  every id: (PatternId, Int) {
+    match earlier.copies.row(id) {
+      none => true
+      some(:destroyed) => @copies.row(id) is some(:destroyed)
+      some(_) => @copies.row(id) is not none
+    }
+  }
+}
+
 // Adds copies to the stock, and returns the number of the first.
 pub fn Register.cut(edit self, pattern: PatternId, count: Size) -> ignorable Int {
   if not @patterns.has(pattern) { fail Refusal.unknown_pattern }
   first = @copies.count_under(pattern) + 1
   for number in first..first + count {
-    invariant every key: (PatternId, Int) {
-      if (old @copies).row(key) is some(status) { @copies.row(key) == some(status) }
-    }
+    invariant @accounts_for_copies_of(old self)
 
     @copies.insert((pattern, number), :in_stock)
   }
@@ -136,4 +145,49 @@ pub fn Register.update_holder(edit self, id: HolderId, holder: Holder) {
 fn Register.put_holder(edit self, id: HolderId, holder: Holder) {
   if not holder.locks.all(lock => @locks.has(lock)) { fail Refusal.unknown_lock }
   @holders.put(id, holder)
+}
+
+// Ends a holder's entitlements. Any key that they don't return is lost, and those are the result.
+pub fn Register.move_out(edit self, id: HolderId, returned: Set<CopyId>) -> ignorable List<CopyId> {
+  if not @holders.update(id, holder => holder.locks.clear()) { fail Refusal.unknown_holder }
+  held = @keys_of(id)
+  if not Set.of(held).has_all(returned) { fail Refusal.not_their_key }
+  for key in held {
+    invariant @accounts_for_copies_of(old self)
+
+    @record(key, if returned.has(key) { :take_back } else { :lose })
+  }
+
+  held.filter(key => not returned.has(key))
+}
+
+pub fn Register.has_lost_copy(self, pattern: PatternId) -> Bool {
+  claim result == any number: Int { @copies.row((pattern, number)) is some(:lost(_)) }
+
+  @copies.count_by(it => it.lost, pattern) > 0
+}
+
+// Returns whether a lost key opens the cylinder.
+pub fn Register.is_compromised(self, cylinder: Cylinder) -> Bool {
+  cylinder.patterns.any(pattern => @has_lost_copy(pattern))
+}
+
+pub fn Register.cylinder_in(self, lock: Lock) -> Cylinder {
+  @cylinders.get(lock.cylinder) else panic("a cylinder that's in a lock is never scrapped")
+}
+
+pub fn Register.locks_opened_by(self, pattern: PatternId) -> List<LockId> {
+  claim every id: LockId {
+    result.has(id)
+      == (@locks.row(id) is some(lock)
+        and @cylinders.row(lock.cylinder) is some(cylinder)
+        and cylinder.patterns.has(pattern))
+  }
+
+  @locks.all().keys().filter(id => @opens(pattern, id))
+}
+
+fn Register.opens(self, pattern: PatternId, id: LockId) -> Bool {
+  @locks.get(id) is some(lock)
+    and @cylinders.read(lock.cylinder, cylinder => cylinder.patterns.has(pattern)) == true
 }

@@ -15,12 +15,25 @@ pub fn add_routes(edit router: http.Router<Text>) {
   router.write("DELETE /cylinders/:id", scrap_spare)
 }
 
-data CylinderView { id: CylinderId, profile: Profile, patterns: Set<PatternId>, lock: LockId? }
+data CylinderView {
+  id: CylinderId,
+  profile: Profile,
+  patterns: Set<PatternId>,
+  lock: LockId?,
+  is_compromised: Bool,
+}
+
 CylinderView is Json { writes_null = true }
 
 fn view(register: Register, id: CylinderId) -> CylinderView {
-  Cylinder { profile, patterns } = error.found(register.cylinders.get(id))
-  CylinderView { id, profile, patterns, lock: register.lock_with(id) }
+  cylinder = error.found(register.cylinders.get(id))
+  CylinderView {
+    id,
+    profile: cylinder.profile,
+    patterns: cylinder.patterns,
+    lock: register.lock_with(id),
+    is_compromised: register.is_compromised(cylinder),
+  }
 }
 
 fn list(_: Caretaker, request: Request, wanted: Wanted) -> Page<CylinderView> {

@@ -14,6 +14,7 @@ pub fn add_routes(edit router: http.Router<Text>) {
   router.read("GET /holders/:id", show)
   router.write("POST /holders", add)
   router.write("PUT /holders/:id", update)
+  router.write("POST /holders/:id/move-out", move_out)
 }
 
 data HolderView is Json {
@@ -55,5 +56,14 @@ fn update(caller: Caretaker, request: Request, id: HolderId, new: Details) -> Re
   write(request, caller, (state, _) => {
     state.register.update_holder(id, Holder { name: new.name, role: new.role, locks: new.locks })
     http.json_of(200, view(state.register, id))
+  })
+}
+
+data MoveOut is Json { returned: Set<CopyId> }
+data MovedOut is Json { lost: List<CopyId> }
+
+fn move_out(caller: Caretaker, request: Request, id: HolderId, body: MoveOut) -> Response {
+  write(request, caller, (state, _) => {
+    http.json_of(200, MovedOut { lost: state.register.move_out(id, body.returned) })
   })
 }

@@ -15,11 +15,12 @@ pub fn add_routes(edit router: http.Router<Text>) {
   router.write("POST /locks", add)
 }
 
-data LockView is Json { id: LockId, kind: LockKind, cylinder: CylinderId }
+data LockView is Json { id: LockId, kind: LockKind, cylinder: CylinderId, is_compromised: Bool }
 
 fn view(register: Register, id: LockId) -> LockView {
-  Lock { kind, cylinder } = error.found(register.locks.get(id))
-  LockView { id, kind, cylinder }
+  lock = error.found(register.locks.get(id))
+  is_compromised = register.is_compromised(register.cylinder_in(lock))
+  LockView { id, kind: lock.kind, cylinder: lock.cylinder, is_compromised }
 }
 
 fn list(_: Caretaker, request: Request, wanted: Wanted) -> Page<LockView> {

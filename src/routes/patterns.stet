@@ -4,7 +4,7 @@ import json { Json }
 import server/http { Request, Response }
 import server/verbs { Verbs }
 import ../copies { CopyId, Counts, Event, Status }
-import ../ids { HolderId, PatternId }
+import ../ids { HolderId, LockId, PatternId }
 import ../register { Description, Register }
 import ../state { Caretaker, database, write }
 import ./pages { Page, Wanted }
@@ -20,11 +20,21 @@ pub fn add_routes(edit router: http.Router<Text>) {
   router.write("POST /patterns/:pattern/copies/:number/:action", act)
 }
 
-data PatternView is Json { id: PatternId, description: Description, counts: Counts }
+data PatternView is Json {
+  id: PatternId,
+  description: Description,
+  counts: Counts,
+  opens: List<LockId>,
+}
 
 fn view(register: Register, id: PatternId) -> PatternView {
   pattern = error.found(register.patterns.get(id))
-  PatternView { id, description: pattern.description, counts: register.counts(id) }
+  PatternView {
+    id,
+    description: pattern.description,
+    counts: register.counts(id),
+    opens: register.locks_opened_by(id),
+  }
 }
 
 fn list(_: Caretaker, request: Request, wanted: Wanted) -> Page<PatternView> {
