@@ -211,3 +211,34 @@ test "a key that isn't returned at a move-out is lost" {
     expect ann.json_at("locks") == "[]" and ann.json_at("keys") == "[]"
   })
 }
+
+fn install(spare: Str, into: Str) -> Reply {
+  caretaker().post("/locks/{into}/install", json.object().put("cylinder", spare).finish())
+}
+
+test "a spare has to fit, and no lost key may open it" {
+  with_building(() => {
+    post("/cylinders", cylinder("s1", ["A1", "SV"]))
+    post("/cylinders", `{"id":"s2","profile":"round","patterns":["A1"]}`)
+    expect refusal(install("s2", "flat1")) == "409 wrong_profile"
+    expect refusal(install("c2", "flat1")) == "409 not_a_spare"
+
+    post("/patterns/SV/copies/1/lose")
+    expect refusal(install("s1", "flat1")) == "409 lost_key_opens_it"
+
+    post("/patterns/SV/copies/1/find")
+    expect install("s1", "flat1").text_at("cylinder") == "s1"
+    expect caretaker().get("/cylinders/c1").json_at("lock") == "null"
+  })
+}
+
+test "a shared lock waits for its residents' keys, but not for a contractor's" {
+  with_building(() => {
+    post("/cylinders", cylinder("s1", ["A1"]))
+    early = install("s1", "laundry")
+    expect refusal(early) == "409 residents_lack_keys" and early.json_at("holders") == `["cia"]`
+
+    issue("A1/copies/3", "cia")
+    expect install("s1", "laundry").status() == 200
+  })
+}

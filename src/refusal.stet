@@ -1,13 +1,21 @@
+import ./ids { HolderId }
+
 // Every reason that the service gives for refusing a well-formed request. A case's name is the
 // error's code.
-pub table Refusal  | status: u16 | message: Literal {
-  unknown_pattern  | 404         | "There's no such key pattern."
-  unknown_cylinder | 404         | "There's no such cylinder."
-  unknown_lock     | 404         | "There's no such lock."
-  unknown_holder   | 404         | "There's no such holder."
-  unknown_copy     | 404         | "No copy with that number has been cut."
-  id_taken         | 409         | "That id is already in use."
-  wrong_status     | 409         | "That can't be done to the copy in its present status."
-  not_their_key    | 409         | "A returned key isn't one that this holder has."
-  not_a_spare      | 409         | "The cylinder is in a lock."
+pub table Refusal     | status: u16 | message: Literal {
+  unknown_pattern     | 404         | "There's no such key pattern."
+  unknown_cylinder    | 404         | "There's no such cylinder."
+  unknown_lock        | 404         | "There's no such lock."
+  unknown_holder      | 404         | "There's no such holder."
+  unknown_copy        | 404         | "No copy with that number has been cut."
+  id_taken            | 409         | "That id is already in use."
+  wrong_status        | 409         | "That can't be done to the copy in its present status."
+  not_their_key       | 409         | "A returned key isn't one that this holder has."
+  not_a_spare         | 409         | "The cylinder is in a lock."
+  wrong_profile       | 409         | "The cylinder doesn't fit this lock."
+  lost_key_opens_it   | 409         | "A lost key opens the cylinder."
+  residents_lack_keys | 409         | "Some entitled residents have no key for the cylinder."
 }
+
+// A refusal, along with the people that it's about.
+pub data Obstacle { reason: Refusal, holders: List<HolderId> = [] }

@@ -2,7 +2,7 @@
 import server/store
 import ./copies { CopyId, Counts, Event, Status }
 import ./ids { CylinderId, HolderId, LockId, PatternId }
-import ./refusal { Refusal }
+import ./refusal { Obstacle, Refusal }
 
 pub type Description = Text where it.size <= 200
 
@@ -169,6 +169,10 @@ pub fn Register.has_lost_copy(self, pattern: PatternId) -> Bool {
 
 // Returns whether a lost key opens the cylinder.
 pub fn Register.is_compromised(self, cylinder: Cylinder) -> Bool {
+  claim result == any key: (PatternId, Int) {
+    @copies.row(key) is some(:lost(_)) and cylinder.patterns.has(key.0)
+  }
+
   cylinder.patterns.any(pattern => @has_lost_copy(pattern))
 }
 
@@ -190,4 +194,44 @@ pub fn Register.locks_opened_by(self, pattern: PatternId) -> List<LockId> {
 fn Register.opens(self, pattern: PatternId, id: LockId) -> Bool {
   @locks.get(id) is some(lock)
     and @cylinders.read(lock.cylinder, cylinder => cylinder.patterns.has(pattern)) == true
+}
+
+pub fn Register.has_key_for(self, holder: HolderId, cylinder: Cylinder) -> Bool {
+  claim result == any key: (PatternId, Int) {
+    @copies.row(key) is some(:issued(to)) and to == holder and cylinder.patterns.has(key.0)
+  }
+
+  @copies.all_with_key(it => it.issued_to, holder).keys().any(key => cylinder.patterns.has(key.0))
+}
+
+// Returns the entitled residents who would be locked out if the lock had this cylinder.
+pub fn Register.locked_out(self, lock: LockId, cylinder: Cylinder) -> List<HolderId> {
+  claim result.is_empty() == every id: HolderId {
+    if @holders.row(id) is some(holder) and holder.role is :resident and holder.locks.has(lock) {
+      @has_key_for(id, cylinder)
+    }
+  }
+
+  @holders.all().keys().filter(id => {
+    @holders.read(id, holder => holder.role is :resident and holder.locks.has(lock)) == true
+      and not @has_key_for(id, cylinder)
+  })
+}
+
+// Returns why a lock can't be given this cylinder yet, or none if it can.
+pub fn Register.obstacle(self, id: LockId, lock: Lock, cylinder: Cylinder) -> Obstacle? {
+  if cylinder.profile != @cylinder_in(lock).profile { return Obstacle { reason: :wrong_profile } }
+  if @is_compromised(cylinder) { return Obstacle { reason: :lost_key_opens_it } }
+  if lock.kind is :private { return none }
+  holders = @locked_out(id, cylinder)
+  if holders.is_empty() { none } else { Obstacle { reason: :residents_lack_keys, holders } }
+}
+
+// Moves a spare into a lock. The cylinder that comes out becomes a spare.
+pub fn Register.install(edit self, id: LockId, spare: CylinderId) {
+  lock = @locks.get(id) else fail Refusal.unknown_lock
+  cylinder = @cylinders.get(spare) else fail Refusal.unknown_cylinder
+  if @lock_with(spare) is not none { fail Refusal.not_a_spare }
+  if @obstacle(id, lock, cylinder) is some(obstacle) { fail obstacle }
+  @locks.put(id, Lock { ..lock, cylinder: spare })
 }

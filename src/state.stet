@@ -1,10 +1,12 @@
 // The stored data, and the rules that every change to it has to pass.
 import error
+import json
 import server/http { Request, Response, SignedIn }
 import server/saved_state { Tx }
 import server/store
-import ./refusal { Refusal }
-import ./register { Register }
+import ./ids { LockId }
+import ./refusal { Obstacle, Refusal }
+import ./register { Cylinder, LockKind, Register }
 
 pub type State { pub register: Register = Register() }
 
@@ -21,7 +23,40 @@ pub State is saved_state.Stored {
 
     kept_copies = tx.keeps_rule("no copy vanishes, or returns once it's destroyed", copies_remain)
     proved require kept_copies
+
+    // The next two rules only look at a lock whose cylinder is swapped, so they rely on this one.
+    never_repinned = now.cylinders.all_changes(was.cylinders, (_, old_cylinder, new_cylinder) => {
+      old_cylinder is none or new_cylinder is none
+    })
+
+    kept_pins = tx.keeps_rule("a cylinder's patterns never change", never_repinned)
+    proved require kept_pins
+
+    is_safe = all_installs(was, now, (_, _, cylinder) => not now.is_compromised(cylinder))
+    kept_safe = tx.keeps_rule("no cylinder is installed that a lost key opens", is_safe)
+    proved require kept_safe
+
+    residents_get_in = all_installs(was, now, (id, kind, cylinder) => {
+      kind is :private or now.locked_out(id, cylinder).is_empty()
+    })
+
+    kept_access = tx.keeps_rule("a shared lock waits for its residents' keys", residents_get_in)
+    proved require kept_access
   }
+}
+
+// Returns whether `rule` is true of every lock that has been given another cylinder.
+inline fn all_installs(
+  was: Register,
+  now: Register,
+  rule: fn(LockId, LockKind, Cylinder) -> Bool,
+) -> Bool {
+  now.locks.all_changes(was.locks, (id, old_lock, new_lock) => {
+    kind = old_lock?.kind else return true
+    new_lock is some(lock)
+      and now.cylinders.get(lock.cylinder) is some(cylinder)
+      and rule(id, kind, cylinder)
+  })
 }
 
 pub const database = saved_state.Database<State>.new()
@@ -33,13 +68,27 @@ pub type Caretaker = SignedIn<Text>
 pub inline fn write(
   request: Request,
   caller: Caretaker,
-  change: saved_state.Edit<State, Response, Refusal>,
+  change: fn(edit State, edit Tx) -> Response fails Refusal | Obstacle | error.Error,
 ) -> Response {
   database.write(request, caller, (state, tx) => {
-    change(edit state, edit tx) catch Refusal(refusal) { fail as_error(refusal) }
+    change(edit state, edit tx) catch e {
+      match e {
+        Refusal(refusal) => fail as_error(refusal)
+        Obstacle(obstacle) => as_response(obstacle)
+        error.Error(other) => fail other
+      }
+    }
   })
 }
 
 fn as_error(refusal: Refusal) -> error.Error {
   error.new(refusal.status, "{refusal.message}", code: "{refusal}")
+}
+
+// This has the same fields as any other error's response, and `holders` too.
+fn as_response(obstacle: Obstacle) -> Response {
+  Obstacle { reason, holders } = obstacle
+  body =
+    json.object().put("error", reason.name).put("message", reason.message).put("holders", holders)
+  http.json(reason.status, body.finish())
 }

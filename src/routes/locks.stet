@@ -13,6 +13,7 @@ pub fn add_routes(edit router: http.Router<Text>) {
   router.read("GET /locks", list)
   router.read("GET /locks/:id", show)
   router.write("POST /locks", add)
+  router.write("POST /locks/:id/install", install)
 }
 
 data LockView is Json { id: LockId, kind: LockKind, cylinder: CylinderId, is_compromised: Bool }
@@ -40,5 +41,14 @@ fn add(caller: Caretaker, request: Request, new: NewLock) -> Response {
   write(request, caller, (state, _) => {
     state.register.add_lock(new.id, new.kind, new.cylinder.id, new.cylinder.row())
     http.json_of(201, view(state.register, new.id))
+  })
+}
+
+data Spare is Json { cylinder: CylinderId }
+
+fn install(caller: Caretaker, request: Request, id: LockId, spare: Spare) -> Response {
+  write(request, caller, (state, _) => {
+    state.register.install(id, spare.cylinder)
+    http.json_of(200, view(state.register, id))
   })
 }
