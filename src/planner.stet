@@ -1,0 +1,92 @@
+// Works out which cylinder each compromised lock gets, who needs which keys, and in what order.
+// It only proposes. The register checks each step again as it's taken.
+import ./ids { CylinderId, HolderId, LockId, PatternId }
+import ./proposal { Handout, LockChange, NewPattern, Proposal, Step }
+import ./register { Cylinder, Register }
+import ./survey { Survey }
+
+// `number` is the one that the plan would get, and goes in the ids of what's new.
+pub fn propose(register: Register, number: Int) -> Proposal {
+  today = Survey(register)
+  compromised = today.compromised_locks()
+  var draft = Draft { survey: today }
+  draft.order_cylinders(register, compromised, number)
+  Proposal { steps: draft.steps(today, compromised), new_patterns: draft.new_patterns }
+}
+
+data Choice { id: CylinderId, cylinder: Cylinder, is_new: Bool }
+
+// In `survey`, people also have the keys that are planned for them.
+type Draft {
+  survey: Survey,
+  choices: Map<LockId, Choice> = Map(),
+  new_patterns: List<NewPattern> = [],
+}
+
+// A new cylinder keeps those of the old one's patterns that aren't lost, so most people keep their
+// keys. The others get one key each, of a new pattern that opens just the locks that they'd miss.
+fn Draft.order_cylinders(edit self, register: Register, locks: [LockId], number: Int) {
+  var cylinder_ids = Names { prefix: "plan{number}-c" }
+  var dropped = Map<PatternId, List<LockId>>(), missed = Map<HolderId, List<LockId>>()
+  for lock in locks {
+    door = @survey.doors[lock]
+    lost = door.cylinder.patterns.filter(pattern => @survey.patterns[pattern].is_lost)
+    cylinder = Cylinder { ..door.cylinder, patterns: door.cylinder.patterns.difference(lost) }
+    for pattern in lost { dropped.get_or_insert(pattern, []).push(lock) }
+
+    for holder in door.entitled {
+      if not @survey.can_open(holder, cylinder) { missed.get_or_insert(holder, []).push(lock) }
+    }
+
+    id = CylinderId(cylinder_ids.next_free(name => register.cylinders.has(CylinderId(name))))
+    @choices[lock] = Choice { id, cylinder, is_new: true }
+  }
+
+  // A lost pattern gets a successor even if nobody needs it yet, for an empty flat's next tenant.
+  var pattern_ids = Names { prefix: "plan{number}-k" }, pattern_for = Map<List<LockId>, PatternId>()
+  for opens in Set.of(dropped.values() + missed.values()) {
+    id = PatternId(pattern_ids.next_free(name => register.patterns.has(PatternId(name))))
+    @add_pattern(NewPattern { id, opens })
+    pattern_for[opens] = id
+  }
+
+  for holder, opens in missed { @survey.people[holder].keys.add(pattern_for[opens]) }
+}
+
+fn Draft.add_pattern(edit self, pattern: NewPattern) {
+  for lock in pattern.opens { @choices[lock].cylinder.patterns.add(pattern.id) }
+
+  @new_patterns.push(pattern)
+}
+
+// Each lock is changed as soon as everyone who's entitled to it has been handed a key.
+fn Draft.steps(self, take so_far: Survey, locks: [LockId]) -> List<Step> {
+  var steps = List<Step>()
+  for lock in locks {
+    Choice { id, cylinder, is_new } = @choices[lock]
+    door = @survey.doors[lock]
+    for holder in door.entitled {
+      if so_far.can_open(holder, cylinder) { continue }
+      pattern = @survey.people[holder].keys.keys().first_where(key => cylinder.patterns.has(key))
+        else panic("a cylinder is only chosen along with a key for everyone who's entitled")
+      so_far.people[holder].keys.add(pattern)
+      steps.push(:hand_out(Handout { holder, pattern }))
+    }
+
+    order = if is_new { some(cylinder) } else { none }
+    steps.push(:change_lock(LockChange { lock, removes: door.lock.cylinder, installs: id, order }))
+  }
+
+  steps
+}
+
+// Counts up from `prefix`, as in plan3-k1, plan3-k2.
+type Names { prefix: Text, count: Int = 0 }
+
+fn Names.next_free(edit self, is_taken: fn(Str) -> Bool) -> Text {
+  loop {
+    @count += 1
+    name = "{@prefix}{@count}"
+    if not is_taken(name) { return name }
+  }
+}

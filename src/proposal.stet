@@ -1,0 +1,41 @@
+// A way to shut the lost keys out, and what it costs.
+import json { Json }
+import ./ids { CylinderId, HolderId, LockId, PatternId }
+import ./register { Cylinder, Register }
+
+pub data Handout { holder: HolderId, pattern: PatternId }
+
+// `order` says what to buy from the locksmith, and is none if `installs` is a spare.
+pub data LockChange { lock: LockId, removes: CylinderId, installs: CylinderId, order: Cylinder? }
+
+pub type Step = hand_out(Handout) | change_lock(LockChange)
+pub Step is Json { tag = :member("action") }
+
+pub data NewPattern is Json { id: PatternId, opens: List<LockId> }
+pub data Proposal { new_patterns: List<NewPattern>, steps: List<Step> }
+
+// The locksmith's prices for cutting one key, and for one new cylinder.
+pub type Kronor = Int where 0 <= it <= 1_000_000
+pub data Prices { key_price: Kronor, cylinder_price: Kronor }
+
+pub data KeysNeeded { pattern: PatternId, holders: List<HolderId>, from_stock: Int, to_cut: Int }
+pub data Estimate is Json { keys: List<KeysNeeded>, cylinders_to_buy: Int, cost: Int }
+
+pub fn Proposal.estimate(self, register: Register, prices: Prices) -> Estimate {
+  var recipients = Map<PatternId, List<HolderId>>()
+  for step in @steps {
+    if step is :hand_out(handout) {
+      recipients.get_or_insert(handout.pattern, []).push(handout.holder)
+    }
+  }
+
+  keys = recipients.map((pattern, holders) => {
+    from_stock = min(holders.size, register.counts(pattern).in_stock)
+    KeysNeeded { pattern, holders, from_stock, to_cut: holders.size - from_stock }
+  })
+
+  cylinders_to_buy = @steps.count(step => step is :change_lock(change) and change.order is not none)
+  cost =
+    keys.sum(needed => needed.to_cut) * prices.key_price + cylinders_to_buy * prices.cylinder_price
+  Estimate { keys, cylinders_to_buy, cost }
+}
