@@ -13,6 +13,7 @@ import ./routes/holders
 import ./routes/locks
 import ./routes/losses
 import ./routes/patterns
+import ./routes/plans
 import ./state { database }
 
 fn add_routes(edit router: http.Router<Text>) {
@@ -21,6 +22,7 @@ fn add_routes(edit router: http.Router<Text>) {
   locks.add_routes(edit router)
   holders.add_routes(edit router)
   losses.add_routes(edit router)
+  plans.add_routes(edit router)
   router.health("/healthz", () => true)
 }
 

@@ -242,3 +242,19 @@ test "a shared lock waits for its residents' keys, but not for a contractor's" {
     expect install("s1", "laundry").status() == 200
   })
 }
+
+test "replacing cylinders is compared with moving a spare in" {
+  with_building(() => {
+    post("/patterns", `{"id":"S"}`)
+    post("/cylinders", cylinder("s1", ["S"]))
+    post("/patterns/A1/copies/1/lose")
+
+    reply = caretaker().get("/options?key_price=200&cylinder_price=1500")
+    expect reply.int_at("options.0.estimate.cost") == 4900
+    expect reply.int_at("options.1.estimate.cost") == 3800
+    expect reply.text_at("cheapest") == "spares"
+    expect reply.json_at("options.1.estimate.keys.0")
+      == `{"pattern":"S","holders":["ann","bo"],"from_stock":0,"to_cut":2}`
+    expect caretaker().get("/options?key_price=-1&cylinder_price=1500").status() == 400
+  })
+}

@@ -1,26 +1,62 @@
 // Works out which cylinder each compromised lock gets, who needs which keys, and in what order.
 // It only proposes. The register checks each step again as it's taken.
 import ./ids { CylinderId, HolderId, LockId, PatternId }
-import ./proposal { Handout, LockChange, NewPattern, Proposal, Step }
+import ./proposal { Handout, LockChange, NewPattern, Prices, Proposal, Step }
 import ./register { Cylinder, Register }
+import ./spares { Fit, best_fit, safe_spares }
 import ./survey { Survey }
 
+// `spares` uses one wherever it suits, and `mixed` only where its keys cost less than a cylinder.
+// Any other lock gets a new cylinder.
+pub type Strategy = replace | spares | mixed
+
+fn Strategy.accepts(self, fit: Fit, prices: Prices) -> Bool {
+  match self {
+    :replace => false
+    :spares => true
+    :mixed => fit.keys_to_cut * prices.key_price < prices.cylinder_price
+  }
+}
+
 // `number` is the one that the plan would get, and goes in the ids of what's new.
-pub fn propose(register: Register, number: Int) -> Proposal {
+pub fn propose(register: Register, strategy: Strategy, prices: Prices, number: Int) -> Proposal {
   today = Survey(register)
   compromised = today.compromised_locks()
-  var draft = Draft { survey: today }
-  draft.order_cylinders(register, compromised, number)
+  var draft = Draft { survey: today, unused: safe_spares(register) }, to_order = List<LockId>()
+  for lock in compromised {
+    if best_fit(draft.survey, lock, draft.unused) is some(fit) and strategy.accepts(fit, prices) {
+      draft.use_spare(lock, fit)
+    } else {
+      to_order.push(lock)
+    }
+  }
+
+  draft.order_cylinders(register, to_order, number)
   Proposal { steps: draft.steps(today, compromised), new_patterns: draft.new_patterns }
 }
 
 data Choice { id: CylinderId, cylinder: Cylinder, is_new: Bool }
 
-// In `survey`, people also have the keys that are planned for them.
+// In `survey`, people also have the keys that are planned for them, and patterns also open the
+// locks whose spares they fit.
 type Draft {
   survey: Survey,
+  unused: Map<CylinderId, Cylinder>,
   choices: Map<LockId, Choice> = Map(),
   new_patterns: List<NewPattern> = [],
+}
+
+fn Draft.use_spare(edit self, lock: LockId, fit: Fit) {
+  cylinder = @unused.swap_remove(fit.spare) else panic("a fit is for an unused spare")
+  for pattern in cylinder.patterns { @survey.patterns[pattern].opens.add(lock) }
+
+  for handout in fit.handouts {
+    @survey.give(handout.holder, handout.pattern)
+    edit used = @survey.patterns[handout.pattern]
+    if used.in_stock > 0 { used.in_stock -= 1 }
+  }
+
+  @choices[lock] = Choice { id: fit.spare, cylinder, is_new: false }
 }
 
 // A new cylinder keeps those of the old one's patterns that aren't lost, so most people keep their

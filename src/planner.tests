@@ -1,9 +1,13 @@
-import ./buildings { after_anns_loss, key, outline, oval, person, two_flats }
+import ./buildings { after_anns_loss, give, key, outline, oval, person, two_flats }
 import ./proposal { Prices }
 
 const prices = Prices { key_price: 200, cylinder_price: 1500 }
 
-fn replacing(register: Register) -> Proposal { propose(register, 1) }
+fn replacing(register: Register) -> Proposal { propose(register, :replace, prices, 1) }
+
+fn planned(register: Register, strategy: Strategy) -> Text {
+  outline(propose(register, strategy, prices, 1).steps)
+}
 
 test "nothing is proposed if no lost key opens a lock" {
   expect replacing(two_flats()).steps.is_empty()
@@ -42,4 +46,77 @@ test "an id that the caretaker has used is skipped" {
   register.add_pattern("plan1-k1", "")
   register.add_spare("plan1-c1", oval("S"))
   expect outline(replacing(register).steps).starts_with("ann:plan1-k2 bo:plan1-k2 flat1:plan1-c2")
+}
+
+test "spares that are keyed alike can go in both shared locks, but not in a flat as well" {
+  var register = after_anns_loss()
+  register.add_spare("s1", oval("S"))
+  register.add_spare("s2", oval("S"))
+  expect planned(register, :spares)
+    == "ann:S bo:S flat1:s1 ann:plan1-k1 bo:plan1-k1 entrance:plan1-c1 laundry:plan1-c2"
+
+  register.add_spare("t1", oval("T"))
+  register.add_spare("t2", oval("T"))
+  expect planned(register, :spares)
+    == "ann:S bo:S flat1:s1 ann:T bo:T cia:T plumber:T entrance:t1 laundry:t2"
+}
+
+test "a spare is passed over if it doesn't fit, or a lost key or a neighbour opens it" {
+  var register = after_anns_loss()
+  register.add_spare("s1", each(oval("S A1"), oval("A2"), oval(""), Cylinder {
+    ..oval("S"),
+    profile: "round",
+  }))
+
+  expect planned(register, :spares) == planned(register, :replace)
+}
+
+test "a spare doesn't let a neighbour into a shared room that isn't theirs" {
+  var register = two_flats()
+  register.add_lock("garage", :shared, "c5", oval("T"))
+  register.add_holder("dan", person(:resident, "garage"))
+  give(edit register, "dan", "T")
+  register.record(key("T", 1), :lose)
+  register.add_spare("s1", oval("S A2"))
+  expect planned(register, :spares) == "dan:plan1-k1 garage:plan1-c1"
+}
+
+test "a flat doesn't get a spare that the next tenant of an empty flat could open" {
+  var register = after_anns_loss()
+  register.move_out("cia", Set.of([key("A2", 1)]))
+  register.add_spare("s1", oval("S A2"))
+  expect planned(register, :spares).contains("flat1:plan1-c1")
+}
+
+test "a tenant isn't given the master key, even if it's in stock" {
+  var register = two_flats()
+  register.add_pattern("M", "")
+  register.cut("M", 5)
+  register.add_lock("boiler", :shared, "c5", oval("M"))
+  register.add_lock("flat3", :private, "c6", oval("M T"))
+  register.add_holder("dan", person(:resident, "flat3"))
+  give(edit register, "dan", "T")
+  register.record(key("T", 1), :lose)
+  register.add_spare("s1", oval("M S"))
+  expect planned(register, :spares) == "dan:S flat3:s1"
+}
+
+test "the spare whose keys are in stock is chosen, and only the rest are cut" {
+  var register = after_anns_loss()
+  register.add_spare("s1", oval("S"))
+  register.add_spare("t1", oval("T"))
+  register.cut("T", 1)
+  estimate = propose(register, :spares, prices, 1).estimate(register, prices)
+  expect estimate.keys.map(needed => "{needed.pattern} {needed.from_stock}+{needed.to_cut}")
+    == ["T 1+1", "S 0+4", "plan1-k1 0+2"]
+  expect estimate.cost == 7 * 200 + 1500
+}
+
+test "a mixed plan leaves a spare out where everyone's new keys would cost more than a cylinder" {
+  var register = after_anns_loss()
+  register.add_spare("s1", oval("S"))
+  register.add_spare("t1", oval("T"))
+  proposal = propose(register, :mixed, Prices { key_price: 400, cylinder_price: 1500 }, 1)
+  expect outline(proposal.steps)
+    == "ann:S bo:S flat1:s1 ann:plan1-k1 bo:plan1-k1 entrance:plan1-c1 laundry:plan1-c2"
 }

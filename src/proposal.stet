@@ -1,5 +1,6 @@
 // A way to shut the lost keys out, and what it costs.
 import json { Json }
+import server/http
 import ./ids { CylinderId, HolderId, LockId, PatternId }
 import ./register { Cylinder, Register }
 
@@ -16,7 +17,7 @@ pub data Proposal { new_patterns: List<NewPattern>, steps: List<Step> }
 
 // The locksmith's prices for cutting one key, and for one new cylinder.
 pub type Kronor = Int where 0 <= it <= 1_000_000
-pub data Prices { key_price: Kronor, cylinder_price: Kronor }
+pub data Prices is http.Query { key_price: Kronor, cylinder_price: Kronor }
 
 pub data KeysNeeded { pattern: PatternId, holders: List<HolderId>, from_stock: Int, to_cut: Int }
 pub data Estimate is Json { keys: List<KeysNeeded>, cylinders_to_buy: Int, cost: Int }

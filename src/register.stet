@@ -1,4 +1,5 @@
 // The register of one building. Other modules can read it, but can only change it by its methods.
+import json { Json }
 import server/store
 import ./copies { CopyId, Counts, Event, Status }
 import ./ids { CylinderId, HolderId, LockId, PatternId }
@@ -22,7 +23,7 @@ CopyIndexes is store.Indexes<(PatternId, Int), Status> {
 pub type Profile = Text where 1 <= it.size <= 40
 
 // `patterns` are those that open it. They never change, so a lock only changes with its cylinder.
-pub data Cylinder { profile: Profile, patterns: Set<PatternId> }
+pub data Cylinder is Json { profile: Profile, patterns: Set<PatternId> }
 
 pub type LockKind = private | shared
 pub data Lock { kind: LockKind, cylinder: CylinderId }

@@ -58,6 +58,21 @@ pub fn Survey.can_open(self, holder: HolderId, cylinder: Cylinder) -> Bool {
   @people[holder].keys.any(pattern => cylinder.patterns.has(pattern))
 }
 
+// Returns whether it would be new, and wrong, for the holder to get through this door.
+pub fn Survey.must_keep_out(self, holder: HolderId, lock: LockId) -> Bool {
+  not @people[holder].entitled.has(lock) and not @can_open(holder, @doors[lock].cylinder)
+}
+
+// Returns those who would wrongly be let in if the lock had this cylinder.
+pub fn Survey.intruders(self, lock: LockId, cylinder: Cylinder) -> List<HolderId> {
+  var found = Set<HolderId>()
+  for pattern in cylinder.patterns {
+    found.add_all(@patterns[pattern].carriers.filter(holder => @must_keep_out(holder, lock)))
+  }
+
+  found.into_list()
+}
+
 // Private locks come first, since a home is most at risk, and takes the fewest keys to secure.
 pub fn Survey.compromised_locks(self) -> List<LockId> {
   @doors.keys()

@@ -1,0 +1,65 @@
+// Decides whether a spare suits a lock, and which keys would have to be handed out for it.
+import ./ids { CylinderId, HolderId, LockId, PatternId }
+import ./proposal { Handout }
+import ./register { Cylinder, Register }
+import ./survey { Survey }
+
+pub fn safe_spares(register: Register) -> Map<CylinderId, Cylinder> {
+  Map.of_pairs(register.cylinders.all().to_list()).filter((id, cylinder) => {
+    register.lock_with(id) is none and not register.is_compromised(cylinder)
+  })
+}
+
+pub data Fit { spare: CylinderId, handouts: List<Handout> = [], keys_to_cut: Int = 0 }
+
+// Returns the spare that takes the fewest new keys, and then the fewest handouts.
+pub fn best_fit(survey: Survey, lock: LockId, spares: Map<CylinderId, Cylinder>) -> Fit? {
+  fits = spares.filter_map((id, spare) => try_fit(survey, lock, id, spare))
+  fits.min_by(fit => (fit.keys_to_cut, fit.handouts.size, fit.spare))
+}
+
+fn try_fit(survey: Survey, lock: LockId, id: CylinderId, spare: Cylinder) -> Fit? {
+  door = survey.doors[lock]
+  if spare.profile != door.cylinder.profile { return none }
+  if door.lock.kind is :private and not stays_private(survey, door.cylinder, spare) { return none }
+  if not survey.intruders(lock, spare).is_empty() { return none }
+
+  var fit = Fit { spare: id }, handed_out = Map<PatternId, Int>()
+  for holder in door.entitled {
+    if survey.can_open(holder, spare) { continue }
+    (must_cut, pattern) = try key_for(survey, holder, spare, handed_out)
+    if must_cut { fit.keys_to_cut += 1 }
+    handed_out.increment(pattern)
+    fit.handouts.push(Handout { holder, pattern })
+  }
+
+  fit
+}
+
+// A private lock mustn't start to take a pattern that belongs to another door, even if nobody
+// carries that one today, as with an empty flat's. Doors that have the same keys may go on sharing.
+fn stays_private(survey: Survey, present: Cylinder, spare: Cylinder) -> Bool {
+  spare.patterns.all(pattern => {
+    present.patterns.has(pattern) or survey.patterns[pattern].opens.all(other => {
+      present.patterns.has_all(survey.doors[other].cylinder.patterns)
+    })
+  })
+}
+
+// Chooses among the spare's patterns that open only locks that the holder is entitled to, so that
+// a tenant is never given the master key. It also returns whether a copy would have to be cut.
+fn key_for(
+  survey: Survey,
+  holder: HolderId,
+  spare: Cylinder,
+  handed_out: Map<PatternId, Int>,
+) -> (Bool, PatternId)? {
+  entitled = survey.people[holder].entitled
+  allowed = spare.patterns.filter_map(pattern => {
+    used = survey.patterns[pattern]
+    if not entitled.has_all(used.opens) { return none }
+    some((used.in_stock <= (handed_out.get(pattern) else 0), copy pattern))
+  })
+
+  allowed.min_by(((must_cut, _)) => must_cut)
+}
