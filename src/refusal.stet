@@ -15,6 +15,8 @@ pub table Refusal     | status: u16 | message: Literal {
   wrong_profile       | 409         | "The cylinder doesn't fit this lock."
   lost_key_opens_it   | 409         | "A lost key opens the cylinder."
   residents_lack_keys | 409         | "Some entitled residents have no key for the cylinder."
+  pattern_is_lost     | 409         | "A copy of this key has been lost since the plan was made."
+  lets_others_in      | 409         | "It would let someone through a door that they aren't entitled to."
 }
 
 // A refusal, along with the people that it's about.

@@ -1,0 +1,73 @@
+// Judges a plan's steps against the register as it is now. People move and keys go missing while a
+// plan is under way, and the caretaker may do some of its work through the other routes.
+import ./ids { LockId }
+import ./proposal { Handout, LockChange, Step }
+import ./refusal { Obstacle }
+import ./register { Cylinder, Register }
+import ./survey { Survey }
+
+pub type Readiness = ready | blocked(Obstacle) | not_needed
+
+// `targets` has the cylinder that each of the plan's locks will end up with, unless it's scrapped.
+pub type Progress { register: read Register, survey: Survey, targets: Map<LockId, Cylinder> }
+
+pub fn Progress.new(register: Register, steps: [Step]) -> Progress {
+  var progress = Progress { register, survey: Survey(register), targets: Map() }
+  for step in steps {
+    if step is :change_lock(change) and progress.target_of(change) is some(cylinder) {
+      progress.targets[change.lock] = cylinder
+    }
+  }
+
+  progress
+}
+
+fn Progress.is_changed(self, change: LockChange) -> Bool {
+  @survey.doors[change.lock].lock.cylinder != change.removes
+}
+
+// If the caretaker has recorded an ordered cylinder, it counts as it was delivered.
+fn Progress.target_of(self, change: LockChange) -> Cylinder? {
+  if @is_changed(change) { return @survey.doors[change.lock].cylinder }
+  @register.cylinders.get(change.installs) else change.order
+}
+
+pub fn Progress.readiness(self, step: Step) -> Readiness {
+  match step {
+    :hand_out(handout) => @of_handout(handout)
+    :change_lock(change) => @of_change(change)
+  }
+}
+
+fn Progress.of_handout(self, handout: Handout) -> Readiness {
+  Handout { holder, pattern } = handout
+  is_needed = @survey.people[holder].entitled.any(lock => {
+    @targets.get(lock) is some(cylinder)
+      and cylinder.patterns.has(pattern)
+      and not @survey.can_open(holder, cylinder)
+  })
+
+  if not is_needed { return :not_needed }
+  used = @survey.patterns[pattern]
+  if used.is_lost { return :blocked(Obstacle { reason: :pattern_is_lost }) }
+  if used.opens.any(lock => @survey.must_keep_out(holder, lock)) {
+    return :blocked(Obstacle { reason: :lets_others_in, holders: [holder] })
+  }
+
+  :ready
+}
+
+fn Progress.of_change(self, change: LockChange) -> Readiness {
+  if @is_changed(change) { return :not_needed }
+  cylinder = @targets.get(change.lock) else return :blocked(Obstacle { reason: :unknown_cylinder })
+  if @register.lock_with(change.installs) is not none {
+    return :blocked(Obstacle { reason: :not_a_spare })
+  }
+
+  if @register.obstacle(change.lock, @survey.doors[change.lock].lock, cylinder) is some(obstacle) {
+    return :blocked(obstacle)
+  }
+
+  holders = @survey.intruders(change.lock, cylinder)
+  if holders.is_empty() { :ready } else { :blocked(Obstacle { reason: :lets_others_in, holders }) }
+}
