@@ -258,3 +258,62 @@ test "replacing cylinders is compared with moving a spare in" {
     expect caretaker().get("/options?key_price=-1&cylinder_price=1500").status() == 400
   })
 }
+
+const new_plan = `{"strategy":"replace","key_price":200,"cylinder_price":1500}`
+
+// Ann loses her key. Steps 1 and 2 give her and Bo new ones, and 3 to 5 change their flat's lock,
+// the entrance's and the laundry's.
+fn with_plan(scene: fn()) {
+  with_building(() => {
+    post("/patterns/A1/copies/1/lose")
+    post("/plans", new_plan)
+    scene()
+  })
+}
+
+fn step(number: Int) -> Reply { caretaker().post("/plans/1/steps/{number}/done", "") }
+
+test "a plan is tracked until the lost key opens nothing" {
+  with_plan(() => {
+    expect refusal(caretaker().post("/plans", new_plan)) == "409 plan_in_progress"
+    expect step(1).json_at("key") == `{"pattern":"plan1-k1","number":1}`
+    expect refusal(step(1)) == "409 step_is_done"
+    expect refusal(step(0)) == "404 unknown_step" and refusal(step(6)) == "404 unknown_step"
+
+    // The flat needn't wait for Bo's key, but the entrance does.
+    expect step(3).text_at("by") == "karin"
+    expect refusal(step(4)) == "409 residents_lack_keys"
+    kill()
+    start([])
+    halfway = caretaker().get("/plans/1")
+    expect halfway.text_at("status") == "open"
+    expect halfway.json_at("exposed_locks") == `["entrance","laundry"]`
+    expect halfway.json_at("steps.3.obstacle")
+      == `{"reason":"residents_lack_keys","holders":["bo"]}`
+
+    for number in [2, 5, 4] { expect step(number).status() == 200 }
+
+    expect caretaker().get("/plans").text_at("items.0.status") == "finished"
+    expect caretaker().get("/losses").json_at("items.0.opens") == "[]"
+    expect refusal(install("c1", "flat1")) == "409 lost_key_opens_it"
+    expect refusal(caretaker().post("/plans", new_plan)) == "409 nothing_compromised"
+  })
+}
+
+test "a second loss blocks the plan, and a new one deals with both keys" {
+  with_plan(() => {
+    for number in 1..=3 { expect step(number).status() == 200 }
+
+    post("/patterns/A2/copies/1/lose")
+    expect refusal(step(4)) == "409 lost_key_opens_it"
+    expect post("/plans/1/cancel").text_at("steps.3.status") == "skipped"
+    expect refusal(step(4)) == "409 plan_has_ended"
+
+    second = post("/plans", new_plan)
+    expect second.int_at("lost_keys.size") == 2
+    for number in 1..=second.int_at("steps.size") { post("/plans/2/steps/{number}/done") }
+
+    expect caretaker().get("/plans/2").text_at("status") == "finished"
+    expect caretaker().get("/plans/1").text_at("status") == "canceled"
+  })
+}

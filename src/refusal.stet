@@ -8,6 +8,8 @@ pub table Refusal     | status: u16 | message: Literal {
   unknown_lock        | 404         | "There's no such lock."
   unknown_holder      | 404         | "There's no such holder."
   unknown_copy        | 404         | "No copy with that number has been cut."
+  unknown_plan        | 404         | "There's no such plan."
+  unknown_step        | 404         | "The plan has no such step."
   id_taken            | 409         | "That id is already in use."
   wrong_status        | 409         | "That can't be done to the copy in its present status."
   not_their_key       | 409         | "A returned key isn't one that this holder has."
@@ -17,6 +19,11 @@ pub table Refusal     | status: u16 | message: Literal {
   residents_lack_keys | 409         | "Some entitled residents have no key for the cylinder."
   pattern_is_lost     | 409         | "A copy of this key has been lost since the plan was made."
   lets_others_in      | 409         | "It would let someone through a door that they aren't entitled to."
+  nothing_compromised | 409         | "No lost key opens a lock."
+  plan_in_progress    | 409         | "Finish or cancel the open plan first."
+  plan_has_ended      | 409         | "The plan is finished or canceled."
+  step_is_done        | 409         | "The step has already been taken."
+  step_not_needed     | 409         | "The step is no longer needed."
 }
 
 // A refusal, along with the people that it's about.

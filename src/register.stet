@@ -90,6 +90,14 @@ pub fn Register.record(edit self, id: CopyId, event: Event) -> ignorable Status 
   status
 }
 
+// Issues the first copy that's in stock, or else a new one.
+pub fn Register.hand_out(edit self, holder: HolderId, pattern: PatternId) -> CopyId {
+  stocked = @copies.all().under(pattern).keys().first_where(key => @copies.get(key) == :in_stock)
+  id = CopyId { pattern, number: stocked?.1 else @cut(pattern, 1) }
+  @record(id, :issue(holder))
+  id
+}
+
 pub fn Register.counts(self, pattern: PatternId) -> Counts {
   claim result.cut == @copies.count_under(pattern)
   claim result.cut == result.in_stock + result.issued + result.lost + result.destroyed
@@ -195,6 +203,19 @@ pub fn Register.locks_opened_by(self, pattern: PatternId) -> List<LockId> {
 fn Register.opens(self, pattern: PatternId, id: LockId) -> Bool {
   @locks.get(id) is some(lock)
     and @cylinders.read(lock.cylinder, cylinder => cylinder.patterns.has(pattern)) == true
+}
+
+pub fn Register.lost_keys(self) -> List<CopyId> {
+  @copies.all_by(it => it.lost).keys().map(((pattern, number)) => CopyId { pattern, number })
+}
+
+// Returns the locks that a copy opens, as long as it's lost.
+pub fn Register.exposed_by(self, id: CopyId) -> List<LockId> {
+  if @copies.get((id.pattern, id.number)) is some(:lost(_)) {
+    @locks_opened_by(id.pattern)
+  } else {
+    []
+  }
 }
 
 pub fn Register.has_key_for(self, holder: HolderId, cylinder: Cylinder) -> Bool {

@@ -5,14 +5,20 @@ import server/http { Request, Response, SignedIn }
 import server/saved_state { Tx }
 import server/store
 import ./ids { LockId }
+import ./plan_book { PlanBook }
 import ./refusal { Obstacle, Refusal }
 import ./register { Cylinder, LockKind, Register }
 
-pub type State { pub register: Register = Register() }
+pub type State { pub register: Register = Register(), pub book: PlanBook = PlanBook() }
 
 pub State is store.Tables
 
 pub State is saved_state.Stored {
+  // Any change may be the one that finishes a plan, such as a key that's issued by hand.
+  fn add_to_change(_before: State, edit after: State, edit tx: Tx) {
+    after.book.track(after.register, tx.now)
+  }
+
   fn rules(before: State, after: State, edit tx: Tx) {
     was = before.register
     now = after.register
@@ -42,6 +48,13 @@ pub State is saved_state.Stored {
 
     kept_access = tx.keeps_rule("a shared lock waits for its residents' keys", residents_get_in)
     proved require kept_access
+
+    ends_safely = after.book.plans.all_changes(before.book.plans, (_, _, new_plan) => {
+      new_plan is some(plan) and (plan.status is not :finished or plan.has_shut_out(now))
+    })
+
+    kept_end = tx.keeps_rule("a plan only finishes once its lost keys open nothing", ends_safely)
+    proved require kept_end
   }
 }
 

@@ -1,12 +1,26 @@
-// The routes that compare ways of shutting the lost keys out.
+// The routes that compare ways of shutting the lost keys out, and follow the chosen one through.
+import error
 import json { Json }
-import server/http { Request }
+import server/http { Request, Response }
 import server/verbs { Verbs }
+import ../copies { CopyId }
+import ../ids { LockId }
+import ../plan_book { PlanStatus, Receipt }
 import ../planner { Strategy, propose }
-import ../proposal { Estimate, NewPattern, Prices, Step }
-import ../state { Caretaker, database }
+import ../progress { Progress }
+import ../proposal { Estimate, Kronor, NewPattern, Prices, Step }
+import ../refusal { Obstacle }
+import ../state { Caretaker, State, database, write }
+import ./pages { Page, Wanted }
 
-pub fn add_routes(edit router: http.Router<Text>) { router.read("GET /options", compare) }
+pub fn add_routes(edit router: http.Router<Text>) {
+  router.read("GET /options", compare)
+  router.read("GET /plans", list)
+  router.read("GET /plans/:id", show)
+  router.write("POST /plans", adopt)
+  router.write("POST /plans/:id/steps/:number/done", take_step)
+  router.write("POST /plans/:id/cancel", cancel)
+}
 
 data Option {
   strategy: Strategy,
@@ -20,12 +34,103 @@ data Comparison is Json { cheapest: Strategy, options: List<Option> }
 fn compare(_: Caretaker, request: Request, prices: Prices) -> Comparison {
   database.read(request, state => {
     options = Strategy.all.map(strategy => {
-      proposal = propose(state.register, strategy, prices, 1)
+      proposal = propose(state.register, strategy, prices, state.book.next_id())
       estimate = proposal.estimate(state.register, prices)
       Option { strategy, estimate, new_patterns: proposal.new_patterns, steps: proposal.steps }
     })
 
     cheapest = options.min_by(option => option.estimate.cost) else panic("there are strategies")
     Comparison { cheapest: cheapest.strategy, options }
+  })
+}
+
+data StepView {
+  number: Int,
+  step: Step,
+  status: Literal,
+  obstacle: Obstacle? = none,
+  receipt: Receipt? = none,
+}
+
+data PlanView is Json {
+  id: Int,
+  status: PlanStatus,
+  strategy: Strategy,
+  started: Moment,
+  ended: Moment?,
+  lost_keys: List<CopyId>,
+  exposed_locks: Set<LockId>,
+  estimate: Estimate,
+  new_patterns: List<NewPattern>,
+  steps: List<StepView>,
+}
+
+fn view(state: State, id: Int) -> PlanView {
+  plan = error.found(state.book.plans.get(id))
+  progress = Progress(state.register, plan.proposal.steps)
+  steps = List.filled_by(plan.proposal.steps.size, index => {
+    number = index + 1
+    step = plan.proposal.steps[index]
+    if state.book.receipts.get((id, number)) is some(receipt) {
+      return StepView { number, step, status: "done", receipt }
+    }
+
+    if plan.status is not :open { return StepView { number, step, status: "skipped" } }
+    match progress.readiness(step) {
+      :ready => StepView { number, step, status: "ready" }
+      :blocked(obstacle) => StepView { number, step, status: "blocked", obstacle }
+      :not_needed => StepView { number, step, status: "not_needed" }
+    }
+  })
+
+  PlanView {
+    id,
+    status: plan.status,
+    strategy: plan.strategy,
+    started: plan.started,
+    ended: plan.ended,
+    lost_keys: plan.lost_keys,
+    exposed_locks: plan.exposed_locks(state.register),
+    estimate: plan.estimate,
+    new_patterns: plan.proposal.new_patterns,
+    steps,
+  }
+}
+
+data Summary is Json { id: Int, status: PlanStatus, started: Moment, ended: Moment? }
+
+fn list(_: Caretaker, request: Request, wanted: Wanted) -> Page<Summary> {
+  database.read(request, state => {
+    newest_first = state.book.plans.all().reversed()
+    Page(newest_first.page(wanted.from, wanted.limit, (id, plan) => {
+      Summary { id, status: plan.status, started: plan.started, ended: plan.ended }
+    }))
+  })
+}
+
+fn show(_: Caretaker, request: Request, id: Int) -> PlanView {
+  database.read(request, state => view(state, id))
+}
+
+data NewPlan is Json { strategy: Strategy, key_price: Kronor, cylinder_price: Kronor }
+
+fn adopt(caller: Caretaker, request: Request, new: NewPlan) -> Response {
+  prices = Prices { key_price: new.key_price, cylinder_price: new.cylinder_price }
+  write(request, caller, (state, tx) => {
+    id = state.book.adopt(edit state.register, new.strategy, prices, tx.now)
+    http.json_of(201, view(state, id))
+  })
+}
+
+fn take_step(caller: Caretaker, request: Request, id: Int, number: Int) -> Response {
+  write(request, caller, (state, tx) => {
+    http.json_of(200, state.book.take_step(edit state.register, id, number, tx.user_id, tx.now))
+  })
+}
+
+fn cancel(caller: Caretaker, request: Request, id: Int) -> Response {
+  write(request, caller, (state, tx) => {
+    state.book.cancel(id, tx.now)
+    http.json_of(200, view(state, id))
   })
 }

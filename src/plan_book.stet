@@ -1,0 +1,138 @@
+// The plans that the caretaker has adopted, and the steps that have been taken.
+import json { Json }
+import server/store
+import ./copies { CopyId }
+import ./ids { LockId }
+import ./planner { Strategy, propose }
+import ./progress { Progress }
+import ./proposal { Estimate, Prices, Proposal, Step }
+import ./refusal { Refusal }
+import ./register { Register }
+
+pub type PlanStatus = open | finished | canceled
+
+// `lost_keys` are those that opened something when the plan was made.
+pub data Plan {
+  strategy: Strategy,
+  lost_keys: List<CopyId>,
+  proposal: Proposal,
+  estimate: Estimate,
+  started: Moment,
+  status: PlanStatus = :open,
+  ended: Moment? = none,
+}
+
+// When a step was taken and by which caretaker. For a handout, `key` is the copy that was given.
+pub data Receipt is Json { at: Moment, by: Text, key: CopyId? }
+
+// Plans are numbered from 1, and so are each plan's steps. Only the latest plan can be open.
+pub type PlanBook {
+  pub readonly plans: store.Table<Int, Plan> = store.Table(),
+  pub readonly receipts: store.Table<(Int, Int), Receipt> = store.Table(),  // by plan and step
+}
+
+pub PlanBook is store.Tables
+
+pub fn PlanBook.new() -> PlanBook { PlanBook {} }
+
+pub fn PlanBook.next_id(self) -> Int { @plans.size() + 1 }
+
+// A plan deals with every lost key at once, since two plans would fight over the shared locks.
+pub fn PlanBook.adopt(
+  edit self,
+  edit register: Register,
+  strategy: Strategy,
+  prices: Prices,
+  now: Moment,
+) -> ignorable Int {
+  id = @next_id()
+  if @plans.get(id - 1)?.status == :open { fail Refusal.plan_in_progress }
+  lost_keys = register.lost_keys().filter(key => not register.exposed_by(key).is_empty())
+  if lost_keys.is_empty() { fail Refusal.nothing_compromised }
+
+  proposal = propose(register, strategy, prices, id)
+  estimate = proposal.estimate(register, prices)
+  for pattern in proposal.new_patterns { register.add_pattern(pattern.id, "Made for plan {id}") }
+
+  @plans.insert(id, Plan { strategy, lost_keys, proposal, estimate, started: now })
+  id
+}
+
+fn PlanBook.open_plan(self, id: Int) -> Plan {
+  plan = @plans.get(id) else fail Refusal.unknown_plan
+  if plan.status is not :open { fail Refusal.plan_has_ended }
+  plan
+}
+
+pub fn PlanBook.cancel(edit self, id: Int, now: Moment) {
+  @plans.put(id, Plan { ..@open_plan(id), status: :canceled, ended: now })
+}
+
+// Steps may be taken in any order, as long as each is ready.
+pub fn PlanBook.take_step(
+  edit self,
+  edit register: Register,
+  id: Int,
+  number: Int,
+  by: Str,
+  now: Moment,
+) -> ignorable Receipt {
+  steps = @open_plan(id).proposal.steps
+  if not 1 <= number <= steps.size { fail Refusal.unknown_step }
+  if @receipts.has((id, number)) { fail Refusal.step_is_done }
+  step = steps[number - 1]
+  match Progress(register, steps).readiness(step) {
+    :ready => {}
+    :blocked(obstacle) => fail obstacle
+    :not_needed => fail Refusal.step_not_needed
+  }
+
+  receipt = Receipt { at: now, by, key: carry_out(edit register, step) }
+  @receipts.insert((id, number), receipt)
+  receipt
+}
+
+// Returns the copy that was handed out, if any.
+fn carry_out(edit register: Register, step: Step) -> CopyId? {
+  match step {
+    :hand_out(handout) => register.hand_out(handout.holder, handout.pattern)
+    :change_lock(change) => {
+      // An ordered cylinder isn't recorded before now, or a canceled plan would leave a spare that
+      // was never bought.
+      if change.order is some(cylinder) and not register.cylinders.has(change.installs) {
+        register.add_spare(change.installs, cylinder)
+      }
+
+      register.install(change.lock, change.installs)
+      none
+    }
+  }
+}
+
+// Finishes the open plan once its lost keys open nothing, and nobody is still owed a key.
+pub fn PlanBook.track(edit self, register: Register, now: Moment) {
+  id = @plans.size()
+  plan = @plans.get(id) else return
+  if plan.status is not :open or not plan.has_shut_out(register) { return }
+  if @has_work_left(register, id, plan.proposal.steps) { return }
+  @plans.put(id, Plan { ..plan, status: :finished, ended: now })
+}
+
+fn PlanBook.has_work_left(self, register: Register, id: Int, steps: [Step]) -> Bool {
+  progress = Progress(register, steps)
+  for index, step in steps {
+    if not @receipts.has((id, index + 1)) and progress.readiness(step) is not :not_needed {
+      return true
+    }
+  }
+
+  false
+}
+
+pub fn Plan.has_shut_out(self, register: Register) -> Bool {
+  @lost_keys.all(key => register.exposed_by(key).is_empty())
+}
+
+pub fn Plan.exposed_locks(self, register: Register) -> Set<LockId> {
+  Set.of(@lost_keys.flat_map(key => register.exposed_by(key)))
+}
