@@ -97,6 +97,9 @@ test "only a caretaker gets in" {
   with_server(() => {
     for client in [anonymous(), anonymous().with_header("authorization", "Bearer a-wrong-guess")] {
       expect client.post("/patterns", `{"id":"A1"}`).status() == 401
+      for path in "patterns cylinders locks holders losses options plans".words() {
+        expect client.get("/{path}").status() == 401
+      }
     }
   })
 }
@@ -315,5 +318,69 @@ test "a second loss blocks the plan, and a new one deals with both keys" {
 
     expect caretaker().get("/plans/2").text_at("status") == "finished"
     expect caretaker().get("/plans/1").text_at("status") == "canceled"
+  })
+}
+
+test "a canceled plan doesn't hide that someone is left without a key" {
+  with_plan(() => {
+    for number in [1, 3] { expect step(number).status() == 200 }
+
+    post("/plans/1/cancel")
+    expect caretaker().get("/holders/ann").json_at("lacks_key_for") == `["laundry","entrance"]`
+    expect caretaker().get("/holders/bo").json_at("lacks_key_for") == `["flat1"]`
+  })
+}
+
+test "a shared lock also waits for someone who moved in after the plan was made" {
+  with_plan(() => {
+    for number in 1..=3 { expect step(number).status() == 200 }
+
+    post("/holders", holder("dan", "resident", ["flat1", "entrance"]))
+    expect step(4).json_at("holders") == `["dan"]`
+
+    post("/patterns/plan1-k1/copies", `{"count":1}`)
+    issue("plan1-k1/copies/3", "dan")
+    expect step(4).status() == 200
+  })
+}
+
+test "a plan stays open until a contractor has their key, even one that's issued by hand" {
+  with_building(() => {
+    post("/patterns/SV/copies/1/lose")
+    post("/plans", new_plan)
+    for number in [2, 3] { expect step(number).status() == 200 }
+
+    expect caretaker().get("/plans/1").text_at("status") == "open"
+    post("/patterns/plan1-k1/copies", `{"count":1}`)
+    issue("plan1-k1/copies/1", "plumber")
+    expect caretaker().get("/plans/1").text_at("status") == "finished"
+  })
+}
+
+test "a plan stays open while its key opens a lock that was recorded too late for it" {
+  with_plan(() => {
+    post("/locks", lock("attic", "shared", cylinder("c5", ["A1"])))
+    for number in 1..=5 { expect step(number).status() == 200 }
+
+    plan = caretaker().get("/plans/1")
+    expect plan.text_at("status") == "open" and plan.json_at("exposed_locks") == `["attic"]`
+  })
+}
+
+test "when two caretakers take the same step at once, one key is handed out" {
+  with_plan(() => {
+    statuses = simulate(only: [], () => tasks.map_index(2, _ => step(1).status()))
+    expect statuses.sorted() == [200, 409]
+    expect counts("plan1-k1") == `{"cut":1,"in_stock":0,"issued":1,"lost":0,"destroyed":0}`
+  })
+}
+
+test "whatever fails, a retried handout cuts one key and is recorded" {
+  with_plan(() => {
+    client = caretaker().with_header("idempotency-key", "first-step")
+    _ = simulate(() => client.post("/plans/1/steps/1/done", ""))
+    expect client.post("/plans/1/steps/1/done", "").status() == 200
+    expect counts("plan1-k1") == `{"cut":1,"in_stock":0,"issued":1,"lost":0,"destroyed":0}`
+    expect caretaker().get("/plans/1").text_at("steps.0.status") == "done"
   })
 }

@@ -1,7 +1,9 @@
 // Plans for generated buildings, judged by reading the tables row by row.
-import ./buildings { give, key }
+import server/saved_state
+import ./buildings { after_anns_loss, give, key }
 import ./ids { CylinderId, HolderId, PatternId }
 import ./register { Cylinder, Holder, LockKind, Role }
+import ./state { State }
 
 // There are few of everything, so that locks, spares and people often share a pattern.
 type Few = Int where 0 <= it < 4
@@ -189,4 +191,16 @@ test "no step does harm, in any order and whatever happens meanwhile" (
   // However tangled things are by now, a fresh plan gets out of it.
   book.cancel_any()
   expect_plan_to_work(edit book, edit register, strategy, prices)
+}
+
+test "the stored data's rules refuse a plan that's marked finished too soon" {
+  var before = State { register: after_anns_loss() }
+  prices = Prices { key_price: 200, cylinder_price: 1500 }
+  id = before.book.adopt(edit before.register, :replace, prices, Moment.epoch())
+
+  status = each(PlanStatus.canceled, PlanStatus.finished)
+  var after = copy before, tx = saved_state.fake_tx("karin", Moment.epoch())
+  after.book.plans.put(id, Plan { ..before.book.open_plan(id), status })
+  saved_state.run_rules(before, after, edit tx)
+  expect (tx.broken_rule is none) == (status is :canceled)
 }

@@ -23,11 +23,17 @@ data HolderView is Json {
   role: Role,
   locks: Set<LockId>,
   keys: List<CopyId>,
+  lacks_key_for: Set<LockId>,
 }
 
 fn view(register: Register, id: HolderId) -> HolderView {
   Holder { name, role, locks } = error.found(register.holders.get(id))
-  HolderView { id, name, role, locks, keys: register.keys_of(id) }
+  lacks_key_for = locks.filter(lock_id => {
+    lock = register.locks.get(lock_id) else panic("a lock is never removed")
+    not register.has_key_for(id, register.cylinder_in(lock))
+  })
+
+  HolderView { id, name, role, locks, keys: register.keys_of(id), lacks_key_for }
 }
 
 fn list(_: Caretaker, request: Request, wanted: Wanted) -> Page<HolderView> {
