@@ -10,21 +10,21 @@ import ./survey { Survey }
 // Any other lock gets a new cylinder.
 pub type Strategy = replace | spares | mixed
 
-fn Strategy.accepts(self, fit: Fit, prices: Prices) -> Bool {
-  match self {
-    :replace => false
-    :spares => true
-    :mixed => fit.keys_to_cut * prices.key_price < prices.cylinder_price
-  }
+fn saves_money(fit: Fit, prices: Prices) -> Bool {
+  fit.keys_to_cut * prices.key_price < prices.cylinder_price
 }
 
 // `number` is the one that the plan would get, and goes in the ids of what's new.
 pub fn propose(register: Register, strategy: Strategy, prices: Prices, number: Int) -> Proposal {
   today = Survey(register)
   compromised = today.compromised_locks()
-  var draft = Draft { survey: today, unused: safe_spares(register) }, to_order = List<LockId>()
-  for lock in compromised {
-    if best_fit(draft.survey, lock, draft.unused) is some(fit) and strategy.accepts(fit, prices) {
+  unused = if strategy is :replace { Map<CylinderId, Cylinder>() } else { safe_spares(register) }
+  var draft = Draft { survey: today, unused }, to_order = List<LockId>()
+  shared_count = compromised.count(lock => today.doors[lock].lock.kind is :shared)
+  for at, lock in compromised {
+    shared_left = min(shared_count, compromised.size - at)  // The shared locks come last.
+    best = best_fit(draft.survey, lock, draft.unused, shared_left)
+    if best is some(fit) and (strategy is :spares or saves_money(fit, prices)) {
       draft.use_spare(lock, fit)
     } else {
       to_order.push(lock)

@@ -120,3 +120,17 @@ test "a mixed plan leaves a spare out where everyone's new keys would cost more 
   expect outline(proposal.steps)
     == "ann:S bo:S flat1:s1 ann:plan1-k1 bo:plan1-k1 entrance:plan1-c1 laundry:plan1-c2"
 }
+
+test "a set that's keyed alike is kept for the shared locks, so that everyone needs just one key" {
+  var register = after_anns_loss()
+  register.add_pattern("R", "")
+  register.cut("R", each(0, 2))
+  register.cut("S", 1)
+  register.cut("T", 1)
+  register.add_spare("r1", oval("R"))
+  register.add_spare("r2", oval("R"))
+  register.add_spare("s1", oval("S"))
+  register.add_spare("t1", oval("T"))
+  expect planned(register, :spares)
+    == "ann:S bo:S flat1:s1 ann:R bo:R cia:R plumber:R entrance:r1 laundry:r2"
+}

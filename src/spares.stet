@@ -12,11 +12,30 @@ pub fn safe_spares(register: Register) -> Map<CylinderId, Cylinder> {
 
 pub data Fit { spare: CylinderId, handouts: List<Handout> = [], keys_to_cut: Int = 0 }
 
-// Returns the spare that takes the fewest new keys, and then the fewest handouts.
-pub fn best_fit(survey: Survey, lock: LockId, spares: Map<CylinderId, Cylinder>) -> Fit? {
+// Returns the spare that takes the fewest new keys, and then the fewest handouts. One round of keys
+// covers a whole set of spares that are keyed alike, so such a set is kept for the shared locks, of
+// which `shared_left` still need a cylinder.
+pub fn best_fit(
+  survey: Survey,
+  lock: LockId,
+  spares: Map<CylinderId, Cylinder>,
+  shared_left: Int,
+) -> Fit? {
+  var set_sizes = Map<List<PatternId>, Int>()
+  for _, spare in spares { set_sizes.increment(keying(spare)) }
+
   fits = spares.filter_map((id, spare) => try_fit(survey, lock, id, spare))
-  fits.min_by(fit => (fit.keys_to_cut, fit.handouts.size, fit.spare))
+  fits.min_by(fit => {
+    reach = max(1, min(set_sizes[keying(spares[fit.spare])], shared_left))
+    match survey.doors[lock].lock.kind {
+      :private => (reach, fit.keys_to_cut, fit.handouts.size, fit.spare)
+      :shared =>
+        (fit.keys_to_cut.ceil_div(reach), fit.handouts.size.ceil_div(reach), -reach, fit.spare)
+    }
+  })
 }
+
+fn keying(spare: Cylinder) -> List<PatternId> { spare.patterns.keys().sorted() }
 
 fn try_fit(survey: Survey, lock: LockId, id: CylinderId, spare: Cylinder) -> Fit? {
   door = survey.doors[lock]
