@@ -1,0 +1,111 @@
+#!/usr/bin/env python3
+"""Runs the built server on a large building, through its worst losses and a kill."""
+import http.client
+import json
+import os
+import subprocess
+import time
+
+FLATS = int(os.environ.get("FLATS", "200"))
+TOKEN = "a-token-for-this-script"
+PRICES = {"key_price": 200, "cylinder_price": 1500}
+SHARED = [f"shared{n}" for n in range(10)]
+slowest = {}
+
+
+def call(method, path, body=None):
+    connection = http.client.HTTPConnection("127.0.0.1", int(os.environ["PORT"]), timeout=60)
+    headers = {"authorization": f"Bearer {TOKEN}", "content-type": "application/json"}
+    started = time.monotonic()
+    connection.request(method, path, body and json.dumps(body), headers)
+    response = connection.getresponse()
+    text = response.read()
+    connection.close()
+    route = method + " " + "/".join(path.split("?")[0].split("/")[1::2])
+    slowest[route] = max(slowest.get(route, 0), time.monotonic() - started)
+    assert response.status < 300, (method, path, response.status, text)
+    return json.loads(text)
+
+
+def wait_for_server():
+    for _ in range(300):
+        try:
+            return call("GET", "/plans")
+        except ConnectionError:
+            time.sleep(0.1)
+    raise AssertionError("the server didn't start")
+
+
+def cylinder(name, patterns):
+    return {"id": name, "profile": "oval", "patterns": patterns}
+
+
+def add_holder(name, role, locks, pattern):
+    call("POST", "/holders", {"id": name, "name": name, "role": role, "locks": locks})
+    number = call("POST", f"/patterns/{pattern}/copies", {"count": 1})["items"][0]["number"]
+    call("POST", f"/patterns/{pattern}/copies/{number}/issue", {"holder": name})
+
+
+def add_building():
+    flats = [f"flat{n}" for n in range(FLATS)]
+    for pattern in flats + ["master", "reserve"]:
+        call("POST", "/patterns", {"id": pattern})
+    for lock in SHARED:
+        fitted = cylinder(lock, flats + ["master"])
+        call("POST", "/locks", {"id": lock, "kind": "shared", "cylinder": fitted})
+        call("POST", "/cylinders", cylinder(f"reserve-{lock}", ["reserve"]))
+    for flat in flats:
+        fitted = cylinder(flat, [flat, "master"])
+        call("POST", "/locks", {"id": flat, "kind": "private", "cylinder": fitted})
+        for person in "ab":
+            add_holder(flat + person, "resident", [flat] + SHARED, flat)
+    for n in range(FLATS // 10):
+        call("POST", "/patterns", {"id": f"extra{n}"})
+        call("POST", "/cylinders", cylinder(f"extra{n}", [f"extra{n}"]))
+    add_holder("janitor", "contractor", flats + SHARED, "master")
+    call("POST", "/patterns/master/copies", {"count": 1000})
+
+
+def lose_and_recover(pattern, strategy):
+    """Returns how many keys were handed out, and how many locks were changed."""
+    call("POST", f"/patterns/{pattern}/copies/1/lose")
+    call("GET", "/options?key_price={key_price}&cylinder_price={cylinder_price}".format(**PRICES))
+    plan = call("POST", "/plans", {"strategy": strategy, **PRICES})
+    for step in plan["steps"]:
+        call("POST", f"/plans/{plan['id']}/steps/{step['number']}/done")
+    assert call("GET", f"/plans/{plan['id']}")["status"] == "finished"
+    actions = [step["step"]["action"] for step in plan["steps"]]
+    return actions.count("hand_out"), actions.count("change_lock")
+
+
+def start():
+    settings = {**os.environ, "TOKENS": f"karin:{TOKEN}", "DATA": "data"}
+    with open("server.log", "a") as log:
+        return subprocess.Popen([os.environ["PROGRAM"]], env=settings, stdout=log, stderr=log)
+
+
+server = start()
+try:
+    wait_for_server()
+    add_building()
+    # Everyone gets a reserve key, and the household and the janitor get one for the flat too.
+    assert lose_and_recover("flat0", "spares") == (2 * FLATS + 1 + 3, 1 + len(SHARED))
+    assert lose_and_recover("master", "replace") == (1, FLATS - 1)
+    assert lose_and_recover("reserve", "replace") == (2 * FLATS + 1, len(SHARED))
+
+    server.kill()
+    server.wait()
+    server = start()
+    assert [plan["status"] for plan in wait_for_server()["items"]] == ["finished"] * 3
+    assert [loss["opens"] for loss in call("GET", "/losses")["items"]] == [[]] * 3
+    assert not any(lock["is_compromised"] for lock in call("GET", "/locks?limit=500")["items"])
+    assert not any(who["lacks_key_for"] for who in call("GET", "/holders?limit=500")["items"])
+    assert any(spare["is_compromised"] for spare in call("GET", "/cylinders?limit=500")["items"])
+    for pattern in call("GET", "/patterns?limit=500")["items"]:
+        counts = pattern["counts"]
+        assert counts.pop("cut") == sum(counts.values())
+finally:
+    server.kill()
+    server.wait()
+    for route, seconds in slowest.items():
+        print(f"{route}: at most {seconds * 1000:.0f} ms")
