@@ -211,6 +211,14 @@ pub fn Register.lost_keys(self) -> List<CopyId> {
 
 // Returns the locks that a copy opens, as long as it's lost.
 pub fn Register.exposed_by(self, id: CopyId) -> List<LockId> {
+  claim every lock_id: LockId {
+    result.has(lock_id)
+      == (@copies.row((id.pattern, id.number)) is some(:lost(_))
+        and @locks.row(lock_id) is some(lock)
+        and @cylinders.row(lock.cylinder) is some(cylinder)
+        and cylinder.patterns.has(id.pattern))
+  }
+
   if @copies.get((id.pattern, id.number)) is some(:lost(_)) {
     @locks_opened_by(id.pattern)
   } else {
@@ -251,6 +259,17 @@ pub fn Register.obstacle(self, id: LockId, lock: Lock, cylinder: Cylinder) -> Ob
 
 // Moves a spare into a lock. The cylinder that comes out becomes a spare.
 pub fn Register.install(edit self, id: LockId, spare: CylinderId) {
+  claim if succeeds { @locks.row(id)?.cylinder == spare }
+
+  // Whoever has a lost key can't get through the door afterward.
+  claim if succeeds {
+    every key: (PatternId, Int) {
+      if @copies.row(key) is some(:lost(_)) {
+        @cylinders.row(spare) is some(fitted) and not fitted.patterns.has(key.0)
+      }
+    }
+  }
+
   lock = @locks.get(id) else fail Refusal.unknown_lock
   cylinder = @cylinders.get(spare) else fail Refusal.unknown_cylinder
   if @lock_with(spare) is not none { fail Refusal.not_a_spare }
