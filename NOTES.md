@@ -15,3 +15,28 @@
 4. Every lock that a lost key opens is reported.
 5. A plan never lets anyone through a door that they aren't entitled to and couldn't open before.
 6. A plan isn't finished while one of its lost keys opens something.
+
+## Other rules
+- A lost copy can't be written off as destroyed. It has to be found first.
+- The caretaker may issue any copy in stock to anyone, and install a spare that others can open.
+  Only a plan's steps are held to rule 5.
+- A private lock may be changed before its residents have keys, though a plan lists the keys first.
+- The cylinder that comes out of a lock becomes a spare. Cylinders aren't repinned: scrap the spare
+  and add it again.
+- A lock can be added even if a lost key opens it, since that records what's already in the door.
+- One plan is open at a time, for all the lost keys that opened something when it was adopted. If a
+  later loss blocks it, or the key is found and the work isn't wanted, cancel it.
+- A plan is worked out afresh when it's adopted, so it may differ from an earlier comparison.
+- Private locks come first in a plan, but any step that's ready may be taken.
+- A new cylinder takes the old one's patterns, apart from the lost ones. Each person who is left
+  without a key gets one of a new pattern, which opens just the locks that they'd miss. Someone who
+  had a key but no entitlement gets none.
+- A plan passes over a spare that would let another door's pattern into a private lock, even if
+  nobody holds that pattern today.
+- Spares are chosen one lock at a time, so the cheapest option may not be the cheapest possible.
+- An estimate leaves out fitting, which is the same in every option. Spares and stock cost nothing.
+- An ordered cylinder enters the register when it's installed. If its plan is canceled after
+  delivery, add it as a spare, and the next plan can use it.
+- Someone who moves in during a plan has no step in it. Shared locks wait for them all the same, so
+  cut and issue their key by hand.
+- A plan finishes by itself, once its lost keys open nothing and none of its steps is still needed.

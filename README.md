@@ -1,3 +1,88 @@
 # Lost Keys and Cylinders
 
-An HTTP service that keeps the register of an apartment building's keys and locks. See SPEC.md.
+An HTTP service that keeps the register of one apartment building's keys, locks and spare cylinders.
+When a key is lost, it says which locks that key opens, compares new cylinders with spares, puts the
+handouts and lock changes in order, and tracks them until the key opens nothing.
+
+## Running it
+
+    stet build
+    TOKENS=karin:[REDACTED] tmp/main
+
+`TOKENS` has a `name:token` pair for each caretaker, with commas between them. Every route but
+`/healthz` needs one of those tokens. The data goes in the folder `DATA` (`data`), and the server
+listens on `HOST` (127.0.0.1) and `PORT` (8080). `HOSTS` lists the names that it answers to.
+
+## A lost key, from start to end
+
+    api() { curl -s -w '\n' -H 'authorization: Bearer [REDACTED]' "127.0.0.1:8080$1" ${2:+--json "$2"}; }
+
+    # Ann's key opens her flat and the entrance. There's one spare cylinder.
+    api /patterns '{"id":"A1"}'
+    api /patterns '{"id":"S1","description":"For the spare"}'
+    api /locks '{"id":"flat1","kind":"private","cylinder":{"id":"c1","profile":"oval","patterns":["A1"]}}'
+    api /locks '{"id":"entrance","kind":"shared","cylinder":{"id":"c2","profile":"oval","patterns":["A1"]}}'
+    api /cylinders '{"id":"spare1","profile":"oval","patterns":["S1"]}'
+    api /holders '{"id":"ann","name":"Ann Åberg","role":"resident","locks":["flat1","entrance"]}'
+    api /patterns/A1/copies '{"count":2}'
+    api /patterns/A1/copies/1/issue '{"holder":"ann"}'
+
+    # She loses it. Compare the options at the locksmith's prices, and adopt one.
+    api /patterns/A1/copies/1/lose '{}'
+    api /losses
+    api '/options?key_price=200&cylinder_price=1500'
+    api /plans '{"strategy":"spares","key_price":200,"cylinder_price":1500}'
+
+    # The entrance is step 4, and is refused until she has its key.
+    api /plans/1/steps/4/done '{}'
+    for step in 1 2 3 4; do api /plans/1/steps/$step/done '{}'; done
+    api /plans/1
+
+## Routes
+
+| Route | What it does |
+|-|-|
+| `POST /patterns`, `GET /patterns[/:id]` | Key patterns, with their counts and the locks that they open |
+| `POST`, `GET /patterns/:id/copies` | Cuts `count` copies (up to 1,000) into stock, or lists the copies |
+| `POST /patterns/:id/copies/:number/issue` | Gives a copy from stock to a `holder` |
+| `POST …/return`, `…/lose`, `…/find`, `…/destroy` | Records what else happened to that copy |
+| `POST /locks`, `GET /locks[/:id]` | Locks, `private` or `shared`. Each is added with the cylinder that's in it |
+| `POST /cylinders`, `GET /cylinders[/:id]`, `DELETE /cylinders/:id` | Adds a spare, shows cylinders, or scraps a spare |
+| `POST /locks/:id/install` | Puts in a spare `cylinder` of the same `profile`, without a plan |
+| `POST /holders`, `GET /holders[/:id]`, `PUT /holders/:id` | Each `resident` or `contractor`, the `locks` that they're entitled to, and the keys that they have and lack |
+| `POST /holders/:id/move-out` | Ends their entitlements. Keys in `returned`, such as `[{"pattern":"A1","number":1}]`, go into stock, and the rest are lost |
+| `GET /losses` | Each lost key, and the locks that it still opens |
+| `GET /options` | The keys, steps and cost of each strategy, and the cheapest. Prices are whole kronor |
+| `POST /plans`, `GET /plans[/:id]` | Adopts a strategy, or shows a plan's steps and the locks that are still exposed |
+| `POST /plans/:id/steps/:number/done` | Records a handout, cutting the key if none is in stock, or a lock change |
+| `POST /plans/:id/cancel` | Gives a plan up. What has been done stays done |
+
+The strategy `replace` buys a cylinder for every compromised lock. `spares` uses a spare wherever one
+suits, and `mixed` only where the spare's keys cost less than a cylinder. Both buy the rest.
+
+A step is `ready`, `blocked` (its `obstacle` says why, and by whom), `not_needed` or `done`. Once the
+plan has ended, those that weren't done are `skipped`.
+
+An id is 1 to 40 ASCII letters, digits, hyphens or underscores, and a body is at most 64 KiB. A list
+takes `limit`, and `from`, which is the previous page's `next`. An error is `{"error", "message"}`.
+Send an `idempotency-key` header to make a write safe to retry. NOTES.md has the finer rules.
+
+## What's proved and what's tested
+
+These are proved, taking the store library's word for how its tables work. The first four hold for
+every route, and are also checked before each change is saved.
+
+- No copy leaves the register, and a destroyed one stays destroyed.
+- No lock is given a cylinder that a lost key opens, and no cylinder's patterns are edited.
+- A shared lock only gets another cylinder if every entitled resident holds a key that opens it.
+- A plan is only marked finished when none of its keys that are still lost opens a lock.
+- A pattern's counts in stock, issued, lost and destroyed add up to its number of copies.
+- The locks that are worked out for a key are exactly those whose cylinder takes its pattern.
+
+The rest is only tested. That includes what the replies show, sign-in, and surviving crashes and
+simultaneous callers. On generated buildings, it's tested that a plan's steps work in their order,
+give everyone who's entitled a key, cost what was estimated and finish the plan. That a step lets
+nobody through a door that isn't theirs is tested the same way, and checked as each step is taken.
+
+test/large_building.py runs the built server with 200 flats. With `FLATS=1000`, comparing the options
+took about 1 s, adopting a plan 0.4 s and a step 30 ms.
