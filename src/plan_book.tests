@@ -2,6 +2,7 @@
 import server/saved_state
 import ./buildings { after_anns_loss, give, key }
 import ./ids { CylinderId, HolderId, PatternId }
+import ./refusal { Obstacle }
 import ./register { Cylinder, Holder, LockKind, Role }
 import ./state { State }
 
@@ -13,17 +14,18 @@ fn pattern_id(n: Int) -> PatternId { PatternId("p{n}") }
 fn lock_id(n: Int) -> LockId { LockId("lock{n}") }
 fn holder_id(n: Int) -> HolderId { HolderId("holder{n}") }
 
-fn pinned(patterns: [Int]) -> Cylinder {
-  Cylinder { profile: "oval", patterns: Set.of(patterns.map(n => pattern_id(n))) }
+// Most cylinders are oval, so that a spare often fits.
+fn pinned(shape: Few, patterns: [PatternId]) -> Cylinder {
+  Cylinder { profile: if shape == 2 { "round" } else { "oval" }, patterns: Set.of(patterns) }
 }
 
-fn entitled(role: Role, locks: [Few]) -> Holder {
-  Holder { name: "Someone", role, locks: Set.of(locks.map(n => lock_id(n))) }
+fn entitled(role: Role, locks: [LockId]) -> Holder {
+  Holder { name: "Someone", role, locks: Set.of(locks) }
 }
 
 data Building {
-  locks: [(LockKind, Few, Few); 4],
-  spares: [(Several, Several); 4],
+  locks: [(LockKind, Few, Few, Few); 4],  // each with a shape and two patterns
+  spares: [(Few, Several, Several); 4],
   holders: [(Role, List<Few>, Few); 4],
   stock: List<Several>,
 }
@@ -32,14 +34,17 @@ fn Building.register(self) -> Register {
   var register = Register()
   for n in 0..7 { register.add_pattern(pattern_id(n), "") }
 
-  for n, (kind, a, b) in @locks {
-    register.add_lock(lock_id(n), kind, CylinderId("c{n}"), pinned([a, b]))
+  for n, (kind, shape, a, b) in @locks {
+    cylinder = pinned(shape, [pattern_id(a), pattern_id(b)])
+    register.add_lock(lock_id(n), kind, CylinderId("c{n}"), cylinder)
   }
 
-  for n, (a, b) in @spares { register.add_spare(CylinderId("c{n + 4}"), pinned([a, b])) }
+  for n, (shape, a, b) in @spares {
+    register.add_spare(CylinderId("c{n + 4}"), pinned(shape, [pattern_id(a), pattern_id(b)]))
+  }
 
   for n, (role, locks, pattern) in @holders {
-    register.add_holder(holder_id(n), entitled(role, locks))
+    register.add_holder(holder_id(n), entitled(role, locks.map(lock => lock_id(lock))))
     give(edit register, holder_id(n), pattern_id(pattern))
   }
 
@@ -63,8 +68,8 @@ fn access(register: Register) -> List<(HolderId?, LockId)> {
   found
 }
 
-// Nobody gains a door that they aren't entitled to. A changed lock shuts lost keys out, and lets in
-// those who are entitled to it and whom it `waits_for`.
+// Nobody gains a door that they aren't entitled to. A changed lock has a cylinder that fits, shuts
+// lost keys out, and lets in those who are entitled to it and whom it `waits_for`.
 fn expect_no_harm(was: Register, now: Register, waits_for: fn(Role, LockKind) -> Bool) {
   had = access(was)
   has = access(now)
@@ -73,7 +78,9 @@ fn expect_no_harm(was: Register, now: Register, waits_for: fn(Role, LockKind) ->
   }
 
   for (id, lock) in now.locks.all().to_list() {
-    if was.locks.get(id) == lock { continue }
+    earlier = was.locks.get(id) else panic("a step adds no lock")
+    if earlier == lock { continue }
+    expect now.cylinders.get(lock.cylinder)?.profile == was.cylinders.get(earlier.cylinder)?.profile
     expect not has.has((none, id))
     for (who, holder) in now.holders.all().to_list() {
       if holder.locks.has(id) and waits_for(holder.role, lock.kind) { expect has.has((who, id)) }
@@ -117,10 +124,11 @@ fn expect_plan_to_work(
     == keys_cut * prices.key_price + cylinders_bought * prices.cylinder_price
 }
 
-// Counts back from the last copy, since those of new patterns come last.
+// Counts back from the last id, since those that a plan makes come late in the alphabet.
+fn nth<T: Copy>(ids: [T], n: Int) -> T { ids[ids.size - 1 - n % ids.size] }
+
 fn nth_key(register: Register, n: Int) -> CopyId {
-  keys = register.copies.all().reversed().keys()
-  (pattern, number) = keys[n % keys.size]
+  (pattern, number) = nth(register.copies.all().keys(), n)
   key(pattern, number)
 }
 
@@ -138,35 +146,95 @@ test "a plan shuts the lost keys out, locks nobody out, and costs what it said" 
   }
 }
 
+// Each u8 picks one of the things that are in the register by then, so it may be a newcomer or
+// something that a plan has made.
 type Happening =
   | lose(u8)
   | find(u8)
   | take_back(u8)
-  | issue(Few, Several)
-  | move_out(Few)
-  | entitle(Few, Role, List<Few>)
-  | install(Few, Several)
-  | scrap(Several)
+  | destroy(u8)
+  | issue(holder: u8, pattern: u8)
+  | move_in(Role, locks: List<u8>, pattern: u8?)
+  | move_out(u8)
+  | entitle(u8, Role, locks: List<u8>)
+  | add_lock(LockKind, shape: Few, patterns: [u8; 2])
+  | add_spare(shape: Few, patterns: [u8; 2])
+  | deliver(step: u8, extra_pattern: u8?)
+  | install(lock: u8, cylinder: u8)
+  | scrap(u8)
   | replan(Strategy)
+  | pause
 
 fn PlanBook.cancel_any(edit self) {
   if @plans.get(@plans.size())?.status == :open { @cancel(@plans.size(), Moment.epoch()) }
 }
 
-fn Happening.apply(self, edit book: PlanBook, edit register: Register, prices: Prices) {
+fn PlanBook.latest_steps(self) -> List<Step> { @plans.get(@plans.size())?.proposal.steps else [] }
+
+// `turn` goes in the ids of what's added.
+fn Happening.apply(self, edit book: PlanBook, edit register: Register, prices: Prices, turn: Int) {
+  patterns = register.patterns.all().keys()
+  cylinders = register.cylinders.all().keys()
+  locks = register.locks.all().keys()
+  holders = register.holders.all().keys()
+  new_cylinder = CylinderId("new{turn}")
   match self {
     :lose(n) => register.record(nth_key(register, n), :lose)
     :find(n) => register.record(nth_key(register, n), :find)
     :take_back(n) => register.record(nth_key(register, n), :take_back)
-    :issue(holder, pattern) => give(edit register, holder_id(holder), pattern_id(pattern))
-    :move_out(holder) => register.move_out(holder_id(holder), Set())
-    :entitle(holder, role, locks) =>
-      register.update_holder(holder_id(holder), entitled(role, locks))
-    :install(lock, cylinder) => register.install(lock_id(lock), CylinderId("c{cylinder}"))
-    :scrap(cylinder) => register.scrap_spare(CylinderId("c{cylinder}"))
+    :destroy(n) => register.record(nth_key(register, n), :destroy)
+    :issue(holder, pattern) => give(edit register, nth(holders, holder), nth(patterns, pattern))
+    :move_in(role, doors, pattern) => {
+      newcomer = HolderId("new{turn}")
+      register.add_holder(newcomer, entitled(role, doors.map(n => nth(locks, n))))
+      if pattern is some(n) { give(edit register, newcomer, nth(patterns, n)) }
+    }
+    :move_out(holder) => register.move_out(nth(holders, holder), Set())
+    :entitle(holder, role, doors) =>
+      register.update_holder(nth(holders, holder), entitled(role, doors.map(n => nth(locks, n))))
+    :add_lock(kind, shape, pins) => {
+      cylinder = pinned(shape, pins.map(n => nth(patterns, n)))
+      register.add_lock(LockId("new{turn}"), kind, new_cylinder, cylinder)
+    }
+    :add_spare(shape, pins) =>
+      register.add_spare(new_cylinder, pinned(shape, pins.map(n => nth(patterns, n))))
+    // The caretaker records a cylinder that the plan ordered, which may have come wrongly pinned.
+    :deliver(step, extra_pattern) => {
+      changes = book.latest_steps().filter(each => each is :change_lock(_))
+      if changes.is_empty() { return }
+      :change_lock(change) = nth(changes, step) else return
+      var cylinder = change.order else return
+      if extra_pattern is some(n) { cylinder.patterns.add(nth(patterns, n)) }
+      register.add_spare(change.installs, cylinder)
+    }
+    :install(lock, cylinder) => register.install(nth(locks, lock), nth(cylinders, cylinder))
+    :scrap(cylinder) => register.scrap_spare(nth(cylinders, cylinder))
     :replan(strategy) => {
       book.cancel_any()
       book.adopt(edit register, strategy, prices, Moment.epoch())
+    }
+    :pause => {}
+  }
+}
+
+// Makes a change as the server would. It may be refused, and the rules have to hold all the same.
+fn State.attempt(edit self, change: fn(edit State) fails Refusal | Obstacle) {
+  before = copy self
+  change(edit self) catch _ {}
+  @book.track(@register, Moment.epoch())
+
+  var tx = saved_state.fake_tx("karin", Moment.epoch())
+  saved_state.run_rules(before, self, edit tx)
+  expect tx.broken_rule is none
+
+  for (id, plan) in @book.plans.all().to_list() {
+    if plan.status is not :finished or before.book.plans.get(id)?.status == :finished { continue }
+    for (_, lock) in @register.locks.all().to_list() {
+      pins = @register.cylinder_in(lock).patterns
+      expect not plan.lost_keys.any(lost => {
+        @register.copies.get((lost.pattern, lost.number)) is some(:lost(_))
+          and pins.has(lost.pattern)
+      })
     }
   }
 }
@@ -175,22 +243,31 @@ test "no step does harm, in any order and whatever happens meanwhile" (
   building: Building,
   strategy: Strategy,
   prices: Prices,
-  history: List<(Happening, Several)>,
+  history: List<(Happening, u8)>,
 ) {
-  var register = building.register(), book = PlanBook()
-  opening: List<(Happening, Several)> = [(:move_out(0), 0), (:replan(strategy), 1)]
-  for (happening, number) in opening + history {
-    // Either of these may be refused, and the rules have to hold all the same.
-    happening.apply(edit book, edit register, prices) catch _ {}
-    was = copy register
-    _ = book.take_step(edit register, book.plans.size(), number, "karin", Moment.epoch()) catch _ {}
-    book.track(register, Moment.epoch())
-    expect_no_harm(was, register, (role, kind) => role is :resident and kind is :shared)
+  var state = State { register: building.register() }
+  opening: List<(Happening, u8)> = [(:move_out(0), 0), (:replan(strategy), 1)]
+  for turn, (happening, n) in opening + history {
+    state.attempt(now => happening.apply(edit now.book, edit now.register, prices, turn))
+
+    was = copy state.register
+    number = Int(n) % (state.book.latest_steps().size + 2)  // The first and last aren't steps.
+    state.attempt(now => {
+      _ = now.book.take_step(
+        edit now.register,
+        now.book.plans.size(),
+        number,
+        "karin",
+        Moment.epoch(),
+      )
+    })
+
+    expect_no_harm(was, state.register, (role, kind) => role is :resident and kind is :shared)
   }
 
   // However tangled things are by now, a fresh plan gets out of it.
-  book.cancel_any()
-  expect_plan_to_work(edit book, edit register, strategy, prices)
+  state.book.cancel_any()
+  expect_plan_to_work(edit state.book, edit state.register, strategy, prices)
 }
 
 test "the stored data's rules refuse a plan that's marked finished too soon" {
