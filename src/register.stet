@@ -63,6 +63,7 @@ spec fn Register.accounts_for_copies_of(self, earlier: Register) -> Bool {
     match earlier.copies.row(id) {
       none => true
       some(:destroyed) => @copies.row(id) is some(:destroyed)
+      some(:lost(_)) => @copies.row(id) is some(:lost(_))
       some(_) => @copies.row(id) is not none
     }
   }
@@ -112,6 +113,11 @@ pub fn Register.keys_of(self, holder: HolderId) -> List<CopyId> {
 
 // Returns the lock that a cylinder is in, or none for a spare.
 pub fn Register.lock_with(self, cylinder: CylinderId) -> LockId? {
+  claim if result is some(id) { @locks.row(id)?.cylinder == cylinder }
+  claim if result is none {
+    every id: LockId { @locks.row(id)?.cylinder != cylinder }
+  }
+
   (id, _) = try @locks.find(it => it.cylinder, cylinder)
   id
 }

@@ -9,7 +9,7 @@ fn oval(pattern: PatternId) -> Cylinder {
 
 // Makes a change to a building with one resident, one shared lock and one spare, and returns
 // whether the rules allow it.
-fn is_allowed(change: fn(edit Register)) -> Bool {
+fn is_allowed(change: fn(edit Register) fails Refusal) -> Bool {
   var before = State {}
   for pattern in [PatternId("A"), PatternId("B")] {
     before.register.add_pattern(pattern, "")
@@ -24,6 +24,7 @@ fn is_allowed(change: fn(edit Register)) -> Bool {
     locks: Set.of([LockId("entrance")]),
   })
 
+  before.register.record(CopyId { pattern: "A", number: 2 }, :lose)
   before.register.record(CopyId { pattern: "A", number: 3 }, :destroy)
 
   var after = copy before, tx = saved_state.fake_tx("karin", Moment.epoch())
@@ -44,8 +45,33 @@ test "no copy vanishes, or returns once it's destroyed" {
   expect not is_allowed(register => register.copies.put(("A", 3), :in_stock))
 }
 
+test "a lost copy stays lost until it's back in stock" {
+  expect is_allowed(register => register.copies.put(("A", 2), :in_stock))
+  expect not is_allowed(register => register.copies.put(("A", 2), :destroyed))
+  expect not is_allowed(register => register.copies.put(("A", 2), :issued("ann")))
+}
+
 test "a cylinder's patterns never change" {
   expect not is_allowed(register => register.cylinders.put("c1", oval("B")))
+}
+
+test "a cylinder that's in a lock stays in the register" {
+  expect is_allowed(register => register.cylinders.remove("spare"))
+  expect not is_allowed(register => register.cylinders.remove("c1"))
+}
+
+test "a lock stays in the register, and keeps its kind" {
+  expect not is_allowed(register => register.locks.remove("entrance"))
+  expect not is_allowed(register => {
+    register.force_spare_in([:issued("ann")])
+    register.locks.put("entrance", Lock { kind: :private, cylinder: "spare" })
+  })
+}
+
+test "a lock is added along with its own cylinder" {
+  expect is_allowed(register => register.add_lock("attic", :shared, "c2", oval("A")))
+  cylinder = each(CylinderId("spare"), CylinderId("unknown"))
+  expect not is_allowed(register => register.locks.put("attic", Lock { kind: :shared, cylinder }))
 }
 
 test "a shared lock only gets a cylinder that its residents can open, and a lost key can't" {

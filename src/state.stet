@@ -30,13 +30,46 @@ pub State is saved_state.Stored {
     kept_copies = tx.keeps_rule("no copy vanishes, or returns once it's destroyed", copies_remain)
     proved require kept_copies
 
-    // The next two rules only look at a lock whose cylinder is swapped, so they rely on this one.
+    // Writing a lost copy off, or down as issued, would hide the locks that it opens.
+    losses_remain = now.copies.all_changes(was.copies, (_, old_status, new_status) => {
+      old_status is not some(:lost(_)) or new_status is some(:lost(_) | :in_stock)
+    })
+
+    kept_losses = tx.keeps_rule("a lost copy stays lost until it's back in stock", losses_remain)
+    proved require kept_losses
+
+    // The rules about installs only look at a lock whose cylinder is swapped. These four leave no
+    // other way to change what opens a lock, or to pass a shared lock off as private.
     never_repinned = now.cylinders.all_changes(was.cylinders, (_, old_cylinder, new_cylinder) => {
       old_cylinder is none or new_cylinder is none
     })
 
     kept_pins = tx.keeps_rule("a cylinder's patterns never change", never_repinned)
     proved require kept_pins
+
+    only_spares_go = now.cylinders.all_changes(was.cylinders, (id, _, new_cylinder) => {
+      new_cylinder is not none or now.lock_with(id) is none
+    })
+
+    kept_fitted = tx.keeps_rule("a cylinder that's in a lock stays in the register", only_spares_go)
+    proved require kept_fitted
+
+    locks_remain = now.locks.all_changes(was.locks, (_, old_lock, new_lock) => {
+      old_lock is none or new_lock?.kind == old_lock?.kind
+    })
+
+    kept_locks = tx.keeps_rule("a lock stays in the register, and keeps its kind", locks_remain)
+    proved require kept_locks
+
+    no_spare_used = now.locks.all_changes(was.locks, (_, old_lock, new_lock) => {
+      old_lock is not none
+        or (new_lock is some(lock)
+          and now.cylinders.has(lock.cylinder)
+          and not was.cylinders.has(lock.cylinder))
+    })
+
+    kept_spares = tx.keeps_rule("a lock is added along with its own cylinder", no_spare_used)
+    proved require kept_spares
 
     is_safe = all_installs(was, now, (_, _, cylinder) => not now.is_compromised(cylinder))
     kept_safe = tx.keeps_rule("no cylinder is installed that a lost key opens", is_safe)
