@@ -7,6 +7,9 @@
   now it holds for every change of cylinder, even an urgent repair.
 - **Should contractors hold up the change of a shared lock?** SPEC.md only names residents. For now
   a plan gives contractors their keys, but doesn't wait for them.
+- **Should a finished plan reopen?** One of its keys may open a lock that's recorded later, or be
+  found and then lost again. For now the plan stays finished and shows those locks as exposed, and
+  a new plan deals with them.
 
 ## Rules that must always hold
 1. Every copy ever cut is in stock, issued, lost or destroyed, and the counts always agree.

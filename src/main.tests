@@ -367,6 +367,32 @@ test "a plan stays open while its key opens a lock that was recorded too late fo
   })
 }
 
+test "a plan for two keys stays open while either of them opens a lock" {
+  with_building(() => {
+    for pattern in ["A1", "SV"] { post("/patterns/{pattern}/copies/1/lose") }
+
+    steps = post("/plans", new_plan).int_at("steps.size")
+    post("/locks", lock("attic", "shared", cylinder("c5", ["SV"])))
+    for number in 1..=steps { expect step(number).status() == 200 }
+
+    expect caretaker().get("/losses").json_at("items.0.opens") == "[]"
+    expect caretaker().get("/plans/1").text_at("status") == "open"
+    post("/patterns/SV/copies/1/find")
+    expect caretaker().get("/plans/1").text_at("status") == "finished"
+  })
+}
+
+test "a lock that's recorded after a plan has finished is reported, and takes a new plan" {
+  with_plan(() => {
+    for number in 1..=5 { expect step(number).status() == 200 }
+
+    post("/locks", lock("attic", "shared", cylinder("c5", ["A1"])))
+    plan = caretaker().get("/plans/1")
+    expect plan.text_at("status") == "finished" and plan.json_at("exposed_locks") == `["attic"]`
+    expect post("/plans", new_plan).json_at("exposed_locks") == `["attic"]`
+  })
+}
+
 test "when two caretakers take the same step at once, one key is handed out" {
   with_plan(() => {
     statuses = simulate(only: [], () => tasks.map_index(2, _ => step(1).status()))

@@ -130,9 +130,17 @@ fn PlanBook.has_work_left(self, register: Register, id: Int, steps: [Step]) -> B
 }
 
 pub fn Plan.has_shut_out(self, register: Register) -> Bool {
+  claim result == every key in @lost_keys {
+    every lock: LockId { not register.exposes(key, lock) }
+  }
+
   @lost_keys.all(key => register.exposed_by(key).is_empty())
 }
 
 pub fn Plan.exposed_locks(self, register: Register) -> Set<LockId> {
+  claim every lock: LockId {
+    result.has(lock) == any key in @lost_keys { register.exposes(key, lock) }
+  }
+
   Set.of(@lost_keys.flat_map(key => register.exposed_by(key)))
 }

@@ -270,14 +270,38 @@ test "no step does harm, in any order and whatever happens meanwhile" (
   expect_plan_to_work(edit state.book, edit state.register, strategy, prices)
 }
 
-test "the stored data's rules refuse a plan that's marked finished too soon" {
-  var before = State { register: after_anns_loss() }
-  prices = Prices { key_price: 200, cylinder_price: 1500 }
-  id = before.book.adopt(edit before.register, :replace, prices, Moment.epoch())
+const usual_prices = Prices { key_price: 200, cylinder_price: 1500 }
 
-  status = each(PlanStatus.canceled, PlanStatus.finished)
-  var after = copy before, tx = saved_state.fake_tx("karin", Moment.epoch())
-  after.book.plans.put(id, Plan { ..before.book.open_plan(id), status })
-  saved_state.run_rules(before, after, edit tx)
-  expect (tx.broken_rule is none) == (status is :canceled)
+// Plan 1 is for Ann's key and Cia's. Cia's has been found since.
+fn with_one_of_two_found() -> State {
+  var state = State { register: after_anns_loss() }
+  state.register.record(key("A2", 1), :lose)
+  state.book.adopt(edit state.register, :replace, usual_prices, Moment.epoch())
+  state.register.record(key("A2", 1), :find)
+  state
+}
+
+// Returns whether the stored data's rules let plan 1 be edited like this.
+fn State.allows(self, change: fn(edit Plan)) -> Bool {
+  var after = copy self, tx = saved_state.fake_tx("karin", Moment.epoch())
+  expect after.book.plans.update(1, change)
+  saved_state.run_rules(self, after, edit tx)
+  tx.broken_rule is none
+}
+
+test "the stored data's rules refuse a plan that's marked finished too soon" {
+  var state = with_one_of_two_found()
+  expect state.allows(plan => plan.status = :canceled)
+  expect not state.allows(plan => plan.status = :finished)
+
+  state.register.record(key("A1", 1), :find)
+  expect state.allows(plan => plan.status = :finished)
+}
+
+test "only an open plan changes, and it keeps its lost keys" {
+  var state = with_one_of_two_found()
+  expect not state.allows(plan => plan.lost_keys = [key("A2", 1)])
+
+  state.book.cancel(1, Moment.epoch())
+  expect not state.allows(plan => plan.status = :open)
 }

@@ -195,13 +195,19 @@ pub fn Register.cylinder_in(self, lock: Lock) -> Cylinder {
   @cylinders.get(lock.cylinder) else panic("a cylinder that's in a lock is never scrapped")
 }
 
+pub spec fn Register.lock_takes(self, id: LockId, pattern: PatternId) -> Bool {
+  @locks.row(id) is some(lock)
+    and @cylinders.row(lock.cylinder) is some(cylinder)
+    and cylinder.patterns.has(pattern)
+}
+
+// Whether the copy is lost, and opens the lock.
+pub spec fn Register.exposes(self, key: CopyId, lock: LockId) -> Bool {
+  @copies.row((key.pattern, key.number)) is some(:lost(_)) and @lock_takes(lock, key.pattern)
+}
+
 pub fn Register.locks_opened_by(self, pattern: PatternId) -> List<LockId> {
-  claim every id: LockId {
-    result.has(id)
-      == (@locks.row(id) is some(lock)
-        and @cylinders.row(lock.cylinder) is some(cylinder)
-        and cylinder.patterns.has(pattern))
-  }
+  claim every id: LockId { result.has(id) == @lock_takes(id, pattern) }
 
   @locks.all().keys().filter(id => @opens(pattern, id))
 }
@@ -217,13 +223,7 @@ pub fn Register.lost_keys(self) -> List<CopyId> {
 
 // Returns the locks that a copy opens, as long as it's lost.
 pub fn Register.exposed_by(self, id: CopyId) -> List<LockId> {
-  claim every lock_id: LockId {
-    result.has(lock_id)
-      == (@copies.row((id.pattern, id.number)) is some(:lost(_))
-        and @locks.row(lock_id) is some(lock)
-        and @cylinders.row(lock.cylinder) is some(cylinder)
-        and cylinder.patterns.has(id.pattern))
-  }
+  claim every lock: LockId { result.has(lock) == @exposes(id, lock) }
 
   if @copies.get((id.pattern, id.number)) is some(:lost(_)) {
     @locks_opened_by(id.pattern)

@@ -88,6 +88,15 @@ pub State is saved_state.Stored {
 
     kept_end = tx.keeps_rule("a plan only finishes once its lost keys open nothing", ends_safely)
     proved require kept_end
+
+    // Or a plan could be finished by dropping a key from it.
+    keys_remain = after.book.plans.all_changes(before.book.plans, (_, old_plan, new_plan) => {
+      earlier = old_plan else return true
+      earlier.status is :open and new_plan?.lost_keys == earlier.lost_keys
+    })
+
+    kept_keys = tx.keeps_rule("only an open plan changes, and it keeps its lost keys", keys_remain)
+    proved require kept_keys
   }
 }
 
