@@ -31,6 +31,10 @@ pub data Counts is Json { cut: Int, in_stock: Int, issued: Int, lost: Int, destr
 pub fn Counts.of(statuses: [Status]) -> Counts {
   claim result.cut == statuses.size
   claim result.cut == result.in_stock + result.issued + result.lost + result.destroyed
+  claim result.in_stock == statuses.count_of(:in_stock)
+  claim result.issued == statuses.count(status => status is :issued(_))
+  claim result.lost == statuses.count(status => status is :lost(_))
+  claim result.destroyed == statuses.count_of(:destroyed)
 
   Counts {
     cut: statuses.size,

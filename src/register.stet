@@ -99,11 +99,27 @@ pub fn Register.hand_out(edit self, holder: HolderId, pattern: PatternId) -> Cop
   id
 }
 
+spec fn Register.statuses_of(self, pattern: PatternId) -> [Status] {
+  @copies.entries().filter(((key, _)) => key.0 == pattern).map(((_, status)) => status)
+}
+
 pub fn Register.counts(self, pattern: PatternId) -> Counts {
   claim result.cut == @copies.count_under(pattern)
   claim result.cut == result.in_stock + result.issued + result.lost + result.destroyed
+  claim result.in_stock == @statuses_of(pattern).count_of(:in_stock)
+  claim result.issued == @statuses_of(pattern).count(status => status is :issued(_))
+  claim result.lost == @statuses_of(pattern).count(status => status is :lost(_))
+  claim result.destroyed == @statuses_of(pattern).count_of(:destroyed)
 
-  Counts.of(@copies.all().under(pattern).values())
+  found = @copies.all().under(pattern).to_list()
+
+  // Both lists are in the order of their keys, so it's enough that they have the same rows.
+  spec rows = @copies.entries().filter(((key, _)) => key.0 == pattern)
+  prove rows.strictly_sorted((a, b) => a.0 < b.0)
+  prove every row in found { @copies.entries().has(row) and row.0.0 == pattern }
+  prove every row in rows { found.map(each => each.0).has(row.0) }
+  proof same_members_sorted(found, rows, (a, b) => a.0 < b.0)
+  Counts.of(found.map(((_, status)) => status))
 }
 
 pub fn Register.keys_of(self, holder: HolderId) -> List<CopyId> {
