@@ -16,6 +16,14 @@ pub fn Status.after(self, event: Event) -> Status? {
   claim if self is :lost(_) { (result is not none) == (event is :find) }
   claim if self is :destroyed { result is none }
 
+  // A loss can always be reported, and a copy only goes to the person that it's issued to.
+  claim if event is :lose {
+    (result is some(:lost(_))) == (self is :in_stock | :issued(_))
+  }
+
+  claim if result is some(:issued(holder)) { event == :issue(holder) }
+  claim if event is :issue(holder) { (result == :issued(holder)) == (self is :in_stock) }
+
   match (self, event) {
     (:in_stock, :issue(holder)) => :issued(holder)
     (:in_stock, :lose) => :lost(none)

@@ -58,23 +58,34 @@ pub fn Register.add_pattern(edit self, id: PatternId, description: Description) 
   @patterns.insert(id, Pattern { description })
 }
 
-spec fn Register.accounts_for_copies_of(self, earlier: Register) -> Bool {
-  every id: (PatternId, Int) {
-    match earlier.copies.row(id) {
-      none => true
-      some(:destroyed) => @copies.row(id) is some(:destroyed)
-      some(:lost(_)) => @copies.row(id) is some(:lost(_))
-      some(_) => @copies.row(id) is not none
+pub spec fn Register.status_of(self, id: CopyId) -> Status? { @copies.row((id.pattern, id.number)) }
+
+// Whether the copies numbered `from..to` are new and in stock, and the others are as they were.
+spec fn Register.has_new_stock(
+  self,
+  earlier: Register,
+  pattern: PatternId,
+  from: Int,
+  to: Int,
+) -> Bool {
+  every key: (PatternId, Int) {
+    if key.0 == pattern and from <= key.1 < to {
+      earlier.copies.row(key) is none and @copies.row(key) is some(:in_stock)
+    } else {
+      @copies.row(key) == earlier.copies.row(key)
     }
   }
 }
 
 // Adds copies to the stock, and returns the number of the first.
 pub fn Register.cut(edit self, pattern: PatternId, count: Size) -> ignorable Int {
+  claim succeeds == @patterns.has(pattern)
+  claim if succeeds { @has_new_stock(old self, pattern, result, result + count) }
+
   if not @patterns.has(pattern) { fail Refusal.unknown_pattern }
   first = @copies.count_under(pattern) + 1
   for number in first..first + count {
-    invariant @accounts_for_copies_of(old self)
+    invariant @has_new_stock(old self, pattern, first, number)
 
     @copies.insert((pattern, number), :in_stock)
   }
@@ -84,6 +95,11 @@ pub fn Register.cut(edit self, pattern: PatternId, count: Size) -> ignorable Int
 
 // Records what has happened to a copy, and returns its new status.
 pub fn Register.record(edit self, id: CopyId, event: Event) -> ignorable Status {
+  spec next = (old self).status_of(id)?.after(event)
+  claim succeeds == (next is not none and if event is :issue(holder) { @holders.has(holder) })
+  claim if succeeds { result == next and @status_of(id) == next }
+  claim @copies.differs_only_at(old @copies, (id.pattern, id.number))
+
   was = @copies.get((id.pattern, id.number)) else fail Refusal.unknown_copy
   if event is :issue(holder) and not @holders.has(holder) { fail Refusal.unknown_holder }
   status = was.after(event) else fail Refusal.wrong_status
@@ -123,6 +139,8 @@ pub fn Register.counts(self, pattern: PatternId) -> Counts {
 }
 
 pub fn Register.keys_of(self, holder: HolderId) -> List<CopyId> {
+  claim every id: CopyId { result.has(id) == (@status_of(id) == :issued(holder)) }
+
   held = @copies.all_with_key(it => it.issued_to, holder).keys()
   held.map(((pattern, number)) => CopyId { pattern, number })
 }
@@ -178,13 +196,34 @@ fn Register.put_holder(edit self, id: HolderId, holder: Holder) {
   @holders.put(id, holder)
 }
 
+spec fn after_move_out(key: (PatternId, Int), holder: HolderId, returned: Set<CopyId>) -> Status {
+  if returned.has(CopyId { pattern: key.0, number: key.1 }) { :in_stock } else { :lost(holder) }
+}
+
 // Ends a holder's entitlements. Any key that they don't return is lost, and those are the result.
 pub fn Register.move_out(edit self, id: HolderId, returned: Set<CopyId>) -> ignorable List<CopyId> {
+  claim if succeeds { @holders.row(id) is some(holder) and holder.locks.is_empty() }
+  claim if succeeds {
+    every key: (PatternId, Int) {
+      was = (old @copies).row(key)
+      @copies.row(key)
+        == if was == :issued(id) { some(after_move_out(key, id, returned)) } else { was }
+    }
+  }
+
   if not @holders.update(id, holder => holder.locks.clear()) { fail Refusal.unknown_holder }
   held = @keys_of(id)
   if not Set.of(held).has_all(returned) { fail Refusal.not_their_key }
-  for key in held {
-    invariant @accounts_for_copies_of(old self)
+  for at, key in held {
+    invariant every other: (PatternId, Int) {
+      is_done = held[..at].has(CopyId { pattern: other.0, number: other.1 })
+      @copies.row(other)
+        == if is_done {
+          some(after_move_out(other, id, returned))
+        } else {
+          (old @copies).row(other)
+        }
+    }
 
     @record(key, if returned.has(key) { :take_back } else { :lose })
   }
@@ -219,7 +258,7 @@ pub spec fn Register.lock_takes(self, id: LockId, pattern: PatternId) -> Bool {
 
 // Whether the copy is lost, and opens the lock.
 pub spec fn Register.exposes(self, key: CopyId, lock: LockId) -> Bool {
-  @copies.row((key.pattern, key.number)) is some(:lost(_)) and @lock_takes(lock, key.pattern)
+  @status_of(key) is some(:lost(_)) and @lock_takes(lock, key.pattern)
 }
 
 pub fn Register.locks_opened_by(self, pattern: PatternId) -> List<LockId> {
