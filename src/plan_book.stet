@@ -5,7 +5,7 @@ import ./copies { CopyId }
 import ./ids { LockId }
 import ./planner { Strategy, propose }
 import ./progress { Progress }
-import ./proposal { Estimate, Prices, Proposal, Step }
+import ./proposal { Estimate, Prices, Proposal, Step, changes }
 import ./refusal { Refusal }
 import ./register { Register }
 
@@ -37,6 +37,13 @@ pub fn PlanBook.new() -> PlanBook { PlanBook {} }
 
 pub fn PlanBook.next_id(self) -> Int { @plans.size() + 1 }
 
+// Whether the plan is for just the lost keys that open something, and changes just those locks.
+spec fn Plan.deals_with_losses_in(self, register: Register) -> Bool {
+  (every key: CopyId {
+    @lost_keys.has(key) == any lock: LockId { register.exposes(key, lock) }
+  }) and every lock: LockId { changes(@proposal.steps, lock) == register.is_exposed(lock) }
+}
+
 // A plan deals with every lost key at once, since two plans would fight over the shared locks.
 pub fn PlanBook.adopt(
   edit self,
@@ -45,6 +52,10 @@ pub fn PlanBook.adopt(
   prices: Prices,
   now: Moment,
 ) -> ignorable Int {
+  claim if succeeds {
+    @plans.row(result) is some(plan) and plan.deals_with_losses_in(old register)
+  }
+
   id = @next_id()
   if @plans.get(id - 1)?.status == :open { fail Refusal.plan_in_progress }
   lost_keys = register.lost_keys().filter(key => not register.exposed_by(key).is_empty())

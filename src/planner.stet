@@ -1,7 +1,7 @@
 // Works out which cylinder each compromised lock gets, who needs which keys, and in what order.
 // It only proposes. The register checks each step again as it's taken.
 import ./ids { CylinderId, HolderId, LockId, PatternId }
-import ./proposal { Handout, LockChange, NewPattern, Prices, Proposal, Step }
+import ./proposal { Handout, LockChange, NewPattern, Prices, Proposal, Step, changes }
 import ./register { Cylinder, Register }
 import ./spares { Fit, best_fit, safe_spares }
 import ./survey { Survey }
@@ -16,6 +16,9 @@ fn saves_money(fit: Fit, prices: Prices) -> Bool {
 
 // `number` is the one that the plan would get, and goes in the ids of what's new.
 pub fn propose(register: Register, strategy: Strategy, prices: Prices, number: Int) -> Proposal {
+  // It changes every lock that a lost key opens, and no other.
+  claim every lock: LockId { changes(result.steps, lock) == register.is_exposed(lock) }
+
   today = Survey(register)
   compromised = today.compromised_locks()
   unused = if strategy is :replace { Map<CylinderId, Cylinder>() } else { safe_spares(register) }
@@ -97,11 +100,15 @@ fn Draft.add_pattern(edit self, pattern: NewPattern) {
 
 // Each lock is changed as soon as everyone who's entitled to it has been handed a key.
 fn Draft.steps(self, take so_far: Survey, locks: [LockId]) -> List<Step> {
+  claim every lock: LockId { changes(result, lock) == locks.has(lock) }
+
   var steps = List<Step>()
-  for lock in locks {
+  for at, lock in locks {
     Choice { id, cylinder, is_new } = @choices[lock]
     door = @survey.doors[lock]
     for holder in door.entitled {
+      invariant every other: LockId { changes(steps, other) == locks[..at].has(other) }
+
       if so_far.can_open(holder, cylinder) { continue }
       pattern = @survey.people[holder].keys.keys().first_where(key => cylinder.patterns.has(key))
         else panic("a cylinder is only chosen along with a key for everyone who's entitled")

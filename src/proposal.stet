@@ -12,6 +12,10 @@ pub data LockChange { lock: LockId, removes: CylinderId, installs: CylinderId, o
 pub type Step = hand_out(Handout) | change_lock(LockChange)
 pub Step is Json { tag = :member("action") }
 
+pub spec fn changes(steps: [Step], lock: LockId) -> Bool {
+  any step in steps { step is :change_lock(change) and change.lock == lock }
+}
+
 pub data NewPattern is Json { id: PatternId, opens: List<LockId> }
 pub data Proposal { new_patterns: List<NewPattern>, steps: List<Step> }
 

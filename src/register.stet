@@ -84,11 +84,7 @@ pub fn Register.cut(edit self, pattern: PatternId, count: Size) -> ignorable Int
 
   if not @patterns.has(pattern) { fail Refusal.unknown_pattern }
   first = @copies.count_under(pattern) + 1
-  for number in first..first + count {
-    invariant @has_new_stock(old self, pattern, first, number)
-
-    @copies.insert((pattern, number), :in_stock)
-  }
+  for number in first..first + count { @copies.insert((pattern, number), :in_stock) }
 
   first
 }
@@ -261,6 +257,13 @@ pub spec fn Register.exposes(self, key: CopyId, lock: LockId) -> Bool {
   @status_of(key) is some(:lost(_)) and @lock_takes(lock, key.pattern)
 }
 
+// Whether any lost copy opens the lock.
+pub spec fn Register.is_exposed(self, lock: LockId) -> Bool {
+  any key: (PatternId, Int) {
+    @copies.row(key) is some(:lost(_)) and @lock_takes(lock, key.0)
+  }
+}
+
 pub fn Register.locks_opened_by(self, pattern: PatternId) -> List<LockId> {
   claim every id: LockId { result.has(id) == @lock_takes(id, pattern) }
 
@@ -273,12 +276,15 @@ fn Register.opens(self, pattern: PatternId, id: LockId) -> Bool {
 }
 
 pub fn Register.lost_keys(self) -> List<CopyId> {
+  claim every id: CopyId { result.has(id) == (@status_of(id) is some(:lost(_))) }
+
   @copies.all_by(it => it.lost).keys().map(((pattern, number)) => CopyId { pattern, number })
 }
 
 // Returns the locks that a copy opens, as long as it's lost.
 pub fn Register.exposed_by(self, id: CopyId) -> List<LockId> {
   claim every lock: LockId { result.has(lock) == @exposes(id, lock) }
+  claim result.is_empty() or @exposes(id, result[0])
 
   if @copies.get((id.pattern, id.number)) is some(:lost(_)) {
     @locks_opened_by(id.pattern)

@@ -1,4 +1,5 @@
 // Who can open what, read out of the register once so that a whole plan can be worked out quickly.
+import ./copies { Status }
 import ./ids { HolderId, LockId, PatternId }
 import ./register { Cylinder, Lock, Register }
 
@@ -20,23 +21,71 @@ pub data Survey {
 }
 
 pub fn Survey.new(register: Register) -> Survey {
-  var survey = Survey {}
-  for id in register.patterns.all().keys() { survey.patterns[id] = PatternUse {} }
+  claim result.matches(register)
 
-  for (id, lock) in register.locks.all().to_list() {
+  var survey = Survey {}
+  for id in register.patterns.all().keys() {
+    invariant survey.has_no_copies()
+    invariant every _, used in survey.patterns { used.opens.is_empty() }
+
+    survey.patterns[id] = PatternUse {}
+  }
+
+  locks = register.locks.all().to_list()
+  for at, (id, lock) in locks {
+    invariant survey.has_no_copies()
+    invariant every other, _ in survey.doors { survey.has_door_of(register, other) }
+    invariant every i in 0..at { survey.doors.has(locks[i].0) }
+    invariant every pattern: PatternId {
+      every other: LockId {
+        survey.opens(pattern, other)
+          == (survey.doors.has(other) and register.lock_takes(other, pattern))
+      }
+    }
+
     cylinder = register.cylinder_in(lock)
-    for pattern in cylinder.patterns { survey.patterns[pattern].opens.add(id) }
+    spec before = survey
+    for pattern in cylinder.patterns {
+      invariant every p: PatternId {
+        every other: LockId {
+          survey.opens(p, other)
+            == (before.opens(p, other)
+              or (other == id and cylinder.patterns.has(p) and not _rest.has(p)))
+        }
+      }
+
+      survey.patterns[pattern].opens.add(id)
+    }
 
     survey.doors[id] = Door { lock, cylinder }
   }
 
-  for (id, holder) in register.holders.all().to_list() {
-    for lock in holder.locks { survey.doors[lock].entitled.push(id) }
+  prove survey.has_doors_of(register)
+  holders = register.holders.all().to_list()
+  for at, (id, holder) in holders {
+    invariant survey.has_no_copies()
+    invariant every other, person in survey.people {
+      identical(some(person.entitled), register.holders.row(other)?.locks)
+    }
+
+    invariant every i in 0..at { survey.people.has(holders[i].0) }
+
+    for lock in holder.locks {
+      invariant survey.has_doors_of(register)
+
+      survey.doors[lock].entitled.push(id)
+    }
 
     survey.people[id] = Person { entitled: holder.locks }
   }
 
+  prove survey.has_people_of(register)
   for row in register.copies.all() {
+    invariant survey.has_openings_of(register)
+    invariant survey.has_people_of(register)
+    invariant survey.has_losses_of(register, _rest.rows_left())
+    invariant survey.has_keys_of(register, _rest.rows_left())
+
     (pattern, _) = row.key()
     match row.value() {
       :in_stock => survey.patterns[pattern].in_stock += 1
@@ -75,7 +124,78 @@ pub fn Survey.intruders(self, lock: LockId, cylinder: Cylinder) -> List<HolderId
 
 // Private locks come first, since a home is most at risk, and takes the fewest keys to secure.
 pub fn Survey.compromised_locks(self) -> List<LockId> {
+  claim every id: LockId {
+    result.has(id)
+      == (@doors.get(id) is some(door)
+        and any pattern in door.cylinder.patterns { @patterns.get(pattern)?.is_lost == true })
+  }
+
   @doors.keys()
     .filter(id => @doors[id].cylinder.patterns.any(pattern => @patterns[pattern].is_lost))
     .sorted_by(id => @doors[id].lock.kind is :shared)
+}
+
+// Whether the survey says the same as the register about who can open what, and what's lost.
+pub spec fn Survey.matches(self, register: Register) -> Bool {
+  @has_doors_of(register)
+    and @has_openings_of(register)
+    and @has_people_of(register)
+    and @has_losses_of(register, SpecMap())
+    and @has_keys_of(register, SpecMap())
+}
+
+spec fn Survey.has_doors_of(self, register: Register) -> Bool {
+  every id: LockId { @has_door_of(register, id) }
+}
+
+spec fn Survey.has_door_of(self, register: Register, id: LockId) -> Bool {
+  door = @doors.get(id) else return register.locks.row(id) is none
+  register.locks.row(id) == door.lock
+    and identical(register.cylinders.row(door.lock.cylinder), some(door.cylinder))
+}
+
+spec fn Survey.opens(self, pattern: PatternId, lock: LockId) -> Bool {
+  @patterns.get(pattern) is some(used) and used.opens.has(lock)
+}
+
+spec fn Survey.has_openings_of(self, register: Register) -> Bool {
+  every pattern: PatternId {
+    every lock: LockId { @opens(pattern, lock) == register.lock_takes(lock, pattern) }
+  }
+}
+
+spec fn Survey.has_people_of(self, register: Register) -> Bool {
+  every id: HolderId {
+    identical(@people.get(id)?.entitled, register.holders.row(id)?.locks)
+  }
+}
+
+// The copies that `Survey.new` hasn't come to yet.
+type Unread = SpecMap<(PatternId, Int), Status>
+
+spec fn Survey.has_losses_of(self, register: Register, unread: Unread) -> Bool {
+  every pattern: PatternId {
+    (@patterns.get(pattern)?.is_lost == true) == any number: Int {
+      register.copies.row((pattern, number)) is some(:lost(_)) and not unread.has((pattern, number))
+    }
+  }
+}
+
+spec fn Survey.has_keys_of(self, register: Register, unread: Unread) -> Bool {
+  every pattern: PatternId {
+    every holder: HolderId {
+      carries = any number: Int {
+        register.copies.row((pattern, number)) == :issued(holder)
+          and not unread.has((pattern, number))
+      }
+
+      (@patterns.get(pattern) is some(used) and used.carriers.has(holder)) == carries
+        and (@people.get(holder) is some(person) and person.keys.has(pattern)) == carries
+    }
+  }
+}
+
+spec fn Survey.has_no_copies(self) -> Bool {
+  (every _, used in @patterns { not used.is_lost and used.carriers.is_empty() })
+    and every _, person in @people { person.keys.is_empty() }
 }
