@@ -79,6 +79,12 @@ pub fn PlanBook.cancel(edit self, id: Int, now: Moment) {
   @plans.put(id, Plan { ..@open_plan(id), status: :canceled, ended: now })
 }
 
+pub spec fn PlanBook.has_taken_step_since(self, earlier: PlanBook) -> Bool {
+  any step: (Int, Int) {
+    @receipts.row(step) is not none and earlier.receipts.row(step) is none
+  }
+}
+
 // Steps may be taken in any order, as long as each is ready.
 pub fn PlanBook.take_step(
   edit self,
@@ -88,6 +94,8 @@ pub fn PlanBook.take_step(
   by: Str,
   now: Moment,
 ) -> ignorable Receipt {
+  claim if succeeds { register.lets_no_stranger_in(old register) }
+
   steps = @open_plan(id).proposal.steps
   if not 1 <= number <= steps.size { fail Refusal.unknown_step }
   if @receipts.has((id, number)) { fail Refusal.step_is_done }

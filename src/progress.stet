@@ -1,17 +1,24 @@
 // Judges a plan's steps against the register as it is now. People move and keys go missing while a
 // plan is under way, and the caretaker may do some of its work through the other routes.
-import ./ids { LockId }
+import ./ids { LockId, PatternId }
 import ./proposal { Handout, LockChange, Step }
 import ./refusal { Obstacle }
 import ./register { Cylinder, Register }
-import ./survey { Survey }
+import ./survey { Survey, keeps_out_as_the_register_does }
 
 pub type Readiness = ready | blocked(Obstacle) | not_needed
 
 // `targets` has the cylinder that each of the plan's locks will end up with, unless it's scrapped.
-pub type Progress { register: read Register, survey: Survey, targets: Map<LockId, Cylinder> }
+pub type Progress {
+  pub readonly register: read Register,
+  survey: Survey,
+  targets: Map<LockId, Cylinder>,
+}
+  claim @survey.matches(@register)
 
 pub fn Progress.new(register: Register, steps: [Step]) -> Progress {
+  claim identical(result.register, register)
+
   var progress = Progress { register, survey: Survey(register), targets: Map() }
   for step in steps {
     if step is :change_lock(change) and progress.target_of(change) is some(cylinder) {
@@ -32,7 +39,27 @@ fn Progress.target_of(self, change: LockChange) -> Cylinder? {
   @register.cylinders.get(change.installs) else change.order
 }
 
+// Whether everyone whom the step would let through a door is entitled to it, or can open it now.
+pub spec fn is_harmless(step: Step, register: Register) -> Bool {
+  match step {
+    :hand_out(handout) => every lock: LockId {
+      if register.lock_takes(lock, handout.pattern) { register.may_enter(handout.holder, lock) }
+    }
+    :change_lock(change) => {
+      cylinder = (register.cylinders.row(change.installs) else change.order) else return false
+      every key: (PatternId, Int) {
+        if register.copies.row(key) is some(:issued(holder)) and cylinder.patterns.has(key.0) {
+          register.may_enter(holder, change.lock)
+        }
+      }
+    }
+  }
+}
+
 pub fn Progress.readiness(self, step: Step) -> Readiness {
+  claim if result is :ready { is_harmless(step, @register) }
+
+  proof keeps_out_as_the_register_does(@survey, @register)
   match step {
     :hand_out(handout) => @of_handout(handout)
     :change_lock(change) => @of_change(change)
@@ -59,7 +86,7 @@ fn Progress.of_handout(self, handout: Handout) -> Readiness {
 
 fn Progress.of_change(self, change: LockChange) -> Readiness {
   if @is_changed(change) { return :not_needed }
-  cylinder = @targets.get(change.lock) else return :blocked(Obstacle { reason: :unknown_cylinder })
+  cylinder = @target_of(change) else return :blocked(Obstacle { reason: :unknown_cylinder })
   if @register.lock_with(change.installs) is not none {
     return :blocked(Obstacle { reason: :not_a_spare })
   }

@@ -105,6 +105,15 @@ pub fn Register.record(edit self, id: CopyId, event: Event) -> ignorable Status 
 
 // Issues the first copy that's in stock, or else a new one.
 pub fn Register.hand_out(edit self, holder: HolderId, pattern: PatternId) -> CopyId {
+  claim if succeeds {
+    result.pattern == pattern and @status_of(result) == :issued(holder)
+  }
+
+  claim if succeeds { (old self).status_of(result) is none | some(:in_stock) }
+  claim if succeeds {
+    @copies.differs_only_at(old @copies, (pattern, result.number))
+  }
+
   stocked = @copies.all().under(pattern).keys().first_where(key => @copies.get(key) == :in_stock)
   id = CopyId { pattern, number: stocked?.1 else @cut(pattern, 1) }
   @record(id, :issue(holder))
@@ -290,6 +299,30 @@ pub fn Register.exposed_by(self, id: CopyId) -> List<LockId> {
     @locks_opened_by(id.pattern)
   } else {
     []
+  }
+}
+
+// Whether the holder has a key that opens the lock.
+pub spec fn Register.lets_in(self, holder: HolderId, lock: LockId) -> Bool {
+  any key: (PatternId, Int) {
+    @copies.row(key) == :issued(holder) and @lock_takes(lock, key.0)
+  }
+}
+
+// Whether the holder is entitled to the lock, or can open it anyway.
+pub spec fn Register.may_enter(self, holder: HolderId, lock: LockId) -> Bool {
+  (@holders.row(holder) is some(row) and row.locks.has(lock)) or @lets_in(holder, lock)
+}
+
+// Whether nobody has gained a door that they aren't entitled to, and nor has any lost key.
+pub spec fn Register.lets_no_stranger_in(self, earlier: Register) -> Bool {
+  every lock: LockId {
+    (every holder: HolderId {
+      if @lets_in(holder, lock) { earlier.may_enter(holder, lock) }
+    })
+      and every key: CopyId {
+        if @exposes(key, lock) { earlier.exposes(key, lock) }
+      }
   }
 }
 

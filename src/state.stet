@@ -97,6 +97,13 @@ pub State is saved_state.Stored {
 
     kept_keys = tx.keeps_rule("only an open plan changes, and it keeps its lost keys", keys_remain)
     proved require kept_keys
+
+    // Testing this would take a walk of every key and lock, so it's only proved.
+    if not tx.skips_proof {
+      proved require if after.book.has_taken_step_since(before.book) {
+        now.lets_no_stranger_in(was)
+      }
+    }
   }
 }
 

@@ -109,14 +109,41 @@ pub fn Survey.can_open(self, holder: HolderId, cylinder: Cylinder) -> Bool {
 
 // Returns whether it would be new, and wrong, for the holder to get through this door.
 pub fn Survey.must_keep_out(self, holder: HolderId, lock: LockId) -> Bool {
+  claim result == @keeps_out(holder, lock)
+
   not @people[holder].entitled.has(lock) and not @can_open(holder, @doors[lock].cylinder)
 }
 
 // Returns those who would wrongly be let in if the lock had this cylinder.
 pub fn Survey.intruders(self, lock: LockId, cylinder: Cylinder) -> List<HolderId> {
+  claim every holder: HolderId {
+    result.has(holder)
+      == (@keeps_out(holder, lock)
+        and any pattern in cylinder.patterns { @is_carried_by(pattern, holder) })
+  }
+
   var found = Set<HolderId>()
   for pattern in cylinder.patterns {
-    found.add_all(@patterns[pattern].carriers.filter(holder => @must_keep_out(holder, lock)))
+    invariant every holder: HolderId {
+      found.has(holder)
+        == (@keeps_out(holder, lock) and any done in cylinder.patterns {
+          not _rest.has(done) and @is_carried_by(done, holder)
+        })
+    }
+
+    spec before = found
+    carriers = @patterns[pattern].carriers
+    for holder in carriers {
+      invariant every other: HolderId {
+        found.has(other)
+          == (before.has(other)
+            or (@keeps_out(other, lock)
+              and @is_carried_by(pattern, other)
+              and not _rest.has(other)))
+      }
+
+      if @must_keep_out(holder, lock) { found.add(holder) }
+    }
   }
 
   found.into_list()
@@ -142,6 +169,26 @@ pub spec fn Survey.matches(self, register: Register) -> Bool {
     and @has_people_of(register)
     and @has_losses_of(register, SpecMap())
     and @has_keys_of(register, SpecMap())
+}
+
+pub spec fn Survey.is_carried_by(self, pattern: PatternId, holder: HolderId) -> Bool {
+  @patterns.get(pattern) is some(used) and used.carriers.has(holder)
+}
+
+pub spec fn Survey.keeps_out(self, holder: HolderId, lock: LockId) -> Bool {
+  person = @people.get(holder) else return true
+  not person.entitled.has(lock) and every pattern in person.keys {
+    not (@doors.get(lock) is some(door) and door.cylinder.patterns.has(pattern))
+  }
+}
+
+pub proof fn keeps_out_as_the_register_does(survey: Survey, register: Register) {
+  require survey.matches(register)
+  claim every holder: HolderId {
+    every lock: LockId {
+      survey.keeps_out(holder, lock) or register.may_enter(holder, lock)
+    }
+  }
 }
 
 spec fn Survey.has_doors_of(self, register: Register) -> Bool {
@@ -189,7 +236,7 @@ spec fn Survey.has_keys_of(self, register: Register, unread: Unread) -> Bool {
           and not unread.has((pattern, number))
       }
 
-      (@patterns.get(pattern) is some(used) and used.carriers.has(holder)) == carries
+      @is_carried_by(pattern, holder) == carries
         and (@people.get(holder) is some(person) and person.keys.has(pattern)) == carries
     }
   }
