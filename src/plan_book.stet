@@ -2,7 +2,7 @@
 import json { Json }
 import server/store
 import ./copies { CopyId }
-import ./ids { LockId }
+import ./ids { LockId, PatternId }
 import ./planner { Strategy, propose }
 import ./progress { Progress }
 import ./proposal { Estimate, Prices, Proposal, Step, changes }
@@ -52,6 +52,10 @@ pub fn PlanBook.adopt(
   prices: Prices,
   now: Moment,
 ) -> ignorable Int {
+  claim if fails Refusal.nothing_compromised {
+    every lock: LockId { not (old register).is_exposed(lock) }
+  }
+
   claim if succeeds {
     @plans.row(result) is some(plan) and plan.deals_with_losses_in(old register)
   }
@@ -59,6 +63,15 @@ pub fn PlanBook.adopt(
   id = @next_id()
   if @plans.get(id - 1)?.status == :open { fail Refusal.plan_in_progress }
   lost_keys = register.lost_keys().filter(key => not register.exposed_by(key).is_empty())
+
+  // This saves the prover a long search for the key that exposes a lock.
+  prove every row: (PatternId, Int) {
+    key = CopyId { pattern: row.0, number: row.1 }
+    every lock: LockId {
+      if register.exposes(key, lock) { lost_keys.has(key) }
+    }
+  }
+
   if lost_keys.is_empty() { fail Refusal.nothing_compromised }
 
   proposal = propose(register, strategy, prices, id)

@@ -239,7 +239,16 @@ fn State.attempt(edit self, change: fn(edit State) fails Refusal | Obstacle) {
   }
 }
 
-test "no step does harm, in any order and whatever happens meanwhile" (
+// Returns whether the caretaker is told that the step is ready.
+fn State.is_ready(self, id: Int, number: Int) -> Bool {
+  plan = @book.plans.get(id) else return false
+  step = plan.proposal.steps.get(number - 1) else return false
+  plan.status is :open
+    and not @book.receipts.has((id, number))
+    and Progress(@register, plan.proposal.steps).readiness(step) is :ready
+}
+
+test "a step that's ready is accepted, and none does harm, whatever happens meanwhile" (
   building: Building,
   strategy: Strategy,
   prices: Prices,
@@ -252,16 +261,14 @@ test "no step does harm, in any order and whatever happens meanwhile" (
 
     was = copy state.register
     number = Int(n) % (state.book.latest_steps().size + 2)  // The first and last aren't steps.
+    id = state.book.plans.size()
+    was_ready = state.is_ready(id, number)
+    receipts = state.book.receipts.size()
     state.attempt(now => {
-      _ = now.book.take_step(
-        edit now.register,
-        now.book.plans.size(),
-        number,
-        "karin",
-        Moment.epoch(),
-      )
+      _ = now.book.take_step(edit now.register, id, number, "karin", Moment.epoch())
     })
 
+    expect state.book.receipts.size() == receipts + Int(was_ready)
     expect_no_harm(was, state.register, (role, kind) => role is :resident and kind is :shared)
   }
 

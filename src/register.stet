@@ -167,7 +167,14 @@ pub fn Register.add_spare(edit self, id: CylinderId, cylinder: Cylinder) {
   @cylinders.insert(id, cylinder)
 }
 
+spec fn Register.is_spare(self, id: CylinderId) -> Bool {
+  @cylinders.row(id) is not none and every lock: LockId { @locks.row(lock)?.cylinder != id }
+}
+
 pub fn Register.scrap_spare(edit self, id: CylinderId) {
+  claim succeeds == (old self).is_spare(id)
+  claim if succeeds { @cylinders.row(id) is none }
+
   if not @cylinders.has(id) { fail Refusal.unknown_cylinder }
   if @lock_with(id) is not none { fail Refusal.not_a_spare }
   @cylinders.remove(id)
@@ -207,6 +214,9 @@ spec fn after_move_out(key: (PatternId, Int), holder: HolderId, returned: Set<Co
 
 // Ends a holder's entitlements. Any key that they don't return is lost, and those are the result.
 pub fn Register.move_out(edit self, id: HolderId, returned: Set<CopyId>) -> ignorable List<CopyId> {
+  claim succeeds
+    == ((old @holders).has(id)
+      and every key in returned { (old self).status_of(key) == :issued(id) })
   claim if succeeds { @holders.row(id) is some(holder) and holder.locks.is_empty() }
   claim if succeeds {
     every key: (PatternId, Int) {
@@ -348,8 +358,29 @@ pub fn Register.locked_out(self, lock: LockId, cylinder: Cylinder) -> List<Holde
   })
 }
 
+// Whether the cylinder fits the lock, keeps every lost key out, and if the lock is shared, lets
+// every entitled resident in.
+spec fn Register.suits(self, id: LockId, lock: Lock, cylinder: Cylinder) -> Bool {
+  @cylinders.row(lock.cylinder)?.profile == cylinder.profile
+    and (every key: (PatternId, Int) {
+      if @copies.row(key) is some(:lost(_)) { not cylinder.patterns.has(key.0) }
+    })
+    and every who: HolderId {
+      if lock.kind is :shared
+          and @holders.row(who) is some(holder)
+          and holder.role is :resident
+          and holder.locks.has(id) {
+        any key: (PatternId, Int) {
+          @copies.row(key) == :issued(who) and cylinder.patterns.has(key.0)
+        }
+      }
+    }
+}
+
 // Returns why a lock can't be given this cylinder yet, or none if it can.
 pub fn Register.obstacle(self, id: LockId, lock: Lock, cylinder: Cylinder) -> Obstacle? {
+  claim (result is none) == @suits(id, lock, cylinder)
+
   if cylinder.profile != @cylinder_in(lock).profile { return Obstacle { reason: :wrong_profile } }
   if @is_compromised(cylinder) { return Obstacle { reason: :lost_key_opens_it } }
   if lock.kind is :private { return none }
@@ -359,6 +390,11 @@ pub fn Register.obstacle(self, id: LockId, lock: Lock, cylinder: Cylinder) -> Ob
 
 // Moves a spare into a lock. The cylinder that comes out becomes a spare.
 pub fn Register.install(edit self, id: LockId, spare: CylinderId) {
+  claim succeeds
+    == ((old self).is_spare(spare)
+      and (old @locks).row(id) is some(lock)
+      and @cylinders.row(spare) is some(cylinder)
+      and (old self).suits(id, lock, cylinder))
   claim if succeeds { @locks.row(id)?.cylinder == spare }
 
   // Whoever has a lost key can't get through the door afterward.
