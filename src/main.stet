@@ -17,6 +17,11 @@ import ./routes/plans
 import ./state { database }
 
 fn add_routes(edit router: http.Router<Text>) {
+  // Only the health check answers without a caretaker's token.
+  claim before http.Router.adds(_, route, _) {
+    route.entry is :credential or route.text == "GET /healthz"
+  }
+
   patterns.add_routes(edit router)
   cylinders.add_routes(edit router)
   locks.add_routes(edit router)

@@ -2,6 +2,7 @@
 import json
 import tasks
 import server/scenarios { Reply, TestClient, anonymous, as_user, kill, start }
+import server/two_worlds
 
 with scenarios
 
@@ -100,6 +101,25 @@ test "only a caretaker gets in" {
       for path in "patterns cylinders locks holders losses options plans".words() {
         expect client.get("/{path}").status() == 401
       }
+    }
+  })
+}
+
+test "a stranger can't tell that a key has been lost" {
+  two_worlds.run(with_server, worlds => {
+    post("/patterns", `{"id":"A1"}`)
+    post("/patterns/A1/copies", `{"count":1}`)
+    post("/locks", lock("flat1", "private", cylinder("c1", ["A1"])))
+    post("/cylinders", cylinder("s1", ["A1"]))
+    expect install("s1", "flat1").status() == 200
+    guesser = as_user("mallory").with_header("authorization", "Bearer a-wrong-guess")
+    _ = worlds.secretly(owner: caretaker(), outsiders: [anonymous(), guesser], () => {
+      post("/patterns/A1/copies/1/lose")
+      post("/plans", new_plan)
+    })
+
+    for client in [anonymous(), guesser] {
+      expect client.post("/plans/1/steps/1/done", "").status() == 401
     }
   })
 }
