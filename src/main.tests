@@ -235,6 +235,91 @@ test "a key that isn't returned at a move-out is lost" {
   })
 }
 
+// A key of the building's, as the test expects it to be. `holder` has it, or lost it.
+data Key { pattern: Text, number: Int, status: Text, holder: Text? }
+
+fn expect_replies_to_show(keys: [Key]) {
+  opens = Map.of_pairs([
+    ("A1", "entrance flat1 laundry"),
+    ("A2", "entrance flat2 laundry"),
+    ("SV", "entrance laundry"),
+  ])
+  for pattern in opens.keys() {
+    own = keys.filter(key => key.pattern == pattern)
+    reply = caretaker().get("/patterns/{pattern}")
+    expect reply.int_at("counts.cut") == own.size
+    for status in ["in_stock", "issued", "lost", "destroyed"] {
+      expect reply.int_at("counts.{status}") == own.count(key => key.status == status)
+    }
+  }
+
+  lost = keys.filter(key => key.status == "lost")
+  losses = lost.map(key => {
+    var loss = json.object().put("pattern", key.pattern).put("number", key.number)
+    if key.holder is some(holder) { loss = loss.put("holder", holder) }
+    loss.put("opens", opens[key.pattern].words().list()).finish()
+  })
+
+  expect caretaker().get("/losses").json_at("items") == "[{losses.join(",")}]"
+  for id in ["flat1", "flat2", "laundry", "entrance"] {
+    is_exposed = lost.any(key => opens[key.pattern].contains(id))
+    expect caretaker().get("/locks/{id}").json_at("is_compromised") == "{is_exposed}"
+  }
+}
+
+type Action = issue | take_back | lose | find | destroy | move_out
+
+test "the replies show every copy's status and every lost key's locks, after any history" (
+  history: [(Action, u8); 8],
+) {
+  with_building(() => {
+    var keys: List<Key> = [
+      Key { pattern: "A1", number: 1, status: "issued", holder: "ann" },
+      Key { pattern: "A1", number: 2, status: "issued", holder: "bo" },
+      Key { pattern: "A1", number: 3, status: "in_stock", holder: none },
+      Key { pattern: "A2", number: 1, status: "issued", holder: "cia" },
+      Key { pattern: "SV", number: 1, status: "issued", holder: "plumber" },
+    ]
+
+    for (action, n) in history {
+      if action is :move_out {
+        post("/holders/ann/move-out", `{"returned":[]}`)
+        for edit key in keys {
+          if key.status == "issued" and key.holder == "ann" { key.status = "lost" }
+        }
+
+        continue
+      }
+
+      edit key = keys[Int(n) % keys.size]
+      (verb, allowed, status, holder) = match action {
+        :issue => ("issue", "in_stock", "issued", some("ann"))
+        :take_back => ("return", "issued", "in_stock", none)
+        :lose => ("lose", "in_stock issued", "lost", copy key.holder)
+        :find => ("find", "lost", "in_stock", none)
+        else => ("destroy", "in_stock issued", "destroyed", none)
+      }
+
+      path = "{key.pattern}/copies/{key.number}"
+      reply = if action is :issue {
+        issue(path, "ann")
+      } else {
+        caretaker().post("/patterns/{path}/{verb}", "")
+      }
+
+      if allowed.contains(key.status) {
+        expect reply.status() == 200
+        key.status = status
+        key.holder = holder
+      } else {
+        expect refusal(reply) == "409 wrong_status"
+      }
+    }
+
+    expect_replies_to_show(keys)
+  })
+}
+
 fn install(spare: Str, into: Str) -> Reply {
   caretaker().post("/locks/{into}/install", json.object().put("cylinder", spare).finish())
 }
@@ -252,6 +337,35 @@ test "a spare has to fit, and no lost key may open it" {
     post("/patterns/SV/copies/1/find")
     expect install("s1", "flat1").text_at("cylinder") == "s1"
     expect caretaker().get("/cylinders/c1").json_at("lock") == "null"
+  })
+}
+
+// Returns the statuses of two requests that are sent at the same time.
+fn race(first: fn() -> Reply, second: fn() -> Reply) -> List<Int> {
+  simulate(only: [], () => tasks.map_index(2, i => if i == 0 {
+    first().status()
+  } else {
+    second().status()
+  }))
+}
+
+test "when two caretakers put the same spare in two locks at once, only one lock gets it" {
+  with_building(() => {
+    post("/cylinders", cylinder("s1", ["A1"]))
+    statuses = race(() => install("s1", "flat1"), () => install("s1", "flat2"))
+    expect statuses.sorted() == [200, 409]
+    expect caretaker().get("/cylinders/s1").text_at("lock")
+      == if statuses[0] == 200 { "flat1" } else { "flat2" }
+  })
+}
+
+test "a spare that's scrapped and installed at once is either gone or in the lock" {
+  with_building(() => {
+    post("/cylinders", cylinder("s1", ["A1"]))
+    statuses = race(() => install("s1", "flat1"), () => caretaker().delete("/cylinders/s1"))
+    in_lock = caretaker().get("/locks/flat1").text_at("cylinder")
+    expect (statuses == [200, 409] and in_lock == "s1")
+      or (statuses == [404, 204] and in_lock == "c1")
   })
 }
 
@@ -418,6 +532,16 @@ test "when two caretakers take the same step at once, one key is handed out" {
     statuses = simulate(only: [], () => tasks.map_index(2, _ => step(1).status()))
     expect statuses.sorted() == [200, 409]
     expect counts("plan1-k1") == `{"cut":1,"in_stock":0,"issued":1,"lost":0,"destroyed":0}`
+  })
+}
+
+test "when two caretakers adopt a plan at once, only one is opened" {
+  with_building(() => {
+    post("/patterns/A1/copies/1/lose")
+    statuses =
+      race(() => caretaker().post("/plans", new_plan), () => caretaker().post("/plans", new_plan))
+    expect statuses.sorted() == [201, 409]
+    expect caretaker().get("/plans").int_at("items.size") == 1
   })
 }
 
