@@ -69,20 +69,45 @@ Send an `idempotency-key` header to make a write safe to retry. NOTES.md has the
 
 ## What's proved and what's tested
 
-These are proved, taking the store library's word for how its tables work. The first four hold for
-every route, and are also checked before each change is saved.
+The proofs take the server library's word for how its tables and routes work. They cover the calls
+that return, so they don't rule out a panic, which answers 500 and saves nothing.
 
-- No copy leaves the register, and a destroyed one stays destroyed.
-- No lock is given a cylinder that a lost key opens, and no cylinder's patterns are edited.
+**Proved for every route.** All but the last two are also checked before each change is saved.
+
+- No copy leaves the register. A destroyed one stays destroyed, and a lost one stays lost until it's
+  back in stock.
+- No lock's cylinder is swapped for one that a lost key opens.
 - A shared lock only gets another cylinder if every entitled resident holds a key that opens it.
-- A plan is only marked finished when none of its keys that are still lost opens a lock.
-- A pattern's counts in stock, issued, lost and destroyed add up to its number of copies.
-- The locks that are worked out for a key are exactly those whose cylinder takes its pattern.
+- Nothing else changes what opens a lock. No cylinder's patterns are edited, and one that's in a
+  lock stays in the register. So does a lock, which keeps its kind and is added with its own
+  cylinder.
+- A plan is only marked finished when none of its keys that are still lost opens a lock. Its list of
+  lost keys never changes, and nor does a plan that has ended.
+- A plan's step lets nobody through a door that they aren't entitled to and couldn't open before.
+  Nor does it let a lost key through another door.
+- Every route but `/healthz` asks for a token. That only the right one is accepted is tested.
 
-The rest is only tested. That includes what the replies show, sign-in, and surviving crashes and
-simultaneous callers. On generated buildings, it's tested that a plan's steps work in their order,
-give everyone who's entitled a key, cost what was estimated and finish the plan. That a step lets
-nobody through a door that isn't theirs is tested the same way, and checked as each step is taken.
+**Proved of the functions that the routes call.** That a route passes them what was asked for, and
+replies with their answer, is only tested.
+
+- A pattern's counts in stock, issued, lost and destroyed are each the number of its copies with
+  that status, and add up to all of them.
+- Cutting adds the number of copies that was asked for, in stock. Recording what happened to a copy
+  changes no other. At a move-out, each of the person's keys goes into stock if it's returned, and
+  is lost if it isn't.
+- The locks that are worked out for a key are exactly those whose cylinder takes its pattern.
+- A new plan is for exactly the lost keys that open something, and has a lock change for exactly the
+  locks that they open. It's never refused as `nothing_compromised` while there's such a lock.
+- A spare is installed whenever it fits, no lost key opens it, and a shared lock's residents have
+  keys for it. Any spare can be scrapped, and any copy that's in stock or issued can be reported
+  lost.
+
+**Only tested.** Which cylinders and keys a plan chooses isn't proved, nor what it costs or that it
+can be carried out. On generated buildings, it's tested that its steps work in their order, give
+everyone who's entitled a key, cost what was estimated and finish the plan. It's also tested that a
+step is accepted just when it's ready, while people move and keys and spares come and go.
+Other tests cover what the replies show, including that `GET /losses` lists every lost key, that a
+stranger can't tell that a key is lost, and surviving crashes and simultaneous callers.
 
 test/large_building.py runs the built server with 200 flats. With `FLATS=1000`, comparing the options
-took about 1 s, adopting a plan 0.4 s and a step 30 ms.
+took about 0.5 s, adopting a plan 0.2 s and a step 20 ms.
