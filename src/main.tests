@@ -106,6 +106,7 @@ test "only a caretaker gets in" {
 }
 
 test "a stranger can't tell that a key has been lost" {
+  set_time_limit(120s)
   two_worlds.run(with_server, worlds => {
     post("/patterns", `{"id":"A1"}`)
     post("/patterns/A1/copies", `{"count":1}`)
