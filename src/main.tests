@@ -555,3 +555,21 @@ test "whatever fails, a retried handout cuts one key and is recorded" {
     expect caretaker().get("/plans/1").text_at("steps.0.status") == "done"
   })
 }
+
+test "someone who loses their right to a flat during a plan isn't handed its new key" {
+  with_plan(() => {
+    details = `{"name":"Bo","role":"resident","locks":["laundry","entrance"]}`
+    expect caretaker().put("/holders/bo", details).status() == 200
+    expect refusal(step(2)) == "409 lets_others_in"
+
+    post("/plans/1/cancel")
+    for number in 1..=post("/plans", new_plan).int_at("steps.size") {
+      post("/plans/2/steps/{number}/done")
+    }
+
+    bo = caretaker().get("/holders/bo")
+    expect bo.json_at("lacks_key_for") == "[]"
+    expect caretaker().get("/patterns/{bo.text_at("keys.1.pattern")}").json_at("opens")
+      == `["entrance","laundry"]`
+  })
+}
