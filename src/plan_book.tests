@@ -146,6 +146,70 @@ test "a plan shuts the lost keys out, locks nobody out, and costs what it said" 
   }
 }
 
+// Adopts plan 1, after holder `loser` has moved out or lost their key. Returns none if that key
+// opens nothing.
+fn Building.with_plan(self, loser: Few, moves_out: Bool, strategy: Strategy) -> State? {
+  var state = State { register: @register() }
+  for id in state.register.keys_of(holder_id(loser)) { state.register.record(id, :lose) }
+
+  if moves_out { state.register.move_out(holder_id(loser), Set()) }
+  state.book.adopt(
+    edit state.register,
+    strategy,
+    usual_prices,
+    Moment.epoch(),
+  ) catch :nothing_compromised {
+    return none
+  }
+
+  state
+}
+
+// Takes plan 1's first ready step, or its last, until none is ready.
+fn State.take_ready_steps(edit self, last_first: Bool) {
+  numbers = List.filled_by(@book.latest_steps().size, index => index + 1)
+  loop {
+    ready = numbers.filter(number => @is_ready(1, number))
+    number = (if last_first { ready.last() } else { ready.first() }) else break
+    @book.take_step(edit @register, 1, number, "karin", Moment.epoch())
+  }
+
+  @book.track(@register, Moment.epoch())
+}
+
+fn State.expect_handouts_to_be_deserved(self) {
+  for receipt in @book.receipts.all().values() {
+    given = receipt.key else continue
+    expect @register.copies.get((given.pattern, given.number)) is some(:issued(who))
+      and @register.holders.get(who) is some(holder)
+      and @register.locks_opened_by(given.pattern).all(lock => holder.locks.has(lock))
+  }
+}
+
+test "a key that a plan hands out only comes to open doors that its holder is entitled to" (
+  building: Building,
+  loser: Few,
+  strategy: Strategy,
+  last_first: Bool,
+) {
+  adopted = building.with_plan(loser, false, strategy) else return
+  var untouched = copy adopted
+  untouched.take_ready_steps(last_first)
+  untouched.expect_handouts_to_be_deserved()
+  expect untouched.book.plans.get(1)?.status == :finished
+
+  // The same goes if any one entitlement is withdrawn after the plan was made.
+  for (who, holder) in adopted.register.holders.all().to_list() {
+    for withdrawn in holder.locks {
+      var state = copy adopted
+      locks = holder.locks.filter(lock => lock != withdrawn)
+      state.register.update_holder(who, Holder { ..holder, locks })
+      state.take_ready_steps(last_first)
+      state.expect_handouts_to_be_deserved()
+    }
+  }
+}
+
 // Each u8 picks one of the things that are in the register by then, so it may be a newcomer or
 // something that a plan has made.
 type Happening =
