@@ -34,6 +34,9 @@
 - A new cylinder takes the old one's patterns, apart from the lost ones. Each person who is left
   without a key gets one of a new pattern, which opens just the locks that they'd miss. Someone who
   had a key but no entitlement gets none.
+- A plan only hands someone a key if they're entitled to every door that it opens, or will open once
+  the plan is done. If an entitlement is withdrawn meanwhile, that handout is blocked: cancel the
+  plan and adopt another. Keys that they already have aren't taken back.
 - A plan passes over a spare that would let another door's pattern into a private lock, even if
   nobody holds that pattern today.
 - Spares are chosen one lock at a time, so the cheapest option may not be the cheapest possible.

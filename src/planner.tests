@@ -81,6 +81,15 @@ test "a spare doesn't let a neighbour into a shared room that isn't theirs" {
   expect planned(register, :spares) == "dan:plan1-k1 garage:plan1-c1"
 }
 
+test "a new key doesn't open a door that isn't its holder's, even if their old one did" {
+  var register = after_anns_loss()
+  register.add_lock("store", :private, "c5", oval("A1"))
+  register.update_holder("ann", person(:resident, "flat1 store laundry entrance"))
+  register.add_spare("s1", oval("S"))
+  register.add_spare("s2", oval("S"))
+  expect planned(register, :spares).starts_with("ann:S bo:S flat1:s1 ann:plan1-k1 store:plan1-c1")
+}
+
 test "a flat doesn't get a spare that the next tenant of an empty flat could open" {
   var register = after_anns_loss()
   register.move_out("cia", Set.of([key("A2", 1)]))

@@ -68,7 +68,8 @@ pub fn Progress.readiness(self, step: Step) -> Readiness {
 
 fn Progress.of_handout(self, handout: Handout) -> Readiness {
   Handout { holder, pattern } = handout
-  is_needed = @survey.people[holder].entitled.any(lock => {
+  entitled = @survey.people[holder].entitled
+  is_needed = entitled.any(lock => {
     @targets.get(lock) is some(cylinder)
       and cylinder.patterns.has(pattern)
       and not @survey.can_open(holder, cylinder)
@@ -77,7 +78,11 @@ fn Progress.of_handout(self, handout: Handout) -> Readiness {
   if not is_needed { return :not_needed }
   used = @survey.patterns[pattern]
   if used.is_lost { return :blocked(Obstacle { reason: :pattern_is_lost }) }
-  if used.opens.any(lock => @survey.must_keep_out(holder, lock)) {
+
+  // A new key opens nothing yet, so the cylinders that are still to come count too.
+  will_trespass =
+    @targets.any((lock, cylinder) => cylinder.patterns.has(pattern) and not entitled.has(lock))
+  if will_trespass or not entitled.has_all(used.opens) {
     return :blocked(Obstacle { reason: :lets_others_in, holders: [holder] })
   }
 

@@ -41,7 +41,7 @@ fn try_fit(survey: Survey, lock: LockId, id: CylinderId, spare: Cylinder) -> Fit
   door = survey.doors[lock]
   if spare.profile != door.cylinder.profile { return none }
   if door.lock.kind is :private and not stays_private(survey, door.cylinder, spare) { return none }
-  if not survey.intruders(lock, spare).is_empty() { return none }
+  if not only_adds_entitled(survey, lock, spare) { return none }
 
   var fit = Fit { spare: id }, handed_out = Map<PatternId, Int>()
   for holder in door.entitled {
@@ -53,6 +53,15 @@ fn try_fit(survey: Survey, lock: LockId, id: CylinderId, spare: Cylinder) -> Fit
   }
 
   fit
+}
+
+// A pattern that's new to the lock may only be carried by people who are entitled to it. That they
+// could open the old cylinder isn't enough, since the key may be one that this plan hands them.
+fn only_adds_entitled(survey: Survey, lock: LockId, spare: Cylinder) -> Bool {
+  spare.patterns.all(pattern => {
+    survey.doors[lock].cylinder.patterns.has(pattern)
+      or survey.patterns[pattern].carriers.all(holder => survey.people[holder].entitled.has(lock))
+  })
 }
 
 // A private lock mustn't start to take a pattern that belongs to another door, even if nobody

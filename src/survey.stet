@@ -108,7 +108,7 @@ pub fn Survey.can_open(self, holder: HolderId, cylinder: Cylinder) -> Bool {
 }
 
 // Returns whether it would be new, and wrong, for the holder to get through this door.
-pub fn Survey.must_keep_out(self, holder: HolderId, lock: LockId) -> Bool {
+fn Survey.must_keep_out(self, holder: HolderId, lock: LockId) -> Bool {
   claim result == @keeps_out(holder, lock)
 
   not @people[holder].entitled.has(lock) and not @can_open(holder, @doors[lock].cylinder)
