@@ -97,6 +97,28 @@ test "a flat doesn't get a spare that the next tenant of an empty flat could ope
   expect planned(register, :spares).contains("flat1:plan1-c1")
 }
 
+test "an empty flat doesn't get a spare that only the master key opens, or that nothing does" {
+  var register = two_flats()
+  register.add_pattern("M", "")
+  register.add_lock("flat3", :private, "c5", oval("M S"))
+  register.add_lock("flat4", :private, "c6", oval("M T"))
+  register.add_holder("dan", person(:resident, "flat4"))
+  give(edit register, "dan", "T")
+  register.move_out("dan", Set())
+  register.add_spare("s1", oval(each("M", "")))
+  expect planned(register, :mixed) == "flat4:plan1-c1"
+}
+
+test "the entrance doesn't get a spare that an empty flat's next tenant would need Ann's key for" {
+  var register = after_anns_loss()
+  register.move_out("cia", Set.of([key("A2", 1)]))
+  register.move_out("plumber", Set.of([key("SV", 1)]))
+  register.add_spare("s1", oval("S"))
+  register.add_spare("s2", oval("S"))
+  expect planned(register, :mixed)
+    == "ann:S bo:S flat1:s1 ann:plan1-k1 bo:plan1-k1 entrance:plan1-c1 laundry:plan1-c2"
+}
+
 test "a tenant isn't given the master key, even if it's in stock" {
   var register = two_flats()
   register.add_pattern("M", "")
