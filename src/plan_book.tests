@@ -146,13 +146,11 @@ test "a plan shuts the lost keys out, locks nobody out, and costs what it said" 
   }
 }
 
-// Adopts plan 1, after holder `loser` has moved out or lost their key. Returns none if that key
-// opens nothing.
-fn Building.with_plan(self, loser: Few, moves_out: Bool, strategy: Strategy) -> State? {
+// Adopts plan 1, after holder `loser` has lost their key. Returns none if that key opens nothing.
+fn Building.with_plan(self, loser: Few, strategy: Strategy) -> State? {
   var state = State { register: @register() }
   for id in state.register.keys_of(holder_id(loser)) { state.register.record(id, :lose) }
 
-  if moves_out { state.register.move_out(holder_id(loser), Set()) }
   state.book.adopt(
     edit state.register,
     strategy,
@@ -192,7 +190,7 @@ test "a key that a plan hands out only comes to open doors that its holder is en
   strategy: Strategy,
   last_first: Bool,
 ) {
-  adopted = building.with_plan(loser, false, strategy) else return
+  adopted = building.with_plan(loser, strategy) else return
   var untouched = copy adopted
   untouched.take_ready_steps(last_first)
   untouched.expect_handouts_to_be_deserved()
@@ -207,6 +205,39 @@ test "a key that a plan hands out only comes to open doors that its holder is en
       state.take_ready_steps(last_first)
       state.expect_handouts_to_be_deserved()
     }
+  }
+}
+
+fn homes_opened_by(register: Register, pattern: PatternId) -> Set<LockId> {
+  opened = register.locks_opened_by(pattern)
+  Set.of(opened.filter(id => register.locks.get(id)?.kind == :private))
+}
+
+// Whoever might have been given an old pattern, as a new tenant might, can still be let through
+// each of its doors, by a key that opens no further private lock.
+fn expect_successors(was: Register, now: Register) {
+  for pattern in was.patterns.all().keys() {
+    homes = homes_opened_by(was, pattern)
+    for lock in was.locks_opened_by(pattern) {
+      expect now.patterns.all().keys().any(next => {
+        now.locks_opened_by(next).has(lock) and homes.has_all(homes_opened_by(now, next))
+      })
+    }
+  }
+}
+
+test "after a plan, a newcomer can be let in without the key to someone else's home" (
+  building: Building,
+  vacated: List<Few>,
+) {
+  for loser in 0..4 {
+    var emptied = copy building
+    for n in vacated { emptied.holders[n].1.clear() }
+
+    var state = emptied.with_plan(loser, :spares) else continue
+    was = copy state.register
+    state.take_ready_steps(false)
+    expect_successors(was, state.register)
   }
 }
 
