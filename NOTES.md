@@ -39,6 +39,8 @@
   plan and adopt another. Keys that they already have aren't taken back.
 - A plan passes over a spare that would let another door's pattern into a private lock, even if
   nobody holds that pattern today.
+- It also passes over a spare unless each of the old cylinder's patterns has one in its place that
+  opens no further private lock. So an empty flat's next tenant never needs the master key.
 - Spares are chosen one lock at a time, so the cheapest option may not be the cheapest possible.
 - An estimate leaves out fitting, which is the same in every option. Spares and stock cost nothing.
 - An ordered cylinder enters the register when it's installed. If its plan is canceled after

@@ -42,6 +42,7 @@ fn try_fit(survey: Survey, lock: LockId, id: CylinderId, spare: Cylinder) -> Fit
   if spare.profile != door.cylinder.profile { return none }
   if door.lock.kind is :private and not stays_private(survey, door.cylinder, spare) { return none }
   if not only_adds_entitled(survey, lock, spare) { return none }
+  if not has_successors(survey, door.cylinder, spare) { return none }
 
   var fit = Fit { spare: id }, handed_out = Map<PatternId, Int>()
   for holder in door.entitled {
@@ -70,6 +71,20 @@ fn stays_private(survey: Survey, present: Cylinder, spare: Cylinder) -> Bool {
   spare.patterns.all(pattern => {
     present.patterns.has(pattern) or survey.patterns[pattern].opens.all(other => {
       present.patterns.has_all(survey.doors[other].cylinder.patterns)
+    })
+  })
+}
+
+// Each pattern that the lock stops taking needs one in its place that opens no further private
+// lock. Or an empty flat's next tenant could only be let in with the master key, or with a
+// neighbour's.
+fn has_successors(survey: Survey, present: Cylinder, spare: Cylinder) -> Bool {
+  present.patterns.all(dropped => {
+    opened = survey.patterns[dropped].opens
+    spare.patterns.has(dropped) or spare.patterns.any(pattern => {
+      survey.patterns[pattern].opens.all(other => {
+        opened.has(other) or survey.doors[other].lock.kind is :shared
+      })
     })
   })
 }
