@@ -573,3 +573,25 @@ test "someone who loses their right to a flat during a plan isn't handed its new
       == `["entrance","laundry"]`
   })
 }
+
+test "a plan doesn't put in a spare that has been repinned since it was chosen" {
+  with_building(() => {
+    for id in ["S", "T"] { post("/patterns", json.object().put("id", id).finish()) }
+
+    post("/cylinders", cylinder("s1", ["S"]))
+    post("/patterns/A1/copies/1/lose")
+    plan = post("/plans", new_plan.replace("replace", "spares"))
+    expect plan.text_at("steps.2.step.installs") == "s1"
+    for number in [1, 2] { expect step(number).status() == 200 }
+
+    expect caretaker().delete("/cylinders/s1").status() == 204
+    post("/cylinders", cylinder("s1", ["T"]))
+    kill()
+    start([])
+    expect refusal(step(3)) == "409 wrong_patterns"
+
+    expect caretaker().delete("/cylinders/s1").status() == 204
+    post("/cylinders", cylinder("s1", ["S"]))
+    expect step(3).status() == 200
+  })
+}
