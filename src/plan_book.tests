@@ -241,6 +241,32 @@ test "after a plan, a newcomer can be let in without the key to someone else's h
   }
 }
 
+test "a plan locks nobody out, however a cylinder that it counts on has come to be pinned" (
+  building: Building,
+  loser: Few,
+  strategy: Strategy,
+  pins: List<u8>,
+) {
+  adopted = building.with_plan(loser, strategy) else return
+  patterns = adopted.register.patterns.all().keys()
+  for step in adopted.book.latest_steps() {
+    :change_lock(change) = step else continue
+    var state = copy adopted
+    planned = (change.order else state.register.cylinders.get(change.installs))
+      else panic("a plan orders a cylinder or uses a spare")
+    if change.order is none { state.register.scrap_spare(change.installs) }
+    repinned = Cylinder { ..planned, patterns: Set.of(pins.map(n => nth(patterns, n))) }
+    state.register.add_spare(change.installs, repinned)
+    state.take_ready_steps(false)
+
+    if state.register.lock_with(change.installs) is none { continue }
+    has = access(state.register)
+    for (who, holder) in state.register.holders.all().to_list() {
+      if holder.locks.has(change.lock) { expect has.has((who, change.lock)) }
+    }
+  }
+}
+
 // Each u8 picks one of the things that are in the register by then, so it may be a newcomer or
 // something that a plan has made.
 type Happening =
