@@ -45,6 +45,8 @@
 - An estimate leaves out fitting, which is the same in every option. Spares and stock cost nothing.
 - An ordered cylinder enters the register when it's installed. If its plan is canceled after
   delivery, add it as a spare, and the next plan can use it.
+- A lock change is blocked while its cylinder is recorded with other patterns than the plan expects,
+  as after a repinning or a wrong delivery. Put that right, install it by hand, or cancel the plan.
 - Someone who moves in during a plan has no step in it. Shared locks wait for them all the same, so
   cut and issue their key by hand.
 - A plan finishes by itself, once its lost keys open nothing and none of its steps is still needed.

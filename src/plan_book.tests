@@ -245,7 +245,8 @@ test "a plan locks nobody out, however a cylinder that it counts on has come to 
   building: Building,
   loser: Few,
   strategy: Strategy,
-  pins: List<u8>,
+  dropped: List<u8>,
+  added: List<u8>,
 ) {
   adopted = building.with_plan(loser, strategy) else return
   patterns = adopted.register.patterns.all().keys()
@@ -255,11 +256,12 @@ test "a plan locks nobody out, however a cylinder that it counts on has come to 
     planned = (change.order else state.register.cylinders.get(change.installs))
       else panic("a plan orders a cylinder or uses a spare")
     if change.order is none { state.register.scrap_spare(change.installs) }
-    repinned = Cylinder { ..planned, patterns: Set.of(pins.map(n => nth(patterns, n))) }
-    state.register.add_spare(change.installs, repinned)
+    pins = planned.patterns.difference(Set.of(dropped.map(n => nth(patterns, n))))
+      .union(Set.of(added.map(n => nth(patterns, n))))
+    state.register.add_spare(change.installs, Cylinder { ..planned, patterns: pins })
     state.take_ready_steps(false)
 
-    if state.register.lock_with(change.installs) is none { continue }
+    if pins != planned.patterns and state.register.lock_with(change.installs) is none { continue }
     has = access(state.register)
     for (who, holder) in state.register.holders.all().to_list() {
       if holder.locks.has(change.lock) { expect has.has((who, change.lock)) }

@@ -117,7 +117,9 @@ fn Draft.steps(self, take so_far: Survey, locks: [LockId]) -> List<Step> {
     }
 
     order = if is_new { some(cylinder) } else { none }
-    steps.push(:change_lock(LockChange { lock, removes: door.lock.cylinder, installs: id, order }))
+    spare = if is_new { none } else { some(cylinder) }
+    removes = door.lock.cylinder
+    steps.push(:change_lock(LockChange { lock, removes, installs: id, order, spare }))
   }
 
   steps

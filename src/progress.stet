@@ -33,7 +33,7 @@ fn Progress.is_changed(self, change: LockChange) -> Bool {
   @survey.doors[change.lock].lock.cylinder != change.removes
 }
 
-// If the caretaker has recorded an ordered cylinder, it counts as it was delivered.
+// If the caretaker has recorded an ordered cylinder, this is how it was delivered.
 fn Progress.target_of(self, change: LockChange) -> Cylinder? {
   if @is_changed(change) { return @survey.doors[change.lock].cylinder }
   @register.cylinders.get(change.installs) else change.order
@@ -94,6 +94,11 @@ fn Progress.of_change(self, change: LockChange) -> Readiness {
   cylinder = @target_of(change) else return :blocked(Obstacle { reason: :unknown_cylinder })
   if @register.lock_with(change.installs) is not none {
     return :blocked(Obstacle { reason: :not_a_spare })
+  }
+
+  // The plan's keys were chosen for these patterns, and an id can be given to another cylinder.
+  if (change.order else change.spare) is some(planned) and planned.patterns != cylinder.patterns {
+    return :blocked(Obstacle { reason: :wrong_patterns })
   }
 
   if @register.obstacle(change.lock, @survey.doors[change.lock].lock, cylinder) is some(obstacle) {

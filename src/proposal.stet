@@ -6,8 +6,15 @@ import ./register { Cylinder, Register }
 
 pub data Handout { holder: HolderId, pattern: PatternId }
 
-// `order` says what to buy from the locksmith, and is none if `installs` is a spare.
-pub data LockChange { lock: LockId, removes: CylinderId, installs: CylinderId, order: Cylinder? }
+// `order` says what to buy from the locksmith. If `installs` is a spare instead, `spare` says how
+// it was pinned when it was chosen, except in plans that were saved without that.
+pub data LockChange {
+  lock: LockId,
+  removes: CylinderId,
+  installs: CylinderId,
+  order: Cylinder?,
+  spare: Cylinder? = none,
+}
 
 pub type Step = hand_out(Handout) | change_lock(LockChange)
 pub Step is Json { tag = :member("action") }

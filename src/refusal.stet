@@ -15,6 +15,7 @@ pub table Refusal     | status: u16 | message: Literal {
   not_their_key       | 409         | "A returned key isn't one that this holder has."
   not_a_spare         | 409         | "The cylinder is in a lock."
   wrong_profile       | 409         | "The cylinder doesn't fit this lock."
+  wrong_patterns      | 409         | "The cylinder isn't pinned as the plan expects."
   lost_key_opens_it   | 409         | "A lost key opens the cylinder."
   residents_lack_keys | 409         | "Some entitled residents have no key for the cylinder."
   pattern_is_lost     | 409         | "A copy of this key has been lost since the plan was made."
