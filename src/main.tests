@@ -595,3 +595,28 @@ test "a plan doesn't put in a spare that has been repinned since it was chosen" 
     expect step(3).status() == 200
   })
 }
+
+test "cylinders that were delivered for a canceled plan aren't bought again" {
+  with_server(() => {
+    for id in ["A1", "A2", "A3", "M"] { post("/patterns", json.object().put("id", id).finish()) }
+
+    for n in 1..=3 {
+      post("/locks", lock("flat{n}", "private", cylinder("c{n}", ["A{n}", "M"])))
+      post("/patterns/A{n}/copies", `{"count":1}`)
+    }
+
+    post("/holders", holder("janitor", "contractor", ["flat1", "flat2", "flat3"]))
+    post("/patterns/M/copies", `{"count":1}`)
+    post("/patterns/M/copies/1/lose")
+    post("/plans", new_plan)
+    post("/plans/1/cancel")
+    for n in 1..=3 { post("/cylinders", cylinder("s{n}", ["A{n}", "plan1-k1"])) }
+
+    // The janitor gets the new master key, and not each flat's own from stock.
+    estimate = `{"keys":[{"pattern":"plan1-k1","holders":["janitor"],"from_stock":0,"to_cut":1}],`
+      + `"cylinders_to_buy":0,"cost":200}`
+    options = caretaker().get("/options?key_price=200&cylinder_price=1500")
+    expect options.json_at("options.1.estimate") == estimate
+    expect post("/plans", new_plan.replace("replace", "mixed")).json_at("estimate") == estimate
+  })
+}
