@@ -269,6 +269,27 @@ test "a plan locks nobody out, however a cylinder that it counts on has come to 
   }
 }
 
+test "wherever a plan is canceled, the next one uses every cylinder that was delivered for it" (
+  building: Building,
+  loser: Few,
+) {
+  var begun = building.with_plan(loser, :replace) else return
+  steps = copy begun.book.latest_steps()
+  for taken in 0..steps.size {
+    var state = copy begun
+    state.book.cancel(1, Moment.epoch())
+    for n, step in steps[taken..] {
+      if step is :change_lock(change) and change.order is some(cylinder) {
+        state.register.add_spare(CylinderId("delivered{n}"), cylinder)
+      }
+    }
+
+    expect_plan_to_work(edit state.book, edit state.register, :spares, usual_prices)
+    expect state.book.plans.get(2)?.estimate.cylinders_to_buy == 0
+    begun.book.take_step(edit begun.register, 1, taken + 1, "karin", Moment.epoch())
+  }
+}
+
 // Each u8 picks one of the things that are in the register by then, so it may be a newcomer or
 // something that a plan has made.
 type Happening =
