@@ -44,7 +44,8 @@
 - Spares are chosen one lock at a time, so the cheapest option may not be the cheapest possible.
 - An estimate leaves out fitting, which is the same in every option. Spares and stock cost nothing.
 - An ordered cylinder enters the register when it's installed. If its plan is canceled after
-  delivery, add it as a spare, and the next plan can use it.
+  delivery, add it as a spare under any id. The next plan that uses spares tries it first for the
+  lock that it was ordered for, even if it shares a new master pattern with other private locks.
 - A lock change is blocked while its cylinder is recorded with other patterns than the plan expects,
   as after a repinning or a wrong delivery. Put that right, install it by hand, or cancel the plan.
 - Someone who moves in during a plan has no step in it. Shared locks wait for them all the same, so

@@ -37,6 +37,10 @@ pub fn PlanBook.new() -> PlanBook { PlanBook {} }
 
 pub fn PlanBook.next_id(self) -> Int { @plans.size() + 1 }
 
+pub fn PlanBook.unfinished(self) -> List<Proposal> {
+  @plans.all().values().filter(plan => plan.status is not :finished).map(plan => plan.proposal)
+}
+
 // Whether the plan is for just the lost keys that open something, and changes just those locks.
 spec fn Plan.deals_with_losses_in(self, register: Register) -> Bool {
   (every key: CopyId {
@@ -74,7 +78,7 @@ pub fn PlanBook.adopt(
 
   if lost_keys.is_empty() { fail Refusal.nothing_compromised }
 
-  proposal = propose(register, strategy, prices, id)
+  proposal = propose(register, strategy, prices, id, @unfinished())
   estimate = proposal.estimate(register, prices)
   for pattern in proposal.new_patterns { register.add_pattern(pattern.id, "Made for plan {id}") }
 

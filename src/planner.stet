@@ -3,19 +3,26 @@
 import ./ids { CylinderId, HolderId, LockId, PatternId }
 import ./proposal { Handout, LockChange, NewPattern, Prices, Proposal, Step, changes }
 import ./register { Cylinder, Register }
-import ./spares { Fit, best_fit, safe_spares }
+import ./spares { Fit, best_fit, delivered_fit, delivered_spares, safe_spares }
 import ./survey { Survey }
 
 // `spares` uses one wherever it suits, and `mixed` only where its keys cost less than a cylinder.
 // Any other lock gets a new cylinder.
 pub type Strategy = replace | spares | mixed
 
-fn saves_money(fit: Fit, prices: Prices) -> Bool {
-  fit.keys_to_cut * prices.key_price < prices.cylinder_price
+fn Strategy.accepts(self, fit: Fit, prices: Prices) -> Bool {
+  self is :spares or fit.keys_to_cut * prices.key_price < prices.cylinder_price
 }
 
-// `number` is the one that the plan would get, and goes in the ids of what's new.
-pub fn propose(register: Register, strategy: Strategy, prices: Prices, number: Int) -> Proposal {
+// `number` is the one that the plan would get, and goes in the ids of what's new. `unfinished` has
+// the earlier plans whose orders may be among the spares, oldest first.
+pub fn propose(
+  register: Register,
+  strategy: Strategy,
+  prices: Prices,
+  number: Int,
+  unfinished: [Proposal] = [],
+) -> Proposal {
   // It changes every lock that a lost key opens, and no other.
   claim every lock: LockId { changes(result.steps, lock) == register.is_exposed(lock) }
 
@@ -23,11 +30,14 @@ pub fn propose(register: Register, strategy: Strategy, prices: Prices, number: I
   compromised = today.compromised_locks()
   unused = if strategy is :replace { Map<CylinderId, Cylinder>() } else { safe_spares(register) }
   var draft = Draft { survey: today, unused }, to_order = List<LockId>()
-  shared_count = compromised.count(lock => today.doors[lock].lock.kind is :shared)
-  for at, lock in compromised {
-    shared_left = min(shared_count, compromised.size - at)  // The shared locks come last.
+  draft.use_deliveries(delivered_spares(today, draft.unused, unfinished), strategy, prices)
+
+  rest = compromised.filter(lock => not draft.choices.has(lock))
+  shared_count = rest.count(lock => today.doors[lock].lock.kind is :shared)
+  for at, lock in rest {
+    shared_left = min(shared_count, rest.size - at)  // The shared locks come last.
     best = best_fit(draft.survey, lock, draft.unused, shared_left)
-    if best is some(fit) and (strategy is :spares or saves_money(fit, prices)) {
+    if best is some(fit) and strategy.accepts(fit, prices) {
       draft.use_spare(lock, fit)
     } else {
       to_order.push(lock)
@@ -47,6 +57,25 @@ type Draft {
   unused: Map<CylinderId, Cylinder>,
   choices: Map<LockId, Choice> = Map(),
   new_patterns: List<NewPattern> = [],
+}
+
+fn Draft.use_deliveries(
+  edit self,
+  delivered: Map<LockId, CylinderId>,
+  strategy: Strategy,
+  prices: Prices,
+) {
+  // These come before any handout, or a new master key would look like the first flat's own.
+  for lock, id in delivered {
+    for pattern in @unused[id].patterns { @survey.patterns[pattern].opens.add(lock) }
+  }
+
+  for lock, id in delivered {
+    if delivered_fit(@survey, lock, id, @unused[id]) is some(fit)
+        and strategy.accepts(fit, prices) {
+      @use_spare(lock, fit)
+    }
+  }
 }
 
 fn Draft.use_spare(edit self, lock: LockId, fit: Fit) {

@@ -132,6 +132,17 @@ test "a tenant isn't given the master key, even if it's in stock" {
   expect planned(register, :spares) == "dan:S flat3:s1"
 }
 
+test "a delivered cylinder is an ordinary spare once its new pattern has gone to another flat" {
+  var register = after_anns_loss()
+  canceled = replacing(register)
+  register.add_pattern("plan1-k1", "")
+  register.add_spare("s1", oval("plan1-k1"))
+  expect outline(propose(register, :spares, prices, 2, [canceled]).steps).contains("flat1:s1")
+
+  register.add_lock("flat3", :private, "c5", oval("plan1-k1"))
+  expect not outline(propose(register, :spares, prices, 2, [canceled]).steps).contains("flat1:s1")
+}
+
 test "the spare whose keys are in stock is chosen, and only the rest are cut" {
   var register = after_anns_loss()
   register.add_spare("s1", oval("S"))

@@ -1,6 +1,6 @@
 // Decides whether a spare suits a lock, and which keys would have to be handed out for it.
 import ./ids { CylinderId, HolderId, LockId, PatternId }
-import ./proposal { Handout }
+import ./proposal { Handout, Proposal }
 import ./register { Cylinder, Register }
 import ./survey { Survey }
 
@@ -37,17 +37,65 @@ pub fn best_fit(
 
 fn keying(spare: Cylinder) -> List<PatternId> { spare.patterns.keys().sorted() }
 
+// Returns the spares that are just what an unfinished plan ordered, by the lock that each was for.
+// That plan's patterns mustn't have been put in other locks since.
+pub fn delivered_spares(
+  survey: Survey,
+  spares: Map<CylinderId, Cylinder>,
+  unfinished: [Proposal],
+) -> Map<LockId, CylinderId> {
+  var alike = Map<(Text, List<PatternId>), List<CylinderId>>(), found = Map<LockId, CylinderId>()
+  for id, spare in spares {
+    alike.get_or_insert((spare.profile, keying(spare)), []).push(id)
+  }
+
+  for proposal in reverse unfinished {
+    is_intact =
+      proposal.new_patterns.all(made => Set.of(made.opens).has_all(survey.patterns[made.id].opens))
+    if not is_intact { continue }
+    for step in proposal.steps {
+      :change_lock(change) = step else continue
+      order = change.order else continue
+      door = survey.doors[change.lock]
+      if door.lock.cylinder != change.removes or found.has(change.lock) { continue }
+      if not door.cylinder.patterns.any(pattern => survey.patterns[pattern].is_lost) { continue }
+      edit ids = alike.get((order.profile, keying(order))) else continue
+      if ids.pop() is some(id) { found[change.lock] = id }
+    }
+  }
+
+  found
+}
+
+// A cylinder that was made for the lock may share its new patterns with other private locks, as
+// with a new master key. Those are also the keys to hand out for it.
+pub fn delivered_fit(survey: Survey, lock: LockId, id: CylinderId, spare: Cylinder) -> Fit? {
+  present = survey.doors[lock].cylinder
+  if spare.profile != present.profile or not only_adds_entitled(survey, lock, spare) { return none }
+  with_keys(survey, lock, id, spare, spare.patterns.difference(present.patterns))
+}
+
 fn try_fit(survey: Survey, lock: LockId, id: CylinderId, spare: Cylinder) -> Fit? {
   door = survey.doors[lock]
   if spare.profile != door.cylinder.profile { return none }
   if door.lock.kind is :private and not stays_private(survey, door.cylinder, spare) { return none }
   if not only_adds_entitled(survey, lock, spare) { return none }
   if not has_successors(survey, door.cylinder, spare) { return none }
+  with_keys(survey, lock, id, spare, Set())
+}
 
+// Returns none if someone who's entitled to the lock can't be given any of the spare's keys.
+fn with_keys(
+  survey: Survey,
+  lock: LockId,
+  id: CylinderId,
+  spare: Cylinder,
+  preferred: Set<PatternId>,
+) -> Fit? {
   var fit = Fit { spare: id }, handed_out = Map<PatternId, Int>()
-  for holder in door.entitled {
+  for holder in survey.doors[lock].entitled {
     if survey.can_open(holder, spare) { continue }
-    (must_cut, pattern) = try key_for(survey, holder, spare, handed_out)
+    (must_cut, pattern) = try key_for(survey, holder, spare, preferred, handed_out)
     if must_cut { fit.keys_to_cut += 1 }
     handed_out.increment(pattern)
     fit.handouts.push(Handout { holder, pattern })
@@ -95,6 +143,7 @@ fn key_for(
   survey: Survey,
   holder: HolderId,
   spare: Cylinder,
+  preferred: Set<PatternId>,
   handed_out: Map<PatternId, Int>,
 ) -> (Bool, PatternId)? {
   entitled = survey.people[holder].entitled
@@ -104,5 +153,5 @@ fn key_for(
     some((used.in_stock <= (handed_out.get(pattern) else 0), copy pattern))
   })
 
-  allowed.min_by(((must_cut, _)) => must_cut)
+  allowed.min_by(((must_cut, pattern)) => (not preferred.has(pattern), must_cut))
 }

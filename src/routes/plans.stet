@@ -33,8 +33,9 @@ data Comparison is Json { cheapest: Strategy, options: List<Option> }
 
 fn compare(_: Caretaker, request: Request, prices: Prices) -> Comparison {
   database.read(request, state => {
+    unfinished = state.book.unfinished()
     options = Strategy.all.map(strategy => {
-      proposal = propose(state.register, strategy, prices, state.book.next_id())
+      proposal = propose(state.register, strategy, prices, state.book.next_id(), unfinished)
       estimate = proposal.estimate(state.register, prices)
       Option { strategy, estimate, new_patterns: proposal.new_patterns, steps: proposal.steps }
     })
