@@ -10,6 +10,17 @@
 - **Should a finished plan reopen?** One of its keys may open a lock that's recorded later, or be
   found and then lost again. For now the plan stays finished and shows those locks as exposed, and
   a new plan deals with them.
+- **Should a plan finish while a resident has no key to a flat that it changed?** That happens to
+  someone who moved in during the plan, or whose handout was left behind by a canceled one. For now
+  it finishes, and only their `lacks_key_for` shows it.
+- **Should a withdrawn entitlement hold up a lock change?** If someone has been handed the new key
+  and then loses the right to the door, for now the change goes ahead as long as they can open the
+  old cylinder too. The caretaker has to ask for their keys back.
+- **Should an install or an issue by hand warn of harm?** For now a flat can be given a spare that
+  the neighbour opens, and a copy of a lost pattern can be issued, without a word.
+- **Should the caretaker be able to mark a pattern as a master?** The register can't tell a master
+  that's only in spares from a flat's own key. So for now a plan uses such a set for just one flat,
+  and may hand that flat's residents the master, which opens the rest of the set.
 
 ## Rules that must always hold
 1. Every copy ever cut is in stock, issued, lost or destroyed, and the counts always agree.

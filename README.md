@@ -84,7 +84,8 @@ that return, so they don't rule out a panic, which answers 500 and saves nothing
 - A plan is only marked finished when none of its keys that are still lost opens a lock. Its list of
   lost keys never changes, and nor does a plan that has ended.
 - A plan's step lets nobody through a door that they aren't entitled to and couldn't open before.
-  Nor does it let a lost key through another door.
+  Nor does it let a lost key through another door. That doesn't shut out someone who still has a key
+  to a door that's no longer theirs.
 - Every route but `/healthz` asks for a token. That only the right one is accepted is tested.
 
 **Proved of the functions that the routes call.** That a route passes them what was asked for, and
@@ -106,6 +107,10 @@ replies with their answer, is only tested.
 can be carried out. On generated buildings, it's tested that its steps work in their order, give
 everyone who's entitled a key, cost what was estimated and finish the plan. It's also tested that a
 step is accepted just when it's ready, while people move and keys and spares come and go.
+Also tested on them: a key that's handed out only opens its holder's doors, an empty flat's next
+tenant needs no neighbour's key, a repinned cylinder locks nobody out, and a canceled plan's
+cylinders aren't bought again.
+
 Other tests cover what the replies show, including that `GET /losses` lists every lost key, that a
 stranger can't tell that a key is lost, and surviving crashes and simultaneous callers.
 
