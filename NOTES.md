@@ -1,21 +1,9 @@
 # Notes
 
 ## Open questions
-- **Is a key safe again once it's found?** It may have been copied meanwhile. For now it goes back
-  into stock, and no longer compromises anything.
-- **Does the rule about shared locks also hold outside a plan?** SPEC.md only speaks of plans. For
-  now it holds for every change of cylinder, even an urgent repair.
-- **Should contractors hold up the change of a shared lock?** SPEC.md only names residents. For now
-  a plan gives contractors their keys, but doesn't wait for them.
-- **Should a finished plan reopen?** One of its keys may open a lock that's recorded later, or be
-  found and then lost again. For now the plan stays finished and shows those locks as exposed, and
-  a new plan deals with them.
 - **Should a plan finish while a resident has no key to a flat that it changed?** That happens to
   someone who moved in during the plan, or whose handout was left behind by a canceled one. For now
   it finishes, and only their `lacks_key_for` shows it.
-- **Should a withdrawn entitlement hold up a lock change?** If someone has been handed the new key
-  and then loses the right to the door, for now the change goes ahead as long as they can open the
-  old cylinder too. The caretaker has to ask for their keys back.
 - **Should an install or an issue by hand warn of harm?** For now a flat can be given a spare that
   the neighbour opens, and a copy of a lost pattern can be issued, without a word.
 - **Should the caretaker be able to mark a pattern as a master?** The register can't tell a master
@@ -24,7 +12,8 @@
 
 ## Rules that must always hold
 1. Every copy ever cut is in stock, issued, lost or destroyed, and the counts always agree.
-2. A shared lock is never changed before its entitled residents have working keys.
+2. A shared lock is never changed before its entitled residents have working keys, in a plan or by
+   hand, even for an urgent repair.
 3. A spare is never installed where a lost key would open it.
 4. Every lock that a lost key opens is reported.
 5. A plan never lets anyone through a door that they aren't entitled to and couldn't open before.
@@ -32,9 +21,11 @@
 
 ## Other rules
 - A lost copy can't be written off as destroyed. It has to be found first.
+- A key that's found is safe again. It goes back into stock, and compromises nothing.
 - The caretaker may issue any copy in stock to anyone, and install a spare that others can open.
   Only a plan's steps are held to rule 5.
 - A private lock may be changed before its residents have keys, though a plan lists the keys first.
+- No lock change waits for a contractor's key, though a plan stays open until it's handed out.
 - The cylinder that comes out of a lock becomes a spare. Cylinders aren't repinned: scrap the spare
   and add it again.
 - A lock can be added even if a lost key opens it, since that records what's already in the door.
@@ -48,6 +39,9 @@
 - A plan only hands someone a key if they're entitled to every door that it opens, or will open once
   the plan is done. If an entitlement is withdrawn meanwhile, that handout is blocked: cancel the
   plan and adopt another. Keys that they already have aren't taken back.
+- A withdrawn entitlement doesn't hold up a lock change, since shutting the lost key out comes
+  first. But if that person has the new key and can't open the old cylinder, rule 5 blocks the step:
+  take the key back, or install the cylinder by hand.
 - A plan passes over a spare that would let another door's pattern into a private lock, even if
   nobody holds that pattern today.
 - It also passes over a spare unless each of the old cylinder's patterns has one in its place that
@@ -62,3 +56,5 @@
 - Someone who moves in during a plan has no step in it. Shared locks wait for them all the same, so
   cut and issue their key by hand.
 - A plan finishes by itself, once its lost keys open nothing and none of its steps is still needed.
+- A finished plan never reopens. If one of its keys opens a lock that's recorded later, or is found
+  and lost again, the plan shows those locks as exposed, and a new plan deals with them.

@@ -58,3 +58,20 @@ test "a neighbour who has been given the spare's key blocks the change" {
   expect after(register => give(edit register, "cia", "S"))
     == (:ready, blocked(:lets_others_in, ["cia"]))
 }
+
+// Returns how the lock change stands once someone who has the new key loses their right to the
+// flat.
+fn after_withdrawal(holder: HolderId) -> Readiness {
+  steps = after(register => {
+    give(edit register, holder, "S")
+    register.update_holder(holder, person(:resident, "laundry entrance"))
+  })
+
+  steps.1
+}
+
+test "a withdrawn entitlement only blocks the change if it would let that person back in" {
+  // Bo can still open the old cylinder, but Ann has lost her key to it.
+  expect after_withdrawal("bo") == :ready
+  expect after_withdrawal("ann") == blocked(:lets_others_in, ["ann"])
+}
