@@ -620,3 +620,46 @@ test "cylinders that were delivered for a canceled plan aren't bought again" {
     expect post("/plans", new_plan.replace("replace", "mixed")).json_at("estimate") == estimate
   })
 }
+
+// Cuts a new copy, and issues it by hand.
+fn give(to: Str, pattern: Str) {
+  number = post("/patterns/{pattern}/copies", `{"count":1}`).int_at("items.0.number")
+  expect issue("{pattern}/copies/{number}", to).status() == 200
+}
+
+// The building is just flat 1, which takes A1. Each of the residents has a copy, in that order.
+fn with_flat(residents: [Str], scene: fn()) {
+  with_server(() => {
+    post("/patterns", `{"id":"A1"}`)
+    post("/locks", lock("flat1", "private", cylinder("c1", ["A1"])))
+    for id in residents {
+      post("/holders", holder(id, "resident", ["flat1"]))
+      give(id, "A1")
+    }
+
+    scene()
+  })
+}
+
+// Dan moves in with Ann during her plan, and gets the old key. Then both steps are taken.
+fn with_newcomer(role: Str, scene: fn()) {
+  with_flat(["ann"], () => {
+    post("/patterns/A1/copies/1/lose")
+    post("/plans", new_plan)
+    post("/holders", holder("dan", role, ["flat1"]))
+    give("dan", "A1")
+    for number in [1, 2] { expect step(number).status() == 200 }
+
+    scene()
+  })
+}
+
+test "a plan stays open until someone who moved in meanwhile has a key to their flat" {
+  with_newcomer("resident", () => {
+    plan = caretaker().get("/plans/1")
+    expect plan.text_at("status") == "open" and plan.json_at("exposed_locks") == "[]"
+
+    give("dan", "plan1-k1")
+    expect caretaker().get("/plans/1").text_at("status") == "finished"
+  })
+}
