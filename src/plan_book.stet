@@ -2,12 +2,12 @@
 import json { Json }
 import server/store
 import ./copies { CopyId }
-import ./ids { LockId, PatternId }
+import ./ids { HolderId, LockId, PatternId }
 import ./planner { Strategy, propose }
 import ./progress { Progress }
-import ./proposal { Estimate, Prices, Proposal, Step, changes }
+import ./proposal { Estimate, LockChange, Prices, Proposal, Step, changes }
 import ./refusal { Refusal }
-import ./register { Register }
+import ./register { Lockout, Register, lists }
 
 pub type PlanStatus = open | finished | canceled
 
@@ -179,4 +179,50 @@ pub fn Plan.exposed_locks(self, register: Register) -> Set<LockId> {
   }
 
   Set.of(@lost_keys.flat_map(key => register.exposed_by(key)))
+}
+
+// Returns the residents who have no key to a lock of plan `id` that has been changed.
+pub fn PlanBook.locked_out(self, register: Register, id: Int, plan: Plan) -> List<Lockout> {
+  claim every holder: HolderId {
+    every lock: LockId {
+      lists(result, holder, lock)
+        == (@has_changed(register, id, plan, lock) and register.locks_out(holder, lock))
+    }
+  }
+
+  claim result.is_empty() or lists(result, result[0].holder, result[0].locks[0])
+
+  register.lockouts(@changed_locks(register, id, plan))
+}
+
+// A step's change still counts if the old cylinder has been put back since.
+spec fn PlanBook.has_changed(self, register: Register, id: Int, plan: Plan, lock: LockId) -> Bool {
+  any index in 0..plan.proposal.steps.size {
+    plan.proposal.steps[index] is :change_lock(change)
+      and change.lock == lock
+      and (@receipts.row((id, index + 1)) is not none
+        or not is_as_found(register, change, plan.lost_keys))
+  }
+}
+
+fn PlanBook.changed_locks(self, register: Register, id: Int, plan: Plan) -> Set<LockId> {
+  claim every lock: LockId { result.has(lock) == @has_changed(register, id, plan, lock) }
+
+  var changed = Set<LockId>()
+  for index, step in plan.proposal.steps {
+    if step is :change_lock(change)
+        and (@receipts.has((id, index + 1)) or not is_as_found(register, change, plan.lost_keys)) {
+      changed.add(change.lock)
+    }
+  }
+
+  changed
+}
+
+// Whether the lock has the cylinder that the plan found there. That one took one of its lost keys,
+// which tells it from one that has been repinned and recorded under the same id.
+fn is_as_found(register: Register, change: LockChange, lost_keys: [CopyId]) -> Bool {
+  register.locks.get(change.lock)?.cylinder == change.removes
+    and register.cylinders.get(change.removes) is some(cylinder)
+    and lost_keys.any(key => cylinder.patterns.has(key.pattern))
 }

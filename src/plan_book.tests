@@ -361,6 +361,28 @@ fn Happening.apply(self, edit book: PlanBook, edit register: Register, prices: P
   }
 }
 
+fn Plan.locks(self) -> List<LockId> {
+  @proposal.steps.filter_map(step => if step is :change_lock(change) {
+    some(change.lock)
+  } else {
+    none
+  })
+}
+
+// The residents who are entitled to some of these locks, and can't open them.
+fn lockouts_at(register: Register, locks: [LockId]) -> List<Lockout> {
+  has = access(register)
+  var found = List<Lockout>()
+  for (who, holder) in register.holders.all().to_list() {
+    closed = locks.filter(lock => holder.locks.has(lock) and not has.has((who, lock)))
+    if holder.role is :resident and not closed.is_empty() {
+      found.push(Lockout { holder: who, locks: closed.sorted() })
+    }
+  }
+
+  found.sorted_by(lockout => lockout.holder)
+}
+
 // Makes a change as the server would. It may be refused, and the rules have to hold all the same.
 fn State.attempt(edit self, change: fn(edit State) fails Refusal | Obstacle) {
   before = copy self
@@ -373,6 +395,7 @@ fn State.attempt(edit self, change: fn(edit State) fails Refusal | Obstacle) {
 
   for (id, plan) in @book.plans.all().to_list() {
     if plan.status is not :finished or before.book.plans.get(id)?.status == :finished { continue }
+    expect lockouts_at(@register, plan.locks()) == []
     for (_, lock) in @register.locks.all().to_list() {
       pins = @register.cylinder_in(lock).patterns
       expect not plan.lost_keys.any(lost => {
@@ -421,6 +444,59 @@ test "a step that's ready is accepted, and none does harm, whatever happens mean
   expect_plan_to_work(edit state.book, edit state.register, strategy, prices)
 }
 
+// Checks plan 1's list against the locks that `stepped` has, or that differ from how they `were`.
+fn State.expect_lockouts(self, were: Register, stepped: [LockId]) {
+  plan = @book.plans.get(1) else panic("a plan has been adopted")
+  changed = plan.locks().filter(id => {
+    stepped.has(id) or @register.locks.get(id) != were.locks.get(id)
+  })
+
+  expected = lockouts_at(@register, changed)
+  expect @book.locked_out(@register, 1, plan) == expected
+
+  // Once nobody is listed, it's only open for one of the other two reasons.
+  if plan.status is :open and expected.is_empty() {
+    expect not plan.has_shut_out(@register)
+      or @book.has_work_left(@register, 1, plan.proposal.steps)
+  }
+}
+
+test "a plan lists whom it has locked out, and finishes just when the last of them has a key" (
+  building: Building,
+  loser: Few,
+  strategy: Strategy,
+  meanwhile: List<Happening>,
+) {
+  var state = building.with_plan(loser, strategy) else return
+  were = copy state.register
+  var stepped = List<LockId>()
+  for turn, step in copy state.book.latest_steps() {
+    if meanwhile.get(turn) is some(happening) {
+      state.attempt(now => happening.apply(edit now.book, edit now.register, usual_prices, turn))
+    }
+
+    if state.is_ready(1, turn + 1) {
+      state.attempt(now => {
+        _ = now.book.take_step(edit now.register, 1, turn + 1, "karin", Moment.epoch())
+      })
+
+      if step is :change_lock(change) { stepped.push(change.lock) }
+    }
+
+    state.expect_lockouts(were, stepped)
+  }
+
+  plan = state.book.plans.get(1) else panic("a plan has been adopted")
+  for lockout in lockouts_at(state.register, plan.locks()) {
+    for id in lockout.locks {
+      lock = state.register.locks.get(id) else panic("a lock is never removed")
+      pattern = copy state.register.cylinder_in(lock).patterns.keys()[0]
+      state.attempt(now => give(edit now.register, lockout.holder, pattern))
+      state.expect_lockouts(were, stepped)
+    }
+  }
+}
+
 const usual_prices = Prices { key_price: 200, cylinder_price: 1500 }
 
 // Plan 1 is for Ann's key and Cia's. Cia's has been found since.
@@ -447,6 +523,19 @@ test "the stored data's rules refuse a plan that's marked finished too soon" {
 
   state.register.record(key("A1", 1), :find)
   expect state.allows(plan => plan.status = :finished)
+}
+
+test "the stored data's rules refuse a plan that's marked finished with a resident locked out" {
+  var state = with_one_of_two_found()
+  for number in 1..=state.book.latest_steps().size {
+    state.book.take_step(edit state.register, 1, number, "karin", Moment.epoch())
+  }
+
+  expect state.allows(plan => plan.status = :finished)
+
+  state.register.add_holder("dan", entitled(:resident, ["flat1"]))
+  expect not state.allows(plan => plan.status = :finished)
+  expect state.allows(plan => plan.status = :canceled)
 }
 
 test "only an open plan changes, and it keeps its lost keys" {

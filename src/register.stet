@@ -358,6 +358,52 @@ pub fn Register.locked_out(self, lock: LockId, cylinder: Cylinder) -> List<Holde
   })
 }
 
+// Whether the holder is a resident who's entitled to the lock, and has no key that opens it.
+pub spec fn Register.locks_out(self, holder: HolderId, lock: LockId) -> Bool {
+  @holders.row(holder) is some(row)
+    and row.role is :resident
+    and row.locks.has(lock)
+    and not @lets_in(holder, lock)
+}
+
+pub data Lockout is Json { holder: HolderId, locks: List<LockId> }
+
+pub spec fn lists(lockouts: [Lockout], holder: HolderId, lock: LockId) -> Bool {
+  any lockout in lockouts { lockout.holder == holder and lockout.locks.has(lock) }
+}
+
+// Returns the residents who are locked out of any of these locks today, all in the order of ids.
+pub fn Register.lockouts(self, among: Set<LockId>) -> List<Lockout> {
+  claim every holder: HolderId {
+    every lock: LockId {
+      lists(result, holder, lock) == (among.has(lock) and @locks_out(holder, lock))
+    }
+  }
+
+  claim result.is_empty() or lists(result, result[0].holder, result[0].locks[0])
+
+  @holders.all()
+    .keys()
+    .map(holder => Lockout { holder, locks: @closed_to(holder, among) })
+    .filter(lockout => not lockout.locks.is_empty())
+}
+
+fn Register.closed_to(self, id: HolderId, among: Set<LockId>) -> List<LockId> {
+  claim every lock: LockId {
+    result.has(lock) == (among.has(lock) and @locks_out(id, lock))
+  }
+
+  holder = @holders.get(id) else return []
+  if holder.role is not :resident { return [] }
+  holder.locks.keys().filter(lock => among.has(lock) and not @can_open(id, lock)).sorted()
+}
+
+fn Register.can_open(self, holder: HolderId, lock: LockId) -> Bool {
+  claim result == @lets_in(holder, lock)
+
+  @copies.all_with_key(it => it.issued_to, holder).keys().any(key => @opens(key.0, lock))
+}
+
 // Whether the cylinder fits the lock, keeps every lost key out, and if the lock is shared, lets
 // every entitled resident in.
 spec fn Register.suits(self, id: LockId, lock: Lock, cylinder: Cylinder) -> Bool {

@@ -89,6 +89,15 @@ pub State is saved_state.Stored {
     kept_end = tx.keeps_rule("a plan only finishes once its lost keys open nothing", ends_safely)
     proved require kept_end
 
+    nobody_is_left = after.book.plans.all_changes(before.book.plans, (id, _, new_plan) => {
+      new_plan is some(plan)
+        and (plan.status is not :finished or after.book.locked_out(now, id, plan).is_empty())
+    })
+
+    kept_homes =
+      tx.keeps_rule("a plan only finishes once no resident is locked out", nobody_is_left)
+    proved require kept_homes
+
     // Or a plan could be finished by dropping a key from it.
     keys_remain = after.book.plans.all_changes(before.book.plans, (_, old_plan, new_plan) => {
       earlier = old_plan else return true
