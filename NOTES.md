@@ -1,9 +1,6 @@
 # Notes
 
 ## Open questions
-- **Should a plan finish while a resident has no key to a flat that it changed?** That happens to
-  someone who moved in during the plan, or whose handout was left behind by a canceled one. For now
-  it finishes, and only their `lacks_key_for` shows it.
 - **Should an install or an issue by hand warn of harm?** For now a flat can be given a spare that
   the neighbour opens, and a copy of a lost pattern can be issued, without a word.
 - **Should the caretaker be able to mark a pattern as a master?** The register can't tell a master
@@ -18,6 +15,7 @@
 4. Every lock that a lost key opens is reported.
 5. A plan never lets anyone through a door that they aren't entitled to and couldn't open before.
 6. A plan isn't finished while one of its lost keys opens something.
+7. A plan never finishes while a resident has no key to one of their doors that it changed.
 
 ## Other rules
 - A lost copy can't be written off as destroyed. It has to be found first.
@@ -53,8 +51,11 @@
   lock that it was ordered for, even if it shares a new master pattern with other private locks.
 - A lock change is blocked while its cylinder is recorded with other patterns than the plan expects,
   as after a repinning or a wrong delivery. Put that right, install it by hand, or cancel the plan.
-- Someone who moves in during a plan has no step in it. Shared locks wait for them all the same, so
-  cut and issue their key by hand.
-- A plan finishes by itself, once its lost keys open nothing and none of its steps is still needed.
+- Someone who moves in during a plan has no step in it. Shared locks wait for them all the same, and
+  so does the plan's end, so cut and issue their key by hand.
+- For `locked_out`, one of a plan's locks has been changed if its step was taken, or if it no longer
+  has the cylinder that the plan found there. A change by hand that's undone doesn't count.
+- A plan finishes by itself, once its lost keys open nothing, none of its steps is still needed and
+  nobody is in `locked_out`. Until then it can be canceled.
 - A finished plan never reopens. If one of its keys opens a lock that's recorded later, or is found
   and lost again, the plan shows those locks as exposed, and a new plan deals with them.

@@ -53,7 +53,7 @@ listens on `HOST` (127.0.0.1) and `PORT` (8080). `HOSTS` lists the names that it
 | `POST /holders/:id/move-out` | Ends their entitlements. Keys in `returned`, such as `[{"pattern":"A1","number":1}]`, go into stock, and the rest are lost |
 | `GET /losses` | Each lost key, and the locks that it still opens |
 | `GET /options` | The keys, steps and cost of each strategy, and the cheapest. Prices are whole kronor |
-| `POST /plans`, `GET /plans[/:id]` | Adopts a strategy, or shows a plan's steps and the locks that are still exposed |
+| `POST /plans`, `GET /plans[/:id]` | Adopts a strategy, or shows a plan's steps, the locks that are still exposed and who is locked out |
 | `POST /plans/:id/steps/:number/done` | Records a handout, cutting the key if none is in stock, or a lock change |
 | `POST /plans/:id/cancel` | Gives a plan up. What has been done stays done |
 
@@ -62,6 +62,11 @@ suits, and `mixed` only where the spare's keys cost less than a cylinder. Both b
 
 A step is `ready`, `blocked` (its `obstacle` says why, and by whom), `not_needed` or `done`. Once the
 plan has ended, those that weren't done are `skipped`.
+
+A plan's `locked_out`, such as `[{"holder":"dan","locks":["flat1"]}]`, has each resident who holds no
+key to a door of theirs, among the plan's locks that have been changed by a step or otherwise. It's
+sorted by id, and follows today's register even after the plan has ended. A plan doesn't finish while
+anyone is listed.
 
 An id is 1 to 40 ASCII letters, digits, hyphens or underscores, and a body is at most 64 KiB. A list
 takes `limit`, and `from`, which is the previous page's `next`. An error is `{"error", "message"}`.
@@ -83,6 +88,8 @@ that return, so they don't rule out a panic, which answers 500 and saves nothing
   cylinder.
 - A plan is only marked finished when none of its keys that are still lost opens a lock. Its list of
   lost keys never changes, and nor does a plan that has ended.
+- A plan is only marked finished when every entitled resident holds a key to each of its locks that
+  has been changed.
 - A plan's step lets nobody through a door that they aren't entitled to and couldn't open before.
   Nor does it let a lost key through another door. That doesn't shut out someone who still has a key
   to a door that's no longer theirs.
@@ -99,6 +106,8 @@ replies with their answer, is only tested.
 - The locks that are worked out for a key are exactly those whose cylinder takes its pattern.
 - A new plan is for exactly the lost keys that open something, and has a lock change for exactly the
   locks that they open. It's never refused as `nothing_compromised` while there's such a lock.
+- A plan's `locked_out` has exactly the residents who lack a key to one of its changed locks that
+  they're entitled to, each with just those locks. Its order is only tested.
 - A spare is installed whenever it fits, no lost key opens it, and a shared lock's residents have
   keys for it. Any spare can be scrapped, and any copy that's in stock or issued can be reported
   lost.
@@ -106,7 +115,8 @@ replies with their answer, is only tested.
 **Only tested.** Which cylinders and keys a plan chooses isn't proved, nor what it costs or that it
 can be carried out. On generated buildings, it's tested that its steps work in their order, give
 everyone who's entitled a key, cost what was estimated and finish the plan. It's also tested that a
-step is accepted just when it's ready, while people move and keys and spares come and go.
+step is accepted just when it's ready, while people move and keys and spares come and go, and that a
+plan finishes as soon as nothing holds it up.
 Also tested on them: a key that's handed out only opens its holder's doors, an empty flat's next
 tenant needs no neighbour's key, a repinned cylinder locks nobody out, and a canceled plan's
 cylinders aren't bought again.

@@ -641,6 +641,12 @@ fn with_flat(residents: [Str], scene: fn()) {
   })
 }
 
+// Returns plan 1's status and whom it has locked out, as in "open []".
+fn standing() -> Text {
+  plan = caretaker().get("/plans/1")
+  "{plan.text_at("status")} {plan.json_at("locked_out")}"
+}
+
 // Dan moves in with Ann during her plan, and gets the old key. Then both steps are taken.
 fn with_newcomer(role: Str, scene: fn()) {
   with_flat(["ann"], () => {
@@ -648,6 +654,7 @@ fn with_newcomer(role: Str, scene: fn()) {
     post("/plans", new_plan)
     post("/holders", holder("dan", role, ["flat1"]))
     give("dan", "A1")
+    expect standing() == "open []"
     for number in [1, 2] { expect step(number).status() == 200 }
 
     scene()
@@ -658,8 +665,97 @@ test "a plan stays open until someone who moved in meanwhile has a key to their 
   with_newcomer("resident", () => {
     plan = caretaker().get("/plans/1")
     expect plan.text_at("status") == "open" and plan.json_at("exposed_locks") == "[]"
+    expect plan.json_at("locked_out") == `[{"holder":"dan","locks":["flat1"]}]`
 
     give("dan", "plan1-k1")
-    expect caretaker().get("/plans/1").text_at("status") == "finished"
+    expect standing() == "finished []"
+  })
+}
+
+test "a plan finishes when the resident whom it locked out moves out" {
+  with_newcomer("resident", () => {
+    post("/holders/dan/move-out", `{"returned":[{"pattern":"A1","number":2}]}`)
+    expect standing() == "finished []"
+  })
+}
+
+test "a plan doesn't wait for a contractor who came meanwhile" {
+  with_newcomer("contractor", () => { expect standing() == "finished []" })
+}
+
+test "a plan that waits for a resident's key can be canceled" {
+  with_newcomer("resident", () => {
+    expect post("/plans/1/cancel").text_at("locked_out.0.holder") == "dan"
+  })
+}
+
+test "a finished plan shows who has no key today, and stays finished" {
+  with_newcomer("contractor", () => {
+    post("/patterns/plan1-k1/copies/1/return")
+    expect standing() == `finished [{"holder":"ann","locks":["flat1"]}]`
+  })
+}
+
+test "a canceled plan shows whom it left behind, at just the locks that were changed" {
+  with_server(() => {
+    post("/patterns", `{"id":"A1"}`)
+    post("/locks", lock("flat1", "private", cylinder("c1", ["A1"])))
+    post("/locks", lock("entrance", "shared", cylinder("c2", ["A1"])))
+    for id in ["ann", "bo"] {
+      post("/holders", holder(id, "resident", ["flat1", "entrance"]))
+      give(id, "A1")
+    }
+
+    post("/patterns/A1/copies/1/lose")
+    post("/plans", new_plan)
+    for number in [1, 3] { expect step(number).status() == 200 }
+
+    post("/plans/1/cancel")
+    kill()
+    start([])
+    expect standing() == `canceled [{"holder":"bo","locks":["flat1"]}]`
+
+    give("bo", "plan1-k1")
+    expect standing() == "canceled []"
+  })
+}
+
+test "those who are locked out are sorted by id, and so are their locks" {
+  with_plan(() => {
+    for number in 1..=5 { expect step(number).status() == 200 }
+
+    post("/holders", holder("eva", "resident", ["laundry", "flat2", "flat1", "entrance"]))
+    post("/holders", holder("dan", "resident", ["laundry"]))
+    expect standing()
+      == `finished [{"holder":"dan","locks":["laundry"]},`
+        + `{"holder":"eva","locks":["entrance","flat1","laundry"]}]`
+  })
+}
+
+test "a lock that's changed by hand counts, even if its cylinder is repinned under the same id" {
+  with_flat(["ann"], () => {
+    post("/patterns/A1/copies/1/lose")
+    post("/plans", new_plan)
+    post("/patterns", `{"id":"S"}`)
+    post("/cylinders", cylinder("s1", ["S"]))
+    expect install("s1", "flat1").status() == 200
+    expect standing() == `open [{"holder":"ann","locks":["flat1"]}]`
+
+    post("/plans/1/cancel")
+    expect caretaker().delete("/cylinders/c1").status() == 204
+    post("/cylinders", cylinder("c1", ["S"]))
+    expect install("c1", "flat1").status() == 200
+    expect standing() == `canceled [{"holder":"ann","locks":["flat1"]}]`
+  })
+}
+
+test "a lock that a step changed still counts once its old cylinder is put back" {
+  with_newcomer("resident", () => {
+    post("/patterns/A1/copies/1/find")
+    expect install("c1", "flat1").status() == 200
+    expect standing() == `open [{"holder":"ann","locks":["flat1"]}]`
+
+    issue("A1/copies/1", "ann")
+    expect standing() == "finished []"
   })
 }

@@ -145,12 +145,13 @@ fn carry_out(edit register: Register, step: Step) -> CopyId? {
   }
 }
 
-// Finishes the open plan once its lost keys open nothing, and nobody is still owed a key.
+// Finishes the open plan once its lost keys open nothing, and nobody is owed a key or locked out.
 pub fn PlanBook.track(edit self, register: Register, now: Moment) {
   id = @plans.size()
   plan = @plans.get(id) else return
   if plan.status is not :open or not plan.has_shut_out(register) { return }
   if @has_work_left(register, id, plan.proposal.steps) { return }
+  if not @locked_out(register, id, plan).is_empty() { return }
   @plans.put(id, Plan { ..plan, status: :finished, ended: now })
 }
 

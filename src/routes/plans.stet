@@ -10,6 +10,7 @@ import ../planner { Strategy, propose }
 import ../progress { Progress }
 import ../proposal { Estimate, Kronor, NewPattern, Prices, Step }
 import ../refusal { Obstacle }
+import ../register { Lockout }
 import ../state { Caretaker, State, database, write }
 import ./pages { Page, Wanted }
 
@@ -61,6 +62,7 @@ data PlanView is Json {
   ended: Moment?,
   lost_keys: List<CopyId>,
   exposed_locks: Set<LockId>,
+  locked_out: List<Lockout>,
   estimate: Estimate,
   new_patterns: List<NewPattern>,
   steps: List<StepView>,
@@ -92,6 +94,7 @@ fn view(state: State, id: Int) -> PlanView {
     ended: plan.ended,
     lost_keys: plan.lost_keys,
     exposed_locks: plan.exposed_locks(state.register),
+    locked_out: state.book.locked_out(state.register, id, plan),
     estimate: plan.estimate,
     new_patterns: plan.proposal.new_patterns,
     steps,
