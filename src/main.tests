@@ -759,3 +759,31 @@ test "a lock that a step changed still counts once its old cylinder is put back"
     expect standing() == "finished []"
   })
 }
+
+// Returns the `spares` option, as in "ann:S1 flat1:s1 for 200".
+fn spares_option() -> Text {
+  reply = caretaker().get("/options?key_price=200&cylinder_price=1500")
+  expect reply.text_at("options.1.strategy") == "spares"
+  steps = List.filled_by(reply.int_at("options.1.steps.size"), index => {
+    at = "options.1.steps.{index}"
+    if reply.text_at("{at}.action") == "hand_out" {
+      "{reply.text_at("{at}.holder")}:{reply.text_at("{at}.pattern")}"
+    } else {
+      "{reply.text_at("{at}.lock")}:{reply.text_at("{at}.installs")}"
+    }
+  })
+
+  "{steps.join(" ")} for {reply.int_at("options.1.estimate.cost")}"
+}
+
+test "a tenant isn't handed the master key of a set of spares, though a copy is in stock" {
+  with_flat(["ann"], () => {
+    for id in ["S1", "S2", "Z"] { post("/patterns", json.object().put("id", id).finish()) }
+
+    post("/cylinders", cylinder("s1", ["S1", "Z"]))
+    post("/cylinders", cylinder("s2", ["S2", "Z"]))
+    post("/patterns/Z/copies", `{"count":1}`)
+    post("/patterns/A1/copies/1/lose")
+    expect spares_option() == "ann:S1 flat1:s1 for 200"
+  })
+}
