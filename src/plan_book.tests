@@ -2,6 +2,7 @@
 import server/saved_state
 import ./buildings { after_anns_loss, give, key }
 import ./ids { CylinderId, HolderId, PatternId }
+import ./proposal { Handout }
 import ./refusal { Obstacle }
 import ./register { Cylinder, Holder, LockKind, Role }
 import ./state { State }
@@ -204,6 +205,41 @@ test "a key that a plan hands out only comes to open doors that its holder is en
       state.register.update_holder(who, Holder { ..holder, locks })
       state.take_ready_steps(last_first)
       state.expect_handouts_to_be_deserved()
+    }
+  }
+}
+
+fn cylinders_taking(register: Register, pattern: PatternId) -> Int {
+  register.cylinders.all().values().count(cylinder => cylinder.patterns.has(pattern))
+}
+
+test "no other key to a spare would fit fewer cylinders than the one that a resident is handed" (
+  building: Building,
+) {
+  for loser in 0..4 {
+    var state = building.with_plan(loser, :spares) else continue
+    was = copy state.register
+    state.take_ready_steps(false)
+    steps = state.book.latest_steps()
+    for step in steps {
+      :hand_out(Handout { holder: who, pattern: given }) = step else continue
+      holder = was.holders.get(who) else panic("a holder is never removed")
+      is_new = cylinders_taking(was, given) == 0
+      if holder.role is :contractor or is_new { continue }
+
+      // Another key would only have done if it opens just their doors, before the plan and after.
+      narrower = was.patterns.all().keys().filter(other => {
+        opened = was.locks_opened_by(other) + state.register.locks_opened_by(other)
+        cylinders_taking(was, other) < cylinders_taking(was, given)
+          and opened.all(lock => holder.locks.has(lock))
+      })
+
+      expect steps.any(each => {
+        each is :change_lock(change)
+          and change.spare is some(spare)
+          and spare.patterns.has(given)
+          and not narrower.any(other => spare.patterns.has(other))
+      })
     }
   }
 }
