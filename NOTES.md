@@ -3,9 +3,6 @@
 ## Open questions
 - **Should an install or an issue by hand warn of harm?** For now a flat can be given a spare that
   the neighbour opens, and a copy of a lost pattern can be issued, without a word.
-- **Should the caretaker be able to mark a pattern as a master?** The register can't tell a master
-  that's only in spares from a flat's own key. So for now a plan uses such a set for just one flat,
-  and may hand that flat's residents the master, which opens the rest of the set.
 
 ## Rules that must always hold
 1. Every copy ever cut is in stock, issued, lost or destroyed, and the counts always agree.
@@ -41,14 +38,17 @@
   first. But if that person has the new key and can't open the old cylinder, rule 5 blocks the step:
   take the key back, or install the cylinder by hand.
 - A plan passes over a spare that would let another door's pattern into a private lock, even if
-  nobody holds that pattern today.
+  nobody holds that pattern today. So a set of spares that share a master serves just one flat.
 - It also passes over a spare unless each of the old cylinder's patterns has one in its place that
   opens no further private lock. So an empty flat's next tenant never needs the master key.
+- Among a spare's keys that they may have, a contractor gets one that's in stock if there is one.
+  Residents get the one that README.md describes.
 - Spares are chosen one lock at a time, so the cheapest option may not be the cheapest possible.
 - An estimate leaves out fitting, which is the same in every option. Spares and stock cost nothing.
 - An ordered cylinder enters the register when it's installed. If its plan is canceled after
   delivery, add it as a spare under any id. The next plan that uses spares tries it first for the
   lock that it was ordered for, even if it shares a new master pattern with other private locks.
+  There its new patterns are the keys to hand out, to residents too. Elsewhere it's an ordinary spare.
 - A lock change is blocked while its cylinder is recorded with other patterns than the plan expects,
   as after a repinning or a wrong delivery. Put that right, install it by hand, or cancel the plan.
 - Someone who moves in during a plan has no step in it. Shared locks wait for them all the same, and

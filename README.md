@@ -60,6 +60,11 @@ listens on `HOST` (127.0.0.1) and `PORT` (8080). `HOSTS` lists the names that it
 The strategy `replace` buys a cylinder for every compromised lock. `spares` uses a spare wherever one
 suits, and `mixed` only where the spare's keys cost less than a cylinder. Both buy the rest.
 
+Of a spare's patterns that open only their doors, a resident is handed the one that the fewest
+cylinders in the register take, spares included. Stock only breaks a tie. That keeps back the master
+of a set, unless the spare has no other key that they may have. Patterns aren't marked as masters, so
+a master that only one cylinder takes can't be told from a flat's own key.
+
 A step is `ready`, `blocked` (its `obstacle` says why, and by whom), `not_needed` or `done`. Once the
 plan has ended, those that weren't done are `skipped`.
 
@@ -117,7 +122,7 @@ can be carried out. On generated buildings, it's tested that its steps work in t
 everyone who's entitled a key, cost what was estimated and finish the plan. It's also tested that a
 step is accepted just when it's ready, while people move and keys and spares come and go, and that a
 plan finishes as soon as nothing holds it up.
-Also tested on them: a key that's handed out only opens its holder's doors, an empty flat's next
+Also tested on them: a key that's handed out only opens its holder's doors, a resident gets the key to a spare that fits the fewest cylinders, an empty flat's next
 tenant needs no neighbour's key, a repinned cylinder locks nobody out, and a canceled plan's
 cylinders aren't bought again.
 

@@ -3,7 +3,7 @@
 import ./ids { CylinderId, HolderId, LockId, PatternId }
 import ./proposal { Handout, LockChange, NewPattern, Prices, Proposal, Step, changes }
 import ./register { Cylinder, Register }
-import ./spares { Fit, best_fit, delivered_fit, delivered_spares, safe_spares }
+import ./spares { Fit, best_fit, count_cylinders, delivered_fit, delivered_spares, safe_spares }
 import ./survey { Survey }
 
 // `spares` uses one wherever it suits, and `mixed` only where its keys cost less than a cylinder.
@@ -32,11 +32,12 @@ pub fn propose(
   var draft = Draft { survey: today, unused }, to_order = List<LockId>()
   draft.use_deliveries(delivered_spares(today, draft.unused, unfinished), strategy, prices)
 
+  cylinder_counts = count_cylinders(register)
   rest = compromised.filter(lock => not draft.choices.has(lock))
   shared_count = rest.count(lock => today.doors[lock].lock.kind is :shared)
   for at, lock in rest {
     shared_left = min(shared_count, rest.size - at)  // The shared locks come last.
-    best = best_fit(draft.survey, lock, draft.unused, shared_left)
+    best = best_fit(draft.survey, lock, draft.unused, shared_left, cylinder_counts)
     if best is some(fit) and strategy.accepts(fit, prices) {
       draft.use_spare(lock, fit)
     } else {

@@ -132,6 +132,58 @@ test "a tenant isn't given the master key, even if it's in stock" {
   expect planned(register, :spares) == "dan:S flat3:s1"
 }
 
+// Ann has lost her key. The spare s1 takes S and T, and one T is in stock.
+fn with_two_keys_to_a_spare() -> Register {
+  var register = after_anns_loss()
+  register.add_spare("s1", oval("S T"))
+  register.cut("T", 1)
+  register
+}
+
+test "stock only decides between keys that fit equally many cylinders" {
+  var register = with_two_keys_to_a_spare()
+  expect planned(register, :spares).starts_with("ann:T bo:S flat1:s1")
+
+  // A spare counts even if this plan can't use it.
+  register.add_spare("s2", each(oval("T A1"), Cylinder { ..oval("T"), profile: "round" }))
+  expect planned(register, :spares).starts_with("ann:S bo:S flat1:s1")
+}
+
+test "a cylinder that's in a lock counts against a key too" {
+  var register = two_flats()
+  register.add_pattern("U", "")
+  register.add_lock("garage", :shared, "c5", oval("T"))
+  register.add_lock("sauna", :shared, "c6", oval("U"))
+  register.add_holder("dan", person(:resident, "garage sauna"))
+  give(edit register, "dan", "U")
+  register.record(key("U", 1), :lose)
+  register.add_spare("s1", oval("S T"))
+  register.cut("T", 1)
+  expect planned(register, :spares) == "dan:S sauna:s1"
+}
+
+test "a contractor gets the key that's in stock, however many cylinders take it" {
+  var register = with_two_keys_to_a_spare()
+  register.add_spare("s2", Cylinder { ..oval("T"), profile: "round" })
+  register.update_holder("bo", person(:contractor, "flat1 laundry entrance"))
+  expect planned(register, :spares).starts_with("ann:S bo:T flat1:s1")
+}
+
+test "a resident gets a delivered cylinder's new key, though more cylinders take that one" {
+  var register = after_anns_loss()
+  register.add_spare("s1", oval("A1 S"))
+  register.record(key("A1", 1), :find)
+  register.install("flat1", "s1")
+  register.record(key("A1", 1), :lose)
+  canceled = replacing(register)
+  register.add_pattern("plan1-k1", "")
+  register.add_spare("d1", oval("S plan1-k1"))
+  for id in "d2 d3".words() { register.add_spare(CylinderId(id), oval("A2 SV plan1-k1")) }
+
+  expect outline(propose(register, :spares, prices, 2, [canceled]).steps)
+    .starts_with("ann:plan1-k1 bo:plan1-k1 flat1:d1")
+}
+
 test "a delivered cylinder is an ordinary spare once its new pattern has gone to another flat" {
   var register = after_anns_loss()
   canceled = replacing(register)

@@ -10,6 +10,16 @@ pub fn safe_spares(register: Register) -> Map<CylinderId, Cylinder> {
   })
 }
 
+// Returns how many cylinders take each pattern, whether they're in locks or are spares.
+pub fn count_cylinders(register: Register) -> Map<PatternId, Int> {
+  var counts = Map<PatternId, Int>()
+  for cylinder in register.cylinders.all().values() {
+    for pattern in cylinder.patterns { counts.increment(pattern) }
+  }
+
+  counts
+}
+
 pub data Fit { spare: CylinderId, handouts: List<Handout> = [], keys_to_cut: Int = 0 }
 
 // Returns the spare that takes the fewest new keys, and then the fewest handouts. One round of keys
@@ -20,11 +30,12 @@ pub fn best_fit(
   lock: LockId,
   spares: Map<CylinderId, Cylinder>,
   shared_left: Int,
+  cylinder_counts: Map<PatternId, Int>,
 ) -> Fit? {
   var set_sizes = Map<List<PatternId>, Int>()
   for _, spare in spares { set_sizes.increment(keying(spare)) }
 
-  fits = spares.filter_map((id, spare) => try_fit(survey, lock, id, spare))
+  fits = spares.filter_map((id, spare) => try_fit(survey, lock, id, spare, cylinder_counts))
   fits.min_by(fit => {
     reach = max(1, min(set_sizes[keying(spares[fit.spare])], shared_left))
     match survey.doors[lock].lock.kind {
@@ -72,16 +83,26 @@ pub fn delivered_spares(
 pub fn delivered_fit(survey: Survey, lock: LockId, id: CylinderId, spare: Cylinder) -> Fit? {
   present = survey.doors[lock].cylinder
   if spare.profile != present.profile or not only_adds_entitled(survey, lock, spare) { return none }
-  with_keys(survey, lock, id, spare, spare.patterns.difference(present.patterns))
+  with_keys(survey, lock, id, spare, (_, pattern) => Int(present.patterns.has(pattern)))
 }
 
-fn try_fit(survey: Survey, lock: LockId, id: CylinderId, spare: Cylinder) -> Fit? {
+fn try_fit(
+  survey: Survey,
+  lock: LockId,
+  id: CylinderId,
+  spare: Cylinder,
+  cylinder_counts: Map<PatternId, Int>,
+) -> Fit? {
   door = survey.doors[lock]
   if spare.profile != door.cylinder.profile { return none }
   if door.lock.kind is :private and not stays_private(survey, door.cylinder, spare) { return none }
   if not only_adds_entitled(survey, lock, spare) { return none }
   if not has_successors(survey, door.cylinder, spare) { return none }
-  with_keys(survey, lock, id, spare, Set())
+
+  // A master that's only in spares opens no lock yet, but more cylinders take it than a flat's key.
+  with_keys(survey, lock, id, spare, (holder, pattern) => {
+    if survey.people[holder].role is :resident { cylinder_counts[pattern] } else { 0 }
+  })
 }
 
 // Returns none if someone who's entitled to the lock can't be given any of the spare's keys.
@@ -90,12 +111,12 @@ fn with_keys(
   lock: LockId,
   id: CylinderId,
   spare: Cylinder,
-  preferred: Set<PatternId>,
+  rank: fn(HolderId, PatternId) -> Int,
 ) -> Fit? {
   var fit = Fit { spare: id }, handed_out = Map<PatternId, Int>()
   for holder in survey.doors[lock].entitled {
     if survey.can_open(holder, spare) { continue }
-    (must_cut, pattern) = try key_for(survey, holder, spare, preferred, handed_out)
+    (must_cut, pattern) = try key_for(survey, holder, spare, rank, handed_out)
     if must_cut { fit.keys_to_cut += 1 }
     handed_out.increment(pattern)
     fit.handouts.push(Handout { holder, pattern })
@@ -137,13 +158,13 @@ fn has_successors(survey: Survey, present: Cylinder, spare: Cylinder) -> Bool {
   })
 }
 
-// Chooses among the spare's patterns that open only locks that the holder is entitled to, so that
-// a tenant is never given the master key. It also returns whether a copy would have to be cut.
+// Chooses among the spare's patterns that open only locks that the holder is entitled to. The
+// lowest rank wins, and stock breaks a tie. It also returns whether a copy would have to be cut.
 fn key_for(
   survey: Survey,
   holder: HolderId,
   spare: Cylinder,
-  preferred: Set<PatternId>,
+  rank: fn(HolderId, PatternId) -> Int,
   handed_out: Map<PatternId, Int>,
 ) -> (Bool, PatternId)? {
   entitled = survey.people[holder].entitled
@@ -153,5 +174,5 @@ fn key_for(
     some((used.in_stock <= (handed_out.get(pattern) else 0), copy pattern))
   })
 
-  allowed.min_by(((must_cut, pattern)) => (not preferred.has(pattern), must_cut))
+  allowed.min_by(((must_cut, pattern)) => (rank(holder, pattern), must_cut))
 }

@@ -1,10 +1,10 @@
 // Who can open what, read out of the register once so that a whole plan can be worked out quickly.
 import ./copies { Status }
 import ./ids { HolderId, LockId, PatternId }
-import ./register { Cylinder, Lock, Register }
+import ./register { Cylinder, Lock, Register, Role }
 
 pub data Door { lock: Lock, cylinder: Cylinder, entitled: List<HolderId> = [] }
-pub data Person { entitled: Set<LockId>, keys: Set<PatternId> = Set() }
+pub data Person { role: Role, entitled: Set<LockId>, keys: Set<PatternId> = Set() }
 
 pub data PatternUse {
   opens: Set<LockId> = Set(),
@@ -76,7 +76,7 @@ pub fn Survey.new(register: Register) -> Survey {
       survey.doors[lock].entitled.push(id)
     }
 
-    survey.people[id] = Person { entitled: holder.locks }
+    survey.people[id] = Person { role: holder.role, entitled: holder.locks }
   }
 
   prove survey.has_people_of(register)
