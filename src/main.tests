@@ -787,3 +787,24 @@ test "a tenant isn't handed the master key of a set of spares, though a copy is 
     expect spares_option() == "ann:S1 flat1:s1 for 200"
   })
 }
+
+fn outsiders(id: Str) -> Text { caretaker().get("/locks/{id}").json_at("outsiders") }
+
+test "a spare that the neighbour opens can be installed, and the reply says who gets in" {
+  with_flat(["ann"], () => {
+    post("/patterns", `{"id":"A2"}`)
+    post("/locks", lock("flat2", "private", cylinder("c2", ["A2"])))
+    post("/holders", holder("cia", "resident", ["flat2"]))
+    give("cia", "A2")
+    expect outsiders("flat1") == "[]" and outsiders("flat2") == "[]"
+
+    post("/cylinders", cylinder("s1", ["A2"]))
+    reply = install("s1", "flat1")
+    expect reply.status() == 200 and reply.json_at("outsiders") == `["cia"]`
+    expect caretaker().get("/locks").json_at("items.0.outsiders") == `["cia"]`
+
+    post("/patterns/A2/copies/1/lose")
+    expect outsiders("flat1") == "[]"
+    expect caretaker().get("/locks/flat1").json_at("is_compromised") == "true"
+  })
+}
