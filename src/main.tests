@@ -808,3 +808,60 @@ test "a spare that the neighbour opens can be installed, and the reply says who 
     expect caretaker().get("/locks/flat1").json_at("is_compromised") == "true"
   })
 }
+
+type Mishap = issue | take_back | lose | entitle | install | add_lock
+
+// Works out a lock's outsiders from what the other routes say of the holders and the patterns.
+fn expected_outsiders(id: Str) -> Text {
+  found = ["ann", "bo", "cia", "plumber"].filter(who => {
+    reply = caretaker().get("/holders/{who}")
+    patterns = List.filled_by(reply.int_at("keys.size"), at => reply.text_at("keys.{at}.pattern"))
+    not reply.json_at("locks").contains("\"{id}\"") and patterns.any(pattern => {
+      caretaker().get("/patterns/{pattern}").json_at("opens").contains("\"{id}\"")
+    })
+  })
+
+  json.encode(found.map(who => Text(who)))
+}
+
+test "wherever a lock is shown, it has everyone who can open it and shouldn't, after any history" (
+  history: [(Mishap, u8, u8); 6],
+) {
+  with_building(() => {
+    people = ["ann", "bo", "cia", "plumber"]
+    patterns: List<Text> = ["A1", "A2", "SV"]
+    doors: List<Text> = ["flat1", "flat2", "laundry", "entrance"]
+    for turn, (mishap, a, b) in history {
+      (who, door, pattern) = (people[Int(a) % 4], doors[Int(a) % 4], patterns[Int(b) % 3])
+      new_cylinder = cylinder("new{turn}", [patterns[Int(a) % 3], pattern])
+      match mishap {
+        :issue => give(who, pattern)
+        :take_back => _ = caretaker().post("/patterns/{pattern}/copies/1/return", "")
+        :lose => _ = caretaker().post("/patterns/{pattern}/copies/1/lose", "")
+        :entitle => {
+          details = json.object().put("name", who).put("role", "resident")
+          body = details.put("locks", doors[Int(b) % 5..]).finish()
+          expect caretaker().put("/holders/{who}", body).status() == 200
+        }
+        :install => {
+          post("/cylinders", new_cylinder)
+          reply = install("new{turn}", door)
+          if reply.status() == 200 {
+            expect reply.json_at("outsiders") == expected_outsiders(door)
+          }
+        }
+        :add_lock => {
+          reply = post("/locks", lock("new{turn}", "shared", new_cylinder))
+          expect reply.json_at("outsiders") == expected_outsiders("new{turn}")
+        }
+      }
+    }
+
+    list = caretaker().get("/locks")
+    for at in 0..list.int_at("items.size") {
+      id = list.text_at("items.{at}.id")
+      expected = expected_outsiders(id)
+      expect list.json_at("items.{at}.outsiders") == expected and outsiders(id) == expected
+    }
+  })
+}
