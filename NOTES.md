@@ -1,8 +1,7 @@
 # Notes
 
 ## Open questions
-- **Should an install or an issue by hand warn of harm?** For now a flat can be given a spare that
-  the neighbour opens, and a copy of a lost pattern can be issued, without a word.
+None.
 
 ## Rules that must always hold
 1. Every copy ever cut is in stock, issued, lost or destroyed, and the counts always agree.
@@ -13,12 +12,13 @@
 5. A plan never lets anyone through a door that they aren't entitled to and couldn't open before.
 6. A plan isn't finished while one of its lost keys opens something.
 7. A plan never finishes while a resident has no key to one of their doors that it changed.
+8. A lock's `outsiders` are exactly the people who can open it and aren't entitled to it.
 
 ## Other rules
 - A lost copy can't be written off as destroyed. It has to be found first.
 - A key that's found is safe again. It goes back into stock, and compromises nothing.
-- The caretaker may issue any copy in stock to anyone, and install a spare that others can open.
-  Only a plan's steps are held to rule 5.
+- The caretaker may issue any copy in stock to anyone, even of a lost pattern, and install a spare
+  that others can open. Only a plan's steps are held to rule 5, and `outsiders` shows the rest.
 - A private lock may be changed before its residents have keys, though a plan lists the keys first.
 - No lock change waits for a contractor's key, though a plan stays open until it's handed out.
 - The cylinder that comes out of a lock becomes a spare. Cylinders aren't repinned: scrap the spare
@@ -35,8 +35,8 @@
   the plan is done. If an entitlement is withdrawn meanwhile, that handout is blocked: cancel the
   plan and adopt another. Keys that they already have aren't taken back.
 - A withdrawn entitlement doesn't hold up a lock change, since shutting the lost key out comes
-  first. But if that person has the new key and can't open the old cylinder, rule 5 blocks the step:
-  take the key back, or install the cylinder by hand.
+  first. `outsiders` shows whose key to ask for. But if they have the new key and can't open the old
+  cylinder, rule 5 blocks the step: take the key back, or install the cylinder by hand.
 - A plan passes over a spare that would let another door's pattern into a private lock, even if
   nobody holds that pattern today. So a set of spares that share a master serves just one flat.
 - It also passes over a spare unless each of the old cylinder's patterns has one in its place that

@@ -57,6 +57,9 @@ listens on `HOST` (127.0.0.1) and `PORT` (8080). `HOSTS` lists the names that it
 | `POST /plans/:id/steps/:number/done` | Records a handout, cutting the key if none is in stock, or a lock change |
 | `POST /plans/:id/cancel` | Gives a plan up. What has been done stays done |
 
+Wherever a lock is shown, `outsiders` has the sorted ids of everyone who holds an issued key that
+opens it and isn't entitled to it. Lost keys show as `is_compromised` instead.
+
 The strategy `replace` buys a cylinder for every compromised lock. `spares` uses a spare wherever one
 suits, and `mixed` only where the spare's keys cost less than a cylinder. Both buy the rest.
 
@@ -109,6 +112,8 @@ replies with their answer, is only tested.
   changes no other. At a move-out, each of the person's keys goes into stock if it's returned, and
   is lost if it isn't.
 - The locks that are worked out for a key are exactly those whose cylinder takes its pattern.
+- A lock's `outsiders` are exactly those who hold an issued key that opens it and aren't entitled to
+  it. That they're sorted, and each listed once, is only tested.
 - A new plan is for exactly the lost keys that open something, and has a lock change for exactly the
   locks that they open. It's never refused as `nothing_compromised` while there's such a lock.
 - A plan's `locked_out` has exactly the residents who lack a key to one of its changed locks that

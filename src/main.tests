@@ -809,6 +809,23 @@ test "a spare that the neighbour opens can be installed, and the reply says who 
   })
 }
 
+test "a withdrawn entitlement doesn't hold up the change, and the lock shows whose key to ask for" {
+  with_flat(["ann", "bo"], () => {
+    post("/patterns/A1/copies/1/lose")
+    post("/plans", new_plan)
+    for number in [1, 2] { expect step(number).status() == 200 }
+
+    expect caretaker().put("/holders/bo", `{"name":"Bo","role":"resident","locks":[]}`).status()
+      == 200
+    expect caretaker().get("/plans/1").text_at("steps.2.status") == "ready"
+    expect step(3).status() == 200
+    expect standing() == "finished []" and outsiders("flat1") == `["bo"]`
+
+    post("/patterns/plan1-k1/copies/2/return")
+    expect outsiders("flat1") == "[]"
+  })
+}
+
 type Mishap = issue | take_back | lose | entitle | install | add_lock
 
 // Works out a lock's outsiders from what the other routes say of the holders and the patterns.
@@ -833,7 +850,7 @@ test "wherever a lock is shown, it has everyone who can open it and shouldn't, a
     doors: List<Text> = ["flat1", "flat2", "laundry", "entrance"]
     for turn, (mishap, a, b) in history {
       (who, door, pattern) = (people[Int(a) % 4], doors[Int(a) % 4], patterns[Int(b) % 3])
-      new_cylinder = cylinder("new{turn}", [patterns[Int(a) % 3], pattern])
+      new_cylinder = cylinder("new{turn}", Set.of([patterns[Int(a) % 3], pattern]).keys())
       match mishap {
         :issue => give(who, pattern)
         :take_back => _ = caretaker().post("/patterns/{pattern}/copies/1/return", "")

@@ -10,11 +10,16 @@ pub type Description = Text where it.size <= 200
 // One way of cutting a key. All of its copies open the same cylinders.
 pub data Pattern { description: Description }
 
-pub data CopyIndexes { issued_to: store.Index<HolderId>, lost: store.Index<PatternId> }
+pub data CopyIndexes {
+  issued_to: store.Index<HolderId>,
+  issued: store.Index<PatternId>,
+  lost: store.Index<PatternId>,
+}
 
 CopyIndexes is store.Indexes<(PatternId, Int), Status> {
   fn add_keys(edit self, id: (PatternId, Int), status: Status) {
     if status is :issued(holder) { @issued_to.add(holder) }
+    if status is :issued(_) { @issued.add(id.0) }
     if status is :lost(_) { @lost.add(id.0) }
   }
 }
@@ -334,6 +339,55 @@ pub spec fn Register.lets_no_stranger_in(self, earlier: Register) -> Bool {
         if @exposes(key, lock) { earlier.exposes(key, lock) }
       }
   }
+}
+
+// Returns those who hold a key that opens the cylinder.
+fn Register.carriers_for(self, cylinder: Cylinder) -> Set<HolderId> {
+  claim every holder: HolderId {
+    result.has(holder) == any key: (PatternId, Int) {
+      @copies.row(key) == :issued(holder) and cylinder.patterns.has(key.0)
+    }
+  }
+
+  var found = Set<HolderId>()
+  for pattern in cylinder.patterns {
+    invariant every holder: HolderId {
+      found.has(holder) == any key: (PatternId, Int) {
+        @copies.row(key) == :issued(holder)
+          and cylinder.patterns.has(key.0)
+          and not _rest.has(key.0)
+      }
+    }
+
+    found.extend(@carriers_of(pattern))
+  }
+
+  found
+}
+
+fn Register.carriers_of(self, pattern: PatternId) -> List<HolderId> {
+  claim every holder: HolderId {
+    result.has(holder) == any number: Int { @copies.row((pattern, number)) == :issued(holder) }
+  }
+
+  @copies.all_with_key(it => it.issued, pattern).values().map(status => {
+    :issued(holder) = status else panic("only issued copies are in this index")
+    holder
+  })
+}
+
+// Returns those who hold a key that opens the lock but aren't entitled to it, in the order of ids.
+pub fn Register.outsiders(self, id: LockId) -> List<HolderId> {
+  claim every holder: HolderId {
+    result.has(holder)
+      == (@lets_in(holder, id) and not (@holders.row(holder) is some(row) and row.locks.has(id)))
+  }
+
+  lock = @locks.get(id) else return []
+  @carriers_for(@cylinder_in(lock))
+    .keys()
+    .filter(holder => @holders.read(holder, row => row.locks.has(id)) != true)
+    .sorted()
 }
 
 pub fn Register.has_key_for(self, holder: HolderId, cylinder: Cylinder) -> Bool {

@@ -3,7 +3,7 @@ import error
 import json { Json }
 import server/http { Request, Response }
 import server/verbs { Verbs }
-import ../ids { CylinderId, LockId }
+import ../ids { CylinderId, HolderId, LockId }
 import ../register { Lock, LockKind, Register }
 import ../state { Caretaker, database, write }
 import ./cylinders { NewCylinder }
@@ -16,12 +16,24 @@ pub fn add_routes(edit router: http.Router<Text>) {
   router.write("POST /locks/:id/install", install)
 }
 
-data LockView is Json { id: LockId, kind: LockKind, cylinder: CylinderId, is_compromised: Bool }
+data LockView is Json {
+  id: LockId,
+  kind: LockKind,
+  cylinder: CylinderId,
+  is_compromised: Bool,
+  outsiders: List<HolderId>,
+}
 
 fn view(register: Register, id: LockId) -> LockView {
   lock = error.found(register.locks.get(id))
   is_compromised = register.is_compromised(register.cylinder_in(lock))
-  LockView { id, kind: lock.kind, cylinder: lock.cylinder, is_compromised }
+  LockView {
+    id,
+    kind: lock.kind,
+    cylinder: lock.cylinder,
+    is_compromised,
+    outsiders: register.outsiders(id),
+  }
 }
 
 fn list(_: Caretaker, request: Request, wanted: Wanted) -> Page<LockView> {
