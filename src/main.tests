@@ -882,3 +882,19 @@ test "wherever a lock is shown, it has everyone who can open it and shouldn't, a
     }
   })
 }
+
+test "a delivered cylinder is passed over once someone with its new key loses the right to the door" {
+  with_flat(["ann", "bo"], () => {
+    post("/patterns/A1/copies/1/lose")
+    post("/plans", new_plan)
+    for number in [1, 2] { expect step(number).status() == 200 }
+
+    post("/plans/1/cancel")
+    post("/cylinders", cylinder("d1", ["plan1-k1"]))
+    expect spares_option() == "flat1:d1 for 0"
+
+    expect caretaker().put("/holders/bo", `{"name":"Bo","role":"resident","locks":[]}`).status()
+      == 200
+    expect spares_option() == "ann:plan2-k1 flat1:plan2-c1 for 1700"
+  })
+}
