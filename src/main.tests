@@ -898,3 +898,19 @@ test "a delivered cylinder is passed over once someone with its new key loses th
     expect spares_option() == "ann:plan2-k1 flat1:plan2-c1 for 1700"
   })
 }
+
+test "a delivered cylinder is passed over once its new pattern is in another flat, even an empty one" {
+  with_flat([], () => {
+    post("/patterns", `{"id":"A2"}`)
+    post("/locks", lock("flat2", "private", cylinder("c2", ["A2"])))
+    post("/patterns/A1/copies", `{"count":1}`)
+    post("/patterns/A1/copies/1/lose")
+    post("/plans", new_plan)
+    post("/plans/1/cancel")
+    for id in ["d1", "d2"] { post("/cylinders", cylinder(id, ["plan1-k1"])) }
+
+    expect install("d2", "flat2").status() == 200
+    expect caretaker().delete("/cylinders/c2").status() == 204
+    expect spares_option() == "flat1:plan2-c1 for 1500"
+  })
+}
