@@ -689,6 +689,16 @@ test "a plan that waits for a resident's key can be canceled" {
   })
 }
 
+test "when two caretakers issue the last two missing keys at once, the plan finishes" {
+  with_newcomer("resident", () => {
+    post("/holders", holder("eva", "resident", ["flat1"]))
+    post("/patterns/plan1-k1/copies", `{"count":2}`)
+    statuses =
+      race(() => issue("plan1-k1/copies/2", "dan"), () => issue("plan1-k1/copies/3", "eva"))
+    expect statuses == [200, 200] and standing() == "finished []"
+  })
+}
+
 test "a finished plan shows who has no key today, and stays finished" {
   with_newcomer("contractor", () => {
     post("/patterns/plan1-k1/copies/1/return")

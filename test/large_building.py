@@ -42,6 +42,10 @@ def cylinder(name, patterns):
 
 def add_holder(name, role, locks, pattern):
     call("POST", "/holders", {"id": name, "name": name, "role": role, "locks": locks})
+    give(name, pattern)
+
+
+def give(name, pattern):
     number = call("POST", f"/patterns/{pattern}/copies", {"count": 1})["items"][0]["number"]
     call("POST", f"/patterns/{pattern}/copies/{number}/issue", {"holder": name})
 
@@ -78,6 +82,26 @@ def lose_and_recover(pattern, strategy):
     return actions.count("hand_out"), actions.count("change_lock")
 
 
+def let_in_a_newcomer():
+    """Someone who's entitled to every flat arrives during a plan that changes nearly all of them."""
+    master = call("GET", "/plans/2")["new_patterns"][0]
+    call("POST", f"/patterns/{master['id']}/copies/1/lose")
+    plan = call("POST", "/plans", {"strategy": "replace", **PRICES})
+    path, flats = f"/plans/{plan['id']}", sorted(master["opens"])
+    add_holder("warden", "resident", flats, master["id"])
+    for step in plan["steps"]:
+        call("POST", f"{path}/steps/{step['number']}/done")
+    waiting = call("GET", path)
+    assert waiting["status"] == "open"
+    assert waiting["locked_out"] == [{"holder": "warden", "locks": flats}]
+    give("warden", plan["new_patterns"][0]["id"])
+    assert call("GET", path)["status"] == "finished"
+
+    call("PUT", "/holders/warden", {"name": "warden", "role": "resident", "locks": []})
+    for lock in call("GET", "/locks?limit=500")["items"]:
+        assert lock["outsiders"] == (["warden"] if lock["id"] in flats else [])
+
+
 def start():
     settings = {**os.environ, "TOKENS": f"karin:{TOKEN}", "DATA": "data"}
     with open("server.log", "a") as log:
@@ -104,6 +128,7 @@ try:
     for pattern in call("GET", "/patterns?limit=500")["items"]:
         counts = pattern["counts"]
         assert counts.pop("cut") == sum(counts.values())
+    let_in_a_newcomer()
 finally:
     server.kill()
     server.wait()
