@@ -41,14 +41,15 @@ None.
   nobody holds that pattern today. So a set of spares that share a master serves just one flat.
 - It also passes over a spare unless each of the old cylinder's patterns has one in its place that
   opens no further private lock. So an empty flat's next tenant never needs the master key.
-- Among a spare's keys that they may have, a contractor gets one that's in stock if there is one.
-  Residents get the one that README.md describes.
+- Of a spare's patterns that they may have, a resident gets the one that the fewest cylinders take,
+  and a contractor one that's in stock, if any is.
 - Spares are chosen one lock at a time, so the cheapest option may not be the cheapest possible.
 - An estimate leaves out fitting, which is the same in every option. Spares and stock cost nothing.
 - An ordered cylinder enters the register when it's installed. If its plan is canceled after
   delivery, add it as a spare under any id. The next plan that uses spares tries it first for the
   lock that it was ordered for, even if it shares a new master pattern with other private locks.
-  There its new patterns are the keys to hand out, to residents too. Elsewhere it's an ordinary spare.
+  There its new patterns are the keys to hand out, to residents too. Elsewhere it's an ordinary
+  spare.
 - A lock change is blocked while its cylinder is recorded with other patterns than the plan expects,
   as after a repinning or a wrong delivery. Put that right, install it by hand, or cancel the plan.
 - Someone who moves in during a plan has no step in it. Shared locks wait for them all the same, and

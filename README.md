@@ -60,21 +60,21 @@ listens on `HOST` (127.0.0.1) and `PORT` (8080). `HOSTS` lists the names that it
 Wherever a lock is shown, `outsiders` has the sorted ids of everyone who holds an issued key that
 opens it and isn't entitled to it. Lost keys show as `is_compromised` instead.
 
-The strategy `replace` buys a cylinder for every compromised lock. `spares` uses a spare wherever one
-suits, and `mixed` only where the spare's keys cost less than a cylinder. Both buy the rest.
+The strategy `replace` buys a cylinder for every compromised lock. `spares` uses a spare wherever
+one suits, and `mixed` only where the spare's keys cost less than a cylinder. Both buy the rest.
 
 Of a spare's patterns that open only their doors, a resident is handed the one that the fewest
 cylinders in the register take, spares included. Stock only breaks a tie. That keeps back the master
-of a set, unless the spare has no other key that they may have. Patterns aren't marked as masters, so
-a master that only one cylinder takes can't be told from a flat's own key.
+of a set, unless the spare has no other key that they may have. Patterns aren't marked as masters,
+so a master that only one cylinder takes can't be told from a flat's own key.
 
-A step is `ready`, `blocked` (its `obstacle` says why, and by whom), `not_needed` or `done`. Once the
-plan has ended, those that weren't done are `skipped`.
+A step is `ready`, `blocked` (its `obstacle` says why, and by whom), `not_needed` or `done`. Once
+the plan has ended, those that weren't done are `skipped`.
 
-A plan's `locked_out`, such as `[{"holder":"dan","locks":["flat1"]}]`, has each resident who holds no
-key to a door of theirs, among the plan's locks that have been changed by a step or otherwise. It's
-sorted by id, and follows today's register even after the plan has ended. A plan doesn't finish while
-anyone is listed.
+A plan's `locked_out`, such as `[{"holder":"dan","locks":["flat1"]}]`, has each resident who holds
+no key to a door of theirs, among the plan's locks that have been changed by a step or otherwise.
+It's sorted by id, and follows today's register even after the plan has ended. A plan doesn't finish
+while anyone is listed.
 
 An id is 1 to 40 ASCII letters, digits, hyphens or underscores, and a body is at most 64 KiB. A list
 takes `limit`, and `from`, which is the previous page's `next`. An error is `{"error", "message"}`.
@@ -97,7 +97,7 @@ that return, so they don't rule out a panic, which answers 500 and saves nothing
 - A plan is only marked finished when none of its keys that are still lost opens a lock. Its list of
   lost keys never changes, and nor does a plan that has ended.
 - A plan is only marked finished when every entitled resident holds a key to each of its locks that
-  has been changed.
+  a step changed, or that's found to have been changed by hand. Finding those is only tested.
 - A plan's step lets nobody through a door that they aren't entitled to and couldn't open before.
   Nor does it let a lost key through another door. That doesn't shut out someone who still has a key
   to a door that's no longer theirs.
@@ -117,7 +117,8 @@ replies with their answer, is only tested.
 - A new plan is for exactly the lost keys that open something, and has a lock change for exactly the
   locks that they open. It's never refused as `nothing_compromised` while there's such a lock.
 - A plan's `locked_out` has exactly the residents who lack a key to one of its changed locks that
-  they're entitled to, each with just those locks. Its order is only tested.
+  they're entitled to, each with just those locks. Its order, and finding the locks that were
+  changed by hand, are only tested.
 - A spare is installed whenever it fits, no lost key opens it, and a shared lock's residents have
   keys for it. Any spare can be scrapped, and any copy that's in stock or issued can be reported
   lost.
@@ -126,13 +127,13 @@ replies with their answer, is only tested.
 can be carried out. On generated buildings, it's tested that its steps work in their order, give
 everyone who's entitled a key, cost what was estimated and finish the plan. It's also tested that a
 step is accepted just when it's ready, while people move and keys and spares come and go, and that a
-plan finishes as soon as nothing holds it up.
-Also tested on them: a key that's handed out only opens its holder's doors, a resident gets the key to a spare that fits the fewest cylinders, an empty flat's next
-tenant needs no neighbour's key, a repinned cylinder locks nobody out, and a canceled plan's
-cylinders aren't bought again.
+plan finishes as soon as nothing holds it up. Also tested on them: a key that's handed out only
+opens its holder's doors, a resident gets the key to a spare that fits the fewest cylinders, an
+empty flat's next tenant needs no neighbour's key, a repinned cylinder locks nobody out, and a
+canceled plan's cylinders aren't bought again.
 
 Other tests cover what the replies show, including that `GET /losses` lists every lost key, that a
 stranger can't tell that a key is lost, and surviving crashes and simultaneous callers.
 
-test/large_building.py runs the built server with 200 flats. With `FLATS=1000`, comparing the options
-took about 0.5 s, adopting a plan 0.2 s and a step 20 ms.
+test/large_building.py runs the built server with 200 flats. With `FLATS=1000`, comparing the
+options took at most about 1 s, adopting a plan 0.6 s, a step 0.1 s and a page of 500 locks 10 ms.

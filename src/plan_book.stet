@@ -191,7 +191,9 @@ pub fn PlanBook.locked_out(self, register: Register, id: Int, plan: Plan) -> Lis
     }
   }
 
-  claim result.is_empty() or lists(result, result[0].holder, result[0].locks[0])
+  claim every lockout in result {
+    not lockout.locks.is_empty() and lists(result, lockout.holder, lockout.locks[0])
+  }
 
   register.lockouts(@changed_locks(register, id, plan))
 }

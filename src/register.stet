@@ -434,7 +434,9 @@ pub fn Register.lockouts(self, among: Set<LockId>) -> List<Lockout> {
     }
   }
 
-  claim result.is_empty() or lists(result, result[0].holder, result[0].locks[0])
+  claim every lockout in result {
+    not lockout.locks.is_empty() and lists(result, lockout.holder, lockout.locks[0])
+  }
 
   @holders.all()
     .keys()
