@@ -1,7 +1,10 @@
 # Notes
 
 ## Open questions
-None.
+- Rule 10 says that revising leaves the same work, but the rules for a revision's keys can differ
+  from it in two cases, and there they win. Is that wanted? If a lock was changed ahead of its turn,
+  its key now comes first, and a handout that this key makes needless is left out. And someone who
+  got no step, since the key opened another's door, gets one once a step has changed that door.
 
 ## Rules that must always hold
 1. Every copy ever cut is in stock, issued, lost or destroyed, and the counts always agree.
@@ -11,8 +14,12 @@ None.
 4. Every lock that a lost key opens is reported.
 5. A plan never lets anyone through a door that they aren't entitled to and couldn't open before.
 6. A plan isn't finished while one of its lost keys opens something.
-7. A plan never finishes while a resident has no key to one of their doors that it changed.
+7. A plan never finishes while a resident has no key to one of their doors that was changed by it,
+   or by a plan that it descends from.
 8. A lock's `outsiders` are exactly the people who can open it and aren't entitled to it.
+9. Revising changes no copy, lock or receipt, and a revision's steps can all be taken in their order.
+10. If nothing has happened since a plan was adopted but its own steps, revising orders nothing,
+    drops nothing and leaves the same work.
 
 ## Other rules
 - A lost copy can't be written off as destroyed. It has to be found first.
@@ -25,15 +32,15 @@ None.
   and add it again.
 - A lock can be added even if a lost key opens it, since that records what's already in the door.
 - One plan is open at a time, for all the lost keys that opened something when it was adopted. If a
-  later loss blocks it, or the key is found and the work isn't wanted, cancel it.
+  later loss blocks it, revise it. If the key is found and the work isn't wanted, cancel it.
 - A plan is worked out afresh when it's adopted, so it may differ from an earlier comparison.
 - Private locks come first in a plan, but any step that's ready may be taken.
 - A new cylinder takes the old one's patterns, apart from the lost ones. Each person who is left
   without a key gets one of a new pattern, which opens just the locks that they'd miss. Someone who
   had a key but no entitlement gets none.
 - A plan only hands someone a key if they're entitled to every door that it opens, or will open once
-  the plan is done. If an entitlement is withdrawn meanwhile, that handout is blocked: cancel the
-  plan and adopt another. Keys that they already have aren't taken back.
+  the plan is done. If an entitlement is withdrawn meanwhile, that handout is blocked: revise the
+  plan. Keys that they already have aren't taken back.
 - A withdrawn entitlement doesn't hold up a lock change, since shutting the lost key out comes
   first. `outsiders` shows whose key to ask for. But if they have the new key and can't open the old
   cylinder, rule 5 blocks the step: take the key back, or install the cylinder by hand.
@@ -51,12 +58,25 @@ None.
   There its new patterns are the keys to hand out, to residents too. Elsewhere it's an ordinary
   spare.
 - A lock change is blocked while its cylinder is recorded with other patterns than the plan expects,
-  as after a repinning or a wrong delivery. Put that right, install it by hand, or cancel the plan.
+  as after a repinning or a wrong delivery. Put that right, install it by hand, or revise the plan.
 - Someone who moves in during a plan has no step in it. Shared locks wait for them all the same, and
-  so does the plan's end, so cut and issue their key by hand.
+  so does the plan's end, so revise it, or cut and issue their key by hand.
 - For `locked_out`, one of a plan's locks has been changed if its step was taken, or if it no longer
   has the cylinder that the plan found there. A change by hand that's undone doesn't count.
 - A plan finishes by itself, once its lost keys open nothing, none of its steps is still needed and
   nobody is in `locked_out`. Until then it can be canceled.
 - A finished plan never reopens. If one of its keys opens a lock that's recorded later, or is found
   and lost again, the plan shows those locks as exposed, and a new plan deals with them.
+- A revision keeps an order that's been recorded as ordered, under its own id. One that doesn't serve
+  is in `dropped_orders` even if it's been delivered, and is then a spare like a canceled plan's.
+- A revision keeps a spare that's been repinned, if a plan may use it there as it is now.
+- If a plan gave one pattern to two locks, that's not held against either when it's revised. It
+  neither spoils the pattern nor rules out a spare.
+- If spares can't all be kept, since someone may not have the key that they share, the lock where
+  that person would lack a key gives up its spare. Shared locks give theirs up first.
+- Only the previous plan's order for a lock passes its patterns on. A lost pattern gets a new
+  successor at just the locks where its old one isn't carried over.
+- A plan that was saved before revisions existed doesn't name its successors. If scrapped cylinders
+  leave it unclear which they are, and one that could be is spoiled, the lost pattern gets another.
+- Someone with no key or untaken handout for a new order gets a new pattern, not a carried one.
+- Among the locks that need no change, private ones get their handouts first.
