@@ -924,3 +924,95 @@ test "a delivered cylinder is passed over once its new pattern is in another fla
     expect spares_option() == "flat1:plan2-c1 for 1500"
   })
 }
+
+// Ann and Bo live in flat 1, and Cia in flat 2. Ann has lost her key. Plan 1's steps give Ann and
+// Bo plan1-k1, and put plan1-c1 in their flat and plan1-c2 in the entrance.
+fn with_plan_to_revise(done: [Int], scene: fn()) {
+  with_flat([], () => {
+    post("/patterns", `{"id":"A2"}`)
+    post("/locks", lock("flat2", "private", cylinder("c2", ["A2"])))
+    post("/locks", lock("entrance", "shared", cylinder("c3", ["A1", "A2"])))
+    for (id, flat) in [("ann", 1), ("bo", 1), ("cia", 2)] {
+      post("/holders", holder(id, "resident", ["flat{flat}", "entrance"]))
+      give(id, "A{flat}")
+    }
+
+    post("/patterns/A1/copies/1/lose")
+    post("/plans", new_plan)
+    take_steps(1, done)
+    scene()
+  })
+}
+
+fn take_steps(plan: Int, numbers: [Int]) {
+  for number in numbers { post("/plans/{plan}/steps/{number}/done") }
+}
+
+fn revise(plan: Int, strategy: Str = "replace") -> Reply {
+  caretaker().post("/plans/{plan}/revise", new_plan.replace("replace", strategy))
+}
+
+fn status_of(plan: Int) -> Text { caretaker().get("/plans/{plan}").text_at("status") }
+
+test "a revision ends the open plan, which keeps its receipts" {
+  with_plan_to_revise([1, 2], () => {
+    receipt = caretaker().get("/plans/1").json_at("steps.0.receipt")
+    revision = revise(1)
+    expect revision.status() == 201 and revision.int_at("id") == 2
+    expect revision.int_at("revises") == 1
+
+    kill()
+    start([])
+    first = caretaker().get("/plans/1")
+    expect first.text_at("status") == "revised" and first.json_at("steps.0.receipt") == receipt
+    expect first.text_at("ended") == revision.text_at("started")
+    expect List.filled_by(4, at => first.text_at("steps.{at}.status"))
+      == ["done", "done", "skipped", "skipped"]
+    expect refusal(revise(1)) == "409 plan_has_ended" and refusal(revise(9)) == "404 unknown_plan"
+
+    post("/plans/2/cancel")
+    expect not post("/plans", new_plan).contains("revises")
+  })
+}
+
+test "a revision with no steps is refused, and nothing changes" {
+  with_plan_to_revise([], () => {
+    post("/patterns/A1/copies/1/find")
+    issue("A1/copies/1", "ann")
+    expect refusal(revise(1)) == "409 nothing_compromised"
+    plan = caretaker().get("/plans/1")
+    expect plan.text_at("status") == "open" and not plan.contains("revises")
+    expect caretaker().get("/plans/2").status() == 404
+  })
+}
+
+test "a revision waits for someone who's locked out of a door that an earlier plan changed" {
+  with_plan_to_revise([1, 2, 3], () => {
+    expect revise(1).status() == 201
+    steps = revise(2).int_at("steps.size")
+    post("/holders", holder("dan", "resident", ["flat1"]))
+    take_steps(3, List.filled_by(steps, at => at + 1))
+    expect caretaker().get("/plans/3").json_at("locked_out")
+      == `[{"holder":"dan","locks":["flat1"]}]`
+    expect status_of(3) == "open"
+
+    give("dan", "plan1-k1")
+    expect status_of(3) == "finished"
+  })
+}
+
+test "a plan that's adopted afresh doesn't answer for the locks of those before it" {
+  with_plan_to_revise([1, 3], () => {
+    expect revise(1).text_at("locked_out.0.holder") == "bo"
+    post("/plans/2/cancel")
+    expect post("/plans", new_plan).json_at("locked_out") == "[]"
+    expect revise(3).json_at("locked_out") == "[]"
+  })
+}
+
+test "when two caretakers revise a plan at once, there's one revision" {
+  with_plan_to_revise([], () => {
+    expect race(() => revise(1), () => revise(1)).sorted() == [201, 409]
+    expect caretaker().get("/plans").int_at("items.size") == 2
+  })
+}

@@ -9,7 +9,7 @@ import ./proposal { Estimate, LockChange, Prices, Proposal, Step, changes }
 import ./refusal { Refusal }
 import ./register { Lockout, Register, lists }
 
-pub type PlanStatus = open | finished | canceled
+pub type PlanStatus = open | finished | canceled | revised
 
 // `lost_keys` are those that opened something when the plan was made.
 pub data Plan {
@@ -66,6 +66,51 @@ pub fn PlanBook.adopt(
 
   id = @next_id()
   if @plans.get(id - 1)?.status == :open { fail Refusal.plan_in_progress }
+  plan = @draw_up(register, strategy, prices, now)
+  if plan.lost_keys.is_empty() { fail Refusal.nothing_compromised }
+  @begin(edit register, id, plan)
+  id
+}
+
+// Ends the open plan and adopts the next, which takes over from it.
+pub fn PlanBook.revise(
+  edit self,
+  edit register: Register,
+  id: Int,
+  strategy: Strategy,
+  prices: Prices,
+  now: Moment,
+) -> ignorable Int {
+  previous = @open_plan(id)
+  plan = @draw_up(register, strategy, prices, now)
+  if plan.proposal.steps.is_empty() { fail Refusal.nothing_compromised }
+  @plans.put(id, Plan { ..previous, status: :revised, ended: now })
+  @begin(edit register, id + 1, plan)
+  id + 1
+}
+
+// Returns the plan that plan `id` took over from, if it's a revision.
+pub fn PlanBook.revises(self, id: Int) -> Int? {
+  if @plans.read(id - 1, plan => plan.status) == :revised { id - 1 } else { none }
+}
+
+// Returns the first plan that plan `id` descends from, or else `id`.
+fn PlanBook.origin(self, id: Int) -> Int {
+  var first = id
+  while @revises(first) is some(previous) { first = previous }
+
+  first
+}
+
+fn PlanBook.draw_up(
+  self,
+  register: Register,
+  strategy: Strategy,
+  prices: Prices,
+  now: Moment,
+) -> Plan {
+  claim result.deals_with_losses_in(register) and result.status is :open
+
   lost_keys = register.lost_keys().filter(key => not register.exposed_by(key).is_empty())
 
   // This saves the prover a long search for the key that exposes a lock.
@@ -76,15 +121,18 @@ pub fn PlanBook.adopt(
     }
   }
 
-  if lost_keys.is_empty() { fail Refusal.nothing_compromised }
-
-  proposal = propose(register, strategy, prices, id, @unfinished())
+  proposal = propose(register, strategy, prices, @next_id(), @unfinished())
   estimate = proposal.estimate(register, prices)
-  for pattern in proposal.new_patterns { register.add_pattern(pattern.id, "Made for plan {id}") }
-
-  @plans.insert(id, Plan { strategy, lost_keys, proposal, estimate, started: now })
-  id
+  Plan { strategy, lost_keys, proposal, estimate, started: now }
 }
+
+fn PlanBook.begin(edit self, edit register: Register, id: Int, take plan: Plan) {
+  for made in plan.proposal.new_patterns { register.add_pattern(made.id, "Made for plan {id}") }
+
+  @plans.insert(id, plan)
+}
+
+fn PlanBook.plan(self, id: Int) -> Plan { @plans.get(id) else panic("a plan is never removed") }
 
 fn PlanBook.open_plan(self, id: Int) -> Plan {
   plan = @plans.get(id) else fail Refusal.unknown_plan
@@ -182,12 +230,13 @@ pub fn Plan.exposed_locks(self, register: Register) -> Set<LockId> {
   Set.of(@lost_keys.flat_map(key => register.exposed_by(key)))
 }
 
-// Returns the residents who have no key to a lock of plan `id` that has been changed.
+// Returns the residents who have no key to a changed lock of plan `id`, or of one that it descends
+// from.
 pub fn PlanBook.locked_out(self, register: Register, id: Int, plan: Plan) -> List<Lockout> {
   claim every holder: HolderId {
     every lock: LockId {
       lists(result, holder, lock)
-        == (@has_changed(register, id, plan, lock) and register.locks_out(holder, lock))
+        == (@answers_for(register, id, plan, lock) and register.locks_out(holder, lock))
     }
   }
 
@@ -195,7 +244,24 @@ pub fn PlanBook.locked_out(self, register: Register, id: Int, plan: Plan) -> Lis
     not lockout.locks.is_empty() and lists(result, lockout.holder, lockout.locks[0])
   }
 
-  register.lockouts(@changed_locks(register, id, plan))
+  var changed = @changed_locks(register, id, plan)
+  for earlier in @origin(id)..id {
+    changed.add_all(@changed_locks(register, earlier, @plan(earlier)))
+  }
+
+  register.lockouts(changed)
+}
+
+spec fn PlanBook.descends_from(self, id: Int, earlier: Int) -> Bool {
+  earlier < id and every between in earlier..id { @plans.row(between)?.status == :revised }
+}
+
+spec fn PlanBook.answers_for(self, register: Register, id: Int, plan: Plan, lock: LockId) -> Bool {
+  @has_changed(register, id, plan, lock) or any earlier: Int {
+    @descends_from(id, earlier)
+      and @plans.row(earlier) is some(ancestor)
+      and @has_changed(register, earlier, ancestor, lock)
+  }
 }
 
 // A step's change still counts if the old cylinder has been put back since.

@@ -22,7 +22,7 @@ pub table Refusal     | status: u16 | message: Literal {
   lets_others_in      | 409         | "It would let someone through a door that they aren't entitled to."
   nothing_compromised | 409         | "No lost key opens a lock."
   plan_in_progress    | 409         | "Finish or cancel the open plan first."
-  plan_has_ended      | 409         | "The plan is finished or canceled."
+  plan_has_ended      | 409         | "The plan is finished, canceled or revised."
   step_is_done        | 409         | "The step has already been taken."
   step_not_needed     | 409         | "The step is no longer needed."
 }

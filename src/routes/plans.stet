@@ -20,6 +20,7 @@ pub fn add_routes(edit router: http.Router<Text>) {
   router.read("GET /plans/:id", show)
   router.write("POST /plans", adopt)
   router.write("POST /plans/:id/steps/:number/done", take_step)
+  router.write("POST /plans/:id/revise", revise)
   router.write("POST /plans/:id/cancel", cancel)
 }
 
@@ -56,6 +57,7 @@ data StepView {
 
 data PlanView is Json {
   id: Int,
+  revises: Int?,
   status: PlanStatus,
   strategy: Strategy,
   started: Moment,
@@ -88,6 +90,7 @@ fn view(state: State, id: Int) -> PlanView {
 
   PlanView {
     id,
+    revises: state.book.revises(id),
     status: plan.status,
     strategy: plan.strategy,
     started: plan.started,
@@ -118,11 +121,21 @@ fn show(_: Caretaker, request: Request, id: Int) -> PlanView {
 
 data NewPlan is Json { strategy: Strategy, key_price: Kronor, cylinder_price: Kronor }
 
+fn NewPlan.prices(self) -> Prices {
+  Prices { key_price: @key_price, cylinder_price: @cylinder_price }
+}
+
 fn adopt(caller: Caretaker, request: Request, new: NewPlan) -> Response {
-  prices = Prices { key_price: new.key_price, cylinder_price: new.cylinder_price }
   write(request, caller, (state, tx) => {
-    id = state.book.adopt(edit state.register, new.strategy, prices, tx.now)
+    id = state.book.adopt(edit state.register, new.strategy, new.prices(), tx.now)
     http.json_of(201, view(state, id))
+  })
+}
+
+fn revise(caller: Caretaker, request: Request, id: Int, new: NewPlan) -> Response {
+  write(request, caller, (state, tx) => {
+    next = state.book.revise(edit state.register, id, new.strategy, new.prices(), tx.now)
+    http.json_of(201, view(state, next))
   })
 }
 
