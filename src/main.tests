@@ -770,17 +770,20 @@ test "a lock that a step changed still counts once its old cylinder is put back"
   })
 }
 
+fn step_at(reply: Reply, at: Str) -> Text {
+  if reply.text_at("{at}.action") == "hand_out" {
+    "{reply.text_at("{at}.holder")}:{reply.text_at("{at}.pattern")}"
+  } else {
+    "{reply.text_at("{at}.lock")}:{reply.text_at("{at}.installs")}"
+  }
+}
+
 // Returns the `spares` option, as in "ann:S1 flat1:s1 for 200".
 fn spares_option() -> Text {
   reply = caretaker().get("/options?key_price=200&cylinder_price=1500")
   expect reply.text_at("options.1.strategy") == "spares"
   steps = List.filled_by(reply.int_at("options.1.steps.size"), index => {
-    at = "options.1.steps.{index}"
-    if reply.text_at("{at}.action") == "hand_out" {
-      "{reply.text_at("{at}.holder")}:{reply.text_at("{at}.pattern")}"
-    } else {
-      "{reply.text_at("{at}.lock")}:{reply.text_at("{at}.installs")}"
-    }
+    step_at(reply, "options.1.steps.{index}")
   })
 
   "{steps.join(" ")} for {reply.int_at("options.1.estimate.cost")}"
@@ -1014,5 +1017,25 @@ test "when two caretakers revise a plan at once, there's one revision" {
   with_plan_to_revise([], () => {
     expect race(() => revise(1), () => revise(1)).sorted() == [201, 409]
     expect caretaker().get("/plans").int_at("items.size") == 2
+  })
+}
+
+// Returns a plan's steps and its cost, as in "ann:S1 flat1:s1 for 200".
+fn work(plan: Reply) -> Text {
+  steps = List.filled_by(plan.int_at("steps.size"), index => step_at(plan, "steps.{index}.step"))
+  "{steps.join(" ")} for {plan.int_at("estimate.cost")}"
+}
+
+test "once the key is found, a revision has just the handouts that are still owed" {
+  with_plan_to_revise([1, 3], () => {
+    post("/patterns/A1/copies/1/find")
+    revision = revise(1)
+    expect work(revision) == "bo:plan1-k1 ann:A1 for 200" and revision.json_at("lost_keys") == "[]"
+    expect revision.json_at("locked_out") == `[{"holder":"bo","locks":["flat1"]}]`
+
+    take_steps(2, [1])
+    expect status_of(2) == "open"
+    expect post("/plans/2/steps/2/done").json_at("key") == `{"pattern":"A1","number":1}`
+    expect status_of(2) == "finished"
   })
 }

@@ -2,6 +2,7 @@
 import json { Json }
 import server/store
 import ./copies { CopyId }
+import ./handover { Handover }
 import ./ids { HolderId, LockId, PatternId }
 import ./planner { Strategy, propose }
 import ./progress { Progress }
@@ -66,7 +67,7 @@ pub fn PlanBook.adopt(
 
   id = @next_id()
   if @plans.get(id - 1)?.status == :open { fail Refusal.plan_in_progress }
-  plan = @draw_up(register, strategy, prices, now)
+  plan = @draw_up(register, strategy, prices, Handover {}, now)
   if plan.lost_keys.is_empty() { fail Refusal.nothing_compromised }
   @begin(edit register, id, plan)
   id
@@ -81,12 +82,25 @@ pub fn PlanBook.revise(
   prices: Prices,
   now: Moment,
 ) -> ignorable Int {
-  previous = @open_plan(id)
-  plan = @draw_up(register, strategy, prices, now)
+  plan = @draw_up(register, strategy, prices, @handover(id), now)
   if plan.proposal.steps.is_empty() { fail Refusal.nothing_compromised }
-  @plans.put(id, Plan { ..previous, status: :revised, ended: now })
+  @plans.put(id, Plan { ..@open_plan(id), status: :revised, ended: now })
   @begin(edit register, id + 1, plan)
   id + 1
+}
+
+// Returns what a revision of plan `id` would take over.
+pub fn PlanBook.handover(self, id: Int) -> Handover {
+  plan = @open_plan(id)
+  var handover = Handover {}
+  for earlier in @origin(id)..=id { handover.add_ancestor(@plan(earlier).proposal) }
+
+  for index, step in plan.proposal.steps {
+    if @receipts.has((id, index + 1)) { continue }
+    if step is :hand_out(handout) { handover.handouts.push(handout) }
+  }
+
+  handover
 }
 
 // Returns the plan that plan `id` took over from, if it's a revision.
@@ -107,6 +121,7 @@ fn PlanBook.draw_up(
   register: Register,
   strategy: Strategy,
   prices: Prices,
+  handover: Handover,
   now: Moment,
 ) -> Plan {
   claim result.deals_with_losses_in(register) and result.status is :open
@@ -121,7 +136,7 @@ fn PlanBook.draw_up(
     }
   }
 
-  proposal = propose(register, strategy, prices, @next_id(), @unfinished())
+  proposal = propose(register, strategy, prices, @next_id(), @unfinished(), handover)
   estimate = proposal.estimate(register, prices)
   Plan { strategy, lost_keys, proposal, estimate, started: now }
 }
@@ -161,11 +176,12 @@ pub fn PlanBook.take_step(
 ) -> ignorable Receipt {
   claim if succeeds { register.lets_no_stranger_in(old register) }
 
-  steps = @open_plan(id).proposal.steps
+  plan = @open_plan(id)
+  steps = plan.proposal.steps
   if not 1 <= number <= steps.size { fail Refusal.unknown_step }
   if @receipts.has((id, number)) { fail Refusal.step_is_done }
   step = steps[number - 1]
-  match Progress(register, steps).readiness(step) {
+  match plan.progress(register).readiness(step) {
     :ready => {}
     :blocked(obstacle) => fail obstacle
     :not_needed => fail Refusal.step_not_needed
@@ -198,20 +214,24 @@ pub fn PlanBook.track(edit self, register: Register, now: Moment) {
   id = @plans.size()
   plan = @plans.get(id) else return
   if plan.status is not :open or not plan.has_shut_out(register) { return }
-  if @has_work_left(register, id, plan.proposal.steps) { return }
+  if @has_work_left(register, id, plan) { return }
   if not @locked_out(register, id, plan).is_empty() { return }
   @plans.put(id, Plan { ..plan, status: :finished, ended: now })
 }
 
-fn PlanBook.has_work_left(self, register: Register, id: Int, steps: [Step]) -> Bool {
-  progress = Progress(register, steps)
-  for index, step in steps {
+fn PlanBook.has_work_left(self, register: Register, id: Int, plan: Plan) -> Bool {
+  progress = plan.progress(register)
+  for index, step in plan.proposal.steps {
     if not @receipts.has((id, index + 1)) and progress.readiness(step) is not :not_needed {
       return true
     }
   }
 
   false
+}
+
+pub fn Plan.progress(self, register: Register) -> Progress {
+  Progress(register, @proposal.steps, @proposal.settled_locks)
 }
 
 pub fn Plan.has_shut_out(self, register: Register) -> Bool {

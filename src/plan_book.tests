@@ -397,13 +397,7 @@ fn Happening.apply(self, edit book: PlanBook, edit register: Register, prices: P
   }
 }
 
-fn Plan.locks(self) -> List<LockId> {
-  @proposal.steps.filter_map(step => if step is :change_lock(change) {
-    some(change.lock)
-  } else {
-    none
-  })
-}
+fn Plan.locks(self) -> List<LockId> { @proposal.lock_changes().map(change => change.lock) }
 
 // The residents who are entitled to some of these locks, and can't open them.
 fn lockouts_at(register: Register, locks: [LockId]) -> List<Lockout> {
@@ -448,7 +442,7 @@ fn State.is_ready(self, id: Int, number: Int) -> Bool {
   step = plan.proposal.steps.get(number - 1) else return false
   plan.status is :open
     and not @book.receipts.has((id, number))
-    and Progress(@register, plan.proposal.steps).readiness(step) is :ready
+    and plan.progress(@register).readiness(step) is :ready
 }
 
 test "a step that's ready is accepted, and none does harm, whatever happens meanwhile" (
@@ -492,8 +486,7 @@ fn State.expect_lockouts(self, were: Register, stepped: [LockId]) {
 
   // Once nobody is listed, it's only open for one of the other two reasons.
   if plan.status is :open and expected.is_empty() {
-    expect not plan.has_shut_out(@register)
-      or @book.has_work_left(@register, 1, plan.proposal.steps)
+    expect not plan.has_shut_out(@register) or @book.has_work_left(@register, 1, plan)
   }
 }
 

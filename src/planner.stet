@@ -1,9 +1,12 @@
 // Works out which cylinder each compromised lock gets, who needs which keys, and in what order.
 // It only proposes. The register checks each step again as it's taken.
+import ./handover { Handover }
 import ./ids { CylinderId, HolderId, LockId, PatternId }
 import ./proposal { Handout, LockChange, NewPattern, Prices, Proposal, Step, changes }
 import ./register { Cylinder, Register }
-import ./spares { Fit, best_fit, count_cylinders, delivered_fit, delivered_spares, safe_spares }
+import ./spares {
+  Fit, best_fit, count_cylinders, delivered_fit, delivered_spares, key_to_kept, safe_spares,
+}
 import ./survey { Survey }
 
 // `spares` uses one wherever it suits, and `mixed` only where its keys cost less than a cylinder.
@@ -22,6 +25,7 @@ pub fn propose(
   prices: Prices,
   number: Int,
   unfinished: [Proposal] = [],
+  handover: Handover = Handover {},
 ) -> Proposal {
   // It changes every lock that a lost key opens, and no other.
   claim every lock: LockId { changes(result.steps, lock) == register.is_exposed(lock) }
@@ -30,9 +34,18 @@ pub fn propose(
   compromised = today.compromised_locks()
   unused = if strategy is :replace { Map<CylinderId, Cylinder>() } else { safe_spares(register) }
   var draft = Draft { survey: today, unused }, to_order = List<LockId>()
-  draft.use_deliveries(delivered_spares(today, draft.unused, unfinished), strategy, prices)
+  for handout in handover.handouts {
+    draft.survey.people[handout.holder].promised.push(handout.pattern)
+  }
 
   cylinder_counts = count_cylinders(register)
+  settled_locks = handover.settled_locks(today)
+  for lock in settled_locks {
+    draft.supply_keys(lock, today.doors[lock].cylinder, handover.made, cylinder_counts)
+  }
+
+  draft.use_deliveries(delivered_spares(today, draft.unused, unfinished), strategy, prices)
+
   rest = compromised.filter(lock => not draft.choices.has(lock))
   shared_count = rest.count(lock => today.doors[lock].lock.kind is :shared)
   for at, lock in rest {
@@ -46,7 +59,8 @@ pub fn propose(
   }
 
   draft.order_cylinders(register, to_order, number)
-  Proposal { steps: draft.steps(today, compromised), new_patterns: draft.new_patterns }
+  steps = draft.steps(today, settled_locks, compromised)
+  Proposal { steps, new_patterns: draft.new_patterns, settled_locks }
 }
 
 data Choice { id: CylinderId, cylinder: Cylinder, is_new: Bool }
@@ -58,6 +72,29 @@ type Draft {
   unused: Map<CylinderId, Cylinder>,
   choices: Map<LockId, Choice> = Map(),
   new_patterns: List<NewPattern> = [],
+}
+
+// Plans a key for everyone who's entitled to the lock and lacks one, if there's one they may have.
+fn Draft.supply_keys(
+  edit self,
+  lock: LockId,
+  cylinder: Cylinder,
+  made: Set<PatternId>,
+  cylinder_counts: Map<PatternId, Int>,
+) {
+  for holder in @survey.doors[lock].entitled.filter(
+    holder => not @survey.can_open(holder, cylinder)
+  ) {
+    if key_to_kept(@survey, holder, cylinder, made, cylinder_counts) is some(pattern) {
+      @give(holder, pattern)
+    }
+  }
+}
+
+fn Draft.give(edit self, holder: HolderId, pattern: PatternId) {
+  @survey.give(holder, pattern)
+  edit used = @survey.patterns[pattern]
+  if used.in_stock > 0 { used.in_stock -= 1 }
 }
 
 fn Draft.use_deliveries(
@@ -83,11 +120,7 @@ fn Draft.use_spare(edit self, lock: LockId, fit: Fit) {
   cylinder = @unused.swap_remove(fit.spare) else panic("a fit is for an unused spare")
   for pattern in cylinder.patterns { @survey.patterns[pattern].opens.add(lock) }
 
-  for handout in fit.handouts {
-    @survey.give(handout.holder, handout.pattern)
-    edit used = @survey.patterns[handout.pattern]
-    if used.in_stock > 0 { used.in_stock -= 1 }
-  }
+  for handout in fit.handouts { @give(handout.holder, handout.pattern) }
 
   @choices[lock] = Choice { id: fit.spare, cylinder, is_new: false }
 }
@@ -129,10 +162,20 @@ fn Draft.add_pattern(edit self, pattern: NewPattern) {
 }
 
 // Each lock is changed as soon as everyone who's entitled to it has been handed a key.
-fn Draft.steps(self, take so_far: Survey, locks: [LockId]) -> List<Step> {
+fn Draft.steps(self, take so_far: Survey, settled_locks: [LockId], locks: [LockId]) -> List<Step> {
   claim every lock: LockId { changes(result, lock) == locks.has(lock) }
 
   var steps = List<Step>()
+  for lock in settled_locks {
+    door = @survey.doors[lock]
+    for holder in door.entitled {
+      if so_far.can_open(holder, door.cylinder) { continue }
+      pattern = @planned_key(holder, door.cylinder) else continue
+      so_far.people[holder].keys.add(pattern)
+      steps.push(:hand_out(Handout { holder, pattern }))
+    }
+  }
+
   for at, lock in locks {
     Choice { id, cylinder, is_new } = @choices[lock]
     door = @survey.doors[lock]
@@ -140,7 +183,7 @@ fn Draft.steps(self, take so_far: Survey, locks: [LockId]) -> List<Step> {
       invariant every other: LockId { changes(steps, other) == locks[..at].has(other) }
 
       if so_far.can_open(holder, cylinder) { continue }
-      pattern = @survey.people[holder].keys.keys().first_where(key => cylinder.patterns.has(key))
+      pattern = @planned_key(holder, cylinder)
         else panic("a cylinder is only chosen along with a key for everyone who's entitled")
       so_far.people[holder].keys.add(pattern)
       steps.push(:hand_out(Handout { holder, pattern }))
@@ -153,6 +196,10 @@ fn Draft.steps(self, take so_far: Survey, locks: [LockId]) -> List<Step> {
   }
 
   steps
+}
+
+fn Draft.planned_key(self, holder: HolderId, cylinder: Cylinder) -> PatternId? {
+  @survey.people[holder].keys.keys().first_where(key => cylinder.patterns.has(key))
 }
 
 // Counts up from `prefix`, as in plan3-k1, plan3-k2.

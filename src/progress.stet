@@ -16,10 +16,14 @@ pub type Progress {
 }
   claim @survey.matches(@register)
 
-pub fn Progress.new(register: Register, steps: [Step]) -> Progress {
+pub fn Progress.new(register: Register, steps: [Step], settled_locks: [LockId] = []) -> Progress {
   claim identical(result.register, register)
 
   var progress = Progress { register, survey: Survey(register), targets: Map() }
+  for lock in settled_locks {
+    progress.targets[lock] = progress.survey.doors[lock].cylinder
+  }
+
   for step in steps {
     if step is :change_lock(change) and progress.target_of(change) is some(cylinder) {
       progress.targets[change.lock] = cylinder

@@ -24,7 +24,17 @@ pub spec fn changes(steps: [Step], lock: LockId) -> Bool {
 }
 
 pub data NewPattern is Json { id: PatternId, opens: List<LockId> }
-pub data Proposal { new_patterns: List<NewPattern>, steps: List<Step> }
+
+// `settled_locks` are those of a revision's ancestors that need no change, but may still need keys.
+pub data Proposal {
+  new_patterns: List<NewPattern>,
+  steps: List<Step>,
+  settled_locks: List<LockId> = [],
+}
+
+pub fn Proposal.lock_changes(self) -> List<LockChange> {
+  @steps.filter_map(step => if step is :change_lock(change) { some(change) } else { none })
+}
 
 // The locksmith's prices for cutting one key, and for one new cylinder.
 pub type Kronor = Int where 0 <= it <= 1_000_000

@@ -12,7 +12,7 @@ pub fn safe_spares(register: Register) -> Map<CylinderId, Cylinder> {
 
 // Returns how many cylinders take each pattern, whether they're in locks or are spares.
 pub fn count_cylinders(register: Register) -> Map<PatternId, Int> {
-  var counts = Map<PatternId, Int>()
+  var counts: Map<PatternId, Int> = Map.of(register.patterns.all().keys(), id => (id, 0))
   for cylinder in register.cylinders.all().values() {
     for pattern in cylinder.patterns { counts.increment(pattern) }
   }
@@ -98,11 +98,34 @@ fn try_fit(
   if door.lock.kind is :private and not stays_private(survey, door.cylinder, spare) { return none }
   if not only_adds_entitled(survey, lock, spare) { return none }
   if not has_successors(survey, door.cylinder, spare) { return none }
-
-  // A master that's only in spares opens no lock yet, but more cylinders take it than a flat's key.
   with_keys(survey, lock, id, spare, (holder, pattern) => {
-    if survey.people[holder].role is :resident { cylinder_counts[pattern] } else { 0 }
+    breadth(survey, holder, pattern, cylinder_counts)
   })
+}
+
+// A master that's only in spares opens no lock yet, but more cylinders take it than a flat's key.
+fn breadth(
+  survey: Survey,
+  holder: HolderId,
+  pattern: PatternId,
+  cylinder_counts: Map<PatternId, Int>,
+) -> Int {
+  if survey.people[holder].role is :resident { cylinder_counts[pattern] } else { 0 }
+}
+
+// Chooses a key to a cylinder that a revision keeps or finds fitted. Those in `made` come first.
+pub fn key_to_kept(
+  survey: Survey,
+  holder: HolderId,
+  cylinder: Cylinder,
+  made: Set<PatternId>,
+  cylinder_counts: Map<PatternId, Int>,
+) -> PatternId? {
+  (_, chosen) = try key_for(survey, holder, cylinder, Map(), pattern => {
+    (not made.has(pattern), breadth(survey, holder, pattern, cylinder_counts))
+  })
+
+  chosen
 }
 
 // Returns none if someone who's entitled to the lock can't be given any of the spare's keys.
@@ -116,7 +139,7 @@ fn with_keys(
   var fit = Fit { spare: id }, handed_out = Map<PatternId, Int>()
   for holder in survey.doors[lock].entitled {
     if survey.can_open(holder, spare) { continue }
-    (must_cut, pattern) = try key_for(survey, holder, spare, rank, handed_out)
+    (must_cut, pattern) = try key_for(survey, holder, spare, handed_out, key => rank(holder, key))
     if must_cut { fit.keys_to_cut += 1 }
     handed_out.increment(pattern)
     fit.handouts.push(Handout { holder, pattern })
@@ -158,14 +181,15 @@ fn has_successors(survey: Survey, present: Cylinder, spare: Cylinder) -> Bool {
   })
 }
 
-// Chooses among the spare's patterns that open only locks that the holder is entitled to. The
-// lowest rank wins, and stock breaks a tie. It also returns whether a copy would have to be cut.
-fn key_for(
+// Chooses among the spare's patterns that open only locks that the holder is entitled to. One that
+// they were promised wins, then the lowest rank, and stock breaks a tie. It also returns whether a
+// copy would have to be cut.
+fn key_for<Rank: Ordered>(
   survey: Survey,
   holder: HolderId,
   spare: Cylinder,
-  rank: fn(HolderId, PatternId) -> Int,
   handed_out: Map<PatternId, Int>,
+  rank: fn(PatternId) -> Rank,
 ) -> (Bool, PatternId)? {
   entitled = survey.people[holder].entitled
   allowed = spare.patterns.filter_map(pattern => {
@@ -174,5 +198,6 @@ fn key_for(
     some((used.in_stock <= (handed_out.get(pattern) else 0), copy pattern))
   })
 
-  allowed.min_by(((must_cut, pattern)) => (rank(holder, pattern), must_cut))
+  promised = survey.promised_key(holder, spare)
+  allowed.min_by(((must_cut, pattern)) => (promised != pattern, rank(pattern), must_cut))
 }

@@ -4,7 +4,14 @@ import ./ids { HolderId, LockId, PatternId }
 import ./register { Cylinder, Lock, Register, Role }
 
 pub data Door { lock: Lock, cylinder: Cylinder, entitled: List<HolderId> = [] }
-pub data Person { role: Role, entitled: Set<LockId>, keys: Set<PatternId> = Set() }
+
+// `promised` has the patterns of their untaken handouts, while a plan is being revised.
+pub data Person {
+  role: Role,
+  entitled: Set<LockId>,
+  keys: Set<PatternId> = Set(),
+  promised: List<PatternId> = [],
+}
 
 pub data PatternUse {
   opens: Set<LockId> = Set(),
@@ -105,6 +112,15 @@ pub fn Survey.give(edit self, holder: HolderId, pattern: PatternId) {
 
 pub fn Survey.can_open(self, holder: HolderId, cylinder: Cylinder) -> Bool {
   @people[holder].keys.any(pattern => cylinder.patterns.has(pattern))
+}
+
+pub fn Survey.may_have(self, holder: HolderId, pattern: PatternId) -> Bool {
+  @people[holder].entitled.has_all(@patterns[pattern].opens)
+}
+
+// Returns the pattern of their first untaken handout that still serves for this cylinder.
+pub fn Survey.promised_key(self, holder: HolderId, cylinder: Cylinder) -> PatternId? {
+  @people[holder].promised.first_where(key => cylinder.patterns.has(key) and @may_have(holder, key))
 }
 
 // Returns whether it would be new, and wrong, for the holder to get through this door.

@@ -7,7 +7,6 @@ import ../copies { CopyId }
 import ../ids { LockId }
 import ../plan_book { PlanStatus, Receipt }
 import ../planner { Strategy, propose }
-import ../progress { Progress }
 import ../proposal { Estimate, Kronor, NewPattern, Prices, Step }
 import ../refusal { Obstacle }
 import ../register { Lockout }
@@ -72,7 +71,7 @@ data PlanView is Json {
 
 fn view(state: State, id: Int) -> PlanView {
   plan = error.found(state.book.plans.get(id))
-  progress = Progress(state.register, plan.proposal.steps)
+  progress = plan.progress(state.register)
   steps = List.filled_by(plan.proposal.steps.size, index => {
     number = index + 1
     step = plan.proposal.steps[index]
