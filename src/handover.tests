@@ -1,8 +1,9 @@
 // What revisions keep and hand out, in the building with two flats.
 import ./buildings { after_anns_loss, give, key, outline, oval, person }
+import ./ids { HolderId }
 import ./planner { Strategy }
 import ./proposal { Prices }
-import ./register { Register }
+import ./register { Cylinder, Register }
 import ./state { State }
 
 const prices = Prices { key_price: 200, cylinder_price: 1500 }
@@ -27,7 +28,7 @@ fn State.revised(edit self, strategy: Strategy = :replace) -> Proposal {
 test "a contractor who has come since gets a key to a fitted cylinder, before anything else" {
   var state = begun(after_anns_loss(), :replace, [1, 2, 3, 5])
   state.register.add_holder("sweep", person(:contractor, "entrance laundry"))
-  expect outline(state.revised().steps).starts_with("sweep:SV ")
+  expect outline(state.revised().steps) == "sweep:SV entrance:plan1-c2"
 }
 
 test "a pattern that these plans made comes before a narrower one, or one that's in stock" {
@@ -54,4 +55,68 @@ test "an untaken handout keeps its pattern, though another would be chosen today
 
   state.register.add_lock("garage", :shared, "c5", oval("S"))
   expect outline(state.revised().steps).starts_with("bo:T dan:T ")
+}
+
+test "orders are kept whatever the strategy, and a delivered one isn't used as a spare too" {
+  var state = begun(after_anns_loss(), :replace, [1, 2])
+  state.register.add_spare("plan1-c1", oval("plan1-k1"))
+  state.register.add_spare("s1", oval("A2 SV plan1-k1"))
+  state.register.add_lock("store", :shared, "c5", oval("A1"))
+  for id in "ann bo".words() {
+    state.register.update_holder(HolderId(id), person(:resident, "flat1 store entrance laundry"))
+  }
+
+  expect outline(state.revised(each(Strategy.all)).steps)
+    == "flat1:plan1-c1 entrance:plan1-c2 laundry:plan1-c3 ann:plan2-k1 bo:plan2-k1 store:plan2-c1"
+}
+
+// Returns the orders that are kept and those that are dropped, if this follows Ann's handout.
+fn orders_after(event: fn(edit Register)) -> Text {
+  var state = begun(after_anns_loss(), :replace, [1])
+  event(edit state.register)
+  revision = state.revised()
+  [revision.kept_orders, revision.dropped_orders]
+    .map(ids => ids.map(id => Text(id)).join(" "))
+    .join(" / ")
+}
+
+test "an order is dropped if a lost key opens it, or it's recorded differently" {
+  expect orders_after(register => { _ = register.record(key("SV", 1), :lose) })
+    == "plan1-c1 / plan1-c2 plan1-c3"
+  recorded = each(oval("plan1-k1 S"), Cylinder { ..oval("plan1-k1"), profile: "round" })
+  expect orders_after(register => register.add_spare("plan1-c1", recorded))
+    == "plan1-c2 plan1-c3 / plan1-c1"
+}
+
+test "a pattern is spoiled for just the locks that its holder isn't entitled to" {
+  expect orders_after(register => give(edit register, "cia", "plan1-k1"))
+    == "plan1-c2 plan1-c3 / plan1-c1"
+}
+
+test "an order that's fitted elsewhere spoils its pattern, and isn't listed as dropped" {
+  orders = orders_after(register => {
+    register.add_lock("store", :private, "c5", oval("S"))
+    register.update_holder("bo", person(:resident, "flat1 store entrance laundry"))
+    register.add_spare("plan1-c1", oval("plan1-k1"))
+    register.install("store", "plan1-c1")
+  })
+
+  expect orders == " / plan1-c2 plan1-c3"
+}
+
+test "an order is dropped if its lock was changed by hand, even if it's compromised again" {
+  orders = orders_after(register => {
+    register.add_spare("s1", oval("S"))
+    register.install("flat1", "s1")
+    number = register.cut("S", 1)
+    if each(true, false) { _ = register.record(key("S", number), :lose) }
+  })
+
+  expect orders == "plan1-c2 plan1-c3 / plan1-c1"
+}
+
+test "nobody is handed a key to a fitted cylinder that will open someone else's flat" {
+  var state = begun(after_anns_loss(), :replace, [1, 2, 4, 5])
+  state.register.add_holder("sweep", person(:contractor, "entrance laundry"))
+  expect outline(state.revised().steps) == "sweep:SV flat1:plan1-c1"
 }

@@ -985,6 +985,7 @@ test "a revision with no steps is refused, and nothing changes" {
     expect refusal(revise(1)) == "409 nothing_compromised"
     plan = caretaker().get("/plans/1")
     expect plan.text_at("status") == "open" and not plan.contains("revises")
+    expect plan.json_at("dropped_orders") == "[]"
     expect caretaker().get("/plans/2").status() == 404
   })
 }
@@ -1031,11 +1032,36 @@ test "once the key is found, a revision has just the handouts that are still owe
     post("/patterns/A1/copies/1/find")
     revision = revise(1)
     expect work(revision) == "bo:plan1-k1 ann:A1 for 200" and revision.json_at("lost_keys") == "[]"
+    expect revision.json_at("dropped_orders") == `["plan1-c2"]`
     expect revision.json_at("locked_out") == `[{"holder":"bo","locks":["flat1"]}]`
 
     take_steps(2, [1])
     expect status_of(2) == "open"
     expect post("/plans/2/steps/2/done").json_at("key") == `{"pattern":"A1","number":1}`
     expect status_of(2) == "finished"
+  })
+}
+
+test "a revision keeps the cylinders that are on order, and doesn't count them again" {
+  with_plan_to_revise([1, 2], () => {
+    revision = revise(1)
+    expect work(revision) == "flat1:plan1-c1 entrance:plan1-c2 for 0"
+    expect revision.int_at("estimate.cylinders_to_buy") == 0
+    expect revision.json_at("new_patterns") == "[]" and revision.json_at("dropped_orders") == "[]"
+
+    kill()
+    start([])
+    take_steps(2, [1, 2])
+    expect status_of(2) == "finished"
+  })
+}
+
+test "a handout that's taken just as the plan is revised is made once" {
+  with_plan_to_revise([], () => {
+    statuses = race(() => step(1), () => revise(1))
+    left = work(caretaker().get("/plans/2"))
+    rest = "bo:plan1-k1 flat1:plan1-c1 entrance:plan1-c2"
+    expect (statuses == [200, 201] and left == "{rest} for 200")
+      or (statuses == [409, 201] and left == "ann:plan1-k1 {rest} for 400")
   })
 }

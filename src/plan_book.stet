@@ -9,6 +9,7 @@ import ./progress { Progress }
 import ./proposal { Estimate, LockChange, Prices, Proposal, Step, changes }
 import ./refusal { Refusal }
 import ./register { Lockout, Register, lists }
+import ./sharing { Sharing }
 
 pub type PlanStatus = open | finished | canceled | revised
 
@@ -82,7 +83,7 @@ pub fn PlanBook.revise(
   prices: Prices,
   now: Moment,
 ) -> ignorable Int {
-  plan = @draw_up(register, strategy, prices, @handover(id), now)
+  plan = @draw_up(register, strategy, prices, @handover(register, id), now)
   if plan.proposal.steps.is_empty() { fail Refusal.nothing_compromised }
   @plans.put(id, Plan { ..@open_plan(id), status: :revised, ended: now })
   @begin(edit register, id + 1, plan)
@@ -90,14 +91,18 @@ pub fn PlanBook.revise(
 }
 
 // Returns what a revision of plan `id` would take over.
-pub fn PlanBook.handover(self, id: Int) -> Handover {
+pub fn PlanBook.handover(self, register: Register, id: Int) -> Handover {
   plan = @open_plan(id)
-  var handover = Handover {}
+  sharing = Sharing(register, @unfinished())
+  var handover = Handover { changed: @changed_locks(register, id, plan), sharing }
   for earlier in @origin(id)..=id { handover.add_ancestor(@plan(earlier).proposal) }
 
   for index, step in plan.proposal.steps {
     if @receipts.has((id, index + 1)) { continue }
-    if step is :hand_out(handout) { handover.handouts.push(handout) }
+    match step {
+      :hand_out(handout) => handover.handouts.push(handout)
+      :change_lock(change) => handover.changes[change.lock] = change
+    }
   }
 
   handover

@@ -38,13 +38,22 @@ pub fn propose(
     draft.survey.people[handout.holder].promised.push(handout.pattern)
   }
 
+  draft.keep_orders(register, today, handover, compromised)
   cylinder_counts = count_cylinders(register)
   settled_locks = handover.settled_locks(today)
   for lock in settled_locks {
     draft.supply_keys(lock, today.doors[lock].cylinder, handover.made, cylinder_counts)
   }
 
-  draft.use_deliveries(delivered_spares(today, draft.unused, unfinished), strategy, prices)
+  for lock in compromised {
+    if draft.choices.get(lock) is some(kept) {
+      draft.supply_keys(lock, kept.cylinder, handover.made, cylinder_counts)
+    }
+  }
+
+  undecided = Set.of(compromised.filter(lock => not draft.choices.has(lock)))
+  delivered = delivered_spares(draft.survey, undecided, draft.unused, unfinished)
+  draft.use_deliveries(delivered, strategy, prices)
 
   rest = compromised.filter(lock => not draft.choices.has(lock))
   shared_count = rest.count(lock => today.doors[lock].lock.kind is :shared)
@@ -60,18 +69,40 @@ pub fn propose(
 
   draft.order_cylinders(register, to_order, number)
   steps = draft.steps(today, settled_locks, compromised)
-  Proposal { steps, new_patterns: draft.new_patterns, settled_locks }
+  kept_orders = draft.kept_orders
+  dropped_orders = handover.dropped_orders(register, Set.of(kept_orders))
+  Proposal { steps, new_patterns: draft.new_patterns, settled_locks, kept_orders, dropped_orders }
 }
 
 data Choice { id: CylinderId, cylinder: Cylinder, is_new: Bool }
 
 // In `survey`, people also have the keys that are planned for them, and patterns also open the
-// locks whose spares they fit.
+// locks whose spares or earlier orders they fit.
 type Draft {
   survey: Survey,
   unused: Map<CylinderId, Cylinder>,
   choices: Map<LockId, Choice> = Map(),
   new_patterns: List<NewPattern> = [],
+  kept_orders: List<CylinderId> = [],
+}
+
+fn Draft.keep_orders(
+  edit self,
+  register: Register,
+  today: Survey,
+  handover: Handover,
+  locks: [LockId],
+) {
+  for lock in locks { @survey.plan_opening(lock, handover.unspoiled(today, lock)) }
+
+  for lock in locks {
+    cylinder = handover.sound_order(register, today, lock) else continue
+    if not @survey.has_keys_for_all(lock, cylinder) { continue }
+    id = handover.changes[lock].installs
+    @unused.swap_remove(id)  // It may have been delivered.
+    @choices[lock] = Choice { id, cylinder, is_new: true }
+    @kept_orders.push(id)
+  }
 }
 
 // Plans a key for everyone who's entitled to the lock and lacks one, if there's one they may have.
@@ -104,9 +135,7 @@ fn Draft.use_deliveries(
   prices: Prices,
 ) {
   // These come before any handout, or a new master key would look like the first flat's own.
-  for lock, id in delivered {
-    for pattern in @unused[id].patterns { @survey.patterns[pattern].opens.add(lock) }
-  }
+  for lock, id in delivered { @survey.plan_opening(lock, @unused[id].patterns) }
 
   for lock, id in delivered {
     if delivered_fit(@survey, lock, id, @unused[id]) is some(fit)
@@ -118,8 +147,7 @@ fn Draft.use_deliveries(
 
 fn Draft.use_spare(edit self, lock: LockId, fit: Fit) {
   cylinder = @unused.swap_remove(fit.spare) else panic("a fit is for an unused spare")
-  for pattern in cylinder.patterns { @survey.patterns[pattern].opens.add(lock) }
-
+  @survey.plan_opening(lock, cylinder.patterns)
   for handout in fit.handouts { @give(handout.holder, handout.pattern) }
 
   @choices[lock] = Choice { id: fit.spare, cylinder, is_new: false }

@@ -26,10 +26,13 @@ pub spec fn changes(steps: [Step], lock: LockId) -> Bool {
 pub data NewPattern is Json { id: PatternId, opens: List<LockId> }
 
 // `settled_locks` are those of a revision's ancestors that need no change, but may still need keys.
+// Of the previous plan's orders, it installs `kept_orders`, and has no use for `dropped_orders`.
 pub data Proposal {
   new_patterns: List<NewPattern>,
   steps: List<Step>,
   settled_locks: List<LockId> = [],
+  kept_orders: List<CylinderId> = [],
+  dropped_orders: List<CylinderId> = [],
 }
 
 pub fn Proposal.lock_changes(self) -> List<LockChange> {
@@ -56,7 +59,8 @@ pub fn Proposal.estimate(self, register: Register, prices: Prices) -> Estimate {
     KeysNeeded { pattern, holders, from_stock, to_cut: holders.size - from_stock }
   })
 
-  cylinders_to_buy = @steps.count(step => step is :change_lock(change) and change.order is not none)
+  orders = @steps.count(step => step is :change_lock(change) and change.order is not none)
+  cylinders_to_buy = orders - @kept_orders.size
   cost =
     keys.sum(needed => needed.to_cut) * prices.key_price + cylinders_to_buy * prices.cylinder_price
   Estimate { keys, cylinders_to_buy, cost }

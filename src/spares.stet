@@ -48,10 +48,11 @@ pub fn best_fit(
 
 fn keying(spare: Cylinder) -> List<PatternId> { spare.patterns.keys().sorted() }
 
-// Returns the spares that are just what an unfinished plan ordered, by the lock that each was for.
+// Returns the spares that are just what an unfinished plan ordered for one of `locks`, by lock.
 // That plan's patterns mustn't have been put in other locks since.
 pub fn delivered_spares(
   survey: Survey,
+  locks: Set<LockId>,
   spares: Map<CylinderId, Cylinder>,
   unfinished: [Proposal],
 ) -> Map<LockId, CylinderId> {
@@ -69,7 +70,7 @@ pub fn delivered_spares(
       order = change.order else continue
       door = survey.doors[change.lock]
       if door.lock.cylinder != change.removes or found.has(change.lock) { continue }
-      if not door.cylinder.patterns.any(pattern => survey.patterns[pattern].is_lost) { continue }
+      if not locks.has(change.lock) { continue }
       edit ids = alike.get((order.profile, keying(order))) else continue
       if ids.pop() is some(id) { found[change.lock] = id }
     }

@@ -118,6 +118,19 @@ pub fn Survey.may_have(self, holder: HolderId, pattern: PatternId) -> Bool {
   @people[holder].entitled.has_all(@patterns[pattern].opens)
 }
 
+// Whether everyone who's entitled to the lock has a key to the cylinder, or may be handed one.
+pub fn Survey.has_keys_for_all(self, lock: LockId, cylinder: Cylinder) -> Bool {
+  @doors[lock].entitled.all(holder => {
+    @can_open(holder, cylinder)
+      or @promised_key(holder, cylinder) is not none  // This is only quicker than the search below.
+      or cylinder.patterns.any(pattern => @may_have(holder, pattern))
+  })
+}
+
+pub fn Survey.plan_opening(edit self, lock: LockId, patterns: Set<PatternId>) {
+  for pattern in patterns { @patterns[pattern].opens.add(lock) }
+}
+
 // Returns the pattern of their first untaken handout that still serves for this cylinder.
 pub fn Survey.promised_key(self, holder: HolderId, cylinder: Cylinder) -> PatternId? {
   @people[holder].promised.first_where(key => cylinder.patterns.has(key) and @may_have(holder, key))

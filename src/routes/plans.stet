@@ -4,7 +4,7 @@ import json { Json }
 import server/http { Request, Response }
 import server/verbs { Verbs }
 import ../copies { CopyId }
-import ../ids { LockId }
+import ../ids { CylinderId, LockId }
 import ../plan_book { PlanStatus, Receipt }
 import ../planner { Strategy, propose }
 import ../proposal { Estimate, Kronor, NewPattern, Prices, Step }
@@ -27,6 +27,7 @@ data Option {
   strategy: Strategy,
   estimate: Estimate,
   new_patterns: List<NewPattern>,
+  dropped_orders: List<CylinderId>,
   steps: List<Step>,
 }
 
@@ -38,7 +39,13 @@ fn compare(_: Caretaker, request: Request, prices: Prices) -> Comparison {
     options = Strategy.all.map(strategy => {
       proposal = propose(state.register, strategy, prices, state.book.next_id(), unfinished)
       estimate = proposal.estimate(state.register, prices)
-      Option { strategy, estimate, new_patterns: proposal.new_patterns, steps: proposal.steps }
+      Option {
+        strategy,
+        estimate,
+        new_patterns: proposal.new_patterns,
+        dropped_orders: proposal.dropped_orders,
+        steps: proposal.steps,
+      }
     })
 
     cheapest = options.min_by(option => option.estimate.cost) else panic("there are strategies")
@@ -66,6 +73,7 @@ data PlanView is Json {
   locked_out: List<Lockout>,
   estimate: Estimate,
   new_patterns: List<NewPattern>,
+  dropped_orders: List<CylinderId>,
   steps: List<StepView>,
 }
 
@@ -99,6 +107,7 @@ fn view(state: State, id: Int) -> PlanView {
     locked_out: state.book.locked_out(state.register, id, plan),
     estimate: plan.estimate,
     new_patterns: plan.proposal.new_patterns,
+    dropped_orders: plan.proposal.dropped_orders,
     steps,
   }
 }
