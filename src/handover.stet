@@ -1,25 +1,60 @@
 // What a revision takes over from the plans that it descends from.
+import ./copies { CopyId }
 import ./ids { CylinderId, LockId, PatternId }
 import ./proposal { Handout, LockChange, Proposal }
 import ./register { Cylinder, Register }
 import ./sharing { Sharing }
 import ./survey { Survey }
 
-// `locks` and `made` have all those plans' locks and new patterns. `handouts` and `changes` are
-// the latest one's untaken steps, and `changed` has its locks that aren't as it found them. A plan
-// that isn't a revision has an empty handover.
+// A plan that isn't a revision has an empty handover.
 pub data Handover {
+  // All those plans' locks and new patterns, and the successors that they gave each lost pattern.
   locks: Set<LockId> = Set(),
   made: Set<PatternId> = Set(),
+  successors: Map<PatternId, Set<PatternId>> = Map(),
+  // The latest one's untaken steps, and its locks that aren't as it found them.
   handouts: List<Handout> = [],
   changes: Map<LockId, LockChange> = Map(),
   changed: Set<LockId> = Set(),
   sharing: Sharing = Sharing {},
 }
 
-pub fn Handover.add_ancestor(edit self, proposal: Proposal) {
+// Ancestors are added oldest first.
+pub fn Handover.add_ancestor(
+  edit self,
+  register: Register,
+  proposal: Proposal,
+  lost_keys: [CopyId],
+) {
+  is_first = @locks.is_empty()
   @locks.extend(proposal.lock_changes().map(change => change.lock))
   @made.extend(proposal.new_patterns.map(made => made.id))
+  for lost, next in proposal.successors { @successors.get_or_insert(lost, Set()).add(next) }
+
+  // The first plan only makes patterns along with a successor, so this one was saved without them.
+  if is_first and proposal.successors.is_empty() {
+    @successors = possible_successors(register, proposal, lost_keys)
+  }
+}
+
+// A successor was made for just the ordered locks whose old cylinders took the lost pattern. Some
+// of those may have been scrapped, and then several patterns may answer to that.
+fn possible_successors(
+  register: Register,
+  proposal: Proposal,
+  lost_keys: [CopyId],
+) -> Map<PatternId, Set<PatternId>> {
+  made = Set.of(proposal.new_patterns.map(pattern => pattern.id))
+  var possible = Map.of(lost_keys, key => (copy key.pattern, copy made))
+  for change in proposal.lock_changes() {
+    order = change.order else continue
+    removed = register.cylinders.get(change.removes) else continue
+    for lost in possible.keys() {
+      possible[lost].retain(next => order.patterns.has(next) == removed.patterns.has(lost))
+    }
+  }
+
+  possible
 }
 
 // Returns the locks that need no change. Private ones come first, since their keys open the others.
@@ -40,6 +75,15 @@ fn Handover.is_spoiled(self, today: Survey, pattern: PatternId, lock: LockId) ->
   used.is_lost
     or used.carriers.any(holder => not today.people[holder].entitled.has(lock))
     or used.opens.any(other => not @sharing.is_planned(pattern, lock, other))
+}
+
+// Whether the lock's untaken order has a successor to the pattern, which `cylinder` takes too.
+pub fn Handover.carries_successor(self, lost: PatternId, lock: LockId, cylinder: Cylinder) -> Bool {
+  change = @changes.get(lock) else return false
+  order = change.order else return false
+  successors = @successors.get(lost) else return false
+  ordered = successors.filter(next => order.patterns.has(next))
+  not ordered.is_empty() and cylinder.patterns.has_all(ordered)
 }
 
 // Returns the lock's untaken order if it still serves, provided that everyone can get a key to it.

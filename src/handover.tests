@@ -120,3 +120,47 @@ test "nobody is handed a key to a fitted cylinder that will open someone else's 
   state.register.add_holder("sweep", person(:contractor, "entrance laundry"))
   expect outline(state.revised().steps) == "sweep:SV flat1:plan1-c1"
 }
+
+test "an untaken handout of a carried pattern stands, however often the order is replaced" {
+  var state = begun(after_anns_loss(), :replace, [1])
+  for id in "plan1-c1 plan2-c1".words() {
+    state.register.add_spare(CylinderId(id), oval("S"))
+    state.register.add_spare(CylinderId(id.replace("c1", "c2")), oval("S"))
+    state.register.add_spare(CylinderId(id.replace("c1", "c3")), oval("S"))
+    revision = state.revised()
+    expect outline(revision.steps).starts_with("bo:plan1-k1 flat1:") and revision.steps.size == 4
+    expect revision.new_patterns == [] and revision.dropped_orders.size == 3
+  }
+}
+
+// Plan 1 is for Ann's key and Cia's, and has changed both flats. Their new keys are plan1-k1 and
+// plan1-k2.
+fn with_both_flats_changed() -> State {
+  var register = after_anns_loss()
+  register.record(key("A2", 1), :lose)
+  begun(register, :replace, [1, 2, 3, 4, 5])
+}
+
+test "only a lost pattern whose own successor is spoiled gets another, even if its flat is empty" {
+  var state = with_both_flats_changed()
+  for id in "c1 c2".words() { state.register.scrap_spare(CylinderId(id)) }
+
+  state.register.move_out("cia", Set())
+  revision = state.revised()
+  expect revision.successors.keys() == ["plan1-k2", "A2"]
+  expect revision.lock_changes()[1].order == oval("SV plan1-k1 plan2-k2")
+}
+
+test "the successors of a plan that was saved without them are worked out from its old cylinders" {
+  var state = with_both_flats_changed()
+  plan = state.book.plans.get(1) else panic("a plan has been adopted")
+  saved = Proposal { ..plan.proposal, successors: Map() }
+  state.register.scrap_spare("c1")
+  var handover = Handover {}
+  handover.add_ancestor(state.register, saved, plan.lost_keys)
+  expect handover.successors["A1"].keys() == ["plan1-k1"]
+  expect handover.successors["A2"].keys() == ["plan1-k2"]
+
+  state.register.scrap_spare("c2")
+  expect possible_successors(state.register, saved, plan.lost_keys)["A1"].size == 2
+}

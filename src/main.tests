@@ -1065,3 +1065,56 @@ test "a handout that's taken just as the plan is revised is made once" {
       or (statuses == [409, 201] and left == "ann:plan1-k1 {rest} for 400")
   })
 }
+
+test "after a second loss, a new order takes the keys that have been handed out" {
+  with_plan_to_revise([1, 2, 3], () => {
+    post("/patterns/A2/copies/1/lose")
+    revision = revise(1)
+    expect revision.int_at("lost_keys.size") == 2
+    expect work(revision) == "cia:plan2-k1 flat2:plan2-c1 entrance:plan2-c2 for 3200"
+    expect revision.json_at("steps.2.step.order.patterns") == `["plan1-k1","plan2-k1"]`
+    expect revision.json_at("new_patterns") == `[{"id":"plan2-k1","opens":["flat2","entrance"]}]`
+    expect revision.json_at("dropped_orders") == `["plan1-c2"]`
+  })
+}
+
+test "a second revision hands a newcomer the key to a door that the first plan changed" {
+  with_plan_to_revise([1, 2, 3], () => {
+    post("/patterns/A2/copies/1/lose")
+    expect revise(1).status() == 201
+    take_steps(2, [1, 2])
+    post("/holders", holder("dan", "resident", ["flat1", "entrance"]))
+    revision = revise(2)
+    expect revision.int_at("revises") == 2 and revision.json_at("dropped_orders") == "[]"
+    expect work(revision) == "dan:plan1-k1 entrance:plan2-c2 for 200"
+    expect revision.json_at("locked_out") == `[{"holder":"dan","locks":["flat1"]}]`
+
+    take_steps(3, [1])
+    expect caretaker().get("/plans/3").json_at("locked_out") == "[]" and status_of(3) == "open"
+    take_steps(3, [2])
+    expect status_of(3) == "finished"
+  })
+}
+
+test "an order is replaced if someone may no longer be handed its key" {
+  with_plan_to_revise([], () => {
+    details = `{"name":"Bo","role":"resident","locks":["entrance"]}`
+    expect caretaker().put("/holders/bo", details).status() == 200
+    revision = revise(1)
+    expect work(revision) == "ann:plan1-k1 flat1:plan1-c1 bo:plan2-k1 entrance:plan2-c1 for 1900"
+    expect revision.json_at("steps.3.step.order.patterns") == `["A2","plan1-k1","plan2-k1"]`
+    expect revision.json_at("new_patterns") == `[{"id":"plan2-k1","opens":["entrance"]}]`
+    expect revision.json_at("dropped_orders") == `["plan1-c2"]`
+  })
+}
+
+test "if the new key is lost too, no new order takes it" {
+  with_plan_to_revise([1, 2], () => {
+    post("/patterns/plan1-k1/copies/1/lose")
+    revision = revise(1)
+    expect work(revision) == "ann:plan2-k1 bo:plan2-k1 flat1:plan2-c1 entrance:plan2-c2 for 3400"
+    expect revision.json_at("steps.2.step.order.patterns") == `["plan2-k1"]`
+    expect revision.json_at("steps.3.step.order.patterns") == `["A2","plan2-k1"]`
+    expect revision.json_at("dropped_orders") == `["plan1-c1","plan1-c2"]`
+  })
+}

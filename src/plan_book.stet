@@ -95,7 +95,10 @@ pub fn PlanBook.handover(self, register: Register, id: Int) -> Handover {
   plan = @open_plan(id)
   sharing = Sharing(register, @unfinished())
   var handover = Handover { changed: @changed_locks(register, id, plan), sharing }
-  for earlier in @origin(id)..=id { handover.add_ancestor(@plan(earlier).proposal) }
+  for earlier in @origin(id)..=id {
+    ancestor = @plan(earlier)
+    handover.add_ancestor(register, ancestor.proposal, ancestor.lost_keys)
+  }
 
   for index, step in plan.proposal.steps {
     if @receipts.has((id, index + 1)) { continue }

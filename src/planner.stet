@@ -67,23 +67,33 @@ pub fn propose(
     }
   }
 
-  draft.order_cylinders(register, to_order, number)
+  draft.order_cylinders(register, handover, to_order, number)
   steps = draft.steps(today, settled_locks, compromised)
   kept_orders = draft.kept_orders
   dropped_orders = handover.dropped_orders(register, Set.of(kept_orders))
-  Proposal { steps, new_patterns: draft.new_patterns, settled_locks, kept_orders, dropped_orders }
+  Proposal {
+    steps,
+    new_patterns: draft.new_patterns,
+    successors: draft.successors,
+    settled_locks,
+    kept_orders,
+    dropped_orders,
+  }
 }
 
 data Choice { id: CylinderId, cylinder: Cylinder, is_new: Bool }
 
 // In `survey`, people also have the keys that are planned for them, and patterns also open the
-// locks whose spares or earlier orders they fit.
+// locks whose spares or earlier orders they fit. `carried` has what each lock's earlier order
+// passes on to a new one.
 type Draft {
   survey: Survey,
   unused: Map<CylinderId, Cylinder>,
   choices: Map<LockId, Choice> = Map(),
   new_patterns: List<NewPattern> = [],
+  successors: Map<PatternId, PatternId> = Map(),
   kept_orders: List<CylinderId> = [],
+  carried: Map<LockId, Set<PatternId>> = Map(),
 }
 
 fn Draft.keep_orders(
@@ -93,7 +103,11 @@ fn Draft.keep_orders(
   handover: Handover,
   locks: [LockId],
 ) {
-  for lock in locks { @survey.plan_opening(lock, handover.unspoiled(today, lock)) }
+  // These patterns will open the lock whether its order is kept or replaced by another.
+  for lock in locks {
+    @carried[lock] = handover.unspoiled(today, lock)
+    @survey.plan_opening(lock, @carried[lock])
+  }
 
   for lock in locks {
     cylinder = handover.sound_order(register, today, lock) else continue
@@ -155,17 +169,31 @@ fn Draft.use_spare(edit self, lock: LockId, fit: Fit) {
 
 // A new cylinder keeps those of the old one's patterns that aren't lost, so most people keep their
 // keys. The others get one key each, of a new pattern that opens just the locks that they'd miss.
-fn Draft.order_cylinders(edit self, register: Register, locks: [LockId], number: Int) {
+fn Draft.order_cylinders(
+  edit self,
+  register: Register,
+  handover: Handover,
+  locks: [LockId],
+  number: Int,
+) {
   var cylinder_ids = Names { prefix: "plan{number}-c" }
   var dropped = Map<PatternId, List<LockId>>(), missed = Map<HolderId, List<LockId>>()
   for lock in locks {
     door = @survey.doors[lock]
     lost = door.cylinder.patterns.filter(pattern => @survey.patterns[pattern].is_lost)
-    cylinder = Cylinder { ..door.cylinder, patterns: door.cylinder.patterns.difference(lost) }
-    for pattern in lost { dropped.get_or_insert(pattern, []).push(lock) }
+    patterns = door.cylinder.patterns.difference(lost).union(@carried[lock])
+    cylinder = Cylinder { ..door.cylinder, patterns }
+    for pattern in lost {
+      if handover.carries_successor(pattern, lock, cylinder) { continue }
+      dropped.get_or_insert(pattern, []).push(lock)
+    }
 
     for holder in door.entitled {
-      if not @survey.can_open(holder, cylinder) { missed.get_or_insert(holder, []).push(lock) }
+      if @survey.can_open(holder, cylinder) { continue }
+      match @survey.promised_key(holder, cylinder) {
+        some(pattern) => @give(holder, pattern)
+        none => missed.get_or_insert(holder, []).push(lock)
+      }
     }
 
     id = CylinderId(cylinder_ids.next_free(name => register.cylinders.has(CylinderId(name))))
@@ -179,6 +207,8 @@ fn Draft.order_cylinders(edit self, register: Register, locks: [LockId], number:
     @add_pattern(NewPattern { id, opens })
     pattern_for[opens] = id
   }
+
+  for lost, opens in dropped { @successors[lost] = pattern_for[opens] }
 
   for holder, opens in missed { @survey.people[holder].keys.add(pattern_for[opens]) }
 }

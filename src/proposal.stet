@@ -25,11 +25,13 @@ pub spec fn changes(steps: [Step], lock: LockId) -> Bool {
 
 pub data NewPattern is Json { id: PatternId, opens: List<LockId> }
 
+// `successors` has the new pattern that takes each lost one's place, except in older saved plans.
 // `settled_locks` are those of a revision's ancestors that need no change, but may still need keys.
 // Of the previous plan's orders, it installs `kept_orders`, and has no use for `dropped_orders`.
 pub data Proposal {
   new_patterns: List<NewPattern>,
   steps: List<Step>,
+  successors: Map<PatternId, PatternId> = Map(),
   settled_locks: List<LockId> = [],
   kept_orders: List<CylinderId> = [],
   dropped_orders: List<CylinderId> = [],
