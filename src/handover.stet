@@ -4,6 +4,7 @@ import ./ids { CylinderId, LockId, PatternId }
 import ./proposal { Handout, LockChange, Proposal }
 import ./register { Cylinder, Register }
 import ./sharing { Sharing }
+import ./spares { suits }
 import ./survey { Survey }
 
 // A plan that isn't a revision has an empty handover.
@@ -95,6 +96,23 @@ pub fn Handover.sound_order(self, register: Register, today: Survey, lock: LockI
   if register.cylinders.get(change.installs) is some(recorded) and recorded != order { return none }
   added = order.patterns.difference(today.doors[lock].cylinder.patterns)
   if added == @unspoiled(today, lock) { order } else { none }
+}
+
+// The same for a spare. `survey` also has the locks that patterns are planned to open.
+pub fn Handover.sound_spare(self, register: Register, survey: Survey, lock: LockId) -> Cylinder? {
+  change = try @changes.get(lock)
+  if change.order is not none or @changed.has(lock) { return none }
+  spare = try register.cylinders.get(change.installs)
+  if register.lock_with(change.installs) is not none or register.is_compromised(spare) {
+    return none
+  }
+
+  is_repinned = change.spare is some(chosen) and chosen != spare
+  serves = suits(survey, lock, spare, (pattern, other) => {
+    not is_repinned and @sharing.is_planned(pattern, lock, other)
+  })
+
+  if serves { spare } else { none }
 }
 
 pub fn Handover.dropped_orders(

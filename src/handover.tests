@@ -164,3 +164,59 @@ test "the successors of a plan that was saved without them are worked out from i
   state.register.scrap_spare("c2")
   expect possible_successors(state.register, saved, plan.lost_keys)["A1"].size == 2
 }
+
+// Plan 1 begins ann:S bo:S flat1:s1, and Ann has her key. Returns the cylinder that flat 1 gets if
+// it's revised after this.
+fn spare_after(event: fn(edit Register)) -> CylinderId {
+  var register = after_anns_loss()
+  register.add_spare("s1", oval("S"))
+  var state = begun(register, :spares, [1])
+  event(edit state.register)
+  state.revised().lock_changes()[0].installs
+}
+
+fn repin(edit register: Register, patterns: Str) {
+  register.scrap_spare("s1")
+  register.add_spare("s1", oval(patterns))
+}
+
+test "a spare is kept, even by `replace`, just while a plan may still use it there" {
+  expect spare_after(_ => {}) == "s1"
+  expect spare_after(register => repin(edit register, "T")) == "s1"
+  expect spare_after(register => repin(edit register, "S plan1-k1")) == "plan2-c1"
+  expect spare_after(register => register.scrap_spare("s1")) == "plan2-c1"
+  expect spare_after(register => register.install("flat2", "s1")) == "plan2-c1"
+  expect spare_after(register => give(edit register, "cia", "S")) == "plan2-c1"
+  expect spare_after(register => { _ = register.record(key("S", 1), :lose) }) == "plan2-c1"
+  expect spare_after(register => register.add_lock("flat3", :private, "c5", oval("S")))
+    == "plan2-c1"
+}
+
+// Ann and Bo have a store too, and plan 1 begins ann:S bo:S flat1:s1 store:s2.
+fn with_spares_keyed_alike(done: [Int]) -> State {
+  var register = after_anns_loss()
+  register.add_lock("store", :private, "c5", oval("A1"))
+  for id in "ann bo".words() {
+    register.update_holder(HolderId(id), person(:resident, "flat1 store entrance laundry"))
+  }
+
+  for id in "s1 s2".words() { register.add_spare(CylinderId(id), oval("S")) }
+
+  begun(register, :spares, done)
+}
+
+test "a spare is kept once its twin has been fitted, however often the plan is revised" {
+  var state = with_spares_keyed_alike([1, 2, 3])
+  state.register.scrap_spare("c1")
+  for _ in 0..2 {
+    expect outline(state.revised().steps).starts_with("store:s2 ")
+  }
+}
+
+test "only one of two spares is given up if a newcomer may not have the key that they share" {
+  var state = with_spares_keyed_alike([1, 2])
+  state.register.add_holder("dan", person(:resident, "store"))
+  state.register.add_holder("eva", person(:resident, "flat1"))
+  expect outline(state.revised().steps)
+    .starts_with("eva:S flat1:s1 ann:plan2-k1 bo:plan2-k1 dan:plan2-k1 store:plan2-c1 ")
+}

@@ -38,6 +38,8 @@ pub fn propose(
     draft.survey.people[handout.holder].promised.push(handout.pattern)
   }
 
+  draft.carry_patterns(today, handover, compromised)
+  draft.keep_spares(register, handover, compromised)
   draft.keep_orders(register, today, handover, compromised)
   cylinder_counts = count_cylinders(register)
   settled_locks = handover.settled_locks(today)
@@ -96,6 +98,35 @@ type Draft {
   carried: Map<LockId, Set<PatternId>> = Map(),
 }
 
+// These patterns will open the lock whether its order is kept or replaced by another.
+fn Draft.carry_patterns(edit self, today: Survey, handover: Handover, locks: [LockId]) {
+  for lock in locks {
+    @carried[lock] = handover.unspoiled(today, lock)
+    @survey.plan_opening(lock, @carried[lock])
+  }
+}
+
+fn Draft.keep_spares(edit self, register: Register, handover: Handover, locks: [LockId]) {
+  var sound = List<(LockId, Cylinder)>()
+  for lock in locks {
+    cylinder = handover.sound_spare(register, @survey, lock) else continue
+    @survey.plan_opening(lock, cylinder.patterns)
+    sound.push((lock, cylinder))
+  }
+
+  // The shared locks come last, and are the first to give up a spare whose key has to be withheld.
+  for (lock, cylinder) in reverse sound {
+    if @survey.has_keys_for_all(lock, cylinder) {
+      id = handover.changes[lock].installs
+      @unused.swap_remove(id)
+      @choices[lock] = Choice { id, cylinder, is_new: false }
+    } else {
+      added = cylinder.patterns.difference(@survey.doors[lock].cylinder.patterns)
+      for pattern in added { @survey.patterns[pattern].opens.swap_remove(lock) }
+    }
+  }
+}
+
 fn Draft.keep_orders(
   edit self,
   register: Register,
@@ -103,12 +134,6 @@ fn Draft.keep_orders(
   handover: Handover,
   locks: [LockId],
 ) {
-  // These patterns will open the lock whether its order is kept or replaced by another.
-  for lock in locks {
-    @carried[lock] = handover.unspoiled(today, lock)
-    @survey.plan_opening(lock, @carried[lock])
-  }
-
   for lock in locks {
     cylinder = handover.sound_order(register, today, lock) else continue
     if not @survey.has_keys_for_all(lock, cylinder) { continue }

@@ -87,6 +87,21 @@ pub fn delivered_fit(survey: Survey, lock: LockId, id: CylinderId, spare: Cylind
   with_keys(survey, lock, id, spare, (_, pattern) => Int(present.patterns.has(pattern)))
 }
 
+// Whether a plan may use the spare in this lock, provided that everyone can get a key to it. It
+// isn't held against the spare that a pattern opens another lock, if that `is_planned`.
+pub fn suits(
+  survey: Survey,
+  lock: LockId,
+  spare: Cylinder,
+  is_planned: fn(PatternId, LockId) -> Bool,
+) -> Bool {
+  door = survey.doors[lock]
+  spare.profile == door.cylinder.profile
+    and (door.lock.kind is :shared or stays_private(survey, door.cylinder, spare, is_planned))
+    and only_adds_entitled(survey, lock, spare)
+    and has_successors(survey, door.cylinder, spare, is_planned)
+}
+
 fn try_fit(
   survey: Survey,
   lock: LockId,
@@ -94,11 +109,7 @@ fn try_fit(
   spare: Cylinder,
   cylinder_counts: Map<PatternId, Int>,
 ) -> Fit? {
-  door = survey.doors[lock]
-  if spare.profile != door.cylinder.profile { return none }
-  if door.lock.kind is :private and not stays_private(survey, door.cylinder, spare) { return none }
-  if not only_adds_entitled(survey, lock, spare) { return none }
-  if not has_successors(survey, door.cylinder, spare) { return none }
+  if not suits(survey, lock, spare, (_, _) => false) { return none }
   with_keys(survey, lock, id, spare, (holder, pattern) => {
     breadth(survey, holder, pattern, cylinder_counts)
   })
@@ -160,10 +171,15 @@ fn only_adds_entitled(survey: Survey, lock: LockId, spare: Cylinder) -> Bool {
 
 // A private lock mustn't start to take a pattern that belongs to another door, even if nobody
 // carries that one today, as with an empty flat's. Doors that have the same keys may go on sharing.
-fn stays_private(survey: Survey, present: Cylinder, spare: Cylinder) -> Bool {
+fn stays_private(
+  survey: Survey,
+  present: Cylinder,
+  spare: Cylinder,
+  is_planned: fn(PatternId, LockId) -> Bool,
+) -> Bool {
   spare.patterns.all(pattern => {
     present.patterns.has(pattern) or survey.patterns[pattern].opens.all(other => {
-      present.patterns.has_all(survey.doors[other].cylinder.patterns)
+      present.patterns.has_all(survey.doors[other].cylinder.patterns) or is_planned(pattern, other)
     })
   })
 }
@@ -171,12 +187,17 @@ fn stays_private(survey: Survey, present: Cylinder, spare: Cylinder) -> Bool {
 // Each pattern that the lock stops taking needs one in its place that opens no further private
 // lock. Or an empty flat's next tenant could only be let in with the master key, or with a
 // neighbour's.
-fn has_successors(survey: Survey, present: Cylinder, spare: Cylinder) -> Bool {
+fn has_successors(
+  survey: Survey,
+  present: Cylinder,
+  spare: Cylinder,
+  is_planned: fn(PatternId, LockId) -> Bool,
+) -> Bool {
   present.patterns.all(dropped => {
     opened = survey.patterns[dropped].opens
     spare.patterns.has(dropped) or spare.patterns.any(pattern => {
       survey.patterns[pattern].opens.all(other => {
-        opened.has(other) or survey.doors[other].lock.kind is :shared
+        opened.has(other) or survey.doors[other].lock.kind is :shared or is_planned(pattern, other)
       })
     })
   })
