@@ -98,7 +98,7 @@ test "only a caretaker gets in" {
   with_server(() => {
     for client in [anonymous(), anonymous().with_header("authorization", "Bearer a-wrong-guess")] {
       expect client.post("/patterns", `{"id":"A1"}`).status() == 401
-      for path in "patterns cylinders locks holders losses options plans".words() {
+      for path in "patterns cylinders locks holders losses options plans plans/1/options".words() {
         expect client.get("/{path}").status() == 401
       }
     }
@@ -1116,5 +1116,31 @@ test "if the new key is lost too, no new order takes it" {
     expect revision.json_at("steps.2.step.order.patterns") == `["plan2-k1"]`
     expect revision.json_at("steps.3.step.order.patterns") == `["A2","plan2-k1"]`
     expect revision.json_at("dropped_orders") == `["plan1-c1","plan1-c2"]`
+  })
+}
+
+fn preview(plan: Int) -> Reply {
+  caretaker().get("/plans/{plan}/options?key_price=200&cylinder_price=1500")
+}
+
+test "each strategy's revision can be previewed, and the strategy settles what isn't kept" {
+  with_plan_to_revise([1, 2, 3], () => {
+    post("/patterns/A2/copies/1/lose")
+    post("/patterns", `{"id":"S"}`)
+    post("/cylinders", cylinder("s1", ["S"]))
+    options = preview(1)
+    afresh = caretaker().get("/options?key_price=200&cylinder_price=1500")
+    for at, cost in [3200, 1900, 1900] {
+      expect options.int_at("options.{at}.estimate.cost") == cost
+      expect options.json_at("options.{at}.dropped_orders") == `["plan1-c2"]`
+      expect afresh.json_at("options.{at}.dropped_orders") == "[]"
+    }
+
+    expect status_of(1) == "open" and caretaker().get("/patterns/plan2-k1").status() == 404
+
+    revision = revise(1, "mixed")
+    expect work(revision) == "cia:S flat2:s1 cia:plan2-k1 entrance:plan2-c1 for 1900"
+    expect revision.json_at("steps.3.step.order.patterns") == `["plan1-k1","plan2-k1"]`
+    expect refusal(preview(1)) == "409 plan_has_ended" and refusal(preview(9)) == "404 unknown_plan"
   })
 }

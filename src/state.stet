@@ -152,7 +152,7 @@ pub inline fn write(
   })
 }
 
-fn as_error(refusal: Refusal) -> error.Error {
+pub fn as_error(refusal: Refusal) -> error.Error {
   error.new(refusal.status, "{refusal.message}", code: "{refusal}")
 }
 

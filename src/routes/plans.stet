@@ -4,19 +4,21 @@ import json { Json }
 import server/http { Request, Response }
 import server/verbs { Verbs }
 import ../copies { CopyId }
+import ../handover { Handover }
 import ../ids { CylinderId, LockId }
 import ../plan_book { PlanStatus, Receipt }
 import ../planner { Strategy, propose }
 import ../proposal { Estimate, Kronor, NewPattern, Prices, Step }
 import ../refusal { Obstacle }
 import ../register { Lockout }
-import ../state { Caretaker, State, database, write }
+import ../state { Caretaker, State, as_error, database, write }
 import ./pages { Page, Wanted }
 
 pub fn add_routes(edit router: http.Router<Text>) {
   router.read("GET /options", compare)
   router.read("GET /plans", list)
   router.read("GET /plans/:id", show)
+  router.read("GET /plans/:id/options", compare_revisions)
   router.write("POST /plans", adopt)
   router.write("POST /plans/:id/steps/:number/done", take_step)
   router.write("POST /plans/:id/revise", revise)
@@ -34,23 +36,32 @@ data Option {
 data Comparison is Json { cheapest: Strategy, options: List<Option> }
 
 fn compare(_: Caretaker, request: Request, prices: Prices) -> Comparison {
-  database.read(request, state => {
-    unfinished = state.book.unfinished()
-    options = Strategy.all.map(strategy => {
-      proposal = propose(state.register, strategy, prices, state.book.next_id(), unfinished)
-      estimate = proposal.estimate(state.register, prices)
-      Option {
-        strategy,
-        estimate,
-        new_patterns: proposal.new_patterns,
-        dropped_orders: proposal.dropped_orders,
-        steps: proposal.steps,
-      }
-    })
+  database.read(request, state => comparison(state, prices, Handover {}))
+}
 
-    cheapest = options.min_by(option => option.estimate.cost) else panic("there are strategies")
-    Comparison { cheapest: cheapest.strategy, options }
+fn compare_revisions(_: Caretaker, request: Request, id: Int, prices: Prices) -> Comparison {
+  database.read(request, state => {
+    handover = state.book.handover(state.register, id) catch refusal { fail as_error(refusal) }
+    comparison(state, prices, handover)
   })
+}
+
+fn comparison(state: State, prices: Prices, handover: Handover) -> Comparison {
+  unfinished = state.book.unfinished()
+  number = state.book.next_id()
+  options = Strategy.all.map(strategy => {
+    proposal = propose(state.register, strategy, prices, number, unfinished, handover)
+    Option {
+      strategy,
+      estimate: proposal.estimate(state.register, prices),
+      new_patterns: proposal.new_patterns,
+      dropped_orders: proposal.dropped_orders,
+      steps: proposal.steps,
+    }
+  })
+
+  cheapest = options.min_by(option => option.estimate.cost) else panic("there are strategies")
+  Comparison { cheapest: cheapest.strategy, options }
 }
 
 data StepView {
