@@ -220,3 +220,15 @@ test "only one of two spares is given up if a newcomer may not have the key that
   expect outline(state.revised().steps)
     .starts_with("eva:S flat1:s1 ann:plan2-k1 bo:plan2-k1 dan:plan2-k1 store:plan2-c1 ")
 }
+
+test "a key isn't withheld for the sake of an order that gives way to a spare" {
+  var state = begun(after_anns_loss(), :replace, [])
+  state.register.add_spare("plan1-c1", oval("A2"))
+  state.register.add_spare("s1", oval("S"))
+  state.register.update_holder("bo", person(:resident, "entrance laundry"))
+  var replacing = copy state
+  expect outline(replacing.revised().steps)
+    == "ann:plan1-k1 flat1:plan2-c1 bo:SV entrance:plan1-c2 laundry:plan1-c3"
+  expect outline(state.revised(:spares).steps)
+    == "ann:S flat1:s1 ann:plan1-k1 bo:plan1-k1 entrance:plan1-c2 laundry:plan1-c3"
+}

@@ -32,43 +32,20 @@ pub fn propose(
 
   today = Survey(register)
   compromised = today.compromised_locks()
-  unused = if strategy is :replace { Map<CylinderId, Cylinder>() } else { safe_spares(register) }
-  var draft = Draft { survey: today, unused }, to_order = List<LockId>()
-  for handout in handover.handouts {
-    draft.survey.people[handout.holder].promised.push(handout.pattern)
+  var draft = Draft(register, today, strategy, prices, unfinished, handover)
+
+  // Where a spare takes an order's place, that order's patterns won't open the lock after all, so
+  // they needn't be withheld from anyone. That can save another order, if those locks still get
+  // spares.
+  spared =
+    Set.of(compromised.filter(lock => draft.has_spare(lock) and not draft.carried[lock].is_empty()))
+  if not spared.is_empty() {
+    second = Draft(register, today, strategy, prices, unfinished, handover.without_changes(spared))
+    if spared.all(lock => second.has_spare(lock)) { draft = second }
   }
 
-  draft.carry_patterns(today, handover, compromised)
-  draft.keep_spares(register, handover, compromised)
-  draft.keep_orders(register, today, handover, compromised)
-  cylinder_counts = count_cylinders(register)
+  to_order = compromised.filter(lock => not draft.choices.has(lock))
   settled_locks = handover.settled_locks(today)
-  for lock in settled_locks {
-    draft.supply_keys(lock, today.doors[lock].cylinder, handover.made, cylinder_counts)
-  }
-
-  for lock in compromised {
-    if draft.choices.get(lock) is some(kept) {
-      draft.supply_keys(lock, kept.cylinder, handover.made, cylinder_counts)
-    }
-  }
-
-  undecided = Set.of(compromised.filter(lock => not draft.choices.has(lock)))
-  delivered = delivered_spares(draft.survey, undecided, draft.unused, unfinished)
-  draft.use_deliveries(delivered, strategy, prices)
-
-  rest = compromised.filter(lock => not draft.choices.has(lock))
-  shared_count = rest.count(lock => today.doors[lock].lock.kind is :shared)
-  for at, lock in rest {
-    shared_left = min(shared_count, rest.size - at)  // The shared locks come last.
-    best = best_fit(draft.survey, lock, draft.unused, shared_left, cylinder_counts)
-    if best is some(fit) and strategy.accepts(fit, prices) {
-      draft.use_spare(lock, fit)
-    } else {
-      to_order.push(lock)
-    }
-  }
-
   draft.order_cylinders(register, handover, to_order, number)
   steps = draft.steps(today, settled_locks, compromised)
   kept_orders = draft.kept_orders
@@ -96,6 +73,64 @@ type Draft {
   successors: Map<PatternId, PatternId> = Map(),
   kept_orders: List<CylinderId> = [],
   carried: Map<LockId, Set<PatternId>> = Map(),
+}
+
+// Keeps what still serves, and then uses spares. The locks that are left need new orders.
+fn Draft.new(
+  register: Register,
+  today: Survey,
+  strategy: Strategy,
+  prices: Prices,
+  unfinished: [Proposal],
+  handover: Handover,
+) -> Draft {
+  compromised = today.compromised_locks()
+  cylinder_counts = count_cylinders(register)
+  unused = if strategy is :replace { Map<CylinderId, Cylinder>() } else { safe_spares(register) }
+  var draft = Draft { survey: today, unused }
+  draft.take_over(register, today, handover, cylinder_counts)
+
+  undecided = Set.of(compromised.filter(lock => not draft.choices.has(lock)))
+  delivered = delivered_spares(draft.survey, undecided, draft.unused, unfinished)
+  draft.use_deliveries(delivered, strategy, prices)
+
+  rest = compromised.filter(lock => not draft.choices.has(lock))
+  shared_count = rest.count(lock => today.doors[lock].lock.kind is :shared)
+  for at, lock in rest {
+    shared_left = min(shared_count, rest.size - at)  // The shared locks come last.
+    best = best_fit(draft.survey, lock, draft.unused, shared_left, cylinder_counts)
+    if best is some(fit) and strategy.accepts(fit, prices) { draft.use_spare(lock, fit) }
+  }
+
+  draft
+}
+
+fn Draft.has_spare(self, lock: LockId) -> Bool { @choices.get(lock)?.is_new == false }
+
+// Every kept cylinder is settled before any key, since a key mustn't open another's door later.
+fn Draft.take_over(
+  edit self,
+  register: Register,
+  today: Survey,
+  handover: Handover,
+  cylinder_counts: Map<PatternId, Int>,
+) {
+  for handout in handover.handouts {
+    @survey.people[handout.holder].promised.push(handout.pattern)
+  }
+
+  compromised = today.compromised_locks()
+  @carry_patterns(today, handover, compromised)
+  @keep_spares(register, handover, compromised)
+  @keep_orders(register, today, handover, compromised)
+  for lock in handover.settled_locks(today) {
+    @supply_keys(lock, today.doors[lock].cylinder, handover.made, cylinder_counts)
+  }
+
+  for lock in compromised {
+    kept = @choices.get(lock) else continue
+    @supply_keys(lock, kept.cylinder, handover.made, cylinder_counts)
+  }
 }
 
 // These patterns will open the lock whether its order is kept or replaced by another.
