@@ -1,7 +1,7 @@
 // What revisions keep and hand out, in the building with two flats.
 import ./buildings { after_anns_loss, give, key, outline, oval, person }
 import ./ids { HolderId }
-import ./planner { Strategy }
+import ./planner { Strategy, propose }
 import ./proposal { Prices }
 import ./register { Cylinder, Register }
 import ./state { State }
@@ -231,4 +231,20 @@ test "a key isn't withheld for the sake of an order that gives way to a spare" {
     == "ann:plan1-k1 flat1:plan2-c1 bo:SV entrance:plan1-c2 laundry:plan1-c3"
   expect outline(state.revised(:spares).steps)
     == "ann:S flat1:s1 ann:plan1-k1 bo:plan1-k1 entrance:plan1-c2 laundry:plan1-c3"
+}
+
+test "a canceled revision's delivered cylinder is passed over once its pattern is in another flat" {
+  var state = begun(after_anns_loss(), :replace, [])
+  _ = state.revised()
+  state.book.cancel(2, Moment.epoch())
+  state.register.add_spare("d1", oval("plan1-k1"))
+  for id in "ann bo".words() { state.register.move_out(HolderId(id), Set()) }
+
+  has_strayed = each(false, true)
+  if has_strayed {
+    state.register.add_lock("flat3", :private, "c5", oval("plan1-k1"))
+  }
+
+  afresh = propose(state.register, :spares, prices, 3, state.book.unfinished())
+  expect outline(afresh.steps).starts_with("flat1:d1") == not has_strayed
 }

@@ -49,7 +49,8 @@ pub fn best_fit(
 fn keying(spare: Cylinder) -> List<PatternId> { spare.patterns.keys().sorted() }
 
 // Returns the spares that are just what an unfinished plan ordered for one of `locks`, by lock.
-// That plan's patterns mustn't have been put in other locks since.
+// That plan's patterns mustn't have been put in other locks since, and nor may any that the order
+// carried over from an earlier plan.
 pub fn delivered_spares(
   survey: Survey,
   locks: Set<LockId>,
@@ -61,16 +62,22 @@ pub fn delivered_spares(
     alike.get_or_insert((spare.profile, keying(spare)), []).push(id)
   }
 
+  var strayed = Set<PatternId>()
+  for proposal in unfinished {
+    for made in proposal.new_patterns {
+      if not Set.of(made.opens).has_all(survey.patterns[made.id].opens) { strayed.add(made.id) }
+    }
+  }
+
   for proposal in reverse unfinished {
-    is_intact =
-      proposal.new_patterns.all(made => Set.of(made.opens).has_all(survey.patterns[made.id].opens))
-    if not is_intact { continue }
+    if proposal.new_patterns.any(made => strayed.has(made.id)) { continue }
     for step in proposal.steps {
       :change_lock(change) = step else continue
       order = change.order else continue
       door = survey.doors[change.lock]
       if door.lock.cylinder != change.removes or found.has(change.lock) { continue }
       if not locks.has(change.lock) { continue }
+      if order.patterns.difference(door.cylinder.patterns).has_any(strayed) { continue }
       edit ids = alike.get((order.profile, keying(order))) else continue
       if ids.pop() is some(id) { found[change.lock] = id }
     }
