@@ -58,10 +58,6 @@ fn possible_successors(
   possible
 }
 
-pub fn Handover.without_changes(self, locks: Set<LockId>) -> Handover {
-  Handover { ..self, changes: @changes.filter((lock, _) => not locks.has(lock)) }
-}
-
 // Returns the locks that need no change. Private ones come first, since their keys open the others.
 pub fn Handover.settled_locks(self, today: Survey) -> List<LockId> {
   settled = @locks.difference(Set.of(today.compromised_locks()))

@@ -1,5 +1,5 @@
 // What revisions keep and hand out, in the building with two flats.
-import ./buildings { after_anns_loss, give, key, outline, oval, person }
+import ./buildings { after_anns_loss, give, key, outline, oval, person, two_flats }
 import ./ids { HolderId }
 import ./planner { Strategy, propose }
 import ./proposal { Prices }
@@ -247,4 +247,21 @@ test "a canceled revision's delivered cylinder is passed over once its pattern i
 
   afresh = propose(state.register, :spares, prices, 3, state.book.unfinished())
   expect outline(afresh.steps).starts_with("flat1:d1") == not has_strayed
+}
+
+test "an order that another lock's spare would save doesn't give way to a spare itself" {
+  var register = two_flats()
+  register.add_pattern("G", "")
+  for id in "garage sauna".words() {
+    register.add_lock(LockId(id), :shared, CylinderId(id), oval("G"))
+  }
+
+  number = register.cut("G", 1)
+  register.record(key("G", number), :lose)
+  var state = begun(register, :replace, [])
+  state.register.add_spare("s1", oval("S"))
+  state.register.add_spare("t1", oval("T"))
+  state.register.add_holder("dan", person(:resident, "garage"))
+  state.register.add_holder("eva", person(:resident, "sauna"))
+  expect outline(state.revised(:spares).steps) == "dan:plan1-k1 garage:plan1-c1 eva:S sauna:s1"
 }

@@ -35,20 +35,19 @@ pub fn propose(
   var draft = Draft(register, today, strategy, prices, unfinished, handover)
 
   // Where a spare takes an order's place, that order's patterns won't open the lock after all, so
-  // they needn't be withheld from anyone. That can save another order, if those locks still get
-  // spares.
+  // they needn't be withheld from anyone. That can save another order.
   spared =
     Set.of(compromised.filter(lock => draft.has_spare(lock) and not draft.carried[lock].is_empty()))
   if not spared.is_empty() {
-    second = Draft(register, today, strategy, prices, unfinished, handover.without_changes(spared))
-    if spared.all(lock => second.has_spare(lock)) { draft = second }
+    second = Draft(register, today, strategy, prices, unfinished, handover, spared)
+    if spared.all(lock => second.choices.has(lock)) { draft = second }
   }
 
   to_order = compromised.filter(lock => not draft.choices.has(lock))
   settled_locks = handover.settled_locks(today)
   draft.order_cylinders(register, handover, to_order, number)
   steps = draft.steps(today, settled_locks, compromised)
-  kept_orders = draft.kept_orders
+  kept_orders = draft.kept_orders.sorted()
   dropped_orders = handover.dropped_orders(register, Set.of(kept_orders))
   Proposal {
     steps,
@@ -75,7 +74,8 @@ type Draft {
   carried: Map<LockId, Set<PatternId>> = Map(),
 }
 
-// Keeps what still serves, and then uses spares. The locks that are left need new orders.
+// Keeps what still serves, and then uses spares. The locks that are left need new orders, and the
+// draft only holds if none of them is in `spared`.
 fn Draft.new(
   register: Register,
   today: Survey,
@@ -83,12 +83,13 @@ fn Draft.new(
   prices: Prices,
   unfinished: [Proposal],
   handover: Handover,
+  spared: Set<LockId> = Set(),
 ) -> Draft {
   compromised = today.compromised_locks()
   cylinder_counts = count_cylinders(register)
   unused = if strategy is :replace { Map<CylinderId, Cylinder>() } else { safe_spares(register) }
   var draft = Draft { survey: today, unused }
-  draft.take_over(register, today, handover, cylinder_counts)
+  draft.take_over(register, today, handover, spared, cylinder_counts)
 
   undecided = Set.of(compromised.filter(lock => not draft.choices.has(lock)))
   delivered = delivered_spares(draft.survey, undecided, draft.unused, unfinished)
@@ -113,6 +114,7 @@ fn Draft.take_over(
   register: Register,
   today: Survey,
   handover: Handover,
+  spared: Set<LockId>,
   cylinder_counts: Map<PatternId, Int>,
 ) {
   for handout in handover.handouts {
@@ -120,9 +122,13 @@ fn Draft.take_over(
   }
 
   compromised = today.compromised_locks()
-  @carry_patterns(today, handover, compromised)
-  @keep_spares(register, handover, compromised)
-  @keep_orders(register, today, handover, compromised)
+  for lock in compromised {
+    // These will open the lock whether its order is kept or replaced by another.
+    @carried[lock] = if spared.has(lock) { Set() } else { handover.unspoiled(today, lock) }
+    @survey.plan_opening(lock, @carried[lock])
+  }
+
+  @keep_cylinders(register, today, handover, compromised)
   for lock in handover.settled_locks(today) {
     @supply_keys(lock, today.doors[lock].cylinder, handover.made, cylinder_counts)
   }
@@ -133,49 +139,36 @@ fn Draft.take_over(
   }
 }
 
-// These patterns will open the lock whether its order is kept or replaced by another.
-fn Draft.carry_patterns(edit self, today: Survey, handover: Handover, locks: [LockId]) {
-  for lock in locks {
-    @carried[lock] = handover.unspoiled(today, lock)
-    @survey.plan_opening(lock, @carried[lock])
-  }
-}
-
-fn Draft.keep_spares(edit self, register: Register, handover: Handover, locks: [LockId]) {
-  var sound = List<(LockId, Cylinder)>()
-  for lock in locks {
-    cylinder = handover.sound_spare(register, @survey, lock) else continue
-    @survey.plan_opening(lock, cylinder.patterns)
-    sound.push((lock, cylinder))
-  }
-
-  // The shared locks come last, and are the first to give up a spare whose key has to be withheld.
-  for (lock, cylinder) in reverse sound {
-    if @survey.has_keys_for_all(lock, cylinder) {
-      id = handover.changes[lock].installs
-      @unused.swap_remove(id)
-      @choices[lock] = Choice { id, cylinder, is_new: false }
-    } else {
-      added = cylinder.patterns.difference(@survey.doors[lock].cylinder.patterns)
-      for pattern in added { @survey.patterns[pattern].opens.swap_remove(lock) }
-    }
-  }
-}
-
-fn Draft.keep_orders(
+fn Draft.keep_cylinders(
   edit self,
   register: Register,
   today: Survey,
   handover: Handover,
   locks: [LockId],
 ) {
+  var sound = List<(LockId, Cylinder)>()
   for lock in locks {
-    cylinder = handover.sound_order(register, today, lock) else continue
-    if not @survey.has_keys_for_all(lock, cylinder) { continue }
-    id = handover.changes[lock].installs
-    @unused.swap_remove(id)  // It may have been delivered.
-    @choices[lock] = Choice { id, cylinder, is_new: true }
-    @kept_orders.push(id)
+    order = handover.sound_order(register, today, lock)
+    cylinder = (order else handover.sound_spare(register, @survey, lock)) else continue
+    @survey.plan_opening(lock, cylinder.patterns)
+    sound.push((lock, cylinder))
+  }
+
+  // Giving up a cylinder that passes nothing on may free a key for the rest, so those are judged
+  // first, starting with the shared locks.
+  sound.reverse()
+  for (lock, cylinder) in sound.sorted_by(((id, _)) => not @carried[id].is_empty()) {
+    if @survey.has_keys_for_all(lock, cylinder) {
+      change = handover.changes[lock]
+      @unused.swap_remove(change.installs)
+      @choices[lock] = Choice { id: change.installs, cylinder, is_new: change.order is not none }
+      if change.order is not none { @kept_orders.push(change.installs) }
+    } else {
+      staying = today.doors[lock].cylinder.patterns.union(@carried[lock])
+      for pattern in cylinder.patterns.difference(staying) {
+        @survey.patterns[pattern].opens.swap_remove(lock)
+      }
+    }
   }
 }
 
