@@ -343,6 +343,7 @@ type Happening =
   | install(lock: u8, cylinder: u8)
   | scrap(u8)
   | replan(Strategy)
+  | revise(Strategy)
   | pause
 
 fn PlanBook.cancel_any(edit self) {
@@ -393,11 +394,35 @@ fn Happening.apply(self, edit book: PlanBook, edit register: Register, prices: P
       book.cancel_any()
       book.adopt(edit register, strategy, prices, Moment.epoch())
     }
+    :revise(strategy) =>
+      book.revise(edit register, book.plans.size(), strategy, prices, Moment.epoch())
     :pause => {}
   }
 }
 
 fn Plan.locks(self) -> List<LockId> { @proposal.lock_changes().map(change => change.lock) }
+
+// Plan `id` and those that it descends from, newest first.
+fn PlanBook.line(self, id: Int) -> List<Int> {
+  if @plans.get(id - 1)?.status == :revised { [id] + @line(id - 1) } else { [id] }
+}
+
+fn PlanBook.steps_of(self, id: Int, taken: Bool) -> List<Step> {
+  var found = List<Step>()
+  for index, step in @plan(id).proposal.steps {
+    if @receipts.has((id, index + 1)) == taken { found.push(step) }
+  }
+
+  found
+}
+
+fn changes_in(steps: [Step]) -> List<LockChange> {
+  steps.filter_map(step => if step is :change_lock(change) { some(change) } else { none })
+}
+
+fn PlanBook.stepped_locks(self, id: Int) -> List<LockId> {
+  changes_in(@line(id).flat_map(each => @steps_of(each, true))).map(change => change.lock)
+}
 
 // The residents who are entitled to some of these locks, and can't open them.
 fn lockouts_at(register: Register, locks: [LockId]) -> List<Lockout> {
@@ -425,7 +450,7 @@ fn State.attempt(edit self, change: fn(edit State) fails Refusal | Obstacle) {
 
   for (id, plan) in @book.plans.all().to_list() {
     if plan.status is not :finished or before.book.plans.get(id)?.status == :finished { continue }
-    expect lockouts_at(@register, plan.locks()) == []
+    expect lockouts_at(@register, plan.locks() + @book.stepped_locks(id)) == []
     for (_, lock) in @register.locks.all().to_list() {
       pins = @register.cylinder_in(lock).patterns
       expect not plan.lost_keys.any(lost => {
@@ -573,4 +598,222 @@ test "only an open plan changes, and it keeps its lost keys" {
 
   state.book.cancel(1, Moment.epoch())
   expect not state.allows(plan => plan.status = :open)
+}
+
+// Returns false if there's no open plan, or its revision would have no steps.
+fn State.try_revising(edit self, strategy: Strategy) -> Bool {
+  id = @book.plans.size()
+  @attempt(
+    now => Happening.revise(strategy).apply(edit now.book, edit now.register, usual_prices, 0)
+  )
+  @book.plans.size() > id
+}
+
+// Takes one of the latest plan's ready steps, which is the first if `n` is 0.
+fn State.take_a_step(edit self, n: Int) {
+  id = @book.plans.size()
+  numbers = List.filled_by(@book.latest_steps().size, index => index + 1)
+  ready = numbers.filter(number => @is_ready(id, number))
+  if ready.is_empty() { return }
+  @attempt(now => {
+    _ = now.book.take_step(edit now.register, id, ready[n % ready.size], "karin", Moment.epoch())
+  })
+}
+
+fn doors_of(register: Register, who: HolderId) -> Set<LockId> {
+  register.holders.get(who)?.locks else panic("a holder is never removed")
+}
+
+// Whether the pattern opens only their doors, both before a plan and after it.
+fn may_have(was: Register, now: Register, who: HolderId, pattern: PatternId) -> Bool {
+  doors_of(was, who).has_all(Set.of(was.locks_opened_by(pattern) + now.locks_opened_by(pattern)))
+}
+
+// The ticket's rules for keeping an order, where `done` is the register once the revision is done.
+fn State.order_serves(self, change: LockChange, order: Cylinder, done: Register) -> Bool {
+  if @register.locks.get(change.lock)?.cylinder != change.removes { return false }
+  present = @register.cylinders.get(change.removes) else panic("a lock has a cylinder")
+  people = @register.holders.all().keys()
+  is_spoiled = order.patterns.difference(present.patterns).any(pattern => {
+    made_for = @book.line(@book.plans.size()).flat_map(id => {
+      taking = changes_in(@book.plan(id).proposal.steps)
+        .filter(each => (each.order else each.spare)?.patterns.has(pattern) == true)
+        .map(each => each.lock)
+      if taking.has(change.lock) { taking } else { [] }
+    })
+
+    @register.locks_opened_by(pattern).any(lock => not made_for.has(lock)) or people.any(who => {
+      @register.keys_of(who).any(held => held.pattern == pattern)
+        and not doors_of(@register, who).has(change.lock)
+    })
+  })
+
+  all_get_in = people.all(who => {
+    not doors_of(@register, who).has(change.lock)
+      or @register.has_key_for(who, order)
+      or order.patterns.any(pattern => may_have(@register, done, who, pattern))
+  })
+
+  @register.is_compromised(present)
+    and not @register.is_compromised(order)
+    and (@register.cylinders.get(change.installs) else order) == order
+    and @register.lock_with(change.installs) is none
+    and all_get_in
+    and not is_spoiled
+}
+
+// Checks which of the open plan's orders the revision keeps and drops. Returns how many it keeps.
+fn State.expect_orders(self, revision: Proposal, done: Register) -> Int {
+  var kept = 0, dropped = List<CylinderId>()
+  for change in changes_in(@book.steps_of(@book.plans.size(), false)) {
+    order = change.order else continue
+    is_kept = revision.steps.has(:change_lock(change))
+    expect is_kept == @order_serves(change, order, done)
+    if is_kept {
+      kept += 1
+    } else if @register.lock_with(change.installs) is none {
+      dropped.push(change.installs)
+    }
+  }
+
+  expect revision.dropped_orders == dropped.sorted()
+  kept
+}
+
+// Revises a copy of the state, and takes the steps in order with nothing in between.
+fn State.expect_revision_to_work(self, strategy: Strategy) {
+  var state = copy self
+  if not state.try_revising(strategy) { return }
+  expect state.register.copies.all().to_list() == @register.copies.all().to_list()
+  expect state.register.locks.all().to_list() == @register.locks.all().to_list()
+  expect state.book.receipts.all().to_list() == @book.receipts.all().to_list()
+
+  id = state.book.plans.size()
+  plan = state.book.plan(id)
+  for number in 1..=plan.proposal.steps.size {
+    was = copy state.register
+    state.book.take_step(edit state.register, id, number, "karin", Moment.epoch())
+    state.book.track(state.register, Moment.epoch())
+    expect_no_harm(was, state.register, (_, _) => true)
+  }
+
+  done = state.register
+  has = access(done)
+  expect has.all(((who, _)) => who is not none)
+  for step in plan.proposal.steps {
+    if step is :hand_out(given) {
+      expect may_have(@register, done, given.holder, given.pattern)
+    }
+  }
+
+  // Whoever is still without a key to one of these plans' locks may have none of its keys.
+  locks = state.book.line(id).flat_map(each => state.book.plan(each).locks())
+  for who in done.holders.all().keys() {
+    for lock in locks.filter(lock => doors_of(done, who).has(lock) and not has.has((who, lock))) {
+      fitted = done.cylinder_in(done.locks.get(lock) else panic("a lock is never removed"))
+      expect not fitted.patterns.any(pattern => may_have(@register, done, who, pattern))
+    }
+  }
+
+  if lockouts_at(done, locks) == [] { expect state.book.plan(id).status == :finished }
+  orders = changes_in(plan.proposal.steps).count(change => change.order is not none)
+  bought = orders - @expect_orders(plan.proposal, done)
+  expect plan.estimate.cost == (done.copies.size() - @register.copies.size()) * 200 + bought * 1500
+  expect plan.proposal.new_patterns.size == done.patterns.size() - @register.patterns.size()
+}
+
+// In each turn something happens, and then perhaps a step is taken.
+type Turns = [(Happening, u8?); 4]
+
+fn State.live_through(edit self, turns: Turns, check: fn(State)) {
+  for turn, (happening, step) in turns {
+    @attempt(now => happening.apply(edit now.book, edit now.register, usual_prices, turn))
+    if step is some(n) { @take_a_step(n) }
+    check(self)
+  }
+}
+
+test "whatever has happened, a revision keeps just the orders that serve, and works in its order" (
+  building: Building,
+  loser: Few,
+  strategies: [Strategy; 2],
+  turns: Turns,
+) {
+  var state = building.with_plan(loser, strategies[0]) else return
+  state.live_through(turns, now => now.expect_revision_to_work(strategies[1]))
+}
+
+// Takes some of the latest plan's steps, and revises a copy of the state before each.
+fn State.expect_same_work(self, strategy: Strategy, picks: [u8]) {
+  var state = copy self
+  id = state.book.plans.size()
+  settled = state.book.plan(id).proposal.settled_locks
+  var ended = copy state
+  for _ in state.book.latest_steps() { ended.take_a_step(0) }
+
+  for at, n in picks {
+    left = state.book.steps_of(id, false)
+    var revised = copy state
+    var steps = List<Step>()
+    if revised.try_revising(strategy) {
+      plan = revised.book.plan(id + 1)
+      expect plan.estimate.cylinders_to_buy == 0
+      expect plan.proposal.dropped_orders == [] and plan.proposal.new_patterns == []
+      steps = plan.proposal.steps
+    }
+
+    // NOTES.md has the two exceptions. A step may have freed a key for someone who got no handout.
+    freed = steps.filter(step => {
+      :hand_out(given) = step else return false
+      @register.locks_opened_by(given.pattern)
+          .any(lock => { not doors_of(@register, given.holder).has(lock) })
+        and state.register.locks_opened_by(given.pattern).any(lock => {
+          settled.has(lock) and not access(ended.register).has((given.holder, lock))
+        })
+    })
+
+    // That key, or a step that's taken ahead of its turn, may make a handout needless.
+    if freed.is_empty() and picks[..at].all(pick => pick == 0) {
+      expect steps == left
+    } else {
+      expect changes_in(steps) == changes_in(left)
+        and steps.all(step => left.has(step) or freed.has(step))
+      state.expect_revision_to_work(strategy)
+    }
+
+    state.take_a_step(n)
+  }
+}
+
+test "if only its own steps have been taken, revising a plan or a revision leaves the same work" (
+  building: Building,
+  loser: Few,
+  strategies: [Strategy; 3],
+  turns: Turns,
+  picks: [u8; 6]?,
+) {
+  var state = building.with_plan(loser, strategies[0]) else return
+  state.expect_same_work(strategies[1], picks else [0; 6])
+  state.live_through(turns, _ => {})
+  if state.try_revising(strategies[2]) { state.expect_same_work(strategies[1], picks else [0; 6]) }
+}
+
+test "a revision keeps the cylinders that were delivered for a canceled plan" (
+  building: Building,
+  loser: Few,
+  taken: Few,
+  picks: [u8; 6]?,
+) {
+  var state = building.with_plan(loser, :replace) else return
+  for _ in 0..taken { state.take_a_step(0) }
+
+  left = changes_in(state.book.steps_of(1, false))
+  if left.is_empty() { return }
+  state.book.cancel(1, Moment.epoch())
+  for change in left {
+    state.register.add_spare(change.installs, change.order else panic("`replace` only orders"))
+  }
+
+  state.book.adopt(edit state.register, :spares, usual_prices, Moment.epoch())
+  state.expect_same_work(:replace, picks else [0; 6])
 }
