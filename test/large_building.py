@@ -102,6 +102,38 @@ def let_in_a_newcomer():
         assert lock["outsiders"] == (["warden"] if lock["id"] in flats else [])
 
 
+def revise_again_and_again():
+    """The janitor's newest master is lost, and its plan is revised as more goes wrong."""
+    master = call("GET", "/plans/4")["new_patterns"][0]
+    call("POST", f"/patterns/{master['id']}/copies/1/lose")
+    first = plan = call("POST", "/plans", {"strategy": "replace", **PRICES})
+    taken = FLATS // 4
+    for number in range(1, taken + 1):
+        call("POST", f"/plans/{plan['id']}/steps/{number}/done")
+
+    def revise(strategy):
+        path = f"/plans/{plan['id']}"
+        call("GET", path + "/options?key_price={key_price}&cylinder_price={cylinder_price}".format(**PRICES))
+        return call("POST", f"{path}/revise", {"strategy": strategy, **PRICES})
+
+    left = [step["step"] for step in first["steps"][taken:]]
+    for strategy in ["replace", "spares", "mixed"] * 3:
+        plan = revise(strategy)
+        assert [step["step"] for step in plan["steps"]] == left
+        assert (plan["estimate"]["cost"], plan["dropped_orders"]) == (0, [])
+
+    # Every order comes wrongly pinned, and the key to the shared locks is lost.
+    for change in left:
+        call("POST", "/cylinders", cylinder(change["installs"], [master["id"]]))
+    call("POST", f"/patterns/{call('GET', '/plans/3')['new_patterns'][0]['id']}/copies/1/lose")
+    plan = revise("spares")
+    assert plan["dropped_orders"] == sorted(change["installs"] for change in left)
+    assert len(plan["new_patterns"]) == 1
+    for step in plan["steps"]:
+        call("POST", f"/plans/{plan['id']}/steps/{step['number']}/done")
+    assert call("GET", f"/plans/{plan['id']}")["status"] == "finished"
+
+
 def start():
     settings = {**os.environ, "TOKENS": f"karin:{TOKEN}", "DATA": "data"}
     with open("server.log", "a") as log:
@@ -129,6 +161,7 @@ try:
         counts = pattern["counts"]
         assert counts.pop("cut") == sum(counts.values())
     let_in_a_newcomer()
+    revise_again_and_again()
 finally:
     server.kill()
     server.wait()
