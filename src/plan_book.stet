@@ -83,6 +83,27 @@ pub fn PlanBook.revise(
   prices: Prices,
   now: Moment,
 ) -> ignorable Int {
+  claim if fails Refusal.nothing_compromised {
+    every lock: LockId { not (old register).is_exposed(lock) }
+  }
+
+  claim if succeeds {
+    @plans.row(result) is some(plan) and plan.deals_with_losses_in(old register)
+  }
+
+  // The revision descends from this plan, and from all that this one does.
+  claim if succeeds {
+    every earlier: Int {
+      @descends_from(result, earlier) == (earlier == id or (old self).descends_from(id, earlier))
+    }
+  }
+
+  // None of the work that's been done is undone.
+  claim identical(register.copies, (old register).copies)
+  claim identical(register.locks, (old register).locks)
+  claim identical(register.cylinders, (old register).cylinders)
+  claim identical(@receipts, old @receipts)
+
   plan = @draw_up(register, strategy, prices, @handover(register, id), now)
   if plan.proposal.steps.is_empty() { fail Refusal.nothing_compromised }
   @plans.put(id, Plan { ..@open_plan(id), status: :revised, ended: now })
@@ -118,8 +139,14 @@ pub fn PlanBook.revises(self, id: Int) -> Int? {
 
 // Returns the first plan that plan `id` descends from, or else `id`.
 fn PlanBook.origin(self, id: Int) -> Int {
+  claim every earlier: Int { @descends_from(id, earlier) == (result <= earlier < id) }
+
   var first = id
-  while @revises(first) is some(previous) { first = previous }
+  while @revises(first) is some(previous) {
+    invariant first == id or @descends_from(id, first)
+
+    first = previous
+  }
 
   first
 }
@@ -219,12 +246,38 @@ fn carry_out(edit register: Register, step: Step) -> CopyId? {
 
 // Finishes the open plan once its lost keys open nothing, and nobody is owed a key or locked out.
 pub fn PlanBook.track(edit self, register: Register, now: Moment) {
+  // It only changes an open plan whose lost keys open nothing, and that has nobody locked out.
+  claim @plans.differs_only_at(old @plans, (old @plans).size())
+  claim every each: Int {
+    was = (old @plans).row(each)
+    identical(@plans.row(each), was)
+      or (@plans.row(each) is some(ended)
+        and was is some(open)
+        and open.status is :open
+        and ended.lost_keys == open.lost_keys
+        and ended.has_shut_out(register)
+        and @locked_out(register, each, ended).is_empty())
+  }
+
   id = @plans.size()
   plan = @plans.get(id) else return
   if plan.status is not :open or not plan.has_shut_out(register) { return }
   if @has_work_left(register, id, plan) { return }
   if not @locked_out(register, id, plan).is_empty() { return }
   @plans.put(id, Plan { ..plan, status: :finished, ended: now })
+
+  // Finishing the plan leaves its ancestors alone, so still nobody is locked out.
+  prove every earlier: Int {
+    @descends_from(id, earlier) == (old self).descends_from(id, earlier)
+  }
+
+  prove every lock: LockId {
+    @ancestor_has_changed(register, id, lock) == (old self).ancestor_has_changed(register, id, lock)
+  }
+
+  prove @plans.row(id) is some(finished) and every holder: HolderId {
+    every lock: LockId { not @leaves_out(register, id, finished, holder, lock) }
+  }
 }
 
 fn PlanBook.has_work_left(self, register: Register, id: Int, plan: Plan) -> Bool {
@@ -263,8 +316,7 @@ pub fn Plan.exposed_locks(self, register: Register) -> Set<LockId> {
 pub fn PlanBook.locked_out(self, register: Register, id: Int, plan: Plan) -> List<Lockout> {
   claim every holder: HolderId {
     every lock: LockId {
-      lists(result, holder, lock)
-        == (@answers_for(register, id, plan, lock) and register.locks_out(holder, lock))
+      lists(result, holder, lock) == @leaves_out(register, id, plan, holder, lock)
     }
   }
 
@@ -272,20 +324,47 @@ pub fn PlanBook.locked_out(self, register: Register, id: Int, plan: Plan) -> Lis
     not lockout.locks.is_empty() and lists(result, lockout.holder, lockout.locks[0])
   }
 
-  var changed = @changed_locks(register, id, plan)
-  for earlier in @origin(id)..id {
+  register.lockouts(@changed_locks(register, id, plan).union(@changed_by_ancestors(register, id)))
+}
+
+fn PlanBook.changed_by_ancestors(self, register: Register, id: Int) -> Set<LockId> {
+  claim every lock: LockId {
+    result.has(lock) == @ancestor_has_changed(register, id, lock)
+  }
+
+  var changed = Set<LockId>()
+  first = @origin(id)
+  for earlier in first..id {
+    invariant every lock: LockId {
+      changed.has(lock) == any done in first..earlier {
+        @plans.row(done) is some(ancestor) and @has_changed(register, done, ancestor, lock)
+      }
+    }
+
     changed.add_all(@changed_locks(register, earlier, @plan(earlier)))
   }
 
-  register.lockouts(changed)
+  changed
+}
+
+spec fn PlanBook.leaves_out(
+  self,
+  register: Register,
+  id: Int,
+  plan: Plan,
+  holder: HolderId,
+  lock: LockId,
+) -> Bool {
+  (@has_changed(register, id, plan, lock) or @ancestor_has_changed(register, id, lock))
+    and register.locks_out(holder, lock)
 }
 
 spec fn PlanBook.descends_from(self, id: Int, earlier: Int) -> Bool {
   earlier < id and every between in earlier..id { @plans.row(between)?.status == :revised }
 }
 
-spec fn PlanBook.answers_for(self, register: Register, id: Int, plan: Plan, lock: LockId) -> Bool {
-  @has_changed(register, id, plan, lock) or any earlier: Int {
+spec fn PlanBook.ancestor_has_changed(self, register: Register, id: Int, lock: LockId) -> Bool {
+  any earlier: Int {
     @descends_from(id, earlier)
       and @plans.row(earlier) is some(ancestor)
       and @has_changed(register, earlier, ancestor, lock)
