@@ -55,6 +55,8 @@ listens on `HOST` (127.0.0.1) and `PORT` (8080). `HOSTS` lists the names that it
 | `GET /options` | The keys, steps and cost of each strategy, and the cheapest. Prices are whole kronor |
 | `POST /plans`, `GET /plans[/:id]` | Adopts a strategy, or shows a plan's steps, the locks that are still exposed and who is locked out |
 | `POST /plans/:id/steps/:number/done` | Records a handout, cutting the key if none is in stock, or a lock change |
+| `GET /plans/:id/options` | Previews each strategy's revision of the open plan, as `GET /options` does a new plan |
+| `POST /plans/:id/revise` | Ends the open plan as `revised` and adopts the next, with the body of `POST /plans` |
 | `POST /plans/:id/cancel` | Gives a plan up. What has been done stays done |
 
 Wherever a lock is shown, `outsiders` has the sorted ids of everyone who holds an issued key that
@@ -75,6 +77,14 @@ A plan's `locked_out`, such as `[{"holder":"dan","locks":["flat1"]}]`, has each 
 no key to a door of theirs, among the plan's locks that have been changed by a step or otherwise.
 It's sorted by id, and follows today's register even after the plan has ended. A plan doesn't finish
 while anyone is listed.
+
+A revision shows the plan that it `revises`. It keeps each spare and order that still serves,
+whatever the strategy, and its estimate has only the keys still to cut and the new orders. An order
+that replaces another takes the patterns that the old one added, unless a copy is lost or with an
+outsider, or the pattern has been fitted in a lock that it wasn't made for. `dropped_orders` has the
+previous plan's orders that are neither kept nor fitted, to tell the locksmith. A revision first
+hands out the missing keys to its earlier plans' locks that need no change, so it may have only
+handouts. Its `locked_out` covers those plans' changed locks too.
 
 An id is 1 to 40 ASCII letters, digits, hyphens or underscores, and a body is at most 64 KiB. A list
 takes `limit`, and `from`, which is the previous page's `next`. An error is `{"error", "message"}`.
@@ -97,7 +107,8 @@ that return, so they don't rule out a panic, which answers 500 and saves nothing
 - A plan is only marked finished when none of its keys that are still lost opens a lock. Its list of
   lost keys never changes, and nor does a plan that has ended.
 - A plan is only marked finished when every entitled resident holds a key to each of its locks that
-  a step changed, or that's found to have been changed by hand. Finding those is only tested.
+  a step changed, or that's found to have been changed by hand. Finding those is only tested. For a
+  revision, that goes for the locks of every plan that it descends from.
 - A plan's step lets nobody through a door that they aren't entitled to and couldn't open before.
   Nor does it let a lost key through another door. That doesn't shut out someone who still has a key
   to a door that's no longer theirs.
@@ -114,11 +125,14 @@ replies with their answer, is only tested.
 - The locks that are worked out for a key are exactly those whose cylinder takes its pattern.
 - A lock's `outsiders` are exactly those who hold an issued key that opens it and aren't entitled to
   it. That they're sorted, and each listed once, is only tested.
-- A new plan is for exactly the lost keys that open something, and has a lock change for exactly the
-  locks that they open. It's never refused as `nothing_compromised` while there's such a lock.
-- A plan's `locked_out` has exactly the residents who lack a key to one of its changed locks that
-  they're entitled to, each with just those locks. Its order, and finding the locks that were
-  changed by hand, are only tested.
+- A new plan or a revision is for exactly the lost keys that open something, and has a lock change
+  for exactly the locks that they open. It's never refused as `nothing_compromised` while there's
+  such a lock.
+- Revising changes no copy, lock, cylinder or receipt. The revision descends from the revised plan,
+  and from all that that one does.
+- A plan's `locked_out` has exactly the residents who lack a key to a door of theirs among its own
+  and its ancestors' changed locks, each with just those locks. Its order, and finding the locks
+  that were changed by hand, are only tested.
 - A spare is installed whenever it fits, no lost key opens it, and a shared lock's residents have
   keys for it. Any spare can be scrapped, and any copy that's in stock or issued can be reported
   lost.
@@ -132,8 +146,15 @@ opens its holder's doors, a resident gets the key to a spare that fits the fewes
 empty flat's next tenant needs no neighbour's key, a repinned cylinder locks nobody out, and a
 canceled plan's cylinders aren't bought again.
 
+What a revision keeps and hands out is only tested too. After generated histories, it keeps just the
+orders that serve, its steps work in their order and cost what it said, and everyone gets a key if
+there's one that they may have. If only a plan's own steps have been taken, it orders nothing, drops
+nothing and leaves the same work, apart from the two cases at the top of NOTES.md. When a spare is
+given up, and which patterns are carried over, are tested by examples.
+
 Other tests cover what the replies show, including that `GET /losses` lists every lost key, that a
 stranger can't tell that a key is lost, and surviving crashes and simultaneous callers.
 
 test/large_building.py runs the built server with 200 flats. With `FLATS=1000`, comparing the
 options took at most about 1 s, adopting a plan 0.6 s, a step 0.1 s and a page of 500 locks 10 ms.
+Revising a plan for 1,000 locks, or previewing that, took about 0.1 s.
