@@ -142,11 +142,7 @@ fn PlanBook.origin(self, id: Int) -> Int {
   claim every earlier: Int { @descends_from(id, earlier) == (result <= earlier < id) }
 
   var first = id
-  while @revises(first) is some(previous) {
-    invariant first == id or @descends_from(id, first)
-
-    first = previous
-  }
+  while @revises(first) is some(previous) { first = previous }
 
   first
 }
