@@ -9,6 +9,7 @@ import time
 FLATS = int(os.environ.get("FLATS", "200"))
 TOKEN = "a-token-for-this-script"
 PRICES = {"key_price": 200, "cylinder_price": 1500}
+OPTIONS = "/options?key_price={key_price}&cylinder_price={cylinder_price}".format(**PRICES)
 SHARED = [f"shared{n}" for n in range(10)]
 slowest = {}
 
@@ -73,7 +74,7 @@ def add_building():
 def lose_and_recover(pattern, strategy):
     """Returns how many keys were handed out, and how many locks were changed."""
     call("POST", f"/patterns/{pattern}/copies/1/lose")
-    call("GET", "/options?key_price={key_price}&cylinder_price={cylinder_price}".format(**PRICES))
+    call("GET", OPTIONS)
     plan = call("POST", "/plans", {"strategy": strategy, **PRICES})
     for step in plan["steps"]:
         call("POST", f"/plans/{plan['id']}/steps/{step['number']}/done")
@@ -113,7 +114,7 @@ def revise_again_and_again():
 
     def revise(strategy):
         path = f"/plans/{plan['id']}"
-        call("GET", path + "/options?key_price={key_price}&cylinder_price={cylinder_price}".format(**PRICES))
+        call("GET", path + OPTIONS)
         return call("POST", f"{path}/revise", {"strategy": strategy, **PRICES})
 
     left = [step["step"] for step in first["steps"][taken:]]
@@ -122,13 +123,15 @@ def revise_again_and_again():
         assert [step["step"] for step in plan["steps"]] == left
         assert (plan["estimate"]["cost"], plan["dropped_orders"]) == (0, [])
 
-    # Every order comes wrongly pinned, and the key to the shared locks is lost.
+    # Every order comes wrongly pinned, one has a spare, and the key to the shared locks is lost.
+    call("POST", "/cylinders", cylinder("stand-in", left[-1]["order"]["patterns"]))
     for change in left:
         call("POST", "/cylinders", cylinder(change["installs"], [master["id"]]))
     call("POST", f"/patterns/{call('GET', '/plans/3')['new_patterns'][0]['id']}/copies/1/lose")
     plan = revise("spares")
     assert plan["dropped_orders"] == sorted(change["installs"] for change in left)
     assert len(plan["new_patterns"]) == 1
+    assert plan["estimate"]["cylinders_to_buy"] == len(left) - 1 + len(SHARED)
     for step in plan["steps"]:
         call("POST", f"/plans/{plan['id']}/steps/{step['number']}/done")
     assert call("GET", f"/plans/{plan['id']}")["status"] == "finished"
