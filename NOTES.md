@@ -17,7 +17,8 @@
 7. A plan never finishes while a resident has no key to one of their doors that was changed by it,
    or by a plan that it descends from.
 8. A lock's `outsiders` are exactly the people who can open it and aren't entitled to it.
-9. Revising changes no copy, lock or receipt, and a revision's steps can all be taken in their order.
+9. Revising changes no copy, lock or receipt, and a revision's steps can all be taken in their
+   order.
 10. If nothing has happened since a plan was adopted but its own steps, revising orders nothing,
     drops nothing and leaves the same work.
 
@@ -67,8 +68,9 @@
   nobody is in `locked_out`. Until then it can be canceled.
 - A finished plan never reopens. If one of its keys opens a lock that's recorded later, or is found
   and lost again, the plan shows those locks as exposed, and a new plan deals with them.
-- A revision keeps an order that's been recorded as ordered, under its own id. One that doesn't serve
-  is in `dropped_orders` even if it's been delivered, and is then a spare like a canceled plan's.
+- A revision keeps an order that's been recorded as ordered, under its own id. One that doesn't
+  serve is in `dropped_orders` even if it's been delivered, and is then a spare like a canceled
+  plan's.
 - A revision keeps a spare that's been repinned, if a plan may use it there as it is now.
 - If a plan gave one pattern to two locks, that's not held against either when it's revised. It
   neither spoils the pattern nor rules out a spare.

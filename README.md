@@ -129,7 +129,7 @@ replies with their answer, is only tested.
   for exactly the locks that they open. It's never refused as `nothing_compromised` while there's
   such a lock.
 - Revising changes no copy, lock, cylinder or receipt. The revision descends from the revised plan,
-  and from all that that one does.
+  and from all of its ancestors.
 - A plan's `locked_out` has exactly the residents who lack a key to a door of theirs among its own
   and its ancestors' changed locks, each with just those locks. Its order, and finding the locks
   that were changed by hand, are only tested.
