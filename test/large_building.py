@@ -131,7 +131,8 @@ def revise_again_and_again():
     plan = revise("spares")
     assert plan["dropped_orders"] == sorted(change["installs"] for change in left)
     assert len(plan["new_patterns"]) == 1
-    assert plan["estimate"]["cylinders_to_buy"] == len(left) - 1 + len(SHARED)
+    spares = FLATS // 10  # the stand-in, and the extra ones that the first plan didn't use
+    assert plan["estimate"]["cylinders_to_buy"] == len(left) + len(SHARED) - spares
     for step in plan["steps"]:
         call("POST", f"/plans/{plan['id']}/steps/{step['number']}/done")
     assert call("GET", f"/plans/{plan['id']}")["status"] == "finished"
