@@ -157,4 +157,4 @@ stranger can't tell that a key is lost, and surviving crashes and simultaneous c
 
 test/large_building.py runs the built server with 200 flats. With `FLATS=1000`, comparing the
 options took at most about 1 s, adopting a plan 0.6 s, a step 0.1 s and a page of 500 locks 10 ms.
-Revising a plan for 1,000 locks, or previewing that, took about 0.1 s.
+Revising a plan for 1,000 locks, or previewing that, took at most about 0.2 s.
