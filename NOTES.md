@@ -1,10 +1,7 @@
 # Notes
 
 ## Open questions
-- Rule 10 says that revising leaves the same work, but the rules for a revision's keys can differ
-  from it in two cases, and there they win. Is that wanted? If a lock was changed ahead of its turn,
-  its key now comes first, and a handout that this key makes needless is left out. And someone who
-  got no step, since the key opened another's door, gets one once a step has changed that door.
+None.
 
 ## Rules that must always hold
 1. Every copy ever cut is in stock, issued, lost or destroyed, and the counts always agree.
@@ -20,7 +17,10 @@
 9. Revising changes no copy, lock or receipt, and a revision's steps can all be taken in their
    order.
 10. If nothing has happened since a plan was adopted but its own steps, revising orders nothing,
-    drops nothing and leaves the same work.
+    drops nothing and leaves the same work, except in two cases where the rules for a revision's
+    keys win. If a lock was changed ahead of its turn, its key now comes first, and a handout that
+    this key makes needless is left out. And someone who got no step, since the key opened another's
+    door, gets one once a step has changed that door.
 
 ## Other rules
 - A lost copy can't be written off as destroyed. It has to be found first.

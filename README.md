@@ -149,7 +149,7 @@ canceled plan's cylinders aren't bought again.
 What a revision keeps and hands out is only tested too. After generated histories, it keeps just the
 orders that serve, its steps work in their order and cost what it said, and everyone gets a key if
 there's one that they may have. If only a plan's own steps have been taken, it orders nothing, drops
-nothing and leaves the same work, apart from the two cases at the top of NOTES.md. When a spare is
+nothing and leaves the same work, apart from the two cases in NOTES.md's rule 10. When a spare is
 given up, and which patterns are carried over, are tested by examples.
 
 Other tests cover what the replies show, including that `GET /losses` lists every lost key, that a
