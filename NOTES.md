@@ -1,12 +1,18 @@
 # Notes
 
 ## Open questions
-None.
+- The ticket on repinning doesn't name rule 2, so the rule stands. Repinning a shared lock's
+  cylinder is 409 `residents_lack_keys` if an entitled resident would have no key to it. As with an
+  install, that's so even if they have none today, and even if the repinning only adds a pattern.
+  Should one that shuts nobody out be let through?
+- Repinning installs no spare, so rule 3 doesn't stop a fitted cylinder from keeping or gaining a
+  lost pattern. It's recorded, and the lock is reported as compromised. Should gaining one be
+  refused?
 
 ## Rules that must always hold
 1. Every copy ever cut is in stock, issued, lost or destroyed, and the counts always agree.
 2. A shared lock is never changed before its entitled residents have working keys, in a plan or by
-   hand, even for an urgent repair.
+   hand, even for an urgent repair. Repinning its cylinder to other patterns is such a change.
 3. A spare is never installed where a lost key would open it.
 4. Every lock that a lost key opens is reported.
 5. A plan never lets anyone through a door that they aren't entitled to and couldn't open before.
@@ -21,16 +27,21 @@ None.
     keys win. If a lock was changed ahead of its turn, its key now comes first, and a handout that
     this key makes needless is left out. And someone who got no step, since the key opened another's
     door, gets one once a step has changed that door.
+11. Repinning changes no copy, no holder and no other cylinder, and moves no cylinder into or out of
+    a lock. The cylinder keeps its id and its profile.
+12. Everything that says what a key opens, or who can open a door, follows a repinning at once.
 
 ## Other rules
 - A lost copy can't be written off as destroyed. It has to be found first.
 - A key that's found is safe again. It goes back into stock, and compromises nothing.
-- The caretaker may issue any copy in stock to anyone, even of a lost pattern, and install a spare
-  that others can open. Only a plan's steps are held to rule 5, and `outsiders` shows the rest.
+- The caretaker may issue any copy in stock to anyone, even of a lost pattern, and install or repin
+  a cylinder so that others get in. Only a plan's steps are held to rule 5, and `outsiders` shows
+  the rest.
 - A private lock may be changed before its residents have keys, though a plan lists the keys first.
 - No lock change waits for a contractor's key, though a plan stays open until it's handed out.
-- The cylinder that comes out of a lock becomes a spare. Cylinders aren't repinned: scrap the spare
-  and add it again.
+- The cylinder that comes out of a lock becomes a spare.
+- Repinning a cylinder to the patterns that it has, in any order, is never refused and changes
+  nothing.
 - A lock can be added even if a lost key opens it, since that records what's already in the door.
 - One plan is open at a time, for all the lost keys that opened something when it was adopted. If a
   later loss blocks it, revise it. If the key is found and the work isn't wanted, cancel it.
@@ -57,17 +68,22 @@ None.
   delivery, add it as a spare under any id. The next plan that uses spares tries it first for the
   lock that it was ordered for, even if it shares a new master pattern with other private locks.
   There its new patterns are the keys to hand out, to residents too. Elsewhere it's an ordinary
-  spare.
+  spare. So it is there, if the lock has been changed by hand, or if it would put back a pattern
+  that a repinning took out.
 - A lock change is blocked while its cylinder is recorded with other patterns than the plan expects,
   as after a repinning or a wrong delivery. Put that right, install it by hand, or revise the plan.
 - Someone who moves in during a plan has no step in it. Shared locks wait for them all the same, and
   so does the plan's end, so revise it, or cut and issue their key by hand.
-- For `locked_out`, one of a plan's locks has been changed if its step was taken, or if it no longer
-  has the cylinder that the plan found there. A change by hand that's undone doesn't count.
+- One of a plan's locks has been changed by hand if it no longer has the cylinder that the plan
+  found there, or if that takes none of the patterns of the plan's lost keys, even those that have
+  been found. A change by hand that's undone doesn't count. For `locked_out`, a step's always does.
+- A lock that's repinned but still takes one of those patterns keeps its step, and its order stays
+  as it was placed. A revision judges a pattern that the order would put back like any that it adds,
+  but never carries it over to a new order.
 - A plan finishes by itself, once its lost keys open nothing, none of its steps is still needed and
   nobody is in `locked_out`. Until then it can be canceled.
-- A finished plan never reopens. If one of its keys opens a lock that's recorded later, or is found
-  and lost again, the plan shows those locks as exposed, and a new plan deals with them.
+- A finished plan never reopens. If one of its keys opens a lock that's recorded or repinned later,
+  or is found and lost again, the plan shows those locks as exposed, and a new plan deals with them.
 - A revision keeps an order that's been recorded as ordered, under its own id. One that doesn't
   serve is in `dropped_orders` even if it's been delivered, and is then a spare like a canceled
   plan's.
@@ -78,7 +94,7 @@ None.
   that person would lack a key gives up its spare. Shared locks give theirs up first.
 - Only the previous plan's order for a lock passes its patterns on. A lost pattern gets a new
   successor at just the locks where its old one isn't carried over.
-- A plan that was saved before revisions existed doesn't name its successors. If scrapped cylinders
-  leave it unclear which they are, and one that could be is spoiled, the lost pattern gets another.
+- A plan that was saved before revisions existed doesn't name its successors. If scrapped or repinned
+  cylinders leave it unclear which they are, a lost pattern may get another.
 - Someone with no key or untaken handout for a new order gets a new pattern, not a carried one.
 - Among the locks that need no change, private ones get their handouts first.
