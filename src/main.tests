@@ -98,6 +98,7 @@ test "only a caretaker gets in" {
   with_server(() => {
     for client in [anonymous(), anonymous().with_header("authorization", "Bearer a-wrong-guess")] {
       expect client.post("/patterns", `{"id":"A1"}`).status() == 401
+      expect client.post("/cylinders/c1/repin", `{"patterns":[]}`).status() == 401
       for path in "patterns cylinders locks holders losses options plans plans/1/options".words() {
         expect client.get("/{path}").status() == 401
       }
@@ -1142,5 +1143,158 @@ test "each strategy's revision can be previewed, and the strategy settles what i
     expect work(revision) == "cia:S flat2:s1 cia:plan2-k1 entrance:plan2-c1 for 1900"
     expect revision.json_at("steps.3.step.order.patterns") == `["plan1-k1","plan2-k1"]`
     expect refusal(preview(1)) == "409 plan_has_ended" and refusal(preview(9)) == "404 unknown_plan"
+  })
+}
+
+fn add_patterns(ids: [Str]) {
+  for id in ids { post("/patterns", json.object().put("id", id).finish()) }
+}
+
+// Ann and Bo have an A1 each, for flat 1, and Cia has an A2, for flat 2. The entrance takes both.
+fn with_two_flats(scene: fn()) {
+  with_server(() => {
+    add_patterns(["A1", "A2"])
+    post("/locks", lock("flat1", "private", cylinder("c-flat1", ["A1"])))
+    post("/locks", lock("flat2", "private", cylinder("c-flat2", ["A2"])))
+    post("/locks", lock("entrance", "shared", cylinder("c-entrance", ["A1", "A2"])))
+    for (id, flat) in [("ann", 1), ("bo", 1), ("cia", 2)] {
+      post("/holders", holder(id, "resident", ["flat{flat}", "entrance"]))
+      give(id, "A{flat}")
+    }
+
+    scene()
+  })
+}
+
+fn repin(id: Str, patterns: List<Text>) -> Reply {
+  caretaker().post("/cylinders/{id}/repin", json.object().put("patterns", patterns).finish())
+}
+
+fn patterns_of(id: Str) -> Text { caretaker().get("/cylinders/{id}").json_at("patterns") }
+
+test "a spare is repinned under its own id, and that survives a crash" {
+  with_two_flats(() => {
+    add_patterns(["S", "T"])
+    post("/cylinders", cylinder("s1", ["S"]))
+    expected = `{"id":"s1","profile":"oval","patterns":["T"],"lock":null,"is_compromised":false}`
+    for _ in 0..2 {
+      reply = repin("s1", ["T"])
+      expect reply.status() == 200 and reply.body == expected
+    }
+
+    kill()
+    start([])
+    expect caretaker().get("/cylinders/s1").body == expected
+  })
+}
+
+test "repinning the entrance lets a new cleaner in" {
+  with_two_flats(() => {
+    add_patterns(["P"])
+    post("/holders", holder("eva", "contractor", ["entrance"]))
+    give("eva", "P")
+    expect caretaker().get("/holders/eva").json_at("lacks_key_for") == `["entrance"]`
+
+    expect repin("c-entrance", ["A1", "A2", "P"]).text_at("lock") == "entrance"
+    expect caretaker().get("/patterns/P").json_at("opens") == `["entrance"]`
+    expect caretaker().get("/holders/eva").json_at("lacks_key_for") == "[]"
+
+    // No lock waits for a contractor.
+    expect repin("c-entrance", ["A1", "A2"]).status() == 200
+    expect caretaker().get("/holders/eva").json_at("lacks_key_for") == `["entrance"]`
+  })
+}
+
+test "a lock's outsiders follow a repinning" {
+  with_two_flats(() => {
+    expect repin("c-flat2", ["A1", "A2"]).status() == 200 and outsiders("flat2") == `["ann","bo"]`
+    expect repin("c-flat2", ["A2"]).status() == 200 and outsiders("flat2") == "[]"
+  })
+}
+
+test "repinning shuts a lost key out without a plan" {
+  with_two_flats(() => {
+    post("/patterns/A2/copies/1/lose")
+    add_patterns(["B"])
+    give("cia", "B")
+    expect repin("c-flat2", ["B"]).status() == 200
+    expect caretaker().get("/losses").json_at("items.0.opens") == `["entrance"]`
+
+    expect repin("c-entrance", ["A1", "B"]).status() == 200
+    expect caretaker().get("/losses").json_at("items")
+      == `[{"pattern":"A2","number":1,"holder":"cia","opens":[]}]`
+    expect refusal(caretaker().post("/plans", new_plan)) == "409 nothing_compromised"
+    expect caretaker().get("/cylinders").int_at("items.size") == 3
+  })
+}
+
+test "a repinning that's refused changes nothing" {
+  with_two_flats(() => {
+    expect refusal(repin("nope", ["A1"])) == "404 unknown_cylinder"
+    expect refusal(repin("c-flat1", ["A1", "ZZ"])) == "404 unknown_pattern"
+    for body in [`{}`, `{"patterns":["A2"],"profile":"oval"}`] {
+      expect caretaker().post("/cylinders/c-flat1/repin", body).status() == 400
+    }
+
+    expect patterns_of("c-flat1") == `["A1"]`
+  })
+}
+
+test "a repinning's list is read as a new spare's is" {
+  with_two_flats(() => {
+    lists: List<List<Text>> = [[], ["A2", "A1"], ["A2", "A2"], ["a b"], ["ZZ"]]
+    for n, list in lists {
+      added = caretaker().post("/cylinders", cylinder("s{n}", list))
+      repinned = repin("c-flat1", list)
+      if added.status() == 201 {
+        expect repinned.json_at("patterns") == added.json_at("patterns")
+      } else {
+        expect refusal(repinned) == refusal(added)
+      }
+    }
+  })
+}
+
+test "repinning a shared lock waits for its residents' keys, but a private one doesn't" {
+  with_two_flats(() => {
+    early = repin("c-entrance", ["A2"])
+    expect refusal(early) == "409 residents_lack_keys"
+    expect early.json_at("holders") == `["ann","bo"]` and patterns_of("c-entrance") == `["A1","A2"]`
+
+    expect repin("c-flat1", ["A2"]).status() == 200
+    expect caretaker().get("/holders/ann").json_at("lacks_key_for") == `["flat1"]`
+  })
+}
+
+test "while a resident has no key to a shared lock, only the patterns that it has can be sent" {
+  with_two_flats(() => {
+    post("/patterns/A2/copies/1/lose")
+    add_patterns(["P"])
+    expect repin("c-entrance", ["A1"]).json_at("holders") == `["cia"]`
+    expect repin("c-entrance", ["A1", "A2", "P"]).json_at("holders") == `["cia"]`
+    expect repin("c-entrance", ["A2", "A1"]).status() == 200
+    expect patterns_of("c-entrance") == `["A1","A2"]`
+  })
+}
+
+test "a cylinder that's repinned to a lost pattern is reported, and can't be installed" {
+  with_two_flats(() => {
+    post("/patterns/A1/copies/1/lose")
+    post("/cylinders", cylinder("s1", ["A2"]))
+    for id in ["c-flat2", "s1"] {
+      expect repin(id, ["A1", "A2"]).json_at("is_compromised") == "true"
+    }
+
+    expect caretaker().get("/losses").json_at("items.0.opens") == `["entrance","flat1","flat2"]`
+    expect caretaker().get("/locks/flat2").json_at("is_compromised") == "true"
+    expect refusal(install("s1", "flat1")) == "409 lost_key_opens_it"
+  })
+}
+
+test "a spare that's repinned and put in a shared lock at once locks no resident out" {
+  with_two_flats(() => {
+    post("/cylinders", cylinder("s1", ["A1", "A2"]))
+    expect race(() => repin("s1", ["A1"]), () => install("s1", "entrance")).sorted() == [200, 409]
+    expect caretaker().get("/holders/cia").json_at("lacks_key_for") == "[]"
   })
 }

@@ -27,7 +27,7 @@ CopyIndexes is store.Indexes<(PatternId, Int), Status> {
 // A cylinder's shape, such as "oval" or "round". It only fits a lock that has the same.
 pub type Profile = Text where 1 <= it.size <= 40
 
-// `patterns` are those that open it. They never change, so a lock only changes with its cylinder.
+// `patterns` are those that open it.
 pub data Cylinder is Json { profile: Profile, patterns: Set<PatternId> }
 
 pub type LockKind = private | shared
@@ -513,4 +513,22 @@ pub fn Register.install(edit self, id: LockId, spare: CylinderId) {
   if @lock_with(spare) is not none { fail Refusal.not_a_spare }
   if @obstacle(id, lock, cylinder) is some(obstacle) { fail obstacle }
   @locks.put(id, Lock { ..lock, cylinder: spare })
+}
+
+// Gives a cylinder other patterns, wherever it is. A lost one isn't refused, since no spare is
+// being installed, and the register has to show what that key opens.
+pub fn Register.repin(edit self, id: CylinderId, patterns: Set<PatternId>) {
+  was = @cylinders.get(id) else fail Refusal.unknown_cylinder
+  if patterns == was.patterns { return }
+  if not patterns.all(pattern => @patterns.has(pattern)) { fail Refusal.unknown_pattern }
+  repinned = Cylinder { profile: was.profile, patterns }
+  holders = @awaited_by_repinning(id, repinned)
+  if not holders.is_empty() { fail Obstacle { reason: :residents_lack_keys, holders } }
+  @cylinders.put(id, repinned)
+}
+
+// If cylinder `id` is in a shared lock, returns that lock's residents who can't open `repinned`.
+pub fn Register.awaited_by_repinning(self, id: CylinderId, repinned: Cylinder) -> List<HolderId> {
+  lock = @lock_with(id) else return []
+  if @locks.get(lock)?.kind == :shared { @locked_out(lock, repinned) } else { [] }
 }

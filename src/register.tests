@@ -51,8 +51,18 @@ test "a lost copy stays lost until it's back in stock" {
   expect not is_allowed(register => register.copies.put(("A", 2), :issued("ann")))
 }
 
-test "a cylinder's patterns never change" {
+test "a cylinder keeps its profile" {
+  round = Cylinder { ..oval("B"), profile: "round" }
+  expect not is_allowed(register => register.cylinders.put("spare", round))
+}
+
+test "a shared lock is only repinned once its residents have keys" {
+  expect is_allowed(register => register.cylinders.put("spare", oval("A")))
   expect not is_allowed(register => register.cylinders.put("c1", oval("B")))
+  expect is_allowed(register => {
+    register.copies.put(("B", 1), :issued("ann"))
+    register.cylinders.put("c1", oval("B"))
+  })
 }
 
 test "a cylinder that's in a lock stays in the register" {

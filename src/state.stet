@@ -38,15 +38,23 @@ pub State is saved_state.Stored {
     kept_losses = tx.keeps_rule("a lost copy stays lost until it's back in stock", losses_remain)
     proved require kept_losses
 
-    // The rules about installs only look at a lock whose cylinder is swapped. These four leave no
-    // other way to change what opens a lock, or to pass a shared lock off as private.
-    never_repinned = now.cylinders.all_changes(was.cylinders, (_, old_cylinder, new_cylinder) => {
-      old_cylinder is none or new_cylinder is none
+    profiles_remain = now.cylinders.all_changes(was.cylinders, (_, old_cylinder, new_cylinder) => {
+      old_cylinder is none or new_cylinder is none or new_cylinder?.profile == old_cylinder?.profile
     })
 
-    kept_pins = tx.keeps_rule("a cylinder's patterns never change", never_repinned)
+    kept_profiles = tx.keeps_rule("a cylinder keeps its profile", profiles_remain)
+    proved require kept_profiles
+
+    repins_wait = now.cylinders.all_changes(was.cylinders, (id, old_cylinder, new_cylinder) => {
+      repinned = new_cylinder else return true
+      old_cylinder is none or now.awaited_by_repinning(id, repinned).is_empty()
+    })
+
+    kept_pins = tx.keeps_rule("repinning a shared lock waits for its residents' keys", repins_wait)
     proved require kept_pins
 
+    // These three leave no way to change what opens a lock but to repin its cylinder or swap it,
+    // and no way to pass a shared lock off as private.
     only_spares_go = now.cylinders.all_changes(was.cylinders, (id, _, new_cylinder) => {
       new_cylinder is not none or now.lock_with(id) is none
     })

@@ -12,6 +12,7 @@ pub fn add_routes(edit router: http.Router<Text>) {
   router.read("GET /cylinders", list)
   router.read("GET /cylinders/:id", show)
   router.write("POST /cylinders", add_spare)
+  router.write("POST /cylinders/:id/repin", repin)
   router.write("DELETE /cylinders/:id", scrap_spare)
 }
 
@@ -55,6 +56,15 @@ fn add_spare(caller: Caretaker, request: Request, new: NewCylinder) -> Response 
   write(request, caller, (state, _) => {
     state.register.add_spare(new.id, new.row())
     http.json_of(201, view(state.register, new.id))
+  })
+}
+
+data Pinning is Json { patterns: Set<PatternId> }
+
+fn repin(caller: Caretaker, request: Request, id: CylinderId, new: Pinning) -> Response {
+  write(request, caller, (state, _) => {
+    state.register.repin(id, new.patterns)
+    http.json_of(200, view(state.register, id))
   })
 }
 
