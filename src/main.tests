@@ -1298,3 +1298,78 @@ test "a spare that's repinned and put in a shared lock at once locks no resident
     expect caretaker().get("/holders/cia").json_at("lacks_key_for") == "[]"
   })
 }
+
+fn step_statuses() -> Text {
+  plan = caretaker().get("/plans/1")
+  List.filled_by(plan.int_at("steps.size"), at => plan.text_at("steps.{at}.status")).join(" ")
+}
+
+test "a plan finishes without its orders once its locks have been repinned" {
+  with_two_flats(() => {
+    post("/patterns/A1/copies/1/lose")
+    post("/plans", new_plan)
+    take_steps(1, [1, 2])
+    expect repin("c-flat1", ["plan1-k1"]).status() == 200
+    expect step_statuses() == "done done not_needed ready"
+    expect refusal(step(3)) == "409 step_not_needed"
+    expect caretaker().get("/plans/1").json_at("exposed_locks") == `["entrance"]`
+
+    expect repin("c-entrance", ["A2", "plan1-k1"]).status() == 200
+    expect status_of(1) == "finished" and step_statuses() == "done done skipped skipped"
+    for n in 1..=2 {
+      expect caretaker().get("/cylinders/plan1-c{n}").status() == 404
+    }
+  })
+}
+
+test "a plan's spare blocks its step while it's repinned to other patterns" {
+  with_two_flats(() => {
+    add_patterns(["S", "T"])
+    post("/cylinders", cylinder("s1", ["S"]))
+    post("/patterns/A2/copies/1/lose")
+    expect work(post("/plans", new_plan.replace("replace", "spares")))
+      .starts_with("cia:S flat2:s1 ")
+    take_steps(1, [1])
+    expect repin("s1", ["T"]).status() == 200 and step_statuses().starts_with("done blocked ")
+    expect caretaker().get("/plans/1").text_at("steps.1.obstacle.reason") == "wrong_patterns"
+    expect repin("s1", ["S"]).status() == 200 and step_statuses().starts_with("done ready ")
+  })
+}
+
+test "a plan waits for a resident whom a repinning locked out, and it can be undone" {
+  with_flat(["ann"], () => {
+    post("/patterns/A1/copies/1/lose")
+    post("/plans", new_plan)
+    add_patterns(["B"])
+    expect repin("c1", ["B"]).status() == 200
+    expect standing() == `open [{"holder":"ann","locks":["flat1"]}]`
+
+    expect repin("c1", ["A1"]).status() == 200
+    expect standing() == "open []" and step_statuses() == "ready ready"
+
+    expect repin("c1", ["B"]).status() == 200
+    revision = revise(1)
+    expect work(revision) == "ann:B for 200"
+      and revision.json_at("dropped_orders") == `["plan1-c1"]`
+    take_steps(2, [1])
+    expect status_of(2) == "finished"
+  })
+}
+
+test "a lock keeps its step until it's repinned to take neither of a plan's two lost patterns" {
+  with_flat(["ann"], () => {
+    add_patterns(["M"])
+    expect repin("c1", ["A1", "M"]).status() == 200
+    post("/patterns/M/copies", `{"count":1}`)
+    for pattern in ["A1", "M"] { post("/patterns/{pattern}/copies/1/lose") }
+
+    post("/plans", new_plan)
+    for left in ["A1", "M"] {
+      expect repin("c1", [left, "plan1-k1"]).status() == 200 and step_statuses() == "ready ready"
+    }
+
+    expect repin("c1", ["plan1-k1"]).status() == 200 and step_statuses() == "ready not_needed"
+    take_steps(1, [1])
+    expect standing() == "finished []"
+  })
+}

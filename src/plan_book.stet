@@ -6,7 +6,7 @@ import ./handover { Handover }
 import ./ids { HolderId, LockId, PatternId }
 import ./planner { Strategy, propose }
 import ./progress { Progress }
-import ./proposal { Estimate, LockChange, Prices, Proposal, Step, changes }
+import ./proposal { Estimate, Prices, Proposal, Step, changes, is_as_found }
 import ./refusal { Refusal }
 import ./register { Lockout, Register, lists }
 import ./sharing { Sharing }
@@ -288,7 +288,7 @@ fn PlanBook.has_work_left(self, register: Register, id: Int, plan: Plan) -> Bool
 }
 
 pub fn Plan.progress(self, register: Register) -> Progress {
-  Progress(register, @proposal.steps, @proposal.settled_locks)
+  Progress(register, @proposal.steps, @lost_keys, @proposal.settled_locks)
 }
 
 pub fn Plan.has_shut_out(self, register: Register) -> Bool {
@@ -389,12 +389,4 @@ fn PlanBook.changed_locks(self, register: Register, id: Int, plan: Plan) -> Set<
   }
 
   changed
-}
-
-// Whether the lock has the cylinder that the plan found there. That one took one of its lost keys,
-// which tells it from one that has been repinned and recorded under the same id.
-fn is_as_found(register: Register, change: LockChange, lost_keys: [CopyId]) -> Bool {
-  register.locks.get(change.lock)?.cylinder == change.removes
-    and register.cylinders.get(change.removes) is some(cylinder)
-    and lost_keys.any(key => cylinder.patterns.has(key.pattern))
 }

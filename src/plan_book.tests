@@ -2,7 +2,7 @@
 import server/saved_state
 import ./buildings { after_anns_loss, give, key }
 import ./ids { CylinderId, HolderId, PatternId }
-import ./proposal { Handout }
+import ./proposal { Handout, LockChange }
 import ./refusal { Obstacle }
 import ./register { Cylinder, Holder, LockKind, Role }
 import ./state { State }

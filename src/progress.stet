@@ -1,7 +1,8 @@
 // Judges a plan's steps against the register as it is now. People move and keys go missing while a
 // plan is under way, and the caretaker may do some of its work through the other routes.
+import ./copies { CopyId }
 import ./ids { LockId, PatternId }
-import ./proposal { Handout, LockChange, Step }
+import ./proposal { Handout, LockChange, Step, is_as_found }
 import ./refusal { Obstacle }
 import ./register { Cylinder, Register }
 import ./survey { Survey, keeps_out_as_the_register_does }
@@ -9,37 +10,40 @@ import ./survey { Survey, keeps_out_as_the_register_does }
 pub type Readiness = ready | blocked(Obstacle) | not_needed
 
 // `targets` has the cylinder that each of the plan's locks will end up with, unless it's scrapped.
+// `changed` has those locks that aren't as the plan found them.
 pub type Progress {
   pub readonly register: read Register,
   survey: Survey,
   targets: Map<LockId, Cylinder>,
+  changed: Set<LockId>,
 }
   claim @survey.matches(@register)
 
-pub fn Progress.new(register: Register, steps: [Step], settled_locks: [LockId] = []) -> Progress {
+pub fn Progress.new(
+  register: Register,
+  steps: [Step],
+  lost_keys: [CopyId],
+  settled_locks: [LockId] = [],
+) -> Progress {
   claim identical(result.register, register)
 
-  var progress = Progress { register, survey: Survey(register), targets: Map() }
+  var progress = Progress { register, survey: Survey(register), targets: Map(), changed: Set() }
   for lock in settled_locks {
     progress.targets[lock] = progress.survey.doors[lock].cylinder
   }
 
   for step in steps {
-    if step is :change_lock(change) and progress.target_of(change) is some(cylinder) {
-      progress.targets[change.lock] = cylinder
-    }
+    :change_lock(change) = step else continue
+    if not is_as_found(register, change, lost_keys) { progress.changed.add(change.lock) }
+    if progress.target_of(change) is some(cylinder) { progress.targets[change.lock] = cylinder }
   }
 
   progress
 }
 
-fn Progress.is_changed(self, change: LockChange) -> Bool {
-  @survey.doors[change.lock].lock.cylinder != change.removes
-}
-
 // If the caretaker has recorded an ordered cylinder, this is how it was delivered.
 fn Progress.target_of(self, change: LockChange) -> Cylinder? {
-  if @is_changed(change) { return @survey.doors[change.lock].cylinder }
+  if @changed.has(change.lock) { return @survey.doors[change.lock].cylinder }
   @register.cylinders.get(change.installs) else change.order
 }
 
@@ -94,7 +98,7 @@ fn Progress.of_handout(self, handout: Handout) -> Readiness {
 }
 
 fn Progress.of_change(self, change: LockChange) -> Readiness {
-  if @is_changed(change) { return :not_needed }
+  if @changed.has(change.lock) { return :not_needed }
   cylinder = @target_of(change) else return :blocked(Obstacle { reason: :unknown_cylinder })
   if @register.lock_with(change.installs) is not none {
     return :blocked(Obstacle { reason: :not_a_spare })

@@ -12,7 +12,7 @@ fn after(event: fn(edit Register)) -> (Readiness, Readiness) {
   var register = after_anns_loss()
   register.add_spare("s1", oval("S"))
   event(edit register)
-  progress = Progress(register, [handout, change])
+  progress = Progress(register, [handout, change], [key("A1", 1)])
   (progress.readiness(handout), progress.readiness(change))
 }
 
@@ -37,6 +37,12 @@ test "if the lock was changed by hand, only a key for its cylinder is still owed
   })
 
   expect with_another == (:not_needed, :not_needed)
+}
+
+test "a lock that's repinned has been changed by hand once it takes no lost pattern" {
+  expect after(register => register.repin("c1", oval("S").patterns)) == (:ready, :not_needed)
+  expect after(register => register.repin("c1", oval("T").patterns)) == (:not_needed, :not_needed)
+  expect after(register => register.repin("c1", oval("A1 T").patterns)) == (:ready, :ready)
 }
 
 test "losing a copy of the new key blocks both steps" {

@@ -1,6 +1,7 @@
 // A way to shut the lost keys out, and what it costs.
 import json { Json }
 import server/http
+import ./copies { CopyId }
 import ./ids { CylinderId, HolderId, LockId, PatternId }
 import ./register { Cylinder, Register }
 
@@ -14,6 +15,15 @@ pub data LockChange {
   installs: CylinderId,
   order: Cylinder?,
   spare: Cylinder? = none,
+}
+
+// Whether the lock has the cylinder that the plan found there. That one took one of its lost keys,
+// which tells it from one that has been repinned to shut them all out.
+pub fn is_as_found(register: Register, change: LockChange, lost_keys: [CopyId]) -> Bool {
+  if register.locks.get(change.lock)?.cylinder != change.removes { return false }
+  register.cylinders.read(change.removes, cylinder => {
+    lost_keys.any(key => cylinder.patterns.has(key.pattern))
+  }) == true
 }
 
 pub type Step = hand_out(Handout) | change_lock(LockChange)
