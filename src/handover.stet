@@ -64,7 +64,7 @@ pub fn Handover.settled_locks(self, today: Survey) -> List<LockId> {
   settled.keys().sorted_by(lock => (today.doors[lock].lock.kind is :shared, lock))
 }
 
-// Returns the unspoiled patterns that the lock's untaken order adds, if it has one.
+// Returns the unspoiled new patterns that the lock's untaken order adds, if it has one.
 pub fn Handover.unspoiled(self, today: Survey, lock: LockId) -> Set<PatternId> {
   order = @changes.get(lock)?.order else return Set()
   order.patterns.difference(today.doors[lock].cylinder.patterns)
@@ -94,8 +94,10 @@ pub fn Handover.sound_order(self, register: Register, today: Survey, lock: LockI
   if @changed.has(lock) or register.is_compromised(order) { return none }
   if register.lock_with(change.installs) is not none { return none }
   if register.cylinders.get(change.installs) is some(recorded) and recorded != order { return none }
+
+  // Besides its new patterns, it adds any that a repinning has taken out of the lock since.
   added = order.patterns.difference(today.doors[lock].cylinder.patterns)
-  if added == @unspoiled(today, lock) { order } else { none }
+  if added.any(pattern => @is_spoiled(today, pattern, lock)) { none } else { order }
 }
 
 // The same for a spare. `survey` also has the locks that patterns are planned to open.

@@ -265,3 +265,36 @@ test "an order that another lock's spare would save doesn't give way to a spare 
   state.register.add_holder("eva", person(:resident, "sauna"))
   expect outline(state.revised(:spares).steps) == "dan:plan1-k1 garage:plan1-c1 eva:S sauna:s1"
 }
+
+test "an order is dropped if its lock was repinned to shut the key out, even if another opens it" {
+  orders = orders_after(register => {
+    register.repin("c1", oval("S").patterns)
+    number = register.cut("S", 1)
+    if each(true, false) { _ = register.record(key("S", number), :lose) }
+  })
+
+  expect orders == "plan1-c2 plan1-c3 / plan1-c1"
+}
+
+test "an order that would put a pattern back is kept, unless that would let an outsider in" {
+  var register = after_anns_loss()
+  register.repin("c1", oval("A1 S").patterns)
+  var state = begun(register, :replace, [])
+  state.register.repin("c1", oval("A1").patterns)
+  expect state.revised().dropped_orders == []
+
+  give(edit state.register, "cia", "S")
+  revision = state.revised()
+  expect revision.dropped_orders == ["plan1-c1"]
+  expect revision.lock_changes()[0].order == oval("plan1-k1")
+}
+
+test "a revision doesn't shut out a cleaner whom a repinning has let in since the order" {
+  var state = begun(after_anns_loss(), :replace, [1, 2])
+  state.register.add_holder("eva", person(:contractor, "entrance"))
+  give(edit state.register, "eva", "S")
+  state.register.repin("c4", oval("A1 A2 SV plan1-k1 S").patterns)
+  revision = state.revised()
+  expect outline(revision.steps) == "flat1:plan1-c1 entrance:plan2-c1 laundry:plan1-c3"
+  expect revision.lock_changes()[1].order == oval("A2 SV plan1-k1 S")
+}

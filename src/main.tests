@@ -840,7 +840,7 @@ test "a withdrawn entitlement doesn't hold up the change, and the lock shows who
   })
 }
 
-type Mishap = issue | take_back | lose | entitle | install | add_lock
+type Mishap = issue | take_back | lose | entitle | install | repin | add_lock
 
 // Works out a lock's outsiders from what the other routes say of the holders and the patterns.
 fn expected_outsiders(id: Str) -> Text {
@@ -864,7 +864,8 @@ test "wherever a lock is shown, it has everyone who can open it and shouldn't, a
     doors: List<Text> = ["flat1", "flat2", "laundry", "entrance"]
     for turn, (mishap, a, b) in history {
       (who, door, pattern) = (people[Int(a) % 4], doors[Int(a) % 4], patterns[Int(b) % 3])
-      new_cylinder = cylinder("new{turn}", Set.of([patterns[Int(a) % 3], pattern]).keys())
+      pins = Set.of([patterns[Int(a) % 3], pattern]).keys()
+      new_cylinder = cylinder("new{turn}", pins)
       match mishap {
         :issue => give(who, pattern)
         :take_back => _ = caretaker().post("/patterns/{pattern}/copies/1/return", "")
@@ -881,6 +882,7 @@ test "wherever a lock is shown, it has everyone who can open it and shouldn't, a
             expect reply.json_at("outsiders") == expected_outsiders(door)
           }
         }
+        :repin => _ = repin(caretaker().get("/locks/{door}").text_at("cylinder"), pins)
         :add_lock => {
           reply = post("/locks", lock("new{turn}", "shared", new_cylinder))
           expect reply.json_at("outsiders") == expected_outsiders("new{turn}")

@@ -341,6 +341,7 @@ type Happening =
   | add_spare(shape: Few, patterns: [u8; 2])
   | deliver(step: u8, extra_pattern: u8?)
   | install(lock: u8, cylinder: u8)
+  | repin(cylinder: u8, dropped: u8?, added: u8?)
   | scrap(u8)
   | replan(Strategy)
   | revise(Strategy)
@@ -389,6 +390,13 @@ fn Happening.apply(self, edit book: PlanBook, edit register: Register, prices: P
       register.add_spare(change.installs, cylinder)
     }
     :install(lock, cylinder) => register.install(nth(locks, lock), nth(cylinders, cylinder))
+    :repin(cylinder, dropped, added) => {
+      id = nth(cylinders, cylinder)
+      var pins = register.cylinders.get(id)?.patterns else panic("the id is from the register")
+      if dropped is some(n) and not pins.is_empty() { pins.swap_remove(nth(pins.keys(), n)) }
+      if added is some(n) { pins.add(nth(patterns, n)) }
+      register.repin(id, pins)
+    }
     :scrap(cylinder) => register.scrap_spare(nth(cylinders, cylinder))
     :replan(strategy) => {
       book.cancel_any()
@@ -499,11 +507,18 @@ test "a step that's ready is accepted, and none does harm, whatever happens mean
   expect_plan_to_work(edit state.book, edit state.register, strategy, prices)
 }
 
-// Checks plan 1's list against the locks that `stepped` has, or that differ from how they `were`.
+fn Plan.has_lost_pattern_in(self, register: Register, lock: LockId) -> Bool {
+  @lost_keys.any(lost => register.locks_opened_by(lost.pattern).has(lock))
+}
+
+// Checks plan 1's list against the locks that `stepped` has, that differ from how they `were`, or
+// that take none of its lost patterns.
 fn State.expect_lockouts(self, were: Register, stepped: [LockId]) {
   plan = @book.plans.get(1) else panic("a plan has been adopted")
   changed = plan.locks().filter(id => {
-    stepped.has(id) or @register.locks.get(id) != were.locks.get(id)
+    stepped.has(id)
+      or @register.locks.get(id) != were.locks.get(id)
+      or not plan.has_lost_pattern_in(@register, id)
   })
 
   expected = lockouts_at(@register, changed)
@@ -544,7 +559,8 @@ test "a plan lists whom it has locked out, and finishes just when the last of th
   for lockout in lockouts_at(state.register, plan.locks()) {
     for id in lockout.locks {
       lock = state.register.locks.get(id) else panic("a lock is never removed")
-      pattern = copy state.register.cylinder_in(lock).patterns.keys()[0]
+      pins = state.register.cylinder_in(lock).patterns.keys()
+      pattern = pins.first() else continue  // It has been repinned to take no key.
       state.attempt(now => give(edit now.register, lockout.holder, pattern))
       state.expect_lockouts(were, stepped)
     }
@@ -632,6 +648,7 @@ fn may_have(was: Register, now: Register, who: HolderId, pattern: PatternId) -> 
 // The ticket's rules for keeping an order, where `done` is the register once the revision is done.
 fn State.order_serves(self, change: LockChange, order: Cylinder, done: Register) -> Bool {
   if @register.locks.get(change.lock)?.cylinder != change.removes { return false }
+  if not @book.plan(@book.plans.size()).has_lost_pattern_in(@register, change.lock) { return false }
   present = @register.cylinders.get(change.removes) else panic("a lock has a cylinder")
   people = @register.holders.all().keys()
   is_spoiled = order.patterns.difference(present.patterns).any(pattern => {
@@ -741,6 +758,26 @@ test "whatever has happened, a revision keeps just the orders that serve, and wo
 ) {
   var state = building.with_plan(loser, strategies[0]) else return
   state.live_through(turns, now => now.expect_revision_to_work(strategies[1]))
+}
+
+test "whichever pattern a lock gains or loses, a revision keeps just the orders that serve" (
+  building: Building,
+  loser: Few,
+  strategies: [Strategy; 2],
+  taken: Few,
+  repinned: u8,
+) {
+  var begun = building.with_plan(loser, strategies[0]) else return
+  for _ in 0..taken { begun.take_a_step(0) }
+
+  lock = begun.register.locks.get(nth(begun.book.plan(1).locks(), repinned))
+    else panic("a lock is never removed")
+  for pattern in begun.register.patterns.all().keys() {
+    var state = copy begun, pins = begun.register.cylinder_in(lock).patterns
+    if pins.has(pattern) { pins.swap_remove(pattern) } else { pins.add(pattern) }
+    state.attempt(now => now.register.repin(lock.cylinder, pins))
+    state.expect_revision_to_work(strategies[1])
+  }
 }
 
 // Takes some of the latest plan's steps, and revises a copy of the state before each.
