@@ -89,7 +89,7 @@
   plan's.
 - A revision keeps a spare that's been repinned, if a plan may use it there as it is now.
 - If a plan gave one pattern to two locks, that's not held against either when it's revised. It
-  neither spoils the pattern nor rules out a spare.
+  neither spoils the pattern nor rules out a spare. That goes for an earlier, canceled plan too.
 - If spares can't all be kept, since someone may not have the key that they share, the lock where
   that person would lack a key gives up its spare. Shared locks give theirs up first.
 - Only the previous plan's order for a lock passes its patterns on. A lost pattern gets a new

@@ -298,3 +298,14 @@ test "a revision doesn't shut out a cleaner whom a repinning has let in since th
   expect outline(revision.steps) == "flat1:plan1-c1 entrance:plan2-c1 laundry:plan1-c3"
   expect revision.lock_changes()[1].order == oval("A2 SV plan1-k1 S")
 }
+
+test "a pattern that an order puts back isn't spoiled by a lock that a canceled plan gave it to" {
+  var state = begun(after_anns_loss(), :replace, [1, 2, 3, 4])
+  state.book.cancel(1, Moment.epoch())
+  state.book.adopt(edit state.register, :replace, prices, Moment.epoch())
+  state.register.repin("c3", oval("A1 A2 plan1-k1").patterns)
+  expect state.revised().kept_orders == ["plan2-c1"]
+
+  state.register.add_lock("garage", :shared, "c5", oval("SV"))
+  expect state.revised().dropped_orders == ["plan2-c1"]
+}

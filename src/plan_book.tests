@@ -651,9 +651,10 @@ fn State.order_serves(self, change: LockChange, order: Cylinder, done: Register)
   if not @book.plan(@book.plans.size()).has_lost_pattern_in(@register, change.lock) { return false }
   present = @register.cylinders.get(change.removes) else panic("a lock has a cylinder")
   people = @register.holders.all().keys()
+  unfinished = @book.plans.all().values().filter(plan => plan.status is not :finished)
   is_spoiled = order.patterns.difference(present.patterns).any(pattern => {
-    made_for = @book.line(@book.plans.size()).flat_map(id => {
-      taking = changes_in(@book.plan(id).proposal.steps)
+    made_for = unfinished.flat_map(plan => {
+      taking = changes_in(plan.proposal.steps)
         .filter(each => (each.order else each.spare)?.patterns.has(pattern) == true)
         .map(each => each.lock)
       if taking.has(change.lock) { taking } else { [] }
