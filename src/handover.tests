@@ -309,3 +309,25 @@ test "a pattern that an order puts back isn't spoiled by a lock that a canceled 
   state.register.add_lock("garage", :shared, "c5", oval("SV"))
   expect state.revised().dropped_orders == ["plan2-c1"]
 }
+
+// Flat 1 also takes flat 3's key S, and the lost master T. Its order is delivered as d1 for a
+// canceled plan. Then it's repinned, and SV is lost. Returns what the next plan puts there.
+fn delivery_after_repinning(patterns: Str) -> CylinderId {
+  var register = two_flats()
+  register.repin("c1", oval("A1 S T").patterns)
+  register.add_lock("flat3", :private, "c5", oval("S T"))
+  number = register.cut("T", 1)
+  register.record(key("T", number), :lose)
+  var state = begun(register, :replace, [2])
+  state.book.cancel(1, Moment.epoch())
+  state.register.add_spare("d1", oval("A1 S plan1-k1"))
+  state.register.repin("c1", oval(patterns).patterns)
+  state.register.record(key("SV", 1), :lose)
+  propose(state.register, :spares, prices, 2, state.book.unfinished()).lock_changes()[0].installs
+}
+
+test "a delivered cylinder doesn't put back a neighbour's key or a master that was repinned out" {
+  expect delivery_after_repinning("A1 S T plan1-k1") == "d1"
+  expect delivery_after_repinning("A1 T") == "plan2-c1"
+  expect delivery_after_repinning("A1 S SV") == "plan2-c1"
+}

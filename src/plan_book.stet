@@ -6,7 +6,7 @@ import ./handover { Handover }
 import ./ids { HolderId, LockId, PatternId }
 import ./planner { Strategy, propose }
 import ./progress { Progress }
-import ./proposal { Estimate, Prices, Proposal, Step, changes, is_as_found }
+import ./proposal { Estimate, Prices, Proposal, Step, Unfinished, changes, is_as_found }
 import ./refusal { Refusal }
 import ./register { Lockout, Register, lists }
 import ./sharing { Sharing }
@@ -39,8 +39,10 @@ pub fn PlanBook.new() -> PlanBook { PlanBook {} }
 
 pub fn PlanBook.next_id(self) -> Int { @plans.size() + 1 }
 
-pub fn PlanBook.unfinished(self) -> List<Proposal> {
-  @plans.all().values().filter(plan => plan.status is not :finished).map(plan => plan.proposal)
+pub fn PlanBook.unfinished(self) -> List<Unfinished> {
+  @plans.all().values().filter(plan => plan.status is not :finished).map(plan => {
+    Unfinished { proposal: plan.proposal, lost_keys: plan.lost_keys }
+  })
 }
 
 // Whether the plan is for just the lost keys that open something, and changes just those locks.

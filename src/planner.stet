@@ -2,7 +2,7 @@
 // It only proposes. The register checks each step again as it's taken.
 import ./handover { Handover }
 import ./ids { CylinderId, HolderId, LockId, PatternId }
-import ./proposal { Handout, LockChange, NewPattern, Prices, Proposal, Step, changes }
+import ./proposal { Handout, LockChange, NewPattern, Prices, Proposal, Step, Unfinished, changes }
 import ./register { Cylinder, Register }
 import ./spares {
   Fit, best_fit, count_cylinders, delivered_fit, delivered_spares, key_to_kept, safe_spares,
@@ -24,7 +24,7 @@ pub fn propose(
   strategy: Strategy,
   prices: Prices,
   number: Int,
-  unfinished: [Proposal] = [],
+  unfinished: [Unfinished] = [],
   handover: Handover = Handover {},
 ) -> Proposal {
   // It changes every lock that a lost key opens, and no other.
@@ -81,7 +81,7 @@ fn Draft.new(
   today: Survey,
   strategy: Strategy,
   prices: Prices,
-  unfinished: [Proposal],
+  unfinished: [Unfinished],
   handover: Handover,
   spared: Set<LockId> = Set(),
 ) -> Draft {
@@ -92,7 +92,7 @@ fn Draft.new(
   draft.take_over(register, today, handover, spared, cylinder_counts)
 
   undecided = Set.of(compromised.filter(lock => not draft.choices.has(lock)))
-  delivered = delivered_spares(draft.survey, undecided, draft.unused, unfinished)
+  delivered = delivered_spares(register, draft.survey, undecided, draft.unused, unfinished)
   draft.use_deliveries(delivered, strategy, prices)
 
   rest = compromised.filter(lock => not draft.choices.has(lock))

@@ -175,7 +175,7 @@ test "a resident gets a delivered cylinder's new key, though more cylinders take
   register.record(key("A1", 1), :find)
   register.install("flat1", "s1")
   register.record(key("A1", 1), :lose)
-  canceled = replacing(register)
+  canceled = Unfinished { proposal: replacing(register), lost_keys: register.lost_keys() }
   register.add_pattern("plan1-k1", "")
   register.add_spare("d1", oval("S plan1-k1"))
   for id in "d2 d3".words() { register.add_spare(CylinderId(id), oval("A2 SV plan1-k1")) }
@@ -186,7 +186,7 @@ test "a resident gets a delivered cylinder's new key, though more cylinders take
 
 test "a delivered cylinder is an ordinary spare once its new pattern has gone to another flat" {
   var register = after_anns_loss()
-  canceled = replacing(register)
+  canceled = Unfinished { proposal: replacing(register), lost_keys: register.lost_keys() }
   register.add_pattern("plan1-k1", "")
   register.add_spare("s1", oval("plan1-k1"))
   expect outline(propose(register, :spares, prices, 2, [canceled]).steps).contains("flat1:s1")

@@ -51,6 +51,9 @@ pub fn Proposal.lock_changes(self) -> List<LockChange> {
   @steps.filter_map(step => if step is :change_lock(change) { some(change) } else { none })
 }
 
+// An earlier plan that didn't finish, so its orders may have been delivered and not fitted.
+pub data Unfinished { proposal: Proposal, lost_keys: List<CopyId> }
+
 // The locksmith's prices for cutting one key, and for one new cylinder.
 pub type Kronor = Int where 0 <= it <= 1_000_000
 pub data Prices is http.Query { key_price: Kronor, cylinder_price: Kronor }

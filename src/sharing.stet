@@ -1,17 +1,17 @@
 // Which locks earlier plans meant to share a pattern. Once a plan has changed one of those locks,
 // the pattern mustn't look like another door's when the rest are judged.
 import ./ids { LockId, PatternId }
-import ./proposal { Proposal }
+import ./proposal { Unfinished }
 import ./register { Register }
 
 // A pattern has a group of locks for each plan that used it.
 pub data Sharing { groups: Map<PatternId, List<Set<LockId>>> = Map() }
 
-pub fn Sharing.new(register: Register, proposals: [Proposal]) -> Sharing {
+pub fn Sharing.new(register: Register, plans: [Unfinished]) -> Sharing {
   var sharing = Sharing {}
-  for proposal in proposals {
+  for plan in plans {
     var opens = Map<PatternId, Set<LockId>>()
-    for change in proposal.lock_changes() {
+    for change in plan.proposal.lock_changes() {
       planned = change.order else change.spare
       cylinder = (planned else register.cylinders.get(change.installs)) else continue
       for pattern in cylinder.patterns { opens.get_or_insert(pattern, Set()).add(change.lock) }

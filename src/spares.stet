@@ -1,6 +1,6 @@
 // Decides whether a spare suits a lock, and which keys would have to be handed out for it.
 import ./ids { CylinderId, HolderId, LockId, PatternId }
-import ./proposal { Handout, Proposal }
+import ./proposal { Handout, Unfinished, is_as_found }
 import ./register { Cylinder, Register }
 import ./survey { Survey }
 
@@ -50,34 +50,35 @@ fn keying(spare: Cylinder) -> List<PatternId> { spare.patterns.keys().sorted() }
 
 // Returns the spares that are just what an unfinished plan ordered for one of `locks`, by lock.
 // That plan's patterns mustn't have been put in other locks since, and nor may any that the order
-// carried over from an earlier plan.
+// carried over from an earlier plan. Nor may it put back one that a repinning has taken out.
 pub fn delivered_spares(
+  register: Register,
   survey: Survey,
   locks: Set<LockId>,
   spares: Map<CylinderId, Cylinder>,
-  unfinished: [Proposal],
+  unfinished: [Unfinished],
 ) -> Map<LockId, CylinderId> {
   var alike = Map<(Text, List<PatternId>), List<CylinderId>>(), found = Map<LockId, CylinderId>()
   for id, spare in spares {
     alike.get_or_insert((spare.profile, keying(spare)), []).push(id)
   }
 
-  var strayed = Set<PatternId>()
-  for proposal in unfinished {
-    for made in proposal.new_patterns {
-      if not Set.of(made.opens).has_all(survey.patterns[made.id].opens) { strayed.add(made.id) }
+  var in_place = Set<PatternId>()
+  for plan in unfinished {
+    for made in plan.proposal.new_patterns {
+      if Set.of(made.opens).has_all(survey.patterns[made.id].opens) { in_place.add(made.id) }
     }
   }
 
-  for proposal in reverse unfinished {
-    if proposal.new_patterns.any(made => strayed.has(made.id)) { continue }
-    for step in proposal.steps {
+  for plan in reverse unfinished {
+    if not plan.proposal.new_patterns.all(made => in_place.has(made.id)) { continue }
+    for step in plan.proposal.steps {
       :change_lock(change) = step else continue
       order = change.order else continue
-      door = survey.doors[change.lock]
-      if door.lock.cylinder != change.removes or found.has(change.lock) { continue }
-      if not locks.has(change.lock) { continue }
-      if order.patterns.difference(door.cylinder.patterns).has_any(strayed) { continue }
+      if not locks.has(change.lock) or found.has(change.lock) { continue }
+      if not is_as_found(register, change, plan.lost_keys) { continue }
+      added = order.patterns.difference(survey.doors[change.lock].cylinder.patterns)
+      if not in_place.has_all(added) { continue }
       edit ids = alike.get((order.profile, keying(order))) else continue
       if ids.pop() is some(id) { found[change.lock] = id }
     }
