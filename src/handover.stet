@@ -39,7 +39,7 @@ pub fn Handover.add_ancestor(
 }
 
 // A successor was made for just the ordered locks whose old cylinders took the lost pattern. Some
-// of those may have been scrapped, and then several patterns may answer to that.
+// of those may have been scrapped or repinned, and then several patterns may answer to that.
 fn possible_successors(
   register: Register,
   proposal: Proposal,
@@ -50,6 +50,7 @@ fn possible_successors(
   for change in proposal.lock_changes() {
     order = change.order else continue
     removed = register.cylinders.get(change.removes) else continue
+    if not lost_keys.any(key => removed.patterns.has(key.pattern)) { continue }
     for lost in possible.keys() {
       possible[lost].retain(next => order.patterns.has(next) == removed.patterns.has(lost))
     }

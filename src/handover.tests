@@ -155,7 +155,12 @@ test "the successors of a plan that was saved without them are worked out from i
   var state = with_both_flats_changed()
   plan = state.book.plans.get(1) else panic("a plan has been adopted")
   saved = Proposal { ..plan.proposal, successors: Map() }
-  state.register.scrap_spare("c1")
+  if each(true, false) {
+    state.register.scrap_spare("c1")
+  } else {
+    state.register.repin("c1", oval("S").patterns)
+  }
+
   var handover = Handover {}
   handover.add_ancestor(state.register, saved, plan.lost_keys)
   expect handover.successors["A1"].keys() == ["plan1-k1"]
@@ -176,6 +181,7 @@ fn spare_after(event: fn(edit Register)) -> CylinderId {
 }
 
 fn repin(edit register: Register, patterns: Str) {
+  if each(true, false) { return register.repin("s1", oval(patterns).patterns) }
   register.scrap_spare("s1")
   register.add_spare("s1", oval(patterns))
 }
