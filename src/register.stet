@@ -158,8 +158,8 @@ pub fn Register.keys_of(self, holder: HolderId) -> List<CopyId> {
 // Returns the lock that a cylinder is in, or none for a spare.
 pub fn Register.lock_with(self, cylinder: CylinderId) -> LockId? {
   claim if result is some(id) { @locks.row(id)?.cylinder == cylinder }
-  claim if result is none {
-    every id: LockId { @locks.row(id)?.cylinder != cylinder }
+  claim every id: LockId {
+    if @locks.row(id)?.cylinder == cylinder { result == id }
   }
 
   (id, _) = try @locks.find(it => it.cylinder, cylinder)
@@ -515,9 +515,64 @@ pub fn Register.install(edit self, id: LockId, spare: CylinderId) {
   @locks.put(id, Lock { ..lock, cylinder: spare })
 }
 
+// Whether each resident who's entitled to a shared lock that has cylinder `id` holds one of these
+// patterns.
+spec fn Register.has_keys_for_repinning(self, id: CylinderId, patterns: Set<PatternId>) -> Bool {
+  every lock: LockId {
+    every who: HolderId {
+      if @locks.row(lock) is some(row)
+          and row.kind is :shared
+          and row.cylinder == id
+          and @holders.row(who) is some(holder)
+          and holder.role is :resident
+          and holder.locks.has(lock) {
+        any key: (PatternId, Int) { @copies.row(key) == :issued(who) and patterns.has(key.0) }
+      }
+    }
+  }
+}
+
 // Gives a cylinder other patterns, wherever it is. A lost one isn't refused, since no spare is
 // being installed, and the register has to show what that key opens.
 pub fn Register.repin(edit self, id: CylinderId, patterns: Set<PatternId>) {
+  spec found = (old @cylinders).row(id)
+  claim succeeds
+    == (found is some(cylinder)
+      and (patterns == cylinder.patterns
+        or ((every pattern in patterns { @patterns.has(pattern) })
+          and @has_keys_for_repinning(id, patterns))))
+  claim if succeeds {
+    @cylinders.row(id) is some(now) and now.patterns == patterns and found?.profile == now.profile
+  }
+
+  // Nothing else changes, and nothing at all if it's refused or has those patterns already.
+  claim identical(@copies, old @copies) and identical(@holders, old @holders)
+  claim identical(@locks, old @locks) and @cylinders.differs_only_at(old @cylinders, id)
+  claim if fails or found?.patterns == patterns { identical(@cylinders, old @cylinders) }
+
+  // Its lock takes just the new patterns, and every other lock takes what it did.
+  claim if succeeds {
+    every lock: LockId {
+      every pattern: PatternId {
+        @lock_takes(lock, pattern)
+          == if @locks.row(lock)?.cylinder == id {
+            patterns.has(pattern)
+          } else {
+            (old self).lock_takes(lock, pattern)
+          }
+      }
+    }
+  }
+
+  // No resident finds that a shared door of theirs has stopped opening.
+  claim every lock: LockId {
+    every who: HolderId {
+      if @locks.row(lock)?.kind == :shared and @locks_out(who, lock) {
+        (old self).locks_out(who, lock)
+      }
+    }
+  }
+
   was = @cylinders.get(id) else fail Refusal.unknown_cylinder
   if patterns == was.patterns { return }
   if not patterns.all(pattern => @patterns.has(pattern)) { fail Refusal.unknown_pattern }
@@ -529,6 +584,8 @@ pub fn Register.repin(edit self, id: CylinderId, patterns: Set<PatternId>) {
 
 // If cylinder `id` is in a shared lock, returns that lock's residents who can't open `repinned`.
 pub fn Register.awaited_by_repinning(self, id: CylinderId, repinned: Cylinder) -> List<HolderId> {
+  claim result.is_empty() == @has_keys_for_repinning(id, repinned.patterns)
+
   lock = @lock_with(id) else return []
   if @locks.get(lock)?.kind == :shared { @locked_out(lock, repinned) } else { [] }
 }
