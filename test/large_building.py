@@ -138,6 +138,31 @@ def revise_again_and_again():
     assert call("GET", f"/plans/{plan['id']}")["status"] == "finished"
 
 
+def repin_every_door():
+    """A new key is let into every lock and lost, and its plan is done by repinning them all."""
+    fitted = {}
+    for lock in [f"flat{n}" for n in range(FLATS)] + SHARED:
+        path = "/cylinders/" + call("GET", f"/locks/{lock}")["cylinder"]
+        fitted[path + "/repin"] = call("GET", path)["patterns"]
+    call("POST", "/patterns", {"id": "sweep"})
+    for path, patterns in fitted.items():
+        call("POST", path, {"patterns": patterns + ["sweep"]})
+    call("POST", "/patterns/sweep/copies", {"count": 1})
+    call("POST", "/patterns/sweep/copies/1/lose")
+    plan = call("POST", "/plans", {"strategy": "replace", **PRICES})
+    assert len(plan["exposed_locks"]) == len(fitted)
+
+    # The last shared lock gets as many patterns as a body has room for.
+    last = list(fitted.values())[-1]
+    for n in range((65536 - len(json.dumps({"patterns": last}))) // 44):
+        last.append(call("POST", "/patterns", {"id": f"{n:040}"})["id"])
+    for path, patterns in fitted.items():
+        assert call("POST", path, {"patterns": patterns})["patterns"] == patterns
+    ended = call("GET", f"/plans/{plan['id']}")
+    assert ended["status"] == "finished"
+    assert [step["status"] for step in ended["steps"]] == ["skipped"] * len(fitted)
+
+
 def start():
     settings = {**os.environ, "TOKENS": f"karin:{TOKEN}", "DATA": "data"}
     with open("server.log", "a") as log:
@@ -166,6 +191,7 @@ try:
         assert counts.pop("cut") == sum(counts.values())
     let_in_a_newcomer()
     revise_again_and_again()
+    repin_every_door()
 finally:
     server.kill()
     server.wait()
