@@ -48,6 +48,7 @@ listens on `HOST` (127.0.0.1) and `PORT` (8080). `HOSTS` lists the names that it
 | `POST …/return`, `…/lose`, `…/find`, `…/destroy` | Records what else happened to that copy |
 | `POST /locks`, `GET /locks[/:id]` | Locks, `private` or `shared`. Each is added with the cylinder that's in it |
 | `POST /cylinders`, `GET /cylinders[/:id]`, `DELETE /cylinders/:id` | Adds a spare, shows cylinders, or scraps a spare |
+| `POST /cylinders/:id/repin` | Records all the `patterns` that a spare or a fitted cylinder takes from now on |
 | `POST /locks/:id/install` | Puts in a spare `cylinder` of the same `profile`, without a plan |
 | `POST /holders`, `GET /holders[/:id]`, `PUT /holders/:id` | Each `resident` or `contractor`, the `locks` that they're entitled to, and the keys that they have and lack |
 | `POST /holders/:id/move-out` | Ends their entitlements. Keys in `returned`, such as `[{"pattern":"A1","number":1}]`, go into stock, and the rest are lost |
@@ -61,6 +62,11 @@ listens on `HOST` (127.0.0.1) and `PORT` (8080). `HOSTS` lists the names that it
 
 Wherever a lock is shown, `outsiders` has the sorted ids of everyone who holds an issued key that
 opens it and isn't entitled to it. Lost keys show as `is_compromised` instead.
+
+A repinned cylinder keeps its id and its profile, and stays where it is. If that's in a shared lock,
+each entitled resident needs a key to the new patterns first. Otherwise the reply is 409
+`residents_lack_keys`, with the `holders` who lack one. Once one of a plan's locks takes none of
+that plan's lost patterns, it has been changed by hand, and its step is `not_needed`.
 
 The strategy `replace` buys a cylinder for every compromised lock. `spares` uses a spare wherever
 one suits, and `mixed` only where the spare's keys cost less than a cylinder. Both buy the rest.
@@ -99,11 +105,12 @@ that return, so they don't rule out a panic, which answers 500 and saves nothing
 
 - No copy leaves the register. A destroyed one stays destroyed, and a lost one stays lost until it's
   back in stock.
-- No lock's cylinder is swapped for one that a lost key opens.
-- A shared lock only gets another cylinder if every entitled resident holds a key that opens it.
-- Nothing else changes what opens a lock. No cylinder's patterns are edited, and one that's in a
-  lock stays in the register. So does a lock, which keeps its kind and is added with its own
-  cylinder.
+- No lock's cylinder is swapped for one that a lost key opens. It can be repinned to take one.
+- A shared lock only gets another cylinder, or has its own repinned, if every entitled resident
+  holds a key that then opens it.
+- Nothing but a swap or a repinning changes what opens a lock. A cylinder keeps its profile, and one
+  that's in a lock stays in the register. So does a lock, which keeps its kind and is added with its
+  own cylinder.
 - A plan is only marked finished when none of its keys that are still lost opens a lock. Its list of
   lost keys never changes, and nor does a plan that has ended.
 - A plan is only marked finished when every entitled resident holds a key to each of its locks that
@@ -136,6 +143,10 @@ replies with their answer, is only tested.
 - A spare is installed whenever it fits, no lost key opens it, and a shared lock's residents have
   keys for it. Any spare can be scrapped, and any copy that's in stock or issued can be reported
   lost.
+- Repinning gives the cylinder just the patterns that were asked for. Its lock takes those at once,
+  and no other lock, cylinder, copy or holder changes. It shuts no resident out of a shared door
+  that they're entitled to. It's only refused for an unknown cylinder or pattern, or a shared lock's
+  missing keys. A refusal changes nothing, and nor do the patterns that it already has.
 
 **Only tested.** Which cylinders and keys a plan chooses isn't proved, nor what it costs or that it
 can be carried out. On generated buildings, it's tested that its steps work in their order, give
@@ -145,6 +156,9 @@ plan finishes as soon as nothing holds it up. Also tested on them: a key that's 
 opens its holder's doors, a resident gets the key to a spare that fits the fewest cylinders, an
 empty flat's next tenant needs no neighbour's key, a repinned cylinder locks nobody out, and a
 canceled plan's cylinders aren't bought again.
+
+Generated histories repin cylinders too. That a repinned lock's step is no longer needed, and when
+its delivered cylinder is passed over, are tested by examples.
 
 What a revision keeps and hands out is only tested too. After generated histories, it keeps just the
 orders that serve, its steps work in their order and cost what it said, and everyone gets a key if
@@ -157,4 +171,5 @@ stranger can't tell that a key is lost, and surviving crashes and simultaneous c
 
 test/large_building.py runs the built server with 200 flats. With `FLATS=1000`, comparing the
 options took at most about 1 s, adopting a plan 0.6 s, a step 0.1 s and a page of 500 locks 10 ms.
-Revising a plan for 1,000 locks, or previewing that, took at most about 0.2 s.
+Revising a plan for 1,000 locks, or previewing that, took at most about 0.2 s, and a repinning
+0.1 s, even with a full body.
