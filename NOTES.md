@@ -94,7 +94,7 @@
   that person would lack a key gives up its spare. Shared locks give theirs up first.
 - Only the previous plan's order for a lock passes its patterns on. A lost pattern gets a new
   successor at just the locks where its old one isn't carried over.
-- A plan that was saved before revisions existed doesn't name its successors. If scrapped or repinned
-  cylinders leave it unclear which they are, a lost pattern may get another.
+- A plan that was saved before revisions existed doesn't name its successors. If scrapped or
+  repinned cylinders leave it unclear which they are, a lost pattern may get another.
 - Someone with no key or untaken handout for a new order gets a new pattern, not a carried one.
 - Among the locks that need no change, private ones get their handouts first.
