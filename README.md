@@ -99,26 +99,29 @@ Send an `idempotency-key` header to make a write safe to retry. NOTES.md has the
 ## What's proved and what's tested
 
 The proofs take the server library's word for how its tables and routes work. They cover the calls
-that return, so they don't rule out a panic, which answers 500 and saves nothing.
+that return, so they don't rule out a panic, which answers 500 and saves nothing. Below, a plan's
+changed locks are those that a step changed, and those that were changed by hand. Noticing a change
+by hand is only tested.
 
 **Proved for every route.** All but the last two are also checked before each change is saved.
 
 - No copy leaves the register. A destroyed one stays destroyed, and a lost one stays lost until it's
   back in stock.
-- No lock's cylinder is swapped for one that a lost key opens. It can be repinned to take one.
+- No lock's cylinder is swapped for one that a lost key opens. A repinning may let a lost key in.
 - A shared lock only gets another cylinder, or has its own repinned, if every entitled resident
   holds a key that then opens it.
-- Nothing but a swap or a repinning changes what opens a lock. A cylinder keeps its profile, and one
-  that's in a lock stays in the register. So does a lock, which keeps its kind and is added with its
-  own cylinder.
+- A lock is added with its own cylinder, keeps its kind and stays in the register. A cylinder keeps
+  its profile, and can't be scrapped while it's in a lock. So nothing but a swap or a repinning
+  changes what opens a lock. It isn't proved that those only happen when the caretaker asks.
 - A plan is only marked finished when none of its keys that are still lost opens a lock. Its list of
-  lost keys never changes, and nor does a plan that has ended.
-- A plan is only marked finished when every entitled resident holds a key to each of its locks that
-  a step changed, or that's found to have been changed by hand. Finding those is only tested. For a
-  revision, that goes for the locks of every plan that it descends from.
+  lost keys never changes. A plan that has ended keeps its status, its steps and its estimate. That
+  no more of its steps can be taken is only tested.
+- A plan is only marked finished when every entitled resident holds a key to each of its changed
+  locks. For a revision, those include the changed locks of every plan that it descends from.
 - A plan's step lets nobody through a door that they aren't entitled to and couldn't open before.
-  Nor does it let a lost key through another door. That doesn't shut out someone who still has a key
-  to a door that's no longer theirs.
+  Nor does it let a lost key through another door. That covers just the keys that are issued or lost
+  at the time, so a step may let in a pattern that nobody holds, such as a master that's in stock.
+  And it needn't shut out someone who still has a key to a door that's no longer theirs.
 - Every route but `/healthz` asks for a token. That only the right one is accepted is tested.
 
 **Proved of the functions that the routes call.** That a route passes them what was asked for, and
@@ -138,15 +141,14 @@ replies with their answer, is only tested.
 - Revising changes no copy, lock, cylinder or receipt. The revision descends from the revised plan,
   and from all of its ancestors.
 - A plan's `locked_out` has exactly the residents who lack a key to a door of theirs among its own
-  and its ancestors' changed locks, each with just those locks. Its order, and finding the locks
-  that were changed by hand, are only tested.
-- A spare is installed whenever it fits, no lost key opens it, and a shared lock's residents have
-  keys for it. Any spare can be scrapped, and any copy that's in stock or issued can be reported
-  lost.
+  and its ancestors' changed locks, each with just those locks. Its order is only tested.
+- A spare can be installed by hand whenever it fits, no lost key opens it, and a shared lock's
+  residents have keys for it. Any spare can be scrapped, and any copy that's in stock or issued can
+  be reported lost.
 - Repinning gives the cylinder just the patterns that were asked for. Its lock takes those at once,
   and no other lock, cylinder, copy or holder changes. It shuts no resident out of a shared door
   that they're entitled to. It's only refused for an unknown cylinder or pattern, or a shared lock's
-  missing keys. A refusal changes nothing, and nor do the patterns that it already has.
+  missing keys. Nothing changes if it's refused, or if the cylinder already has just those patterns.
 
 **Only tested.** Which cylinders and keys a plan chooses isn't proved, nor what it costs or that it
 can be carried out. On generated buildings, it's tested that its steps work in their order, give
@@ -154,8 +156,8 @@ everyone who's entitled a key, cost what was estimated and finish the plan. It's
 step is accepted just when it's ready, while people move and keys and spares come and go, and that a
 plan finishes as soon as nothing holds it up. Also tested on them: a key that's handed out only
 opens its holder's doors, a resident gets the key to a spare that fits the fewest cylinders, an
-empty flat's next tenant needs no neighbour's key, a repinned cylinder locks nobody out, and a
-canceled plan's cylinders aren't bought again.
+empty flat's next tenant needs no neighbour's key, no step locks anyone out by fitting a cylinder
+that isn't pinned as planned, and a canceled plan's cylinders aren't bought again.
 
 Generated histories repin cylinders too. That a repinned lock's step is no longer needed, and when
 its delivered cylinder is passed over, are tested by examples.
