@@ -1,54 +1,11 @@
 #!/usr/bin/env python3
 """Runs the built server on a large building, through its worst losses and a kill."""
-import http.client
 import json
 import os
-import subprocess
-import time
+
+from harness import OPTIONS, PRICES, SHARED, Server, add_holder, call, cylinder, give
 
 FLATS = int(os.environ.get("FLATS", "200"))
-TOKEN = "a-token-for-this-script"
-PRICES = {"key_price": 200, "cylinder_price": 1500}
-OPTIONS = "/options?key_price={key_price}&cylinder_price={cylinder_price}".format(**PRICES)
-SHARED = [f"shared{n}" for n in range(10)]
-slowest = {}
-
-
-def call(method, path, body=None):
-    connection = http.client.HTTPConnection("127.0.0.1", int(os.environ["PORT"]), timeout=60)
-    headers = {"authorization": f"Bearer {TOKEN}", "content-type": "application/json"}
-    started = time.monotonic()
-    connection.request(method, path, body and json.dumps(body), headers)
-    response = connection.getresponse()
-    text = response.read()
-    connection.close()
-    route = method + " " + "/".join(path.split("?")[0].split("/")[1::2])
-    slowest[route] = max(slowest.get(route, 0), time.monotonic() - started)
-    assert response.status < 300, (method, path, response.status, text)
-    return json.loads(text)
-
-
-def wait_for_server():
-    for _ in range(300):
-        try:
-            return call("GET", "/plans")
-        except ConnectionError:
-            time.sleep(0.1)
-    raise AssertionError("the server didn't start")
-
-
-def cylinder(name, patterns):
-    return {"id": name, "profile": "oval", "patterns": patterns}
-
-
-def add_holder(name, role, locks, pattern):
-    call("POST", "/holders", {"id": name, "name": name, "role": role, "locks": locks})
-    give(name, pattern)
-
-
-def give(name, pattern):
-    number = call("POST", f"/patterns/{pattern}/copies", {"count": 1})["items"][0]["number"]
-    call("POST", f"/patterns/{pattern}/copies/{number}/issue", {"holder": name})
 
 
 def add_building():
@@ -163,15 +120,7 @@ def repin_every_door():
     assert [step["status"] for step in ended["steps"]] == ["skipped"] * len(fitted)
 
 
-def start():
-    settings = {**os.environ, "TOKENS": f"karin:{TOKEN}", "DATA": "data"}
-    with open("server.log", "a") as log:
-        return subprocess.Popen([os.environ["PROGRAM"]], env=settings, stdout=log, stderr=log)
-
-
-server = start()
-try:
-    wait_for_server()
+with Server("data") as server:
     add_building()
     # Everyone gets a reserve key, and the household and the janitor get one for the flat too.
     assert lose_and_recover("flat0", "spares") == (2 * FLATS + 1 + 3, 1 + len(SHARED))
@@ -179,9 +128,8 @@ try:
     assert lose_and_recover("reserve", "replace") == (2 * FLATS + 1, len(SHARED))
 
     server.kill()
-    server.wait()
-    server = start()
-    assert [plan["status"] for plan in wait_for_server()["items"]] == ["finished"] * 3
+    server.start()
+    assert [plan["status"] for plan in call("GET", "/plans")["items"]] == ["finished"] * 3
     assert [loss["opens"] for loss in call("GET", "/losses")["items"]] == [[]] * 3
     assert not any(lock["is_compromised"] for lock in call("GET", "/locks?limit=500")["items"])
     assert not any(who["lacks_key_for"] for who in call("GET", "/holders?limit=500")["items"])
@@ -192,8 +140,3 @@ try:
     let_in_a_newcomer()
     revise_again_and_again()
     repin_every_door()
-finally:
-    server.kill()
-    server.wait()
-    for route, seconds in slowest.items():
-        print(f"{route}: at most {seconds * 1000:.0f} ms")
