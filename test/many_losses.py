@@ -1,0 +1,76 @@
+#!/usr/bin/env python3
+"""Runs the built server on a building of 1,000 flats that has thousands of lost keys."""
+import shutil
+
+from harness import OPTIONS, PRICES, SHARED, Server, add_holder, call, cylinder
+
+FLATS = [f"flat{n}" for n in range(1000)]
+STRATEGIES = ["replace", "spares", "mixed"]
+
+
+def add_lock(name, kind, patterns):
+    call("POST", "/locks", {"id": name, "kind": kind, "cylinder": cylinder(f"c-{name}", patterns)})
+
+
+def add_building(rooms):
+    """Each flat also has these private rooms, which take just its own pattern."""
+    for pattern in FLATS + ["M"]:
+        call("POST", "/patterns", {"id": pattern})
+    for lock in SHARED:
+        add_lock(lock, "shared", FLATS + ["M"])
+    for flat in FLATS:
+        add_lock(flat, "private", [flat, "M"])
+        own = [f"{flat}-{room}" for room in rooms]
+        for lock in own:
+            add_lock(lock, "private", [flat])
+        for person in "ab":
+            add_holder(flat + person, "resident", [flat] + own + SHARED, flat)
+
+
+def lose_from_stock(pattern, count):
+    for key in call("POST", f"/patterns/{pattern}/copies", {"count": count})["items"]:
+        call("POST", f"/patterns/{pattern}/copies/{key['number']}/lose")
+
+
+def server_on_copy(data, name):
+    return Server(shutil.copytree(data, name))
+
+
+def size_and_cost(plan):
+    return len(plan["steps"]), plan["estimate"]["cost"]
+
+
+def steal_the_key_cabinet():
+    with Server("cabinet"):
+        add_building([])
+        for flat in FLATS:
+            lose_from_stock(flat, 3)
+    for strategy in STRATEGIES:
+        with server_on_copy("cabinet", f"cabinet-{strategy}"):
+            body = {"strategy": strategy, **PRICES}
+            call("GET", OPTIONS)
+            assert size_and_cost(call("POST", "/plans", body)) == (3010, 1_915_000)
+            call("POST", "/plans/1/steps/1/done")
+            revision = call("POST", "/plans/1/revise", body)
+            assert size_and_cost(revision) == (3009, 399_800) and revision["dropped_orders"] == []
+            assert call("POST", "/plans/2/cancel")["status"] == "canceled"
+
+
+def lose_one_key_after_many():
+    with Server("old-losses"):
+        add_building(["storeroom", "letter-box"])
+        for n in range(1500):
+            call("POST", "/patterns", {"id": f"old{n}"})
+            lose_from_stock(f"old{n}", 1)
+        call("POST", "/patterns/flat0/copies/1/lose")
+    with server_on_copy("old-losses", "one-key"):
+        plan = call("POST", "/plans", {"strategy": "replace", **PRICES})
+        assert size_and_cost(plan) == (15, 19_900)
+        for step in plan["steps"]:
+            call("POST", f"/plans/1/steps/{step['number']}/done")
+        assert call("GET", "/plans/1")["status"] == "finished"
+
+
+if __name__ == "__main__":
+    steal_the_key_cabinet()
+    lose_one_key_after_many()
