@@ -71,6 +71,35 @@ def lose_one_key_after_many():
         assert call("GET", "/plans/1")["status"] == "finished"
 
 
+def use_every_route(strategy):
+    """Whatever the options show can be adopted, begun, revised and canceled."""
+    body = {"strategy": strategy, **PRICES}
+    plan = None
+    for _ in range(3):
+        path = f"/plans/{plan['id']}" if plan else ""
+        shown = call("GET", path + OPTIONS)["options"][STRATEGIES.index(strategy)]
+        plan = call("POST", f"{path}/revise" if plan else "/plans", body)
+        assert [step["step"] for step in plan["steps"]] == shown["steps"]
+        for number in [1, 2, 3]:
+            call("POST", f"/plans/{plan['id']}/steps/{number}/done")
+    for listed in ["losses", "patterns", "locks", "cylinders", "holders", "plans"]:
+        call("GET", f"/{listed}?limit=500")
+    assert call("GET", f"/plans/{plan['id']}")["status"] == "open"
+    assert call("POST", f"/plans/{plan['id']}/cancel")["status"] == "canceled"
+
+
+def pile_up_losses():
+    """A lost key may open no lock, a few or most, and share its pattern with any number of others."""
+    with server_on_copy("old-losses", "piled-up"):
+        use_every_route("replace")
+        lose_from_stock("M", 1000)
+        use_every_route("spares")
+        for flat in FLATS:
+            lose_from_stock(flat, 3)
+        use_every_route("mixed")
+
+
 if __name__ == "__main__":
     steal_the_key_cabinet()
     lose_one_key_after_many()
+    pile_up_losses()
