@@ -5,6 +5,8 @@ import ./ids { HolderId, PatternId }
 // A pattern's copies are numbered from 1, in the order that they were cut.
 pub data CopyId is Json { pattern: PatternId, number: Int }
 
+pub fn patterns_of(keys: [CopyId]) -> Set<PatternId> { Set.of(keys.map(key => key.pattern)) }
+
 // `by` is none for a copy that went missing from stock.
 pub type Status = in_stock | issued(HolderId) | lost(by: HolderId?) | destroyed
 

@@ -1,5 +1,5 @@
 // What a revision takes over from the plans that it descends from.
-import ./copies { CopyId }
+import ./copies { CopyId, patterns_of }
 import ./ids { CylinderId, LockId, PatternId }
 import ./proposal { Handout, LockChange, Proposal }
 import ./register { Cylinder, Register }
@@ -45,18 +45,22 @@ fn possible_successors(
   proposal: Proposal,
   lost_keys: [CopyId],
 ) -> Map<PatternId, Set<PatternId>> {
-  made = Set.of(proposal.new_patterns.map(pattern => pattern.id))
-  var possible = Map.of(lost_keys, key => (copy key.pattern, copy made))
+  lost = patterns_of(lost_keys)
+  var locks: Map<PatternId, List<LockId>> = Map.of(lost.keys(), pattern => (pattern, []))
+  for made in proposal.new_patterns { locks[made.id] = [] }
+
   for change in proposal.lock_changes() {
     order = change.order else continue
     removed = register.cylinders.get(change.removes) else continue
-    if not lost_keys.any(key => removed.patterns.has(key.pattern)) { continue }
-    for lost in possible.keys() {
-      possible[lost].retain(next => order.patterns.has(next) == removed.patterns.has(lost))
+    dropped = removed.patterns.intersection(lost)
+    if dropped.is_empty() { continue }
+    for pattern in dropped.union(order.patterns) {
+      if edit locks.get(pattern) is some(found) { found.push(change.lock) }
     }
   }
 
-  possible
+  made_for = proposal.new_patterns.map(made => made.id).group_by(id => copy locks[id])
+  Map.of(lost.keys(), pattern => (pattern, Set.of(made_for.get(locks[pattern]) else [])))
 }
 
 // Returns the locks that need no change. Private ones come first, since their keys open the others.

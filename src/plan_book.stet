@@ -1,7 +1,7 @@
 // The plans that the caretaker has adopted, and the steps that have been taken.
 import json { Json }
 import server/store
-import ./copies { CopyId }
+import ./copies { CopyId, patterns_of }
 import ./handover { Handover }
 import ./ids { HolderId, LockId, PatternId }
 import ./planner { Strategy, propose }
@@ -159,9 +159,11 @@ fn PlanBook.draw_up(
 ) -> Plan {
   claim result.deals_with_losses_in(register) and result.status is :open
 
-  lost_keys = register.lost_keys().filter(key => not register.exposed_by(key).is_empty())
+  openings = register.openings()
+  lost_keys = register.lost_keys().filter(key => not openings.of(key.pattern).is_empty())
 
-  // This saves the prover a long search for the key that exposes a lock.
+  // These save the prover a long search for the lock that a key exposes, and for the reverse.
+  prove every key in lost_keys { register.exposes(key, openings.of(key.pattern)[0]) }
   prove every row: (PatternId, Int) {
     key = CopyId { pattern: row.0, number: row.1 }
     every lock: LockId {
@@ -298,7 +300,7 @@ pub fn Plan.has_shut_out(self, register: Register) -> Bool {
     every lock: LockId { not register.exposes(key, lock) }
   }
 
-  @lost_keys.all(key => register.exposed_by(key).is_empty())
+  not register.has_lock_for_any(register.still_lost(@lost_keys))
 }
 
 pub fn Plan.exposed_locks(self, register: Register) -> Set<LockId> {
@@ -306,7 +308,19 @@ pub fn Plan.exposed_locks(self, register: Register) -> Set<LockId> {
     result.has(lock) == any key in @lost_keys { register.exposes(key, lock) }
   }
 
-  Set.of(@lost_keys.flat_map(key => register.exposed_by(key)))
+  openings = register.openings()
+  lost = register.still_lost(@lost_keys)
+  var exposed = Set<LockId>()
+  for pattern in lost {
+    invariant every lock: LockId {
+      exposed.has(lock)
+        == any done in lost { not _rest.has(done) and register.lock_takes(lock, done) }
+    }
+
+    exposed.extend(openings.of(pattern))
+  }
+
+  exposed
 }
 
 // Returns the residents who have no key to a changed lock of plan `id`, or of one that it descends
@@ -375,17 +389,18 @@ spec fn PlanBook.has_changed(self, register: Register, id: Int, plan: Plan, lock
     plan.proposal.steps[index] is :change_lock(change)
       and change.lock == lock
       and (@receipts.row((id, index + 1)) is not none
-        or not is_as_found(register, change, plan.lost_keys))
+        or not is_as_found(register, change, patterns_of(plan.lost_keys)))
   }
 }
 
 fn PlanBook.changed_locks(self, register: Register, id: Int, plan: Plan) -> Set<LockId> {
   claim every lock: LockId { result.has(lock) == @has_changed(register, id, plan, lock) }
 
+  lost = patterns_of(plan.lost_keys)
   var changed = Set<LockId>()
   for index, step in plan.proposal.steps {
     if step is :change_lock(change)
-        and (@receipts.has((id, index + 1)) or not is_as_found(register, change, plan.lost_keys)) {
+        and (@receipts.has((id, index + 1)) or not is_as_found(register, change, lost)) {
       changed.add(change.lock)
     }
   }

@@ -1,6 +1,6 @@
 // Judges a plan's steps against the register as it is now. People move and keys go missing while a
 // plan is under way, and the caretaker may do some of its work through the other routes.
-import ./copies { CopyId }
+import ./copies { CopyId, patterns_of }
 import ./ids { LockId, PatternId }
 import ./proposal { Handout, LockChange, Step, is_as_found }
 import ./refusal { Obstacle }
@@ -32,9 +32,10 @@ pub fn Progress.new(
     progress.targets[lock] = progress.survey.doors[lock].cylinder
   }
 
+  lost = patterns_of(lost_keys)
   for step in steps {
     :change_lock(change) = step else continue
-    if not is_as_found(register, change, lost_keys) { progress.changed.add(change.lock) }
+    if not is_as_found(register, change, lost) { progress.changed.add(change.lock) }
     if progress.target_of(change) is some(cylinder) { progress.targets[change.lock] = cylinder }
   }
 

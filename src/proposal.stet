@@ -17,13 +17,11 @@ pub data LockChange {
   spare: Cylinder? = none,
 }
 
-// Whether the lock has the cylinder that the plan found there. That one took one of its lost keys,
-// which tells it from one that has been repinned to shut them all out.
-pub fn is_as_found(register: Register, change: LockChange, lost_keys: [CopyId]) -> Bool {
-  if register.locks.get(change.lock)?.cylinder != change.removes { return false }
-  register.cylinders.read(change.removes, cylinder => {
-    lost_keys.any(key => cylinder.patterns.has(key.pattern))
-  }) == true
+// Whether the lock has the cylinder that the plan found there. That one took one of its `lost`
+// patterns, which tells it from one that has been repinned to shut them all out.
+pub fn is_as_found(register: Register, change: LockChange, lost: Set<PatternId>) -> Bool {
+  register.locks.get(change.lock)?.cylinder == change.removes
+    and register.takes_any(change.removes, lost)
 }
 
 pub type Step = hand_out(Handout) | change_lock(LockChange)

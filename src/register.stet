@@ -1,7 +1,7 @@
 // The register of one building. Other modules can read it, but can only change it by its methods.
 import json { Json }
 import server/store
-import ./copies { CopyId, Counts, Event, Status }
+import ./copies { CopyId, Counts, Event, Status, patterns_of }
 import ./ids { CylinderId, HolderId, LockId, PatternId }
 import ./refusal { Obstacle, Refusal }
 
@@ -288,6 +288,7 @@ pub spec fn Register.is_exposed(self, lock: LockId) -> Bool {
   }
 }
 
+// This reads every lock, so to ask about many patterns, use `openings`.
 pub fn Register.locks_opened_by(self, pattern: PatternId) -> List<LockId> {
   claim every id: LockId { result.has(id) == @lock_takes(id, pattern) }
 
@@ -299,22 +300,70 @@ fn Register.opens(self, pattern: PatternId, id: LockId) -> Bool {
     and @cylinders.read(lock.cylinder, cylinder => cylinder.patterns.has(pattern)) == true
 }
 
+// The locks that each pattern opens, in the order of their ids.
+pub type Openings { locks: Map<PatternId, List<LockId>> = Map() }
+
+pub fn Openings.of(self, pattern: PatternId) -> [LockId] { @locks.get(pattern) else return [] }
+
+pub fn Register.openings(self) -> Openings {
+  claim every pattern: PatternId {
+    every id: LockId { result.of(pattern).has(id) == @lock_takes(id, pattern) }
+  }
+
+  var openings = Openings {}
+  locks = @locks.all().to_list()
+  for at, (id, lock) in locks {
+    invariant every pattern: PatternId {
+      every other: LockId {
+        openings.of(pattern).has(other)
+          == (@lock_takes(other, pattern) and any i in 0..at { locks[i].0 == other })
+      }
+    }
+
+    cylinder = @cylinder_in(lock)
+    spec before = openings
+    for pattern in cylinder.patterns {
+      invariant every each: PatternId {
+        every other: LockId {
+          openings.of(each).has(other)
+            == (before.of(each).has(other)
+              or (other == id and cylinder.patterns.has(each) and not _rest.has(each)))
+        }
+      }
+
+      openings.locks.get_or_insert(pattern, []).push(id)
+    }
+  }
+
+  openings
+}
+
+pub fn Register.has_lock_for_any(self, patterns: Set<PatternId>) -> Bool {
+  claim result == any id: LockId {
+    any pattern in patterns { @lock_takes(id, pattern) }
+  }
+
+  @locks.all().values().any(lock => @takes_any(lock.cylinder, patterns))
+}
+
+pub fn Register.takes_any(self, id: CylinderId, patterns: Set<PatternId>) -> Bool {
+  @cylinders.read(id, cylinder => cylinder.patterns.any(pattern => patterns.has(pattern))) == true
+}
+
 pub fn Register.lost_keys(self) -> List<CopyId> {
   claim every id: CopyId { result.has(id) == (@status_of(id) is some(:lost(_))) }
 
   @copies.all_by(it => it.lost).keys().map(((pattern, number)) => CopyId { pattern, number })
 }
 
-// Returns the locks that a copy opens, as long as it's lost.
-pub fn Register.exposed_by(self, id: CopyId) -> List<LockId> {
-  claim every lock: LockId { result.has(lock) == @exposes(id, lock) }
-  claim result.is_empty() or @exposes(id, result[0])
-
-  if @copies.get((id.pattern, id.number)) is some(:lost(_)) {
-    @locks_opened_by(id.pattern)
-  } else {
-    []
+// Returns the patterns of those of the keys that are lost today.
+pub fn Register.still_lost(self, keys: [CopyId]) -> Set<PatternId> {
+  claim every pattern: PatternId {
+    result.has(pattern)
+      == any key in keys { key.pattern == pattern and @status_of(key) is some(:lost(_)) }
   }
+
+  patterns_of(keys.filter(key => @copies.get((key.pattern, key.number)) is some(:lost(_))))
 }
 
 // Whether the holder has a key that opens the lock.

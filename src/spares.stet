@@ -1,4 +1,5 @@
 // Decides whether a spare suits a lock, and which keys would have to be handed out for it.
+import ./copies { patterns_of }
 import ./ids { CylinderId, HolderId, LockId, PatternId }
 import ./proposal { Handout, Unfinished, is_as_found }
 import ./register { Cylinder, Register }
@@ -72,11 +73,12 @@ pub fn delivered_spares(
 
   for plan in reverse unfinished {
     if not plan.proposal.new_patterns.all(made => in_place.has(made.id)) { continue }
+    lost = patterns_of(plan.lost_keys)
     for step in plan.proposal.steps {
       :change_lock(change) = step else continue
       order = change.order else continue
       if not locks.has(change.lock) or found.has(change.lock) { continue }
-      if not is_as_found(register, change, plan.lost_keys) { continue }
+      if not is_as_found(register, change, lost) { continue }
       added = order.patterns.difference(survey.doors[change.lock].cylinder.patterns)
       if not in_place.has_all(added) { continue }
       edit ids = alike.get((order.profile, keying(order))) else continue

@@ -13,9 +13,10 @@ data Loss is Json { pattern: PatternId, number: Int, holder: HolderId?, opens: L
 fn list(_: Caretaker, request: Request, wanted: Wanted) -> Page<Loss> {
   database.read(request, state => {
     rows = state.register.copies.all_by(it => it.lost)
+    openings = state.register.openings()
     Page(rows.page(wanted.from, wanted.limit, ((pattern, number), status) => {
       :lost(holder) = status else panic("only lost copies are in this index")
-      Loss { pattern, number, holder, opens: state.register.locks_opened_by(pattern) }
+      Loss { pattern, number, holder, opens: openings.of(pattern) }
     }))
   })
 }

@@ -27,25 +27,21 @@ data PatternView is Json {
   opens: List<LockId>,
 }
 
-fn view(register: Register, id: PatternId) -> PatternView {
+fn view(register: Register, id: PatternId, opens: [LockId]) -> PatternView {
   pattern = error.found(register.patterns.get(id))
-  PatternView {
-    id,
-    description: pattern.description,
-    counts: register.counts(id),
-    opens: register.locks_opened_by(id),
-  }
+  PatternView { id, description: pattern.description, counts: register.counts(id), opens }
 }
 
 fn list(_: Caretaker, request: Request, wanted: Wanted) -> Page<PatternView> {
   database.read(request, state => {
     rows = state.register.patterns.all()
-    Page(rows.page(wanted.from, wanted.limit, (id, _) => view(state.register, id)))
+    openings = state.register.openings()
+    Page(rows.page(wanted.from, wanted.limit, (id, _) => view(state.register, id, openings.of(id))))
   })
 }
 
 fn show(_: Caretaker, request: Request, id: PatternId) -> PatternView {
-  database.read(request, state => view(state.register, id))
+  database.read(request, state => view(state.register, id, state.register.locks_opened_by(id)))
 }
 
 data NewPattern is Json { id: PatternId, description: Description = "" }
@@ -53,7 +49,7 @@ data NewPattern is Json { id: PatternId, description: Description = "" }
 fn add(caller: Caretaker, request: Request, new: NewPattern) -> Response {
   write(request, caller, (state, _) => {
     state.register.add_pattern(new.id, new.description)
-    http.json_of(201, view(state.register, new.id))
+    http.json_of(201, view(state.register, new.id, []))
   })
 }
 
