@@ -40,7 +40,9 @@ pub fn PlanBook.new() -> PlanBook { PlanBook {} }
 pub fn PlanBook.next_id(self) -> Int { @plans.size() + 1 }
 
 pub fn PlanBook.unfinished(self) -> List<Unfinished> {
-  @plans.all().values().filter(plan => plan.status is not :finished).map(plan => {
+  ids = @plans.all().keys().filter(id => @plans.read(id, plan => plan.status) != :finished)
+  ids.map(id => {
+    plan = @plan(id)
     Unfinished { proposal: plan.proposal, lost_keys: plan.lost_keys }
   })
 }

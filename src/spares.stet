@@ -203,9 +203,11 @@ fn has_successors(
   spare: Cylinder,
   is_planned: fn(PatternId, LockId) -> Bool,
 ) -> Bool {
+  // A master comes last, since it takes a walk of every flat to judge one.
+  candidates = spare.patterns.keys().sorted_by(pattern => survey.patterns[pattern].opens.size)
   present.patterns.all(dropped => {
     opened = survey.patterns[dropped].opens
-    spare.patterns.has(dropped) or spare.patterns.any(pattern => {
+    spare.patterns.has(dropped) or candidates.any(pattern => {
       survey.patterns[pattern].opens.all(other => {
         opened.has(other) or survey.doors[other].lock.kind is :shared or is_planned(pattern, other)
       })

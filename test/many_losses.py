@@ -56,6 +56,18 @@ def steal_the_key_cabinet():
             assert call("POST", "/plans/2/cancel")["status"] == "canceled"
 
 
+def use_the_deliveries():
+    """Every order comes after its plan is canceled, so the next plan has 1,010 spares to keep."""
+    with server_on_copy("cabinet", "delivered"):
+        call("POST", "/plans", {"strategy": "replace", **PRICES})
+        for step in call("POST", "/plans/1/cancel")["steps"]:
+            if order := step["step"].get("order"):
+                call("POST", "/cylinders", cylinder(f"d{step['number']}", order["patterns"]))
+        for path in ["/plans", "/plans/2/revise", "/plans/3/revise"]:
+            plan = call("POST", path, {"strategy": "spares", **PRICES})
+            assert size_and_cost(plan) == (3010, 400_000)
+
+
 def lose_one_key_after_many():
     with Server("old-losses"):
         add_building(["storeroom", "letter-box"])
@@ -101,5 +113,6 @@ def pile_up_losses():
 
 if __name__ == "__main__":
     steal_the_key_cabinet()
+    use_the_deliveries()
     lose_one_key_after_many()
     pile_up_losses()
