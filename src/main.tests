@@ -1375,3 +1375,113 @@ test "a lock keeps its step until it's repinned to take neither of a plan's two 
     expect standing() == "finished []"
   })
 }
+
+// Flat 1 also takes the empty flat 2's A2. Ann has lost her A1, and been handed a plan1-k1. Step 2
+// puts plan1-c1, which takes that and A2, into flat 1.
+fn with_neighbours_key(scene: fn()) {
+  with_server(() => {
+    add_flats(["A1", "A2"], ["A2"])
+    post("/patterns/A1/copies/1/lose")
+    post("/plans", new_plan)
+    take_steps(1, [1])
+    scene()
+  })
+}
+
+// The two flats take these patterns. Ann lives in flat 1, and has an A1.
+fn add_flats(flat1: List<Text>, flat2: List<Text>) {
+  add_patterns(["A1", "A2", "M"])
+  post("/locks", lock("flat1", "private", cylinder("c-flat1", flat1)))
+  post("/locks", lock("flat2", "private", cylinder("c-flat2", flat2)))
+  post("/holders", holder("ann", "resident", ["flat1"]))
+  give("ann", "A1")
+}
+
+fn obstacle_to(plan: Int, number: Int) -> Text {
+  reply = caretaker().get("/plans/{plan}")
+  expect reply.text_at("steps.{number - 1}.status") == "blocked"
+  reply.json_at("steps.{number - 1}.obstacle")
+}
+
+fn opened_by(pattern: Str) -> Text { caretaker().get("/patterns/{pattern}").json_at("opens") }
+
+test "a step is blocked while its order would put back a pattern that has been repinned out" {
+  with_neighbours_key(() => {
+    expect repin("c-flat1", ["A1"]).status() == 200
+    expect obstacle_to(1, 2) == `{"reason":"repinned_out","patterns":["A2"]}`
+    before = caretaker().get("/plans/1").body
+    kill()
+    start([])
+    refused = step(2)
+    expect refusal(refused) == "409 repinned_out" and refused.json_at("patterns") == `["A2"]`
+    expect caretaker().get("/plans/1").body == before
+    expect caretaker().get("/cylinders/plan1-c1").status() == 404
+
+    expect repin("c-flat1", ["A1", "A2"]).status() == 200 and step_statuses() == "done ready"
+    expect repin("c-flat1", ["A1"]).status() == 200
+    revision = revise(1)
+    expect work(revision) == "flat1:plan2-c1 for 1500"
+    expect revision.json_at("dropped_orders") == `["plan1-c1"]`
+    expect revision.json_at("steps.0.step")
+      == `{"action":"change_lock","lock":"flat1","removes":"c-flat1","installs":"plan2-c1",`
+        + `"order":{"profile":"oval","patterns":["plan1-k1"]}}`
+    take_steps(2, [1])
+    expect status_of(2) == "finished" and opened_by("A2") == `["flat2"]`
+  })
+}
+
+test "any other obstacle is shown before a repinning, and the order can still be fitted by hand" {
+  with_neighbours_key(() => {
+    expect repin("c-flat1", ["A1"]).status() == 200
+    post("/cylinders", cylinder("plan1-c1", ["plan1-k1"]))
+    expect obstacle_to(1, 2) == `{"reason":"wrong_patterns","holders":[]}`
+
+    expect repin("plan1-c1", ["A2", "plan1-k1"]).status() == 200
+    expect refusal(step(2)) == "409 repinned_out"
+    post("/holders", holder("cia", "resident", ["flat2"]))
+    give("cia", "A2")
+    expect obstacle_to(1, 2) == `{"reason":"lets_others_in","holders":["cia"]}`
+
+    post("/holders", holder("dan", "resident", ["flat1"]))  // He keeps the plan open.
+    expect install("plan1-c1", "flat1").status() == 200 and step_statuses() == "done not_needed"
+    expect repin("plan1-c1", ["plan1-k1"]).status() == 200 and step_statuses() == "done not_needed"
+  })
+}
+
+// Plan 1 puts plan1-c1 and plan1-c2 into the flats. A copy of its master, plan1-k1, is in stock.
+fn with_lost_master(scene: fn()) {
+  with_server(() => {
+    add_flats(["A1", "M"], ["A2", "M"])
+    post("/patterns/M/copies", `{"count":1}`)
+    post("/patterns/M/copies/1/lose")
+    post("/plans", new_plan)
+    post("/patterns/plan1-k1/copies", `{"count":1}`)
+    scene()
+  })
+}
+
+// A revision has fitted the new master. It's repinned out of flat 1 during plan 3, which is for
+// Ann's key and has handed her a plan3-k1.
+fn with_master_repinned_out(scene: fn()) {
+  with_lost_master(() => {
+    expect revise(1).status() == 201
+    take_steps(2, [1, 2])
+    post("/patterns/A1/copies/1/lose")
+    post("/plans", new_plan)
+    take_steps(3, [1])
+    expect repin("plan1-c1", ["A1"]).status() == 200
+    scene()
+  })
+}
+
+test "a revision drops an order that would put the master back" {
+  with_master_repinned_out(() => {
+    expect obstacle_to(3, 2) == `{"reason":"repinned_out","patterns":["plan1-k1"]}`
+    revision = revise(3)
+    expect work(revision) == "flat1:plan4-c1 for 1500"
+    expect revision.json_at("dropped_orders") == `["plan3-c1"]`
+    expect revision.json_at("steps.0.step.order.patterns") == `["plan3-k1"]`
+    take_steps(4, [1])
+    expect status_of(4) == "finished" and opened_by("plan1-k1") == `["flat2"]`
+  })
+}
