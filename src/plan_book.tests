@@ -771,12 +771,10 @@ test "whichever pattern a lock gains or loses, a revision keeps just the orders 
   var begun = building.with_plan(loser, strategies[0]) else return
   for _ in 0..taken { begun.take_a_step(0) }
 
-  lock = begun.register.locks.get(nth(begun.book.plan(1).locks(), repinned))
-    else panic("a lock is never removed")
+  lock = nth(begun.book.plan(1).locks(), repinned)
   for pattern in begun.register.patterns.all().keys() {
-    var state = copy begun, pins = begun.register.cylinder_in(lock).patterns
-    if pins.has(pattern) { pins.swap_remove(pattern) } else { pins.add(pattern) }
-    state.attempt(now => now.register.repin(lock.cylinder, pins))
+    var state = copy begun
+    state.toggle(lock, pattern)
     state.expect_revision_to_work(strategies[1])
   }
 }
@@ -854,4 +852,119 @@ test "a revision keeps the cylinders that were delivered for a canceled plan" (
 
   state.book.adopt(edit state.register, :spares, usual_prices, Moment.epoch())
   state.expect_same_work(:replace, picks else [0; 6])
+}
+
+// In each round a lock may gain or lose a pattern, and a key to one may be lost. Then the open plan
+// is revised, or a new one is adopted, and some of its steps are taken.
+data Round {
+  repinned: (Few, u8)?,
+  lost: (Few, u8)?,
+  is_afresh: Bool,
+  strategy: Strategy,
+  steps: Several,
+}
+
+// `took` has the patterns that each order's lock took when the order was first seen.
+data Watched { state: State, took: Map<CylinderId, Set<PatternId>> = Map() }
+
+fn pins_of(register: Register, lock: LockId) -> Set<PatternId> {
+  register.cylinder_in(register.locks.get(lock) else panic("a lock is never removed")).patterns
+}
+
+// Repins the lock to take the pattern, or to stop taking it. That may be refused.
+fn State.toggle(edit self, id: LockId, pattern: PatternId) {
+  lock = @register.locks.get(id) else panic("a lock is never removed")
+  var pins = pins_of(@register, id)
+  if pins.has(pattern) { pins.swap_remove(pattern) } else { pins.add(pattern) }
+  @attempt(now => now.register.repin(lock.cylinder, pins))
+}
+
+fn State.replan(edit self, strategy: Strategy) {
+  @attempt(
+    now => Happening.replan(strategy).apply(edit now.book, edit now.register, usual_prices, 0)
+  )
+}
+
+// The open plan's lock changes that haven't been taken.
+fn State.changes_left(self) -> List<LockChange> {
+  id = @book.plans.size()
+  if @book.plans.get(id)?.status == :open { changes_in(@book.steps_of(id, false)) } else { [] }
+}
+
+fn Building.watch(self, rounds: [Round], check: fn(Watched)) {
+  var watched = Watched { state: State { register: @register() } }
+  for round in rounds {
+    watched.play(round)
+    check(watched)
+  }
+}
+
+fn Watched.play(edit self, round: Round) {
+  if round.repinned is some((lock, n)) {
+    @state.toggle(lock_id(lock), nth(@state.register.patterns.all().keys(), n))
+  }
+
+  if round.lost is some((lock, n)) and not pins_of(@state.register, lock_id(lock)).is_empty() {
+    pattern = nth(pins_of(@state.register, lock_id(lock)).keys(), n)
+    number = @state.register.cut(pattern, 1)
+    @state.register.record(key(pattern, number), :lose)
+  }
+
+  if round.is_afresh or not @state.try_revising(round.strategy) { @state.replan(round.strategy) }
+  for change in @state.changes_left() {
+    if change.order is not none and not @took.has(change.installs) {
+      @took[change.installs] = pins_of(@state.register, change.lock)
+    }
+  }
+
+  for _ in 0..round.steps { @state.take_a_step(0) }
+}
+
+// The patterns of the change's order that its lock took when that was placed, and no longer takes.
+fn Watched.put_back_by(self, change: LockChange) -> Set<PatternId> {
+  order = change.order else return Set()
+  present = pins_of(@state.register, change.lock)
+  order.patterns.filter(pattern => @took[change.installs].has(pattern) and not present.has(pattern))
+}
+
+// Checks things as they are, and after each pattern is repinned out of each lock that's to change.
+fn Watched.try_repinnings(self, check: fn(Watched)) {
+  check(self)
+  for change in @state.changes_left() {
+    for pattern in pins_of(@state.register, change.lock) {
+      var repinned = copy self
+      repinned.state.toggle(change.lock, pattern)
+      check(repinned)
+    }
+  }
+}
+
+fn Watched.expect_steps_to_respect_repinnings(self) {
+  for change in @state.changes_left() {
+    patterns = @put_back_by(change).keys().sorted()
+    plan = @state.book.open_plan(@state.book.plans.size())
+    match plan.progress(@state.register).readiness(:change_lock(change)) {
+      :ready => expect patterns == []
+      :blocked(_) | :not_needed => {}
+    }
+  }
+}
+
+fn Watched.expect_revision_to_respect_repinnings(self, strategy: Strategy) {
+  var revised = copy @state
+  if not revised.try_revising(strategy) { return }
+  for change in @state.changes_left().filter(change => not @put_back_by(change).is_empty()) {
+    expect revised.book.plan(revised.book.plans.size()).proposal.dropped_orders.has(change.installs)
+  }
+}
+
+test "whatever is repinned out of a lock, no step of a plan or its revision orders it back in" (
+  building: Building,
+  rounds: [Round; 4],
+  strategy: Strategy,
+) {
+  building.watch(rounds, watched => watched.try_repinnings(repinned => {
+    repinned.expect_steps_to_respect_repinnings()
+    repinned.expect_revision_to_respect_repinnings(strategy)
+  }))
 }
