@@ -30,6 +30,10 @@
 11. Repinning changes no copy, no holder and no other cylinder, and moves no cylinder into or out of
     a lock. The cylinder keeps its id and its profile.
 12. Everything that says what a key opens, or who can open a door, follows a repinning at once.
+13. A plan that the options show can be adopted and carried out, even with 1,000 flats, 3,010 locks
+    and 3,000 lost keys.
+14. A plan never fits an order, or an order that replaces it, with a pattern that the lock took when
+    the first was placed and that has since been repinned out.
 
 ## Other rules
 - A lost copy can't be written off as destroyed. It has to be found first.
@@ -78,8 +82,7 @@
   found there, or if that takes none of the patterns of the plan's lost keys, even those that have
   been found. A change by hand that's undone doesn't count. For `locked_out`, a step's always does.
 - A lock that's repinned but still takes one of those patterns keeps its step, and its order stays
-  as it was placed. A revision judges a pattern that the order would put back like any that it adds,
-  but never carries it over to a new order.
+  as it was placed. An order that a revision keeps isn't placed again.
 - A plan finishes by itself, once its lost keys open nothing, none of its steps is still needed and
   nobody is in `locked_out`. Until then it can be canceled.
 - A finished plan never reopens. If one of its keys opens a lock that's recorded or repinned later,

@@ -100,8 +100,9 @@ pub fn Handover.sound_order(self, register: Register, today: Survey, lock: LockI
   if register.lock_with(change.installs) is not none { return none }
   if register.cylinders.get(change.installs) is some(recorded) and recorded != order { return none }
 
-  // Besides its new patterns, it adds any that a repinning has taken out of the lock since.
-  added = order.patterns.difference(today.doors[lock].cylinder.patterns)
+  present = today.doors[lock].cylinder
+  if not change.repinned_out(present).is_empty() { return none }
+  added = order.patterns.difference(present.patterns)
   if added.any(pattern => @is_spoiled(today, pattern, lock)) { none } else { order }
 }
 

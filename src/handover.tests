@@ -282,14 +282,14 @@ test "an order is dropped if its lock was repinned to shut the key out, even if 
   expect orders == "plan1-c2 plan1-c3 / plan1-c1"
 }
 
-test "an order that would put a pattern back is kept, unless that would let an outsider in" {
+test "an order that would put a pattern back is dropped, whether or not an outsider holds that" {
   var register = after_anns_loss()
   register.repin("c1", oval("A1 S").patterns)
   var state = begun(register, :replace, [])
-  state.register.repin("c1", oval("A1").patterns)
   expect state.revised().dropped_orders == []
 
-  give(edit state.register, "cia", "S")
+  state.register.repin("c1", oval("A1").patterns)
+  if each(false, true) { give(edit state.register, "cia", "S") }
   revision = state.revised()
   expect revision.dropped_orders == ["plan1-c1"]
   expect revision.lock_changes()[0].order == oval("plan1-k1")
@@ -305,14 +305,12 @@ test "a revision doesn't shut out a cleaner whom a repinning has let in since th
   expect revision.lock_changes()[1].order == oval("A2 SV plan1-k1 S")
 }
 
-test "a pattern that an order puts back isn't spoiled by a lock that a canceled plan gave it to" {
+test "an order isn't kept to put back a pattern that a canceled plan gave to its lock and another" {
   var state = begun(after_anns_loss(), :replace, [1, 2, 3, 4])
   state.book.cancel(1, Moment.epoch())
   state.book.adopt(edit state.register, :replace, prices, Moment.epoch())
   state.register.repin("c3", oval("A1 A2 plan1-k1").patterns)
-  expect state.revised().kept_orders == ["plan2-c1"]
-
-  state.register.add_lock("garage", :shared, "c5", oval("SV"))
+  if each(false, true) { state.register.add_lock("garage", :shared, "c5", oval("SV")) }
   expect state.revised().dropped_orders == ["plan2-c1"]
 }
 

@@ -678,6 +678,7 @@ fn State.order_serves(self, change: LockChange, order: Cylinder, done: Register)
     and @register.lock_with(change.installs) is none
     and all_get_in
     and not is_spoiled
+    and present.patterns.has_all(change.inherited else panic("an order notes what it inherits"))
 }
 
 // Checks which of the open plan's orders the revision keeps and drops. Returns how many it keeps.
@@ -945,6 +946,8 @@ fn Watched.expect_steps_to_respect_repinnings(self) {
     plan = @state.book.open_plan(@state.book.plans.size())
     match plan.progress(@state.register).readiness(:change_lock(change)) {
       :ready => expect patterns == []
+      :blocked(obstacle) if obstacle.reason is :repinned_out =>
+        expect patterns != [] and obstacle.patterns == patterns
       :blocked(_) | :not_needed => {}
     }
   }

@@ -59,7 +59,7 @@ pub fn propose(
   }
 }
 
-data Choice { id: CylinderId, cylinder: Cylinder, is_new: Bool }
+data Choice { id: CylinderId, cylinder: Cylinder, is_new: Bool, inherited: Set<PatternId>? = none }
 
 // In `survey`, people also have the keys that are planned for them, and patterns also open the
 // locks whose spares or earlier orders they fit. `carried` has what each lock's earlier order
@@ -161,7 +161,13 @@ fn Draft.keep_cylinders(
     if @survey.has_keys_for_all(lock, cylinder) {
       change = handover.changes[lock]
       @unused.swap_remove(change.installs)
-      @choices[lock] = Choice { id: change.installs, cylinder, is_new: change.order is not none }
+      @choices[lock] = Choice {
+        id: change.installs,
+        cylinder,
+        is_new: change.order is not none,
+        inherited: change.inherited,
+      }
+
       if change.order is not none { @kept_orders.push(change.installs) }
     } else {
       staying = today.doors[lock].cylinder.patterns.union(@carried[lock])
@@ -234,8 +240,8 @@ fn Draft.order_cylinders(
   for lock in locks {
     door = @survey.doors[lock]
     lost = door.cylinder.patterns.filter(pattern => @survey.patterns[pattern].is_lost)
-    patterns = door.cylinder.patterns.difference(lost).union(@carried[lock])
-    cylinder = Cylinder { ..door.cylinder, patterns }
+    inherited = door.cylinder.patterns.difference(lost)
+    cylinder = Cylinder { ..door.cylinder, patterns: inherited.union(@carried[lock]) }
     for pattern in lost {
       if handover.carries_successor(pattern, lock, cylinder) { continue }
       dropped.get_or_insert(pattern, []).push(lock)
@@ -250,7 +256,7 @@ fn Draft.order_cylinders(
     }
 
     id = CylinderId(cylinder_ids.next_free(name => register.cylinders.has(CylinderId(name))))
-    @choices[lock] = Choice { id, cylinder, is_new: true }
+    @choices[lock] = Choice { id, cylinder, is_new: true, inherited }
   }
 
   // A lost pattern gets a successor even if nobody needs it yet, for an empty flat's next tenant.
@@ -288,7 +294,7 @@ fn Draft.steps(self, take so_far: Survey, settled_locks: [LockId], locks: [LockI
   }
 
   for at, lock in locks {
-    Choice { id, cylinder, is_new } = @choices[lock]
+    Choice { id, cylinder, is_new, inherited } = @choices[lock]
     door = @survey.doors[lock]
     for holder in door.entitled {
       invariant every other: LockId { changes(steps, other) == locks[..at].has(other) }
@@ -303,7 +309,7 @@ fn Draft.steps(self, take so_far: Survey, settled_locks: [LockId], locks: [LockI
     order = if is_new { some(cylinder) } else { none }
     spare = if is_new { none } else { some(cylinder) }
     removes = door.lock.cylinder
-    steps.push(:change_lock(LockChange { lock, removes, installs: id, order, spare }))
+    steps.push(:change_lock(LockChange { lock, removes, installs: id, order, spare, inherited }))
   }
 
   steps

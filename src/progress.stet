@@ -68,6 +68,13 @@ pub spec fn is_harmless(step: Step, register: Register) -> Bool {
 pub fn Progress.readiness(self, step: Step) -> Readiness {
   claim if result is :ready { is_harmless(step, @register) }
 
+  // An order never brings back a pattern that its lock has stopped taking.
+  claim if result is :ready
+      and step is :change_lock(change)
+      and change.inherited is some(patterns) {
+    every pattern in patterns { @register.lock_takes(change.lock, pattern) }
+  }
+
   proof keeps_out_as_the_register_does(@survey, @register)
   match step {
     :hand_out(handout) => @of_handout(handout)
@@ -115,5 +122,10 @@ fn Progress.of_change(self, change: LockChange) -> Readiness {
   }
 
   holders = @survey.intruders(change.lock, cylinder)
-  if holders.is_empty() { :ready } else { :blocked(Obstacle { reason: :lets_others_in, holders }) }
+  if not holders.is_empty() {
+    return :blocked(Obstacle { reason: :lets_others_in, holders })
+  }
+
+  patterns = change.repinned_out(@survey.doors[change.lock].cylinder).keys().sorted()
+  if patterns.is_empty() { :ready } else { :blocked(Obstacle { reason: :repinned_out, patterns }) }
 }

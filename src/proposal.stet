@@ -1,20 +1,32 @@
 // A way to shut the lost keys out, and what it costs.
 import json { Json }
 import server/http
+import server/store
 import ./copies { CopyId }
 import ./ids { CylinderId, HolderId, LockId, PatternId }
 import ./register { Cylinder, Register }
 
 pub data Handout { holder: HolderId, pattern: PatternId }
 
-// `order` says what to buy from the locksmith. If `installs` is a spare instead, `spare` says how
-// it was pinned when it was chosen, except in plans that were saved without that.
+// `order` says what to buy from the locksmith, and `inherited` has those of its patterns that the
+// lock took when it was placed. If `installs` is a spare instead, `spare` says how it was pinned
+// when it was chosen. Older plans were saved without `inherited`, and the oldest without `spare`.
 pub data LockChange {
   lock: LockId,
   removes: CylinderId,
   installs: CylinderId,
   order: Cylinder?,
   spare: Cylinder? = none,
+  inherited: Set<PatternId>? = none,
+}
+
+pub LockChange is Json { skip inherited }
+pub LockChange is store.Row
+
+// Returns the patterns that the order would put back, if the lock has the `present` cylinder.
+pub fn LockChange.repinned_out(self, present: Cylinder) -> Set<PatternId> {
+  inherited = @inherited else return Set()
+  inherited.difference(present.patterns)
 }
 
 // Whether the lock has the cylinder that the plan found there. That one took one of its `lost`

@@ -1,4 +1,4 @@
-import ./ids { HolderId }
+import ./ids { HolderId, PatternId }
 
 // Every reason that the service gives for refusing a well-formed request. A case's name is the
 // error's code.
@@ -20,6 +20,7 @@ pub table Refusal     | status: u16 | message: Literal {
   residents_lack_keys | 409         | "Some entitled residents have no key for the cylinder."
   pattern_is_lost     | 409         | "A copy of this key has been lost since the plan was made."
   lets_others_in      | 409         | "It would let someone through a door that they aren't entitled to."
+  repinned_out        | 409         | "The order has a pattern that has been repinned out of the lock."
   nothing_compromised | 409         | "No lost key opens a lock."
   plan_in_progress    | 409         | "Finish or cancel the open plan first."
   plan_has_ended      | 409         | "The plan is finished, canceled or revised."
@@ -27,5 +28,5 @@ pub table Refusal     | status: u16 | message: Literal {
   step_not_needed     | 409         | "The step is no longer needed."
 }
 
-// A refusal, along with the people that it's about.
-pub data Obstacle { reason: Refusal, holders: List<HolderId> = [] }
+// A refusal, along with the people or the patterns that it's about.
+pub data Obstacle { reason: Refusal, holders: List<HolderId> = [], patterns: List<PatternId> = [] }

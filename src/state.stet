@@ -164,10 +164,15 @@ pub fn as_error(refusal: Refusal) -> error.Error {
   error.new(refusal.status, "{refusal.message}", code: "{refusal}")
 }
 
-// This has the same fields as any other error's response, and `holders` too.
+// This has the same fields as any other error's response, and `holders` or `patterns` too.
 fn as_response(obstacle: Obstacle) -> Response {
-  Obstacle { reason, holders } = obstacle
-  body =
-    json.object().put("error", reason.name).put("message", reason.message).put("holders", holders)
+  Obstacle { reason, holders, patterns } = obstacle
+  start = json.object().put("error", reason.name).put("message", reason.message)
+  body = if patterns.is_empty() {
+    start.put("holders", holders)
+  } else {
+    start.put("patterns", patterns)
+  }
+
   http.json(reason.status, body.finish())
 }

@@ -5,11 +5,11 @@ import server/http { Request, Response }
 import server/verbs { Verbs }
 import ../copies { CopyId }
 import ../handover { Handover }
-import ../ids { CylinderId, LockId }
+import ../ids { CylinderId, HolderId, LockId, PatternId }
 import ../plan_book { PlanStatus, Receipt }
 import ../planner { Strategy, propose }
 import ../proposal { Estimate, Kronor, NewPattern, Prices, Step }
-import ../refusal { Obstacle }
+import ../refusal { Obstacle, Refusal }
 import ../register { Lockout }
 import ../state { Caretaker, State, as_error, database, write }
 import ./pages { Page, Wanted }
@@ -64,11 +64,26 @@ fn comparison(state: State, prices: Prices, handover: Handover) -> Comparison {
   Comparison { cheapest: cheapest.strategy, options }
 }
 
+data ObstacleView {
+  reason: Refusal,
+  holders: List<HolderId>? = none,
+  patterns: List<PatternId>? = none,
+}
+
+fn ObstacleView.new(obstacle: Obstacle) -> ObstacleView {
+  Obstacle { reason, holders, patterns } = obstacle
+  if patterns.is_empty() {
+    ObstacleView { reason, holders }
+  } else {
+    ObstacleView { reason, patterns }
+  }
+}
+
 data StepView {
   number: Int,
   step: Step,
   status: Literal,
-  obstacle: Obstacle? = none,
+  obstacle: ObstacleView? = none,
   receipt: Receipt? = none,
 }
 
@@ -101,7 +116,12 @@ fn view(state: State, id: Int) -> PlanView {
     if plan.status is not :open { return StepView { number, step, status: "skipped" } }
     match progress.readiness(step) {
       :ready => StepView { number, step, status: "ready" }
-      :blocked(obstacle) => StepView { number, step, status: "blocked", obstacle }
+      :blocked(obstacle) => StepView {
+        number,
+        step,
+        status: "blocked",
+        obstacle: ObstacleView(obstacle),
+      }
       :not_needed => StepView { number, step, status: "not_needed" }
     }
   })
