@@ -1485,3 +1485,17 @@ test "a revision drops an order that would put the master back" {
     expect status_of(4) == "finished" and opened_by("plan1-k1") == `["flat2"]`
   })
 }
+
+const spares_plan = `{"strategy":"spares","key_price":200,"cylinder_price":1500}`
+
+test "a new plan passes over a delivered cylinder that would put the master back" {
+  with_master_repinned_out(() => {
+    post("/plans/3/cancel")
+    post("/cylinders", cylinder("d1", ["plan1-k1", "plan3-k1"]))
+    plan = post("/plans", spares_plan)
+    expect work(plan) == "ann:plan4-k1 flat1:plan4-c1 for 1700"
+    expect plan.json_at("steps.1.step.order.patterns") == `["plan4-k1"]`
+    take_steps(4, [1, 2])
+    expect status_of(4) == "finished" and opened_by("plan1-k1") == `["flat2"]`
+  })
+}
