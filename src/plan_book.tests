@@ -971,3 +971,47 @@ test "whatever is repinned out of a lock, no step of a plan or its revision orde
     repinned.expect_revision_to_respect_repinnings(strategy)
   }))
 }
+
+// Cancels the open plan. Each order that's left is then delivered, and added as a spare.
+fn State.cancel_and_take_deliveries(edit self) {
+  left = @changes_left()
+  @book.cancel_any()
+  for change in left {
+    if change.order is some(order) {
+      @register.add_spare(CylinderId("delivered-{change.installs}"), order)
+    }
+  }
+}
+
+// Returns the spare that a new plan would put in each lock.
+fn State.spares_chosen(self) -> Map<LockId, Cylinder> {
+  proposal = propose(@register, :spares, usual_prices, @book.next_id(), @book.unfinished())
+  Map.of_pairs(proposal.lock_changes()
+    .filter_map(change => { change.spare.map(spare => (copy change.lock, spare)) }))
+}
+
+// As with any spare, a home may only share a pattern with doors whose keys all open it already.
+fn Watched.expect_deliveries_to_respect_repinnings(self) {
+  var state = copy @state
+  state.cancel_and_take_deliveries()
+  chosen = state.spares_chosen()
+  register = state.register
+  for change in @state.changes_left() {
+    spare = chosen.get(change.lock) else continue
+    if register.locks.get(change.lock)?.kind == :shared { continue }
+    for pattern in @put_back_by(change).intersection(spare.patterns) {
+      for other in register.locks_opened_by(pattern) {
+        expect pins_of(register, change.lock).has_all(pins_of(register, other))
+      }
+    }
+  }
+}
+
+test "whatever is repinned out of a home, no delivered cylinder lets another door's key back in" (
+  building: Building,
+  rounds: [Round; 4],
+) {
+  building.watch(rounds, watched => {
+    watched.try_repinnings(repinned => repinned.expect_deliveries_to_respect_repinnings())
+  })
+}
