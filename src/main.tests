@@ -1499,3 +1499,16 @@ test "a new plan passes over a delivered cylinder that would put the master back
     expect status_of(4) == "finished" and opened_by("plan1-k1") == `["flat2"]`
   })
 }
+
+test "an earlier plan's delivery is passed over too, if a later order shows the repinning" {
+  with_lost_master(() => {
+    take_steps(1, [2])
+    post("/plans/1/cancel")
+    post("/cylinders", cylinder("d1", ["A1", "plan1-k1"]))
+    expect repin("c-flat1", ["A1", "M", "plan1-k1"]).status() == 200
+    post("/plans", new_plan)
+    expect repin("c-flat1", ["A1", "M"]).status() == 200
+    post("/plans/2/cancel")
+    expect work(post("/plans", spares_plan)) == "flat1:plan3-c1 for 1500"
+  })
+}

@@ -71,6 +71,7 @@ pub fn delivered_spares(
     }
   }
 
+  taken_out = repinned_out(survey, unfinished)
   for plan in reverse unfinished {
     if not plan.proposal.new_patterns.all(made => in_place.has(made.id)) { continue }
     lost = patterns_of(plan.lost_keys)
@@ -79,10 +80,26 @@ pub fn delivered_spares(
       order = change.order else continue
       if not locks.has(change.lock) or found.has(change.lock) { continue }
       if not is_as_found(register, change, lost) { continue }
+      if order.patterns.has_any(taken_out[change.lock]) { continue }
       added = order.patterns.difference(survey.doors[change.lock].cylinder.patterns)
       if not in_place.has_all(added) { continue }
       edit ids = alike.get((order.profile, keying(order))) else continue
       if ids.pop() is some(id) { found[change.lock] = id }
+    }
+  }
+
+  found
+}
+
+// Returns the patterns that each of the plans' locks took when an order was placed, and no longer
+// takes.
+fn repinned_out(survey: Survey, plans: [Unfinished]) -> Map<LockId, Set<PatternId>> {
+  var found = Map<LockId, Set<PatternId>>()
+  for plan in plans {
+    for step in plan.proposal.steps {
+      :change_lock(change) = step else continue
+      present = survey.doors[change.lock].cylinder
+      found.get_or_insert(change.lock, Set()).add_all(change.repinned_out(present))
     }
   }
 
