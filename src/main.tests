@@ -1512,3 +1512,20 @@ test "an earlier plan's delivery is passed over too, if a later order shows the 
     expect work(post("/plans", spares_plan)) == "flat1:plan3-c1 for 1500"
   })
 }
+
+test "an order that replaces another leaves out a master that has been repinned out" {
+  with_lost_master(() => {
+    take_steps(1, [1])
+    post("/patterns/A1/copies/1/lose")
+    expect revise(1).status() == 201
+    take_steps(2, [1])
+    expect repin("plan1-c1", ["A1"]).status() == 200
+    post("/patterns/plan2-k1/copies/1/lose")
+    revision = revise(2)
+    expect work(revision) == "ann:plan3-k1 flat1:plan3-c1 flat2:plan1-c2 for 1700"
+    expect revision.json_at("dropped_orders") == `["plan2-c1"]`
+    expect revision.json_at("steps.1.step.order.patterns") == `["plan3-k1"]`
+    take_steps(3, [1, 2, 3])
+    expect status_of(3) == "finished" and opened_by("plan1-k1") == `["flat2"]`
+  })
+}
