@@ -956,8 +956,13 @@ fn Watched.expect_steps_to_respect_repinnings(self) {
 fn Watched.expect_revision_to_respect_repinnings(self, strategy: Strategy) {
   var revised = copy @state
   if not revised.try_revising(strategy) { return }
-  for change in @state.changes_left().filter(change => not @put_back_by(change).is_empty()) {
-    expect revised.book.plan(revised.book.plans.size()).proposal.dropped_orders.has(change.installs)
+  revision = revised.book.plan(revised.book.plans.size()).proposal
+  for change in @state.changes_left() {
+    patterns = @put_back_by(change)
+    expect patterns.is_empty() or revision.dropped_orders.has(change.installs)
+    for next in revision.lock_changes().filter(next => next.lock == change.lock) {
+      if next.order is some(order) { expect not order.patterns.has_any(patterns) }
+    }
   }
 }
 
