@@ -71,9 +71,10 @@ pub fn Handover.settled_locks(self, today: Survey) -> List<LockId> {
 
 // Returns the unspoiled new patterns that the lock's untaken order adds, if it has one.
 pub fn Handover.unspoiled(self, today: Survey, lock: LockId) -> Set<PatternId> {
-  order = @changes.get(lock)?.order else return Set()
-  order.patterns.difference(today.doors[lock].cylinder.patterns)
-    .filter(pattern => { @made.has(pattern) and not @is_spoiled(today, pattern, lock) })
+  change = @changes.get(lock) else return Set()
+  change.added()
+    .difference(today.doors[lock].cylinder.patterns)
+    .filter(pattern => @made.has(pattern) and not @is_spoiled(today, pattern, lock))
 }
 
 fn Handover.is_spoiled(self, today: Survey, pattern: PatternId, lock: LockId) -> Bool {
@@ -83,12 +84,17 @@ fn Handover.is_spoiled(self, today: Survey, pattern: PatternId, lock: LockId) ->
     or used.opens.any(other => not @sharing.is_planned(pattern, lock, other))
 }
 
-// Whether the lock's untaken order has a successor to the pattern, which `cylinder` takes too.
+// Whether the lock's untaken order has a successor to the pattern, which `cylinder` takes too. One
+// that has been repinned out doesn't count.
 pub fn Handover.carries_successor(self, lost: PatternId, lock: LockId, cylinder: Cylinder) -> Bool {
   change = @changes.get(lock) else return false
   order = change.order else return false
   successors = @successors.get(lost) else return false
-  ordered = successors.filter(next => order.patterns.has(next))
+  ordered = successors.filter(next => {
+    order.patterns.has(next)
+      and (cylinder.patterns.has(next) or change.inherited?.has(next) != true)
+  })
+
   not ordered.is_empty() and cylinder.patterns.has_all(ordered)
 }
 

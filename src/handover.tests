@@ -335,3 +335,22 @@ test "a delivered cylinder doesn't put back a neighbour's key or a master that w
   expect delivery_after_repinning("A1 T") == "plan2-c1"
   expect delivery_after_repinning("A1 S SV") == "plan2-c1"
 }
+
+test "a lost pattern gets no further successor if one is repinned out and another is carried over" {
+  var state = begun(after_anns_loss(), :replace, [3])
+  state.register.repin("plan1-c1", oval("A1 plan1-k1").patterns)
+  expect state.revised().lock_changes()[0].order == oval("plan1-k1 plan2-k1")
+
+  state.register.repin("plan1-c1", oval("A1").patterns)
+  for id in "ann bo".words() { state.register.move_out(HolderId(id), Set()) }
+
+  expect state.revised().lock_changes()[0].order == oval("plan2-k1")
+}
+
+test "a kept order may add a pattern that its lock has only taken for a while since it was placed" {
+  var state = begun(after_anns_loss(), :replace, [1, 2])
+  for patterns in ["A1 plan1-k1", "A1"] {
+    state.register.repin("c1", oval(patterns).patterns)
+    expect state.revised().dropped_orders == []
+  }
+}

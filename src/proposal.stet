@@ -29,6 +29,12 @@ pub fn LockChange.repinned_out(self, present: Cylinder) -> Set<PatternId> {
   inherited.difference(present.patterns)
 }
 
+// Returns the patterns of the order that the lock didn't take when it was placed.
+pub fn LockChange.added(self) -> Set<PatternId> {
+  order = @order else return Set()
+  order.patterns.difference(@inherited else Set())
+}
+
 // Whether the lock has the cylinder that the plan found there. That one took one of its `lost`
 // patterns, which tells it from one that has been repinned to shut them all out.
 pub fn is_as_found(register: Register, change: LockChange, lost: Set<PatternId>) -> Bool {
