@@ -74,7 +74,7 @@ pub fn Handover.unspoiled(self, today: Survey, lock: LockId) -> Set<PatternId> {
   change = @changes.get(lock) else return Set()
   change.added()
     .difference(today.doors[lock].cylinder.patterns)
-    .filter(pattern => @made.has(pattern) and not @is_spoiled(today, pattern, lock))
+    .filter(pattern => not @is_spoiled(today, pattern, lock))
 }
 
 fn Handover.is_spoiled(self, today: Survey, pattern: PatternId, lock: LockId) -> Bool {

@@ -6,7 +6,7 @@ import ./handover { Handover }
 import ./ids { HolderId, LockId, PatternId }
 import ./planner { Strategy, propose }
 import ./progress { Progress }
-import ./proposal { Estimate, Prices, Proposal, Step, Unfinished, changes, is_as_found }
+import ./proposal { Estimate, LockChange, Prices, Proposal, Step, Unfinished, changes, is_as_found }
 import ./refusal { Refusal }
 import ./register { Lockout, Register, lists }
 import ./sharing { Sharing }
@@ -41,10 +41,52 @@ pub fn PlanBook.next_id(self) -> Int { @plans.size() + 1 }
 
 pub fn PlanBook.unfinished(self) -> List<Unfinished> {
   ids = @plans.all().keys().filter(id => @plans.read(id, plan => plan.status) != :finished)
-  ids.map(id => {
-    plan = @plan(id)
-    Unfinished { proposal: plan.proposal, lost_keys: plan.lost_keys }
-  })
+  var found = List<Unfinished>()
+  for plan in take @recall(ids) {
+    found.push(Unfinished { proposal: plan.proposal, lost_keys: plan.lost_keys })
+  }
+
+  found
+}
+
+// Returns the plans, and works out what their orders inherit if they were saved without that. A
+// revision has to come right after the plan that it revises.
+fn PlanBook.recall(self, ids: [Int]) -> List<Plan> {
+  var plans = List<Plan>()
+  for at, id in ids {
+    var plan = @plan(id)
+    if plan.proposal.lacks_inherited() {
+      untaken = @revises(id).map(previous => @untaken_changes(previous, plans[at - 1]))
+      plan.proposal.infer_inherited(untaken else Map())
+    }
+
+    plans.push(plan)
+  }
+
+  plans
+}
+
+// Returns the plans that plan `id` descends from, oldest first, and then that plan.
+fn PlanBook.lineage(self, id: Int) -> List<Plan> {
+  first = @origin(id)
+  @recall(List.filled_by(id - first + 1, index => first + index))
+}
+
+// Returns the steps of plan `id`, whose orders say what they inherit even if it's an older plan.
+pub fn PlanBook.steps(self, id: Int, plan: Plan) -> List<Step> {
+  if not plan.proposal.lacks_inherited() { return plan.proposal.steps }
+  @lineage(id).last()?.proposal.steps else panic("a plan is in its own lineage")
+}
+
+fn PlanBook.untaken_changes(self, id: Int, plan: Plan) -> Map<LockId, LockChange> {
+  var untaken = Map<LockId, LockChange>()
+  for index, step in plan.proposal.steps {
+    if step is :change_lock(change) and not @receipts.has((id, index + 1)) {
+      untaken[change.lock] = change
+    }
+  }
+
+  untaken
 }
 
 // Whether the plan is for just the lost keys that open something, and changes just those locks.
@@ -119,17 +161,20 @@ pub fn PlanBook.revise(
 pub fn PlanBook.handover(self, register: Register, id: Int) -> Handover {
   plan = @open_plan(id)
   sharing = Sharing(register, @unfinished())
-  var handover = Handover { changed: @changed_locks(register, id, plan), sharing }
-  for earlier in @origin(id)..=id {
-    ancestor = @plan(earlier)
+  lineage = @lineage(id)
+  var handover = Handover {
+    changes: @untaken_changes(id, lineage[lineage.size - 1]),
+    changed: @changed_locks(register, id, plan),
+    sharing,
+  }
+
+  for ancestor in lineage {
     handover.add_ancestor(register, ancestor.proposal, ancestor.lost_keys)
   }
 
   for index, step in plan.proposal.steps {
-    if @receipts.has((id, index + 1)) { continue }
-    match step {
-      :hand_out(handout) => handover.handouts.push(handout)
-      :change_lock(change) => handover.changes[change.lock] = change
+    if step is :hand_out(handout) and not @receipts.has((id, index + 1)) {
+      handover.handouts.push(handout)
     }
   }
 
@@ -214,7 +259,7 @@ pub fn PlanBook.take_step(
   claim if succeeds { register.lets_no_stranger_in(old register) }
 
   plan = @open_plan(id)
-  steps = plan.proposal.steps
+  steps = @steps(id, plan)
   if not 1 <= number <= steps.size { fail Refusal.unknown_step }
   if @receipts.has((id, number)) { fail Refusal.step_is_done }
   step = steps[number - 1]

@@ -1,6 +1,6 @@
 // Plans for generated buildings, judged by reading the tables row by row.
 import server/saved_state
-import ./buildings { after_anns_loss, give, key }
+import ./buildings { after_anns_loss, give, key, oval }
 import ./ids { CylinderId, HolderId, PatternId }
 import ./proposal { Handout, LockChange }
 import ./refusal { Obstacle }
@@ -1019,4 +1019,65 @@ test "whatever is repinned out of a home, no delivered cylinder lets another doo
   building.watch(rounds, watched => {
     watched.try_repinnings(repinned => repinned.expect_deliveries_to_respect_repinnings())
   })
+}
+
+// Leaves the plans as an earlier version would have saved them.
+fn PlanBook.forget_inherited(edit self) {
+  for id in @plans.all().keys() {
+    expect @plans.update(id, plan => {
+      for edit step in plan.proposal.steps {
+        if edit step is :change_lock(change) { change.inherited = none }
+      }
+    })
+  }
+}
+
+test "what an older plan's order inherits is worked out, unless the order before it added that" (
+  building: Building,
+  rounds: [Round; 4],
+) {
+  building.watch(rounds, watched => {
+    book = watched.state.book
+    id = book.plans.size()
+    if id == 0 { return }
+    var older = copy book
+    older.forget_inherited()
+    before = if book.revises(id) is some(previous) { book.steps_of(previous, false) } else { [] }
+    for change in changes_in(older.steps(id, older.plan(id))) {
+      order = change.order else continue
+      expected = order.patterns.intersection(watched.took[change.installs])
+      inferred = change.inherited else panic("an order notes what it inherits")
+      expect expected.has_all(inferred)
+      for missed in expected.difference(inferred) {
+        expect changes_in(before).any(earlier => {
+          earlier.lock == change.lock and earlier.order?.patterns.has(missed) == true
+        })
+
+        expect Str(missed).starts_with("plan") and rounds.any(round => round.repinned is not none)
+      }
+    }
+  })
+}
+
+test "an older plan's order is blocked, dropped and passed over as a new one's is" {
+  var state = State { register: after_anns_loss() }
+  state.register.repin("c1", oval("A1 A2").patterns)
+  state.register.move_out("cia", Set.of([key("A2", 1)]))
+  state.replan(:replace)
+  for _ in 0..each(0..3) { expect state.try_revising(:replace) }
+
+  state.book.forget_inherited()
+  state.toggle("flat1", "A2")
+  id = state.book.plans.size()
+  expect state.book.take_step(edit state.register, id, 3, "karin", Moment.epoch()) fails Obstacle {
+    reason: :repinned_out,
+    ..,
+  }
+
+  var revised = copy state
+  expect revised.try_revising(:replace)
+  expect revised.changes_left()[0].order == oval("plan1-k1")
+
+  state.cancel_and_take_deliveries()
+  expect not state.spares_chosen().has("flat1")
 }

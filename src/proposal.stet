@@ -67,6 +67,25 @@ pub fn Proposal.lock_changes(self) -> List<LockChange> {
   @steps.filter_map(step => if step is :change_lock(change) { some(change) } else { none })
 }
 
+pub fn Proposal.lacks_inherited(self) -> Bool {
+  @steps.any(step => {
+    step is :change_lock(change) and change.order is not none and change.inherited is none
+  })
+}
+
+// An order's patterns came from its lock, unless they're new, or the previous plan's `untaken`
+// order added them. The lock may have been repinned to take one of those too, but nothing records
+// that.
+pub fn Proposal.infer_inherited(edit self, untaken: Map<LockId, LockChange>) {
+  made = Set.of(@new_patterns.map(pattern => pattern.id))
+  for edit step in @steps {
+    if edit step is :change_lock(change) and change.order is some(order) {
+      carried = untaken.get(change.lock)?.added() else Set()
+      change.inherited = order.patterns.difference(made).difference(carried)
+    }
+  }
+}
+
 // An earlier plan that didn't finish, so its orders may have been delivered and not fitted.
 pub data Unfinished { proposal: Proposal, lost_keys: List<CopyId> }
 

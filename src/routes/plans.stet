@@ -106,9 +106,10 @@ data PlanView is Json {
 fn view(state: State, id: Int) -> PlanView {
   plan = error.found(state.book.plans.get(id))
   progress = plan.progress(state.register)
-  steps = List.filled_by(plan.proposal.steps.size, index => {
+  planned = state.book.steps(id, plan)
+  steps = List.filled_by(planned.size, index => {
     number = index + 1
-    step = plan.proposal.steps[index]
+    step = planned[index]
     if state.book.receipts.get((id, number)) is some(receipt) {
       return StepView { number, step, status: "done", receipt }
     }
