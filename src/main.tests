@@ -1529,3 +1529,27 @@ test "an order that replaces another leaves out a master that has been repinned 
     expect status_of(3) == "finished" and opened_by("plan1-k1") == `["flat2"]`
   })
 }
+
+test "delivered cylinders keep their places when another lock gains a key that they don't take" {
+  with_server(() => {
+    add_flats(["A1", "M"], ["A2", "M"])
+    add_patterns(["A3", "B"])
+    post("/locks", lock("flat3", "private", cylinder("c-flat3", ["A3", "M"])))
+    post("/locks", lock("bikes", "shared", cylinder("c-bikes", ["B"])))
+    details = `{"name":"Ann","role":"resident","locks":["flat1","bikes"]}`
+    expect caretaker().put("/holders/ann", details).status() == 200
+    give("ann", "B")
+    post("/patterns/M/copies", `{"count":1}`)
+    for pattern in ["A1", "M"] { post("/patterns/{pattern}/copies/1/lose") }
+
+    post("/plans", new_plan)
+    take_steps(1, [1, 2])
+    post("/plans/1/cancel")
+    for n in [2, 3] { post("/cylinders", cylinder("d{n}", ["A{n}", "plan1-k2"])) }
+
+    expect repin("c-bikes", ["B", "plan1-k1"]).status() == 200
+    expect work(post("/plans", spares_plan)) == "flat2:d2 flat3:d3 for 0"
+    take_steps(2, [1, 2])
+    expect status_of(2) == "finished"
+  })
+}
