@@ -1081,3 +1081,31 @@ test "an older plan's order is blocked, dropped and passed over as a new one's i
   state.cancel_and_take_deliveries()
   expect not state.spares_chosen().has("flat1")
 }
+
+fn State.expect_deliveries_to_keep_their_places(self) {
+  var delivered = copy self
+  delivered.cancel_and_take_deliveries()
+  before = delivered.spares_chosen()
+  placed = @changes_left().filter(change => before.get(change.lock) == change.order)
+  for other in @register.locks.all().keys() {
+    for pattern in Set.of(@register.patterns.all().keys()).difference(pins_of(@register, other)) {
+      var state = copy delivered
+      state.toggle(other, pattern)
+      chosen = state.spares_chosen()
+      for change in placed {
+        if change.lock != other
+            and change.order is some(order)
+            and not order.patterns.has(pattern) {
+          expect chosen.get(change.lock) == order
+        }
+      }
+    }
+  }
+}
+
+test "a delivery keeps its place, whichever other lock gains a pattern that it doesn't take" (
+  building: Building,
+  rounds: [Round; 3],
+) {
+  building.watch(rounds, watched => watched.state.expect_deliveries_to_keep_their_places())
+}
