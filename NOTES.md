@@ -72,8 +72,9 @@
   delivery, add it as a spare under any id. The next plan that uses spares tries it first for the
   lock that it was ordered for, even if it shares a new master pattern with other private locks.
   There its new patterns are the keys to hand out, to residents too. Elsewhere it's an ordinary
-  spare. So it is there, if the lock has been changed by hand, or if it would put back a pattern
-  that a repinning took out.
+  spare. So it is there, if the lock has been changed by hand, if one of its own new patterns has
+  been fitted in a lock that it wasn't made for, or if it would put back a pattern that a repinning
+  took out.
 - A lock change is blocked while its cylinder is recorded with other patterns than the plan expects,
   as after a repinning or a wrong delivery. Put that right, install it by hand, or revise the plan.
 - Someone who moves in during a plan has no step in it. Shared locks wait for them all the same, and

@@ -50,7 +50,7 @@ pub fn best_fit(
 fn keying(spare: Cylinder) -> List<PatternId> { spare.patterns.keys().sorted() }
 
 // Returns the spares that are just what an unfinished plan ordered for one of `locks`, by lock.
-// That plan's patterns mustn't have been put in other locks since, and nor may any that the order
+// The order's new patterns mustn't have been put in other locks since, and nor may any that it
 // carried over from an earlier plan. Nor may it put back one that a repinning has taken out.
 pub fn delivered_spares(
   register: Register,
@@ -73,13 +73,14 @@ pub fn delivered_spares(
 
   taken_out = repinned_out(survey, unfinished)
   for plan in reverse unfinished {
-    if not plan.proposal.new_patterns.all(made => in_place.has(made.id)) { continue }
+    strayed = Set.of(plan.proposal.new_patterns.map(made => made.id)).difference(in_place)
     lost = patterns_of(plan.lost_keys)
     for step in plan.proposal.steps {
       :change_lock(change) = step else continue
       order = change.order else continue
       if not locks.has(change.lock) or found.has(change.lock) { continue }
       if not is_as_found(register, change, lost) { continue }
+      if order.patterns.has_any(strayed) { continue }
       if order.patterns.has_any(taken_out[change.lock]) { continue }
       added = order.patterns.difference(survey.doors[change.lock].cylinder.patterns)
       if not in_place.has_all(added) { continue }
