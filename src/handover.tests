@@ -354,3 +354,18 @@ test "a kept order may add a pattern that its lock has only taken for a while si
     expect state.revised().dropped_orders == []
   }
 }
+
+test "an order that's dropped for a repinning doesn't go into its lock as a spare" {
+  var state = begun(after_anns_loss(), :replace, [1, 2, 3, 5])
+  state.register.add_spare("plan1-c2", oval("A2 SV plan1-k1"))
+  state.register.repin("c4", oval("A1 A2 plan1-k1").patterns)
+  strategy = each(Strategy.all)
+  var revising = copy state
+  revision = revising.revised(strategy)
+  expect revision.dropped_orders == ["plan1-c2"]
+  expect outline(revision.steps) == "plumber:plan2-k1 entrance:plan2-c1"
+
+  // It's only passed over while it takes the pattern.
+  state.register.repin("plan1-c2", oval("A2 S plan1-k1").patterns)
+  expect outline(state.revised(:spares).steps) == "plumber:S entrance:plan1-c2"
+}
