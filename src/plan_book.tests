@@ -953,14 +953,21 @@ fn Watched.expect_steps_to_respect_repinnings(self) {
   }
 }
 
-fn Watched.expect_revision_to_respect_repinnings(self, strategy: Strategy) {
+fn Watched.expect_revision_to_respect_repinnings(self, strategy: Strategy, is_delivered: Bool) {
   var revised = copy @state
+  for change in @state.changes_left() {
+    if is_delivered and change.order is some(order) {
+      revised.register.add_spare(change.installs, order)
+    }
+  }
+
   if not revised.try_revising(strategy) { return }
   revision = revised.book.plan(revised.book.plans.size()).proposal
   for change in @state.changes_left() {
     patterns = @put_back_by(change)
     expect patterns.is_empty() or revision.dropped_orders.has(change.installs)
     for next in revision.lock_changes().filter(next => next.lock == change.lock) {
+      expect patterns.is_empty() or next.installs != change.installs
       if next.order is some(order) { expect not order.patterns.has_any(patterns) }
     }
   }
@@ -970,10 +977,11 @@ test "whatever is repinned out of a lock, no step of a plan or its revision orde
   building: Building,
   rounds: [Round; 4],
   strategy: Strategy,
+  is_delivered: Bool,
 ) {
   building.watch(rounds, watched => watched.try_repinnings(repinned => {
     repinned.expect_steps_to_respect_repinnings()
-    repinned.expect_revision_to_respect_repinnings(strategy)
+    repinned.expect_revision_to_respect_repinnings(strategy, is_delivered)
   }))
 }
 
