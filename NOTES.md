@@ -1,18 +1,17 @@
 # Notes
 
 ## Open questions
-- The ticket on repinning doesn't name rule 2, so the rule stands. Repinning a shared lock's
-  cylinder is 409 `residents_lack_keys` if an entitled resident would have no key to it. As with an
-  install, that's so even if they have none today, and even if the repinning only adds a pattern.
-  Should one that shuts nobody out be let through?
-- Repinning installs no spare, so rule 3 doesn't stop a fitted cylinder from keeping or gaining a
-  lost pattern. It's recorded, and the lock is reported as compromised. Should gaining one be
-  refused?
+- The ticket says both that a plan never fits an order that undoes a repinning, and that spares keep
+  their rules. So a delivered cylinder counts as the order if it has the order's id, and no plan
+  chooses it for that lock while it takes the pattern. Under any other id it's an ordinary spare,
+  which may put the pattern back into a shared lock, or into a flat if it's no other door's. So may
+  any spare that a plan chose before the repinning. Should those be held back too?
 
 ## Rules that must always hold
 1. Every copy ever cut is in stock, issued, lost or destroyed, and the counts always agree.
 2. A shared lock is never changed before its entitled residents have working keys, in a plan or by
-   hand, even for an urgent repair. Repinning its cylinder to other patterns is such a change.
+   hand, even for an urgent repair. Repinning its cylinder to other patterns is such a change, even
+   if it only adds one.
 3. A spare is never installed where a lost key would open it.
 4. Every lock that a lost key opens is reported.
 5. A plan never lets anyone through a door that they aren't entitled to and couldn't open before.
@@ -46,6 +45,7 @@
 - The cylinder that comes out of a lock becomes a spare.
 - Repinning a cylinder to the patterns that it has, in any order, is never refused and changes
   nothing.
+- A fitted cylinder may be repinned to take a lost pattern, and its lock is then compromised.
 - A lock can be added even if a lost key opens it, since that records what's already in the door.
 - One plan is open at a time, for all the lost keys that opened something when it was adopted. If a
   later loss blocks it, revise it. If the key is found and the work isn't wanted, cancel it.

@@ -5,7 +5,8 @@ import ./ids { CylinderId, HolderId, LockId, PatternId }
 import ./proposal { Handout, LockChange, NewPattern, Prices, Proposal, Step, Unfinished, changes }
 import ./register { Cylinder, Register }
 import ./spares {
-  Fit, best_fit, count_cylinders, delivered_fit, delivered_spares, key_to_kept, safe_spares,
+  Fit, best_fit, count_cylinders, delivered_fit, delivered_spares, key_to_kept, overtaken_orders,
+  safe_spares,
 }
 import ./survey { Survey }
 
@@ -95,11 +96,12 @@ fn Draft.new(
   delivered = delivered_spares(register, draft.survey, undecided, draft.unused, unfinished)
   draft.use_deliveries(delivered, strategy, prices)
 
+  overtaken = overtaken_orders(today, draft.unused, unfinished)
   rest = compromised.filter(lock => not draft.choices.has(lock))
   shared_count = rest.count(lock => today.doors[lock].lock.kind is :shared)
   for at, lock in rest {
     shared_left = min(shared_count, rest.size - at)  // The shared locks come last.
-    best = best_fit(draft.survey, lock, draft.unused, shared_left, cylinder_counts)
+    best = best_fit(draft.survey, lock, draft.unused, overtaken, shared_left, cylinder_counts)
     if best is some(fit) and strategy.accepts(fit, prices) { draft.use_spare(lock, fit) }
   }
 

@@ -30,13 +30,15 @@ pub fn best_fit(
   survey: Survey,
   lock: LockId,
   spares: Map<CylinderId, Cylinder>,
+  overtaken: Map<CylinderId, LockId>,
   shared_left: Int,
   cylinder_counts: Map<PatternId, Int>,
 ) -> Fit? {
   var set_sizes = Map<List<PatternId>, Int>()
   for _, spare in spares { set_sizes.increment(keying(spare)) }
 
-  fits = spares.filter_map((id, spare) => try_fit(survey, lock, id, spare, cylinder_counts))
+  var fits = spares.filter_map((id, spare) => try_fit(survey, lock, id, spare, cylinder_counts))
+  fits.retain(fit => overtaken.get(fit.spare) != lock)
   fits.min_by(fit => {
     reach = max(1, min(set_sizes[keying(spares[fit.spare])], shared_left))
     match survey.doors[lock].lock.kind {
@@ -101,6 +103,27 @@ fn repinned_out(survey: Survey, plans: [Unfinished]) -> Map<LockId, Set<PatternI
       :change_lock(change) = step else continue
       present = survey.doors[change.lock].cylinder
       found.get_or_insert(change.lock, Set()).add_all(change.repinned_out(present))
+    }
+  }
+
+  found
+}
+
+// Returns the spares that have an order's id and would undo a repinning of its lock, each with that
+// lock. A revision would otherwise drop such an order, and then fit it there all the same.
+pub fn overtaken_orders(
+  survey: Survey,
+  spares: Map<CylinderId, Cylinder>,
+  plans: [Unfinished],
+) -> Map<CylinderId, LockId> {
+  var found = Map<CylinderId, LockId>()
+  for plan in plans {
+    for step in plan.proposal.steps {
+      :change_lock(change) = step else continue
+      spare = spares.get(change.installs) else continue
+      if spare.patterns.has_any(change.repinned_out(survey.doors[change.lock].cylinder)) {
+        found[change.installs] = change.lock
+      }
     }
   }
 
