@@ -29,8 +29,8 @@
 11. Repinning changes no copy, no holder and no other cylinder, and moves no cylinder into or out of
     a lock. The cylinder keeps its id and its profile.
 12. Everything that says what a key opens, or who can open a door, follows a repinning at once.
-13. A plan that the options show can be adopted and carried out, even with 1,000 flats, 3,010 locks
-    and 3,000 lost keys.
+13. A plan that the options show can be adopted and carried out, even with 1,000 flats and
+    thousands of lost keys. README.md gives the sizes.
 14. A plan never fits an order, or an order that replaces it, with a pattern that the lock took when
     the first was placed and that has since been repinned out.
 

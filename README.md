@@ -68,6 +68,12 @@ each entitled resident needs a key to the new patterns first. Otherwise the repl
 `residents_lack_keys`, with the `holders` who lack one. Once one of a plan's locks takes none of
 that plan's lost patterns, it has been changed by hand, and its step is `not_needed`.
 
+A step that fits an order is blocked while the order has a pattern that its lock took when it was
+placed, and no longer takes. Its obstacle is then `{"reason":"repinned_out","patterns":["A2"]}`,
+unless it has any other, and taking it is 409 `repinned_out`, with those `patterns`. Repin them
+back, install the cylinder by hand, or revise the plan. A revision drops such an order, and one that
+replaces it leaves those patterns out. A step that fits a spare isn't blocked for this.
+
 The strategy `replace` buys a cylinder for every compromised lock. `spares` uses a spare wherever
 one suits, and `mixed` only where the spare's keys cost less than a cylinder. Both buy the rest.
 
@@ -95,6 +101,17 @@ handouts. Its `locked_out` covers those plans' changed locks too.
 An id is 1 to 40 ASCII letters, digits, hyphens or underscores, and a body is at most 64 KiB. A list
 takes `limit`, and `from`, which is the previous page's `next`. An error is `{"error", "message"}`.
 Send an `idempotency-key` header to make a write safe to retry. NOTES.md has the finer rules.
+
+## Plans that an earlier version saved
+
+Those plans don't say what a lock took when its order was placed, so that's worked out from their
+new patterns and the orders before them. In two cases a repinning can't be seen, and the step goes
+ahead as it did in that version.
+
+- A lock was repinned to take one of its order's new patterns, and a revision then replaced that
+  order. If the pattern is repinned out again, the order still puts it back.
+- The first version didn't record how a spare was pinned when it was chosen. Its plans install a
+  spare that has been repinned since, which can lock a resident out. Revise such a plan first.
 
 ## What's proved and what's tested
 
@@ -142,6 +159,8 @@ replies with their answer, is only tested.
   and from all of its ancestors.
 - A plan's `locked_out` has exactly the residents who lack a key to a door of theirs among its own
   and its ancestors' changed locks, each with just those locks. Its order is only tested.
+- A step that fits an order is only ready while its lock takes every pattern that the order is
+  recorded as having from that lock. That the record is right is only tested.
 - A spare can be installed by hand whenever it fits, no lost key opens it, and a shared lock's
   residents have keys for it. Any spare can be scrapped, and any copy that's in stock or issued can
   be reported lost.
@@ -159,8 +178,11 @@ opens its holder's doors, a resident gets the key to a spare that fits the fewes
 empty flat's next tenant needs no neighbour's key, no step locks anyone out by fitting a cylinder
 that isn't pinned as planned, and a canceled plan's cylinders aren't bought again.
 
-Generated histories repin cylinders too. That a repinned lock's step is no longer needed, and when
-its delivered cylinder is passed over, are tested by examples.
+Generated histories repin cylinders too. Whichever pattern is repinned out of a lock, it's tested
+that an order which would put it back is blocked, dropped and replaced by one without it, and that
+its delivery lets no other door's key back into a home. It's also tested that a delivery keeps its
+place when another lock gains a pattern that it doesn't take. That a repinned lock's step is no
+longer needed is tested by examples.
 
 What a revision keeps and hands out is only tested too. After generated histories, it keeps just the
 orders that serve, its steps work in their order and cost what it said, and everyone gets a key if
@@ -171,7 +193,26 @@ given up, and which patterns are carried over, are tested by examples.
 Other tests cover what the replies show, including that `GET /losses` lists every lost key, that a
 stranger can't tell that a key is lost, and surviving crashes and simultaneous callers.
 
-test/large_building.py runs the built server with 200 flats. With `FLATS=1000`, comparing the
-options took at most about 1 s, adopting a plan 0.6 s, a step 0.1 s and a page of 500 locks 10 ms.
+## Sizes and times
+
+These are about the slowest replies that were measured, on a machine with four cores. The building
+has 1,000 flats, 2,000 residents and ten shared locks that take all 1,001 patterns. A change may
+take about 1 s before it's refused as 422 `over_cpu`.
+
+| Locks | Lost keys | Adopting | A step | Revising | Canceling |
+|-|-|-|-|-|-|
+| 1,010 | 3,000, for a plan of 3,010 steps | 0.12 s | 0.08 s | 0.15 s | 0.05 s |
+| 3,010 | One, and 1,500 that open nothing | 0.08 s | 0.06 s | 0.08 s | 0.03 s |
+| 3,010 | 5,501, of which 1,000 are masters | 0.17 s | 0.03 s | 0.24 s | 0.05 s |
+
+Their options took at most about 0.2 s. Two other things add to the time. Each revised or canceled
+plan of 3,010 steps adds up to 9 ms, so the 40th revision took 0.5 s. And choosing among 1,000 usable
+spares for 1,010 locks took 0.4 s.
+
+test/many_losses.py runs the built server at the table's sizes, and prints its times.
+`PORT=8090 PROGRAM=$PWD/tmp/main slow/stolen_cabinet.py` takes all 3,010 steps, in about 40 s.
+
+test/large_building.py runs many plans in a row, with 200 flats. With `FLATS=1000`, comparing the
+options took at most about 1 s, adopting a plan 0.5 s, a step 0.1 s and a page of 500 locks 10 ms.
 Revising a plan for 1,000 locks, or previewing that, took at most about 0.2 s, and a repinning
 0.1 s, even with a full body.
