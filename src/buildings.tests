@@ -1,8 +1,10 @@
-// Buildings for other tests to start from.
+// Buildings and prices for other tests to start from.
 import ./copies { CopyId }
 import ./ids { CylinderId, HolderId, LockId, PatternId }
-import ./proposal { Step }
+import ./proposal { Prices, Step }
 import ./register { Cylinder, Holder, Register, Role }
+
+pub const usual_prices = Prices { key_price: 200, cylinder_price: 1500 }
 
 // `patterns` and `locks` here are ids with spaces between them.
 pub fn oval(patterns: Str) -> Cylinder {

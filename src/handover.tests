@@ -1,18 +1,15 @@
 // What revisions keep and hand out, in the building with two flats.
-import ./buildings { after_anns_loss, give, key, outline, oval, person, two_flats }
+import ./buildings { after_anns_loss, give, key, outline, oval, person, two_flats, usual_prices }
 import ./ids { HolderId }
 import ./planner { Strategy, propose }
-import ./proposal { Prices }
 import ./register { Cylinder, Register }
 import ./state { State }
-
-const prices = Prices { key_price: 200, cylinder_price: 1500 }
 
 // Adopts plan 1, and takes the steps in `done`. With `replace` after Ann's loss, it has the steps
 // ann:plan1-k1 bo:plan1-k1 flat1:plan1-c1 entrance:plan1-c2 laundry:plan1-c3.
 fn begun(take register: Register, strategy: Strategy, done: [Int]) -> State {
   var state = State { register }
-  state.book.adopt(edit state.register, strategy, prices, Moment.epoch())
+  state.book.adopt(edit state.register, strategy, usual_prices, Moment.epoch())
   for number in done {
     state.book.take_step(edit state.register, 1, number, "karin", Moment.epoch())
   }
@@ -21,7 +18,7 @@ fn begun(take register: Register, strategy: Strategy, done: [Int]) -> State {
 }
 
 fn State.revised(edit self, strategy: Strategy = :replace) -> Proposal {
-  id = @book.revise(edit @register, @book.plans.size(), strategy, prices, Moment.epoch())
+  id = @book.revise(edit @register, @book.plans.size(), strategy, usual_prices, Moment.epoch())
   @book.plans.get(id)?.proposal else panic("the revision has been saved")
 }
 
@@ -251,7 +248,7 @@ test "a canceled revision's delivered cylinder is passed over once its pattern i
     state.register.add_lock("flat3", :private, "c5", oval("plan1-k1"))
   }
 
-  afresh = propose(state.register, :spares, prices, 3, state.book.unfinished())
+  afresh = propose(state.register, :spares, usual_prices, 3, state.book.unfinished())
   expect outline(afresh.steps).starts_with("flat1:d1") == not has_strayed
 }
 
@@ -308,7 +305,7 @@ test "a revision doesn't shut out a cleaner whom a repinning has let in since th
 test "an order isn't kept to put back a pattern that a canceled plan gave to its lock and another" {
   var state = begun(after_anns_loss(), :replace, [1, 2, 3, 4])
   state.book.cancel(1, Moment.epoch())
-  state.book.adopt(edit state.register, :replace, prices, Moment.epoch())
+  state.book.adopt(edit state.register, :replace, usual_prices, Moment.epoch())
   state.register.repin("c3", oval("A1 A2 plan1-k1").patterns)
   if each(false, true) { state.register.add_lock("garage", :shared, "c5", oval("SV")) }
   expect state.revised().dropped_orders == ["plan2-c1"]
@@ -327,7 +324,8 @@ fn delivery_after_repinning(patterns: Str) -> CylinderId {
   state.register.add_spare("d1", oval("A1 S plan1-k1"))
   state.register.repin("c1", oval(patterns).patterns)
   state.register.record(key("SV", 1), :lose)
-  propose(state.register, :spares, prices, 2, state.book.unfinished()).lock_changes()[0].installs
+  propose(state.register, :spares, usual_prices, 2, state.book.unfinished())
+    .lock_changes()[0].installs
 }
 
 test "a delivered cylinder doesn't put back a neighbour's key or a master that was repinned out" {

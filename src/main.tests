@@ -3,6 +3,8 @@ import json
 import tasks
 import server/scenarios { Reply, TestClient, anonymous, as_user, kill, start }
 import server/two_worlds
+import ./buildings { usual_prices }
+import ./proposal { Prices }
 
 with scenarios
 
@@ -36,8 +38,7 @@ fn lock(id: Str, kind: Str, cylinder_json: Str) -> Text {
 
 // Each flat's key also opens the laundry and the entrance. The service key opens just those two.
 fn add_locks() {
-  for id in ["A1", "A2", "SV"] { post("/patterns", json.object().put("id", id).finish()) }
-
+  add_patterns(["A1", "A2", "SV"])
   post("/locks", lock("flat1", "private", cylinder("c1", ["A1"])))
   post("/locks", lock("flat2", "private", cylinder("c2", ["A2"])))
   post("/locks", lock("laundry", "shared", cylinder("c3", ["A1", "A2", "SV"])))
@@ -46,6 +47,12 @@ fn add_locks() {
 
 fn holder(id: Str, role: Str, entitled: List<Text>) -> Text {
   json.object().put("id", id).put("name", id).put("role", role).put("locks", entitled).finish()
+}
+
+// Makes the holder a resident who's entitled to just these locks.
+fn entitle(id: Str, entitled: List<Text>) {
+  details = json.object().put("name", id).put("role", "resident").put("locks", entitled).finish()
+  expect caretaker().put("/holders/{id}", details).status() == 200
 }
 
 fn add_holders() {
@@ -109,7 +116,7 @@ test "only a caretaker gets in" {
 test "a stranger can't tell that a key has been lost" {
   set_time_limit(120s)
   two_worlds.run(with_server, worlds => {
-    post("/patterns", `{"id":"A1"}`)
+    add_patterns(["A1"])
     post("/patterns/A1/copies", `{"count":1}`)
     post("/locks", lock("flat1", "private", cylinder("c1", ["A1"])))
     post("/cylinders", cylinder("s1", ["A1"]))
@@ -117,7 +124,7 @@ test "a stranger can't tell that a key has been lost" {
     guesser = as_user("mallory").with_header("authorization", "Bearer a-wrong-guess")
     _ = worlds.secretly(owner: caretaker(), outsiders: [anonymous(), guesser], () => {
       post("/patterns/A1/copies/1/lose")
-      post("/plans", new_plan)
+      adopt()
     })
 
     for client in [anonymous(), guesser] {
@@ -200,9 +207,7 @@ test "only a copy in stock is issued, and a lost one can only be found" {
 
 test "when two caretakers issue the same copy at once, only one person gets it" {
   with_building(() => {
-    people = ["ann", "bo"]
-    statuses =
-      simulate(only: [], () => tasks.map_index(2, i => issue("A1/copies/3", people[i]).status()))
+    statuses = race(() => issue("A1/copies/3", "ann"), () => issue("A1/copies/3", "bo"))
     expect statuses.sorted() == [200, 409]
   })
 }
@@ -384,11 +389,11 @@ test "a shared lock waits for its residents' keys, but not for a contractor's" {
 
 test "replacing cylinders is compared with moving a spare in" {
   with_building(() => {
-    post("/patterns", `{"id":"S"}`)
+    add_patterns(["S"])
     post("/cylinders", cylinder("s1", ["S"]))
     post("/patterns/A1/copies/1/lose")
 
-    reply = caretaker().get("/options?key_price=200&cylinder_price=1500")
+    reply = compare()
     expect reply.int_at("options.0.estimate.cost") == 4900
     expect reply.int_at("options.1.estimate.cost") == 3800
     expect reply.text_at("cheapest") == "spares"
@@ -398,23 +403,35 @@ test "replacing cylinders is compared with moving a spare in" {
   })
 }
 
-const new_plan = `{"strategy":"replace","key_price":200,"cylinder_price":1500}`
+fn new_plan(strategy: Str) -> Text {
+  json.object()
+    .put("strategy", strategy)
+    .put("key_price", usual_prices.key_price)
+    .put("cylinder_price", usual_prices.cylinder_price)
+    .finish()
+}
+
+fn adopt(strategy: Str = "replace") -> ignorable Reply { post("/plans", new_plan(strategy)) }
+
+fn try_adopting() -> Reply { caretaker().post("/plans", new_plan("replace")) }
 
 // Ann loses her key. Steps 1 and 2 give her and Bo new ones, and 3 to 5 change their flat's lock,
 // the entrance's and the laundry's.
 fn with_plan(scene: fn()) {
   with_building(() => {
     post("/patterns/A1/copies/1/lose")
-    post("/plans", new_plan)
+    adopt()
     scene()
   })
 }
 
-fn step(number: Int) -> Reply { caretaker().post("/plans/1/steps/{number}/done", "") }
+fn step(number: Int, plan: Int = 1) -> Reply {
+  caretaker().post("/plans/{plan}/steps/{number}/done", "")
+}
 
 test "a plan is tracked until the lost key opens nothing" {
   with_plan(() => {
-    expect refusal(caretaker().post("/plans", new_plan)) == "409 plan_in_progress"
+    expect refusal(try_adopting()) == "409 plan_in_progress"
     expect step(1).json_at("key") == `{"pattern":"plan1-k1","number":1}`
     expect refusal(step(1)) == "409 step_is_done"
     expect refusal(step(0)) == "404 unknown_step" and refusal(step(6)) == "404 unknown_step"
@@ -430,37 +447,32 @@ test "a plan is tracked until the lost key opens nothing" {
     expect halfway.json_at("steps.3.obstacle")
       == `{"reason":"residents_lack_keys","holders":["bo"]}`
 
-    for number in [2, 5, 4] { expect step(number).status() == 200 }
-
+    take_steps(1, [2, 5, 4])
     expect caretaker().get("/plans").text_at("items.0.status") == "finished"
     expect caretaker().get("/losses").json_at("items.0.opens") == "[]"
     expect refusal(install("c1", "flat1")) == "409 lost_key_opens_it"
-    expect refusal(caretaker().post("/plans", new_plan)) == "409 nothing_compromised"
+    expect refusal(try_adopting()) == "409 nothing_compromised"
   })
 }
 
 test "a second loss blocks the plan, and a new one deals with both keys" {
   with_plan(() => {
-    for number in 1..=3 { expect step(number).status() == 200 }
-
+    take_steps(1, [1, 2, 3])
     post("/patterns/A2/copies/1/lose")
     expect refusal(step(4)) == "409 lost_key_opens_it"
     expect post("/plans/1/cancel").text_at("steps.3.status") == "skipped"
     expect refusal(step(4)) == "409 plan_has_ended"
 
-    second = post("/plans", new_plan)
-    expect second.int_at("lost_keys.size") == 2
-    for number in 1..=second.int_at("steps.size") { post("/plans/2/steps/{number}/done") }
-
-    expect caretaker().get("/plans/2").text_at("status") == "finished"
-    expect caretaker().get("/plans/1").text_at("status") == "canceled"
+    expect adopt().int_at("lost_keys.size") == 2
+    take_all_steps(2)
+    expect status_of(2) == "finished"
+    expect status_of(1) == "canceled"
   })
 }
 
 test "a canceled plan doesn't hide that someone is left without a key" {
   with_plan(() => {
-    for number in [1, 3] { expect step(number).status() == 200 }
-
+    take_steps(1, [1, 3])
     post("/plans/1/cancel")
     expect caretaker().get("/holders/ann").json_at("lacks_key_for") == `["laundry","entrance"]`
     expect caretaker().get("/holders/bo").json_at("lacks_key_for") == `["flat1"]`
@@ -469,13 +481,11 @@ test "a canceled plan doesn't hide that someone is left without a key" {
 
 test "a shared lock also waits for someone who moved in after the plan was made" {
   with_plan(() => {
-    for number in 1..=3 { expect step(number).status() == 200 }
-
+    take_steps(1, [1, 2, 3])
     post("/holders", holder("dan", "resident", ["flat1", "entrance"]))
     expect step(4).json_at("holders") == `["dan"]`
 
-    post("/patterns/plan1-k1/copies", `{"count":1}`)
-    issue("plan1-k1/copies/3", "dan")
+    give("dan", "plan1-k1")
     expect step(4).status() == 200
   })
 }
@@ -483,21 +493,18 @@ test "a shared lock also waits for someone who moved in after the plan was made"
 test "a plan stays open until a contractor has their key, even one that's issued by hand" {
   with_building(() => {
     post("/patterns/SV/copies/1/lose")
-    post("/plans", new_plan)
-    for number in [2, 3] { expect step(number).status() == 200 }
-
-    expect caretaker().get("/plans/1").text_at("status") == "open"
-    post("/patterns/plan1-k1/copies", `{"count":1}`)
-    issue("plan1-k1/copies/1", "plumber")
-    expect caretaker().get("/plans/1").text_at("status") == "finished"
+    adopt()
+    take_steps(1, [2, 3])
+    expect status_of(1) == "open"
+    give("plumber", "plan1-k1")
+    expect status_of(1) == "finished"
   })
 }
 
 test "a plan stays open while its key opens a lock that was recorded too late for it" {
   with_plan(() => {
     post("/locks", lock("attic", "shared", cylinder("c5", ["A1"])))
-    for number in 1..=5 { expect step(number).status() == 200 }
-
+    take_steps(1, [1, 2, 3, 4, 5])
     plan = caretaker().get("/plans/1")
     expect plan.text_at("status") == "open" and plan.json_at("exposed_locks") == `["attic"]`
   })
@@ -507,32 +514,29 @@ test "a plan for two keys stays open while either of them opens a lock" {
   with_building(() => {
     for pattern in ["A1", "SV"] { post("/patterns/{pattern}/copies/1/lose") }
 
-    steps = post("/plans", new_plan).int_at("steps.size")
+    adopt()
     post("/locks", lock("attic", "shared", cylinder("c5", ["SV"])))
-    for number in 1..=steps { expect step(number).status() == 200 }
-
+    take_all_steps(1)
     expect caretaker().get("/losses").json_at("items.0.opens") == "[]"
-    expect caretaker().get("/plans/1").text_at("status") == "open"
+    expect status_of(1) == "open"
     post("/patterns/SV/copies/1/find")
-    expect caretaker().get("/plans/1").text_at("status") == "finished"
+    expect status_of(1) == "finished"
   })
 }
 
 test "a lock that's recorded after a plan has finished is reported, and takes a new plan" {
   with_plan(() => {
-    for number in 1..=5 { expect step(number).status() == 200 }
-
+    take_steps(1, [1, 2, 3, 4, 5])
     post("/locks", lock("attic", "shared", cylinder("c5", ["A1"])))
     plan = caretaker().get("/plans/1")
     expect plan.text_at("status") == "finished" and plan.json_at("exposed_locks") == `["attic"]`
-    expect post("/plans", new_plan).json_at("exposed_locks") == `["attic"]`
+    expect adopt().json_at("exposed_locks") == `["attic"]`
   })
 }
 
 test "when two caretakers take the same step at once, one key is handed out" {
   with_plan(() => {
-    statuses = simulate(only: [], () => tasks.map_index(2, _ => step(1).status()))
-    expect statuses.sorted() == [200, 409]
+    expect race(() => step(1), () => step(1)).sorted() == [200, 409]
     expect counts("plan1-k1") == `{"cut":1,"in_stock":0,"issued":1,"lost":0,"destroyed":0}`
   })
 }
@@ -540,9 +544,7 @@ test "when two caretakers take the same step at once, one key is handed out" {
 test "when two caretakers adopt a plan at once, only one is opened" {
   with_building(() => {
     post("/patterns/A1/copies/1/lose")
-    statuses =
-      race(() => caretaker().post("/plans", new_plan), () => caretaker().post("/plans", new_plan))
-    expect statuses.sorted() == [201, 409]
+    expect race(() => try_adopting(), () => try_adopting()).sorted() == [201, 409]
     expect caretaker().get("/plans").int_at("items.size") == 1
   })
 }
@@ -559,32 +561,26 @@ test "whatever fails, a retried handout cuts one key and is recorded" {
 
 test "someone who loses their right to a flat during a plan isn't handed its new key" {
   with_plan(() => {
-    details = `{"name":"Bo","role":"resident","locks":["laundry","entrance"]}`
-    expect caretaker().put("/holders/bo", details).status() == 200
+    entitle("bo", ["laundry", "entrance"])
     expect refusal(step(2)) == "409 lets_others_in"
 
     post("/plans/1/cancel")
-    for number in 1..=post("/plans", new_plan).int_at("steps.size") {
-      post("/plans/2/steps/{number}/done")
-    }
-
+    adopt()
+    take_all_steps(2)
     bo = caretaker().get("/holders/bo")
     expect bo.json_at("lacks_key_for") == "[]"
-    expect caretaker().get("/patterns/{bo.text_at("keys.1.pattern")}").json_at("opens")
-      == `["entrance","laundry"]`
+    expect opened_by(bo.text_at("keys.1.pattern")) == `["entrance","laundry"]`
   })
 }
 
-test "a plan doesn't put in a spare that has been repinned since it was chosen" {
+test "a plan doesn't put in a spare that was scrapped and added again with other patterns" {
   with_building(() => {
-    for id in ["S", "T"] { post("/patterns", json.object().put("id", id).finish()) }
-
+    add_patterns(["S", "T"])
     post("/cylinders", cylinder("s1", ["S"]))
     post("/patterns/A1/copies/1/lose")
-    plan = post("/plans", new_plan.replace("replace", "spares"))
+    plan = adopt("spares")
     expect plan.text_at("steps.2.step.installs") == "s1"
-    for number in [1, 2] { expect step(number).status() == 200 }
-
+    take_steps(1, [1, 2])
     expect caretaker().delete("/cylinders/s1").status() == 204
     post("/cylinders", cylinder("s1", ["T"]))
     kill()
@@ -599,8 +595,7 @@ test "a plan doesn't put in a spare that has been repinned since it was chosen" 
 
 test "cylinders that were delivered for a canceled plan aren't bought again" {
   with_server(() => {
-    for id in ["A1", "A2", "A3", "M"] { post("/patterns", json.object().put("id", id).finish()) }
-
+    add_patterns(["A1", "A2", "A3", "M"])
     for n in 1..=3 {
       post("/locks", lock("flat{n}", "private", cylinder("c{n}", ["A{n}", "M"])))
       post("/patterns/A{n}/copies", `{"count":1}`)
@@ -609,16 +604,15 @@ test "cylinders that were delivered for a canceled plan aren't bought again" {
     post("/holders", holder("janitor", "contractor", ["flat1", "flat2", "flat3"]))
     post("/patterns/M/copies", `{"count":1}`)
     post("/patterns/M/copies/1/lose")
-    post("/plans", new_plan)
+    adopt()
     post("/plans/1/cancel")
     for n in 1..=3 { post("/cylinders", cylinder("s{n}", ["A{n}", "plan1-k1"])) }
 
     // The janitor gets the new master key, and not each flat's own from stock.
     estimate = `{"keys":[{"pattern":"plan1-k1","holders":["janitor"],"from_stock":0,"to_cut":1}],`
       + `"cylinders_to_buy":0,"cost":200}`
-    options = caretaker().get("/options?key_price=200&cylinder_price=1500")
-    expect options.json_at("options.1.estimate") == estimate
-    expect post("/plans", new_plan.replace("replace", "mixed")).json_at("estimate") == estimate
+    expect compare().json_at("options.1.estimate") == estimate
+    expect adopt("mixed").json_at("estimate") == estimate
   })
 }
 
@@ -631,7 +625,7 @@ fn give(to: Str, pattern: Str) {
 // The building is just flat 1, which takes A1. Each of the residents has a copy, in that order.
 fn with_flat(residents: [Str], scene: fn()) {
   with_server(() => {
-    post("/patterns", `{"id":"A1"}`)
+    add_patterns(["A1"])
     post("/locks", lock("flat1", "private", cylinder("c1", ["A1"])))
     for id in residents {
       post("/holders", holder(id, "resident", ["flat1"]))
@@ -652,12 +646,11 @@ fn standing() -> Text {
 fn with_newcomer(role: Str, scene: fn()) {
   with_flat(["ann"], () => {
     post("/patterns/A1/copies/1/lose")
-    post("/plans", new_plan)
+    adopt()
     post("/holders", holder("dan", role, ["flat1"]))
     give("dan", "A1")
     expect standing() == "open []"
-    for number in [1, 2] { expect step(number).status() == 200 }
-
+    take_steps(1, [1, 2])
     scene()
   })
 }
@@ -709,7 +702,7 @@ test "a finished plan shows who has no key today, and stays finished" {
 
 test "a canceled plan shows whom it left behind, at just the locks that were changed" {
   with_server(() => {
-    post("/patterns", `{"id":"A1"}`)
+    add_patterns(["A1"])
     post("/locks", lock("flat1", "private", cylinder("c1", ["A1"])))
     post("/locks", lock("entrance", "shared", cylinder("c2", ["A1"])))
     for id in ["ann", "bo"] {
@@ -718,9 +711,8 @@ test "a canceled plan shows whom it left behind, at just the locks that were cha
     }
 
     post("/patterns/A1/copies/1/lose")
-    post("/plans", new_plan)
-    for number in [1, 3] { expect step(number).status() == 200 }
-
+    adopt()
+    take_steps(1, [1, 3])
     post("/plans/1/cancel")
     kill()
     start([])
@@ -733,8 +725,7 @@ test "a canceled plan shows whom it left behind, at just the locks that were cha
 
 test "those who are locked out are sorted by id, and so are their locks" {
   with_plan(() => {
-    for number in 1..=5 { expect step(number).status() == 200 }
-
+    take_steps(1, [1, 2, 3, 4, 5])
     post("/holders", holder("eva", "resident", ["laundry", "flat2", "flat1", "entrance"]))
     post("/holders", holder("dan", "resident", ["laundry"]))
     expect standing()
@@ -746,8 +737,8 @@ test "those who are locked out are sorted by id, and so are their locks" {
 test "a lock that's changed by hand counts, even if its cylinder is repinned under the same id" {
   with_flat(["ann"], () => {
     post("/patterns/A1/copies/1/lose")
-    post("/plans", new_plan)
-    post("/patterns", `{"id":"S"}`)
+    adopt()
+    add_patterns(["S"])
     post("/cylinders", cylinder("s1", ["S"]))
     expect install("s1", "flat1").status() == 200
     expect standing() == `open [{"holder":"ann","locks":["flat1"]}]`
@@ -781,7 +772,7 @@ fn step_at(reply: Reply, at: Str) -> Text {
 
 // Returns the `spares` option, as in "ann:S1 flat1:s1 for 200".
 fn spares_option() -> Text {
-  reply = caretaker().get("/options?key_price=200&cylinder_price=1500")
+  reply = compare()
   expect reply.text_at("options.1.strategy") == "spares"
   steps = List.filled_by(reply.int_at("options.1.steps.size"), index => {
     step_at(reply, "options.1.steps.{index}")
@@ -792,8 +783,7 @@ fn spares_option() -> Text {
 
 test "a tenant isn't handed the master key of a set of spares, though a copy is in stock" {
   with_flat(["ann"], () => {
-    for id in ["S1", "S2", "Z"] { post("/patterns", json.object().put("id", id).finish()) }
-
+    add_patterns(["S1", "S2", "Z"])
     post("/cylinders", cylinder("s1", ["S1", "Z"]))
     post("/cylinders", cylinder("s2", ["S2", "Z"]))
     post("/patterns/Z/copies", `{"count":1}`)
@@ -806,7 +796,7 @@ fn outsiders(id: Str) -> Text { caretaker().get("/locks/{id}").json_at("outsider
 
 test "a spare that the neighbour opens can be installed, and the reply says who gets in" {
   with_flat(["ann"], () => {
-    post("/patterns", `{"id":"A2"}`)
+    add_patterns(["A2"])
     post("/locks", lock("flat2", "private", cylinder("c2", ["A2"])))
     post("/holders", holder("cia", "resident", ["flat2"]))
     give("cia", "A2")
@@ -826,11 +816,9 @@ test "a spare that the neighbour opens can be installed, and the reply says who 
 test "a withdrawn entitlement doesn't hold up the change, and the lock shows whose key to ask for" {
   with_flat(["ann", "bo"], () => {
     post("/patterns/A1/copies/1/lose")
-    post("/plans", new_plan)
-    for number in [1, 2] { expect step(number).status() == 200 }
-
-    expect caretaker().put("/holders/bo", `{"name":"Bo","role":"resident","locks":[]}`).status()
-      == 200
+    adopt()
+    take_steps(1, [1, 2])
+    entitle("bo", [])
     expect caretaker().get("/plans/1").text_at("steps.2.status") == "ready"
     expect step(3).status() == 200
     expect standing() == "finished []" and outsiders("flat1") == `["bo"]`
@@ -847,9 +835,8 @@ fn expected_outsiders(id: Str) -> Text {
   found = ["ann", "bo", "cia", "plumber"].filter(who => {
     reply = caretaker().get("/holders/{who}")
     patterns = List.filled_by(reply.int_at("keys.size"), at => reply.text_at("keys.{at}.pattern"))
-    not reply.json_at("locks").contains("\"{id}\"") and patterns.any(pattern => {
-      caretaker().get("/patterns/{pattern}").json_at("opens").contains("\"{id}\"")
-    })
+    not reply.json_at("locks").contains("\"{id}\"")
+      and patterns.any(pattern => opened_by(pattern).contains("\"{id}\""))
   })
 
   json.encode(found.map(who => Text(who)))
@@ -870,11 +857,7 @@ test "wherever a lock is shown, it has everyone who can open it and shouldn't, a
         :issue => give(who, pattern)
         :take_back => _ = caretaker().post("/patterns/{pattern}/copies/1/return", "")
         :lose => _ = caretaker().post("/patterns/{pattern}/copies/1/lose", "")
-        :entitle => {
-          details = json.object().put("name", who).put("role", "resident")
-          body = details.put("locks", doors[Int(b) % 5..]).finish()
-          expect caretaker().put("/holders/{who}", body).status() == 200
-        }
+        :entitle => entitle(who, doors[Int(b) % 5..])
         :install => {
           post("/cylinders", new_cylinder)
           reply = install("new{turn}", door)
@@ -902,26 +885,24 @@ test "wherever a lock is shown, it has everyone who can open it and shouldn't, a
 test "a delivered cylinder is passed over once someone with its new key loses the right to the door" {
   with_flat(["ann", "bo"], () => {
     post("/patterns/A1/copies/1/lose")
-    post("/plans", new_plan)
-    for number in [1, 2] { expect step(number).status() == 200 }
-
+    adopt()
+    take_steps(1, [1, 2])
     post("/plans/1/cancel")
     post("/cylinders", cylinder("d1", ["plan1-k1"]))
     expect spares_option() == "flat1:d1 for 0"
 
-    expect caretaker().put("/holders/bo", `{"name":"Bo","role":"resident","locks":[]}`).status()
-      == 200
+    entitle("bo", [])
     expect spares_option() == "ann:plan2-k1 flat1:plan2-c1 for 1700"
   })
 }
 
 test "a delivered cylinder is passed over once its new pattern is in another flat, even an empty one" {
   with_flat([], () => {
-    post("/patterns", `{"id":"A2"}`)
+    add_patterns(["A2"])
     post("/locks", lock("flat2", "private", cylinder("c2", ["A2"])))
     post("/patterns/A1/copies", `{"count":1}`)
     post("/patterns/A1/copies/1/lose")
-    post("/plans", new_plan)
+    adopt()
     post("/plans/1/cancel")
     for id in ["d1", "d2"] { post("/cylinders", cylinder(id, ["plan1-k1"])) }
 
@@ -931,37 +912,34 @@ test "a delivered cylinder is passed over once its new pattern is in another fla
   })
 }
 
-// Ann and Bo live in flat 1, and Cia in flat 2. Ann has lost her key. Plan 1's steps give Ann and
-// Bo plan1-k1, and put plan1-c1 in their flat and plan1-c2 in the entrance.
-fn with_plan_to_revise(done: [Int], scene: fn()) {
-  with_flat([], () => {
-    post("/patterns", `{"id":"A2"}`)
-    post("/locks", lock("flat2", "private", cylinder("c2", ["A2"])))
-    post("/locks", lock("entrance", "shared", cylinder("c3", ["A1", "A2"])))
-    for (id, flat) in [("ann", 1), ("bo", 1), ("cia", 2)] {
-      post("/holders", holder(id, "resident", ["flat{flat}", "entrance"]))
-      give(id, "A{flat}")
-    }
-
+// Ann has lost her key in the building with two flats. Plan 1's steps give Ann and Bo plan1-k1, and
+// put plan1-c1 in their flat and plan1-c2 in the entrance.
+fn with_plan_begun(done: [Int], scene: fn()) {
+  with_two_flats(() => {
     post("/patterns/A1/copies/1/lose")
-    post("/plans", new_plan)
+    adopt()
     take_steps(1, done)
     scene()
   })
 }
 
 fn take_steps(plan: Int, numbers: [Int]) {
-  for number in numbers { post("/plans/{plan}/steps/{number}/done") }
+  for number in numbers { expect step(number, plan).status() == 200 }
+}
+
+fn take_all_steps(plan: Int) {
+  count = caretaker().get("/plans/{plan}").int_at("steps.size")
+  take_steps(plan, List.filled_by(count, index => index + 1))
 }
 
 fn revise(plan: Int, strategy: Str = "replace") -> Reply {
-  caretaker().post("/plans/{plan}/revise", new_plan.replace("replace", strategy))
+  caretaker().post("/plans/{plan}/revise", new_plan(strategy))
 }
 
 fn status_of(plan: Int) -> Text { caretaker().get("/plans/{plan}").text_at("status") }
 
 test "a revision ends the open plan, which keeps its receipts" {
-  with_plan_to_revise([1, 2], () => {
+  with_plan_begun([1, 2], () => {
     receipt = caretaker().get("/plans/1").json_at("steps.0.receipt")
     revision = revise(1)
     expect revision.status() == 201 and revision.int_at("id") == 2
@@ -977,12 +955,12 @@ test "a revision ends the open plan, which keeps its receipts" {
     expect refusal(revise(1)) == "409 plan_has_ended" and refusal(revise(9)) == "404 unknown_plan"
 
     post("/plans/2/cancel")
-    expect not post("/plans", new_plan).contains("revises")
+    expect not adopt().contains("revises")
   })
 }
 
 test "a revision with no steps is refused, and nothing changes" {
-  with_plan_to_revise([], () => {
+  with_plan_begun([], () => {
     post("/patterns/A1/copies/1/find")
     issue("A1/copies/1", "ann")
     expect refusal(revise(1)) == "409 nothing_compromised"
@@ -994,11 +972,11 @@ test "a revision with no steps is refused, and nothing changes" {
 }
 
 test "a revision waits for someone who's locked out of a door that an earlier plan changed" {
-  with_plan_to_revise([1, 2, 3], () => {
+  with_plan_begun([1, 2, 3], () => {
     expect revise(1).status() == 201
-    steps = revise(2).int_at("steps.size")
+    expect revise(2).status() == 201
     post("/holders", holder("dan", "resident", ["flat1"]))
-    take_steps(3, List.filled_by(steps, at => at + 1))
+    take_all_steps(3)
     expect caretaker().get("/plans/3").json_at("locked_out")
       == `[{"holder":"dan","locks":["flat1"]}]`
     expect status_of(3) == "open"
@@ -1009,16 +987,16 @@ test "a revision waits for someone who's locked out of a door that an earlier pl
 }
 
 test "a plan that's adopted afresh doesn't answer for the locks of those before it" {
-  with_plan_to_revise([1, 3], () => {
+  with_plan_begun([1, 3], () => {
     expect revise(1).text_at("locked_out.0.holder") == "bo"
     post("/plans/2/cancel")
-    expect post("/plans", new_plan).json_at("locked_out") == "[]"
+    expect adopt().json_at("locked_out") == "[]"
     expect revise(3).json_at("locked_out") == "[]"
   })
 }
 
 test "when two caretakers revise a plan at once, there's one revision" {
-  with_plan_to_revise([], () => {
+  with_plan_begun([], () => {
     expect race(() => revise(1), () => revise(1)).sorted() == [201, 409]
     expect caretaker().get("/plans").int_at("items.size") == 2
   })
@@ -1031,7 +1009,7 @@ fn work(plan: Reply) -> Text {
 }
 
 test "once the key is found, a revision has just the handouts that are still owed" {
-  with_plan_to_revise([1, 3], () => {
+  with_plan_begun([1, 3], () => {
     post("/patterns/A1/copies/1/find")
     revision = revise(1)
     expect work(revision) == "bo:plan1-k1 ann:A1 for 200" and revision.json_at("lost_keys") == "[]"
@@ -1046,7 +1024,7 @@ test "once the key is found, a revision has just the handouts that are still owe
 }
 
 test "a revision keeps the cylinders that are on order, and doesn't count them again" {
-  with_plan_to_revise([1, 2], () => {
+  with_plan_begun([1, 2], () => {
     revision = revise(1)
     expect work(revision) == "flat1:plan1-c1 entrance:plan1-c2 for 0"
     expect revision.int_at("estimate.cylinders_to_buy") == 0
@@ -1060,7 +1038,7 @@ test "a revision keeps the cylinders that are on order, and doesn't count them a
 }
 
 test "a handout that's taken just as the plan is revised is made once" {
-  with_plan_to_revise([], () => {
+  with_plan_begun([], () => {
     statuses = race(() => step(1), () => revise(1))
     left = work(caretaker().get("/plans/2"))
     rest = "bo:plan1-k1 flat1:plan1-c1 entrance:plan1-c2"
@@ -1070,7 +1048,7 @@ test "a handout that's taken just as the plan is revised is made once" {
 }
 
 test "after a second loss, a new order takes the keys that have been handed out" {
-  with_plan_to_revise([1, 2, 3], () => {
+  with_plan_begun([1, 2, 3], () => {
     post("/patterns/A2/copies/1/lose")
     revision = revise(1)
     expect revision.int_at("lost_keys.size") == 2
@@ -1082,7 +1060,7 @@ test "after a second loss, a new order takes the keys that have been handed out"
 }
 
 test "a second revision hands a newcomer the key to a door that the first plan changed" {
-  with_plan_to_revise([1, 2, 3], () => {
+  with_plan_begun([1, 2, 3], () => {
     post("/patterns/A2/copies/1/lose")
     expect revise(1).status() == 201
     take_steps(2, [1, 2])
@@ -1100,9 +1078,8 @@ test "a second revision hands a newcomer the key to a door that the first plan c
 }
 
 test "an order is replaced if someone may no longer be handed its key" {
-  with_plan_to_revise([], () => {
-    details = `{"name":"Bo","role":"resident","locks":["entrance"]}`
-    expect caretaker().put("/holders/bo", details).status() == 200
+  with_plan_begun([], () => {
+    entitle("bo", ["entrance"])
     revision = revise(1)
     expect work(revision) == "ann:plan1-k1 flat1:plan1-c1 bo:plan2-k1 entrance:plan2-c1 for 1900"
     expect revision.json_at("steps.3.step.order.patterns") == `["A2","plan1-k1","plan2-k1"]`
@@ -1112,7 +1089,7 @@ test "an order is replaced if someone may no longer be handed its key" {
 }
 
 test "if the new key is lost too, no new order takes it" {
-  with_plan_to_revise([1, 2], () => {
+  with_plan_begun([1, 2], () => {
     post("/patterns/plan1-k1/copies/1/lose")
     revision = revise(1)
     expect work(revision) == "ann:plan2-k1 bo:plan2-k1 flat1:plan2-c1 entrance:plan2-c2 for 3400"
@@ -1122,17 +1099,23 @@ test "if the new key is lost too, no new order takes it" {
   })
 }
 
+fn query(prices: Prices) -> Text {
+  "key_price={prices.key_price}&cylinder_price={prices.cylinder_price}"
+}
+
+fn compare(prices: Prices = usual_prices) -> Reply { caretaker().get("/options?{query(prices)}") }
+
 fn preview(plan: Int) -> Reply {
-  caretaker().get("/plans/{plan}/options?key_price=200&cylinder_price=1500")
+  caretaker().get("/plans/{plan}/options?{query(usual_prices)}")
 }
 
 test "each strategy's revision can be previewed, and the strategy settles what isn't kept" {
-  with_plan_to_revise([1, 2, 3], () => {
+  with_plan_begun([1, 2, 3], () => {
     post("/patterns/A2/copies/1/lose")
-    post("/patterns", `{"id":"S"}`)
+    add_patterns(["S"])
     post("/cylinders", cylinder("s1", ["S"]))
     options = preview(1)
-    afresh = caretaker().get("/options?key_price=200&cylinder_price=1500")
+    afresh = compare()
     for at, cost in [3200, 1900, 1900] {
       expect options.int_at("options.{at}.estimate.cost") == cost
       expect options.json_at("options.{at}.dropped_orders") == `["plan1-c2"]`
@@ -1225,7 +1208,7 @@ test "repinning shuts a lost key out without a plan" {
     expect repin("c-entrance", ["A1", "B"]).status() == 200
     expect caretaker().get("/losses").json_at("items")
       == `[{"pattern":"A2","number":1,"holder":"cia","opens":[]}]`
-    expect refusal(caretaker().post("/plans", new_plan)) == "409 nothing_compromised"
+    expect refusal(try_adopting()) == "409 nothing_compromised"
     expect caretaker().get("/cylinders").int_at("items.size") == 3
   })
 }
@@ -1307,10 +1290,7 @@ fn step_statuses() -> Text {
 }
 
 test "a plan finishes without its orders once its locks have been repinned" {
-  with_two_flats(() => {
-    post("/patterns/A1/copies/1/lose")
-    post("/plans", new_plan)
-    take_steps(1, [1, 2])
+  with_plan_begun([1, 2], () => {
     expect repin("c-flat1", ["plan1-k1"]).status() == 200
     expect step_statuses() == "done done not_needed ready"
     expect refusal(step(3)) == "409 step_not_needed"
@@ -1329,8 +1309,7 @@ test "a plan's spare blocks its step while it's repinned to other patterns" {
     add_patterns(["S", "T"])
     post("/cylinders", cylinder("s1", ["S"]))
     post("/patterns/A2/copies/1/lose")
-    expect work(post("/plans", new_plan.replace("replace", "spares")))
-      .starts_with("cia:S flat2:s1 ")
+    expect work(adopt("spares")).starts_with("cia:S flat2:s1 ")
     take_steps(1, [1])
     expect repin("s1", ["T"]).status() == 200 and step_statuses().starts_with("done blocked ")
     expect caretaker().get("/plans/1").text_at("steps.1.obstacle.reason") == "wrong_patterns"
@@ -1341,7 +1320,7 @@ test "a plan's spare blocks its step while it's repinned to other patterns" {
 test "a plan waits for a resident whom a repinning locked out, and it can be undone" {
   with_flat(["ann"], () => {
     post("/patterns/A1/copies/1/lose")
-    post("/plans", new_plan)
+    adopt()
     add_patterns(["B"])
     expect repin("c1", ["B"]).status() == 200
     expect standing() == `open [{"holder":"ann","locks":["flat1"]}]`
@@ -1365,7 +1344,7 @@ test "a lock keeps its step until it's repinned to take neither of a plan's two 
     post("/patterns/M/copies", `{"count":1}`)
     for pattern in ["A1", "M"] { post("/patterns/{pattern}/copies/1/lose") }
 
-    post("/plans", new_plan)
+    adopt()
     for left in ["A1", "M"] {
       expect repin("c1", [left, "plan1-k1"]).status() == 200 and step_statuses() == "ready ready"
     }
@@ -1382,7 +1361,7 @@ fn with_neighbours_key(scene: fn()) {
   with_server(() => {
     add_flats(["A1", "A2"], ["A2"])
     post("/patterns/A1/copies/1/lose")
-    post("/plans", new_plan)
+    adopt()
     take_steps(1, [1])
     scene()
   })
@@ -1454,7 +1433,7 @@ fn with_lost_master(scene: fn()) {
     add_flats(["A1", "M"], ["A2", "M"])
     post("/patterns/M/copies", `{"count":1}`)
     post("/patterns/M/copies/1/lose")
-    post("/plans", new_plan)
+    adopt()
     post("/patterns/plan1-k1/copies", `{"count":1}`)
     scene()
   })
@@ -1467,7 +1446,7 @@ fn with_master_repinned_out(scene: fn()) {
     expect revise(1).status() == 201
     take_steps(2, [1, 2])
     post("/patterns/A1/copies/1/lose")
-    post("/plans", new_plan)
+    adopt()
     take_steps(3, [1])
     expect repin("plan1-c1", ["A1"]).status() == 200
     scene()
@@ -1486,13 +1465,11 @@ test "a revision drops an order that would put the master back" {
   })
 }
 
-const spares_plan = `{"strategy":"spares","key_price":200,"cylinder_price":1500}`
-
 test "a new plan passes over a delivered cylinder that would put the master back" {
   with_master_repinned_out(() => {
     post("/plans/3/cancel")
     post("/cylinders", cylinder("d1", ["plan1-k1", "plan3-k1"]))
-    plan = post("/plans", spares_plan)
+    plan = adopt("spares")
     expect work(plan) == "ann:plan4-k1 flat1:plan4-c1 for 1700"
     expect plan.json_at("steps.1.step.order.patterns") == `["plan4-k1"]`
     take_steps(4, [1, 2])
@@ -1506,10 +1483,10 @@ test "an earlier plan's delivery is passed over too, if a later order shows the 
     post("/plans/1/cancel")
     post("/cylinders", cylinder("d1", ["A1", "plan1-k1"]))
     expect repin("c-flat1", ["A1", "M", "plan1-k1"]).status() == 200
-    post("/plans", new_plan)
+    adopt()
     expect repin("c-flat1", ["A1", "M"]).status() == 200
     post("/plans/2/cancel")
-    expect work(post("/plans", spares_plan)) == "flat1:plan3-c1 for 1500"
+    expect work(adopt("spares")) == "flat1:plan3-c1 for 1500"
   })
 }
 
@@ -1536,19 +1513,18 @@ test "delivered cylinders keep their places when another lock gains a key that t
     add_patterns(["A3", "B"])
     post("/locks", lock("flat3", "private", cylinder("c-flat3", ["A3", "M"])))
     post("/locks", lock("bikes", "shared", cylinder("c-bikes", ["B"])))
-    details = `{"name":"Ann","role":"resident","locks":["flat1","bikes"]}`
-    expect caretaker().put("/holders/ann", details).status() == 200
+    entitle("ann", ["flat1", "bikes"])
     give("ann", "B")
     post("/patterns/M/copies", `{"count":1}`)
     for pattern in ["A1", "M"] { post("/patterns/{pattern}/copies/1/lose") }
 
-    post("/plans", new_plan)
+    adopt()
     take_steps(1, [1, 2])
     post("/plans/1/cancel")
     for n in [2, 3] { post("/cylinders", cylinder("d{n}", ["A{n}", "plan1-k2"])) }
 
     expect repin("c-bikes", ["B", "plan1-k1"]).status() == 200
-    expect work(post("/plans", spares_plan)) == "flat2:d2 flat3:d3 for 0"
+    expect work(adopt("spares")) == "flat2:d2 flat3:d3 for 0"
     take_steps(2, [1, 2])
     expect status_of(2) == "finished"
   })

@@ -1,6 +1,6 @@
 // Plans for generated buildings, judged by reading the tables row by row.
 import server/saved_state
-import ./buildings { after_anns_loss, give, key, oval }
+import ./buildings { after_anns_loss, give, key, oval, usual_prices }
 import ./ids { CylinderId, HolderId, PatternId }
 import ./proposal { Handout, LockChange }
 import ./refusal { Obstacle }
@@ -566,8 +566,6 @@ test "a plan lists whom it has locked out, and finishes just when the last of th
     }
   }
 }
-
-const usual_prices = Prices { key_price: 200, cylinder_price: 1500 }
 
 // Plan 1 is for Ann's key and Cia's. Cia's has been found since.
 fn with_one_of_two_found() -> State {

@@ -1,12 +1,10 @@
-import ./buildings { after_anns_loss, give, key, outline, oval, person, two_flats }
+import ./buildings { after_anns_loss, give, key, outline, oval, person, two_flats, usual_prices }
 import ./proposal { Prices }
 
-const prices = Prices { key_price: 200, cylinder_price: 1500 }
-
-fn replacing(register: Register) -> Proposal { propose(register, :replace, prices, 1) }
+fn replacing(register: Register) -> Proposal { propose(register, :replace, usual_prices, 1) }
 
 fn planned(register: Register, strategy: Strategy) -> Text {
-  outline(propose(register, strategy, prices, 1).steps)
+  outline(propose(register, strategy, usual_prices, 1).steps)
 }
 
 test "nothing is proposed if no lost key opens a lock" {
@@ -19,7 +17,7 @@ test "with new cylinders, only the lost key's household needs keys" {
   expect outline(proposal.steps)
     == "ann:plan1-k1 bo:plan1-k1 flat1:plan1-c1 entrance:plan1-c2 laundry:plan1-c3"
   expect proposal.steps[3] is :change_lock(change) and change.order == oval("A2 SV plan1-k1")
-  expect proposal.estimate(register, prices).cost == 2 * 200 + 3 * 1500
+  expect proposal.estimate(register, usual_prices).cost == 2 * 200 + 3 * 1500
 }
 
 test "an empty flat's next tenant can have one key for everything" {
@@ -180,7 +178,7 @@ test "a resident gets a delivered cylinder's new key, though more cylinders take
   register.add_spare("d1", oval("S plan1-k1"))
   for id in "d2 d3".words() { register.add_spare(CylinderId(id), oval("A2 SV plan1-k1")) }
 
-  expect outline(propose(register, :spares, prices, 2, [canceled]).steps)
+  expect outline(propose(register, :spares, usual_prices, 2, [canceled]).steps)
     .starts_with("ann:plan1-k1 bo:plan1-k1 flat1:d1")
 }
 
@@ -189,10 +187,11 @@ test "a delivered cylinder is an ordinary spare once its new pattern has gone to
   canceled = Unfinished { proposal: replacing(register), lost_keys: register.lost_keys() }
   register.add_pattern("plan1-k1", "")
   register.add_spare("s1", oval("plan1-k1"))
-  expect outline(propose(register, :spares, prices, 2, [canceled]).steps).contains("flat1:s1")
+  expect outline(propose(register, :spares, usual_prices, 2, [canceled]).steps).contains("flat1:s1")
 
   register.add_lock("flat3", :private, "c5", oval("plan1-k1"))
-  expect not outline(propose(register, :spares, prices, 2, [canceled]).steps).contains("flat1:s1")
+  expect not outline(propose(register, :spares, usual_prices, 2, [canceled]).steps)
+    .contains("flat1:s1")
 }
 
 test "the spare whose keys are in stock is chosen, and only the rest are cut" {
@@ -200,7 +199,7 @@ test "the spare whose keys are in stock is chosen, and only the rest are cut" {
   register.add_spare("s1", oval("S"))
   register.add_spare("t1", oval("T"))
   register.cut("T", 1)
-  estimate = propose(register, :spares, prices, 1).estimate(register, prices)
+  estimate = propose(register, :spares, usual_prices, 1).estimate(register, usual_prices)
   expect estimate.keys.map(needed => "{needed.pattern} {needed.from_stock}+{needed.to_cut}")
     == ["T 1+1", "S 0+4", "plan1-k1 0+2"]
   expect estimate.cost == 7 * 200 + 1500
