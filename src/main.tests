@@ -1,88 +1,25 @@
-// These tests run the real server on a simulated network, disk and clock.
+// These tests, and those in scenes/, run the real server on a simulated network, disk and clock.
 import json
-import tasks
-import server/scenarios { Reply, TestClient, anonymous, as_user, kill, start }
+import server/scenarios { anonymous, as_user, kill, start }
 import server/two_worlds
-import ./buildings { usual_prices }
-import ./proposal { Prices }
+import ./scenes/answers {
+  counts, obstacle_to, opened_by, outsiders, patterns_of, refusal, spares_option, standing,
+  status_of, step_statuses, work,
+}
+import ./scenes/requests {
+  add_patterns, adopt, caretaker, compare, cylinder, entitle, give, holder, install, issue, lock,
+  post, preview, race, repin, revise, step, take_all_steps, take_steps, token, try_adopting,
+}
+import ./scenes/setups {
+  add_flats, add_holders, add_locks, with_building, with_flat, with_lost_master,
+  with_master_repinned_out, with_plan, with_plan_begun, with_two_flats,
+}
 
 with scenarios
 
-const token = "a-token-for-these-tests"
-
-fn with_server(scene: fn()) {
+pub fn with_server(scene: fn()) {
   scenarios.run(main, settings: ["TOKENS=karin:{token}"], scene)
 }
-
-fn caretaker() -> TestClient {
-  as_user("karin").with_header("authorization", "Bearer {token}")
-}
-
-// Sends a request that has to succeed.
-fn post(path: Str, body: Str = "") -> ignorable Reply {
-  reply = caretaker().post(path, body)
-  expect reply.status() is 200 | 201
-  reply
-}
-
-// Returns the status and the code of a refusal, as in "409 id_taken".
-fn refusal(reply: Reply) -> Text { "{reply.status()} {reply.text_at("error")}" }
-
-fn cylinder(id: Str, patterns: List<Text>) -> Text {
-  json.object().put("id", id).put("profile", "oval").put("patterns", patterns).finish()
-}
-
-fn lock(id: Str, kind: Str, cylinder_json: Str) -> Text {
-  "\{\"id\":\"{id}\",\"kind\":\"{kind}\",\"cylinder\":{cylinder_json}}"
-}
-
-// Each flat's key also opens the laundry and the entrance. The service key opens just those two.
-fn add_locks() {
-  add_patterns(["A1", "A2", "SV"])
-  post("/locks", lock("flat1", "private", cylinder("c1", ["A1"])))
-  post("/locks", lock("flat2", "private", cylinder("c2", ["A2"])))
-  post("/locks", lock("laundry", "shared", cylinder("c3", ["A1", "A2", "SV"])))
-  post("/locks", lock("entrance", "shared", cylinder("c4", ["A1", "A2", "SV"])))
-}
-
-fn holder(id: Str, role: Str, entitled: List<Text>) -> Text {
-  json.object().put("id", id).put("name", id).put("role", role).put("locks", entitled).finish()
-}
-
-// Makes the holder a resident who's entitled to just these locks.
-fn entitle(id: Str, entitled: List<Text>) {
-  details = json.object().put("name", id).put("role", "resident").put("locks", entitled).finish()
-  expect caretaker().put("/holders/{id}", details).status() == 200
-}
-
-fn add_holders() {
-  post("/holders", holder("ann", "resident", ["flat1", "laundry", "entrance"]))
-  post("/holders", holder("bo", "resident", ["flat1", "laundry", "entrance"]))
-  post("/holders", holder("cia", "resident", ["flat2", "laundry", "entrance"]))
-  post("/holders", holder("plumber", "contractor", ["laundry", "entrance"]))
-}
-
-fn issue(key: Str, to: Str) -> ignorable Reply {
-  caretaker().post("/patterns/{key}/issue", json.object().put("holder", to).finish())
-}
-
-// Everyone gets a key, and the third copy of A1 stays in stock.
-fn with_building(scene: fn()) {
-  with_server(() => {
-    add_locks()
-    add_holders()
-    post("/patterns/A1/copies", `{"count":3}`)
-    post("/patterns/A2/copies", `{"count":1}`)
-    post("/patterns/SV/copies", `{"count":1}`)
-    expect issue("A1/copies/1", "ann").status() == 200
-    expect issue("A1/copies/2", "bo").status() == 200
-    expect issue("A2/copies/1", "cia").status() == 200
-    expect issue("SV/copies/1", "plumber").status() == 200
-    scene()
-  })
-}
-
-fn counts(pattern: Str) -> Text { caretaker().get("/patterns/{pattern}").json_at("counts") }
 
 test "a pattern survives a crash, and its id can't be used again" {
   with_server(() => {
@@ -327,10 +264,6 @@ test "the replies show every copy's status and every lost key's locks, after any
   })
 }
 
-fn install(spare: Str, into: Str) -> Reply {
-  caretaker().post("/locks/{into}/install", json.object().put("cylinder", spare).finish())
-}
-
 test "a spare has to fit, and no lost key may open it" {
   with_building(() => {
     post("/cylinders", cylinder("s1", ["A1", "SV"]))
@@ -345,15 +278,6 @@ test "a spare has to fit, and no lost key may open it" {
     expect install("s1", "flat1").text_at("cylinder") == "s1"
     expect caretaker().get("/cylinders/c1").json_at("lock") == "null"
   })
-}
-
-// Returns the statuses of two requests that are sent at the same time.
-fn race(first: fn() -> Reply, second: fn() -> Reply) -> List<Int> {
-  simulate(only: [], () => tasks.map_index(2, i => if i == 0 {
-    first().status()
-  } else {
-    second().status()
-  }))
 }
 
 test "when two caretakers put the same spare in two locks at once, only one lock gets it" {
@@ -401,32 +325,6 @@ test "replacing cylinders is compared with moving a spare in" {
       == `{"pattern":"S","holders":["ann","bo"],"from_stock":0,"to_cut":2}`
     expect caretaker().get("/options?key_price=-1&cylinder_price=1500").status() == 400
   })
-}
-
-fn new_plan(strategy: Str) -> Text {
-  json.object()
-    .put("strategy", strategy)
-    .put("key_price", usual_prices.key_price)
-    .put("cylinder_price", usual_prices.cylinder_price)
-    .finish()
-}
-
-fn adopt(strategy: Str = "replace") -> ignorable Reply { post("/plans", new_plan(strategy)) }
-
-fn try_adopting() -> Reply { caretaker().post("/plans", new_plan("replace")) }
-
-// Ann loses her key. Steps 1 and 2 give her and Bo new ones, and 3 to 5 change their flat's lock,
-// the entrance's and the laundry's.
-fn with_plan(scene: fn()) {
-  with_building(() => {
-    post("/patterns/A1/copies/1/lose")
-    adopt()
-    scene()
-  })
-}
-
-fn step(number: Int, plan: Int = 1) -> Reply {
-  caretaker().post("/plans/{plan}/steps/{number}/done", "")
 }
 
 test "a plan is tracked until the lost key opens nothing" {
@@ -616,32 +514,6 @@ test "cylinders that were delivered for a canceled plan aren't bought again" {
   })
 }
 
-// Cuts a new copy, and issues it by hand.
-fn give(to: Str, pattern: Str) {
-  number = post("/patterns/{pattern}/copies", `{"count":1}`).int_at("items.0.number")
-  expect issue("{pattern}/copies/{number}", to).status() == 200
-}
-
-// The building is just flat 1, which takes A1. Each of the residents has a copy, in that order.
-fn with_flat(residents: [Str], scene: fn()) {
-  with_server(() => {
-    add_patterns(["A1"])
-    post("/locks", lock("flat1", "private", cylinder("c1", ["A1"])))
-    for id in residents {
-      post("/holders", holder(id, "resident", ["flat1"]))
-      give(id, "A1")
-    }
-
-    scene()
-  })
-}
-
-// Returns plan 1's status and whom it has locked out, as in "open []".
-fn standing() -> Text {
-  plan = caretaker().get("/plans/1")
-  "{plan.text_at("status")} {plan.json_at("locked_out")}"
-}
-
 // Dan moves in with Ann during her plan, and gets the old key. Then both steps are taken.
 fn with_newcomer(role: Str, scene: fn()) {
   with_flat(["ann"], () => {
@@ -762,25 +634,6 @@ test "a lock that a step changed still counts once its old cylinder is put back"
   })
 }
 
-fn step_at(reply: Reply, at: Str) -> Text {
-  if reply.text_at("{at}.action") == "hand_out" {
-    "{reply.text_at("{at}.holder")}:{reply.text_at("{at}.pattern")}"
-  } else {
-    "{reply.text_at("{at}.lock")}:{reply.text_at("{at}.installs")}"
-  }
-}
-
-// Returns the `spares` option, as in "ann:S1 flat1:s1 for 200".
-fn spares_option() -> Text {
-  reply = compare()
-  expect reply.text_at("options.1.strategy") == "spares"
-  steps = List.filled_by(reply.int_at("options.1.steps.size"), index => {
-    step_at(reply, "options.1.steps.{index}")
-  })
-
-  "{steps.join(" ")} for {reply.int_at("options.1.estimate.cost")}"
-}
-
 test "a tenant isn't handed the master key of a set of spares, though a copy is in stock" {
   with_flat(["ann"], () => {
     add_patterns(["S1", "S2", "Z"])
@@ -791,8 +644,6 @@ test "a tenant isn't handed the master key of a set of spares, though a copy is 
     expect spares_option() == "ann:S1 flat1:s1 for 200"
   })
 }
-
-fn outsiders(id: Str) -> Text { caretaker().get("/locks/{id}").json_at("outsiders") }
 
 test "a spare that the neighbour opens can be installed, and the reply says who gets in" {
   with_flat(["ann"], () => {
@@ -912,32 +763,6 @@ test "a delivered cylinder is passed over once its new pattern is in another fla
   })
 }
 
-// Ann has lost her key in the building with two flats. Plan 1's steps give Ann and Bo plan1-k1, and
-// put plan1-c1 in their flat and plan1-c2 in the entrance.
-fn with_plan_begun(done: [Int], scene: fn()) {
-  with_two_flats(() => {
-    post("/patterns/A1/copies/1/lose")
-    adopt()
-    take_steps(1, done)
-    scene()
-  })
-}
-
-fn take_steps(plan: Int, numbers: [Int]) {
-  for number in numbers { expect step(number, plan).status() == 200 }
-}
-
-fn take_all_steps(plan: Int) {
-  count = caretaker().get("/plans/{plan}").int_at("steps.size")
-  take_steps(plan, List.filled_by(count, index => index + 1))
-}
-
-fn revise(plan: Int, strategy: Str = "replace") -> Reply {
-  caretaker().post("/plans/{plan}/revise", new_plan(strategy))
-}
-
-fn status_of(plan: Int) -> Text { caretaker().get("/plans/{plan}").text_at("status") }
-
 test "a revision ends the open plan, which keeps its receipts" {
   with_plan_begun([1, 2], () => {
     receipt = caretaker().get("/plans/1").json_at("steps.0.receipt")
@@ -1000,12 +825,6 @@ test "when two caretakers revise a plan at once, there's one revision" {
     expect race(() => revise(1), () => revise(1)).sorted() == [201, 409]
     expect caretaker().get("/plans").int_at("items.size") == 2
   })
-}
-
-// Returns a plan's steps and its cost, as in "ann:S1 flat1:s1 for 200".
-fn work(plan: Reply) -> Text {
-  steps = List.filled_by(plan.int_at("steps.size"), index => step_at(plan, "steps.{index}.step"))
-  "{steps.join(" ")} for {plan.int_at("estimate.cost")}"
 }
 
 test "once the key is found, a revision has just the handouts that are still owed" {
@@ -1099,16 +918,6 @@ test "if the new key is lost too, no new order takes it" {
   })
 }
 
-fn query(prices: Prices) -> Text {
-  "key_price={prices.key_price}&cylinder_price={prices.cylinder_price}"
-}
-
-fn compare(prices: Prices = usual_prices) -> Reply { caretaker().get("/options?{query(prices)}") }
-
-fn preview(plan: Int) -> Reply {
-  caretaker().get("/plans/{plan}/options?{query(usual_prices)}")
-}
-
 test "each strategy's revision can be previewed, and the strategy settles what isn't kept" {
   with_plan_begun([1, 2, 3], () => {
     post("/patterns/A2/copies/1/lose")
@@ -1130,32 +939,6 @@ test "each strategy's revision can be previewed, and the strategy settles what i
     expect refusal(preview(1)) == "409 plan_has_ended" and refusal(preview(9)) == "404 unknown_plan"
   })
 }
-
-fn add_patterns(ids: [Str]) {
-  for id in ids { post("/patterns", json.object().put("id", id).finish()) }
-}
-
-// Ann and Bo have an A1 each, for flat 1, and Cia has an A2, for flat 2. The entrance takes both.
-fn with_two_flats(scene: fn()) {
-  with_server(() => {
-    add_patterns(["A1", "A2"])
-    post("/locks", lock("flat1", "private", cylinder("c-flat1", ["A1"])))
-    post("/locks", lock("flat2", "private", cylinder("c-flat2", ["A2"])))
-    post("/locks", lock("entrance", "shared", cylinder("c-entrance", ["A1", "A2"])))
-    for (id, flat) in [("ann", 1), ("bo", 1), ("cia", 2)] {
-      post("/holders", holder(id, "resident", ["flat{flat}", "entrance"]))
-      give(id, "A{flat}")
-    }
-
-    scene()
-  })
-}
-
-fn repin(id: Str, patterns: List<Text>) -> Reply {
-  caretaker().post("/cylinders/{id}/repin", json.object().put("patterns", patterns).finish())
-}
-
-fn patterns_of(id: Str) -> Text { caretaker().get("/cylinders/{id}").json_at("patterns") }
 
 test "a spare is repinned under its own id, and that survives a crash" {
   with_two_flats(() => {
@@ -1284,11 +1067,6 @@ test "a spare that's repinned and put in a shared lock at once locks no resident
   })
 }
 
-fn step_statuses() -> Text {
-  plan = caretaker().get("/plans/1")
-  List.filled_by(plan.int_at("steps.size"), at => plan.text_at("steps.{at}.status")).join(" ")
-}
-
 test "a plan finishes without its orders once its locks have been repinned" {
   with_plan_begun([1, 2], () => {
     expect repin("c-flat1", ["plan1-k1"]).status() == 200
@@ -1367,23 +1145,6 @@ fn with_neighbours_key(scene: fn()) {
   })
 }
 
-// The two flats take these patterns. Ann lives in flat 1, and has an A1.
-fn add_flats(flat1: List<Text>, flat2: List<Text>) {
-  add_patterns(["A1", "A2", "M"])
-  post("/locks", lock("flat1", "private", cylinder("c-flat1", flat1)))
-  post("/locks", lock("flat2", "private", cylinder("c-flat2", flat2)))
-  post("/holders", holder("ann", "resident", ["flat1"]))
-  give("ann", "A1")
-}
-
-fn obstacle_to(plan: Int, number: Int) -> Text {
-  reply = caretaker().get("/plans/{plan}")
-  expect reply.text_at("steps.{number - 1}.status") == "blocked"
-  reply.json_at("steps.{number - 1}.obstacle")
-}
-
-fn opened_by(pattern: Str) -> Text { caretaker().get("/patterns/{pattern}").json_at("opens") }
-
 test "a step is blocked while its order would put back a pattern that has been repinned out" {
   with_neighbours_key(() => {
     expect repin("c-flat1", ["A1"]).status() == 200
@@ -1424,32 +1185,6 @@ test "any other obstacle is shown before a repinning, and the order can still be
     post("/holders", holder("dan", "resident", ["flat1"]))  // He keeps the plan open.
     expect install("plan1-c1", "flat1").status() == 200 and step_statuses() == "done not_needed"
     expect repin("plan1-c1", ["plan1-k1"]).status() == 200 and step_statuses() == "done not_needed"
-  })
-}
-
-// Plan 1 puts plan1-c1 and plan1-c2 into the flats. A copy of its master, plan1-k1, is in stock.
-fn with_lost_master(scene: fn()) {
-  with_server(() => {
-    add_flats(["A1", "M"], ["A2", "M"])
-    post("/patterns/M/copies", `{"count":1}`)
-    post("/patterns/M/copies/1/lose")
-    adopt()
-    post("/patterns/plan1-k1/copies", `{"count":1}`)
-    scene()
-  })
-}
-
-// A revision has fitted the new master. It's repinned out of flat 1 during plan 3, which is for
-// Ann's key and has handed her a plan3-k1.
-fn with_master_repinned_out(scene: fn()) {
-  with_lost_master(() => {
-    expect revise(1).status() == 201
-    take_steps(2, [1, 2])
-    post("/patterns/A1/copies/1/lose")
-    adopt()
-    take_steps(3, [1])
-    expect repin("plan1-c1", ["A1"]).status() == 200
-    scene()
   })
 }
 
