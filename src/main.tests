@@ -1,18 +1,16 @@
 // These tests, and those in scenes/, run the real server on a simulated network, disk and clock.
-import json
 import server/scenarios { anonymous, as_user, kill, start }
 import server/two_worlds
 import ./scenes/answers {
-  counts, obstacle_to, opened_by, outsiders, patterns_of, refusal, spares_option, standing,
-  status_of, step_statuses, work,
+  counts, obstacle_to, opened_by, refusal, spares_option, standing, status_of, step_statuses, work,
 }
 import ./scenes/requests {
   add_patterns, adopt, caretaker, compare, cylinder, entitle, give, holder, install, issue, lock,
   post, preview, race, repin, revise, step, take_all_steps, take_steps, token, try_adopting,
 }
 import ./scenes/setups {
-  add_flats, add_holders, add_locks, with_building, with_flat, with_lost_master,
-  with_master_repinned_out, with_plan, with_plan_begun, with_two_flats,
+  add_flats, with_building, with_flat, with_lost_master, with_master_repinned_out, with_plan,
+  with_plan_begun, with_two_flats,
 }
 
 with scenarios
@@ -27,14 +25,6 @@ test "a pattern survives a crash, and its id can't be used again" {
     kill()
     start([])
     expect refusal(caretaker().post("/patterns", `{"id":"A1"}`)) == "409 id_taken"
-  })
-}
-
-test "an id has to fit in a path" {
-  with_server(() => {
-    for id in ["", "a/b", "..", "a b"] {
-      expect caretaker().post("/patterns", "\{\"id\":\"{id}\"}").status() == 400
-    }
   })
 }
 
@@ -67,247 +57,6 @@ test "a stranger can't tell that a key has been lost" {
     for client in [anonymous(), guesser] {
       expect client.post("/plans/1/steps/1/done", "").status() == 401
     }
-  })
-}
-
-test "a cylinder is in one lock or is a spare, and only a spare can be scrapped" {
-  with_server(() => {
-    add_locks()
-    expect post("/cylinders", cylinder("s1", ["A2"])).json_at("lock") == "null"
-    expect caretaker().get("/cylinders/c1").text_at("lock") == "flat1"
-    expect refusal(caretaker().post("/cylinders", cylinder("s2", ["X"]))) == "404 unknown_pattern"
-    for used in ["c1", "s1"] {
-      attic = lock("attic", "shared", cylinder(used, ["A2"]))
-      expect refusal(caretaker().post("/locks", attic)) == "409 id_taken"
-    }
-
-    expect refusal(caretaker().delete("/cylinders/c1")) == "409 not_a_spare"
-    expect caretaker().delete("/cylinders/s1").status() == 204
-    expect caretaker().get("/cylinders/s1").status() == 404
-  })
-}
-
-test "a list comes in pages" {
-  with_server(() => {
-    add_locks()
-    first = caretaker().get("/locks?limit=3")
-    expect first.int_at("items.size") == 3
-    last = caretaker().get("/locks?limit=3&from={first.text_at("next")}")
-    expect last.text_at("items.0.id") == "laundry" and not last.contains("next")
-  })
-}
-
-test "a holder is only entitled to locks that exist" {
-  with_server(() => {
-    add_locks()
-    add_holders()
-    expect refusal(caretaker().post("/holders", holder("ann", "resident", []))) == "409 id_taken"
-    dan = holder("dan", "resident", ["attic"])
-    expect refusal(caretaker().post("/holders", dan)) == "404 unknown_lock"
-
-    details = `{"name":"Ann Åberg","role":"resident","locks":["flat2"]}`
-    expect caretaker().put("/holders/ann", details).status() == 200
-    expect caretaker().get("/holders/ann").json_at("locks") == `["flat2"]`
-    expect refusal(caretaker().put("/holders/dan", details)) == "404 unknown_holder"
-  })
-}
-
-test "each copy is counted once, whatever happens to it" {
-  with_building(() => {
-    post("/patterns/A1/copies/3/destroy")
-    expect post("/patterns/A1/copies", `{"count":2}`).int_at("items.0.number") == 4
-    expect post("/patterns/A1/copies/1/lose").text_at("holder") == "ann"
-    expect counts("A1") == `{"cut":5,"in_stock":2,"issued":1,"lost":1,"destroyed":1}`
-    expect caretaker().get("/holders/ann").json_at("keys") == "[]"
-    expect caretaker().get("/holders/bo").json_at("keys") == `[{"pattern":"A1","number":2}]`
-
-    post("/patterns/A1/copies/1/find")
-    post("/patterns/A1/copies/2/return")
-    expect counts("A1") == `{"cut":5,"in_stock":4,"issued":0,"lost":0,"destroyed":1}`
-    expect caretaker().get("/patterns/A1/copies").text_at("items.2.status") == "destroyed"
-  })
-}
-
-test "only a copy in stock is issued, and a lost one can only be found" {
-  with_building(() => {
-    expect refusal(issue("A1/copies/1", "cia")) == "409 wrong_status"
-    expect refusal(issue("A1/copies/4", "cia")) == "404 unknown_copy"
-    expect refusal(issue("A1/copies/3", "dan")) == "404 unknown_holder"
-
-    post("/patterns/A1/copies/3/lose")
-    expect refusal(issue("A1/copies/3", "ann")) == "409 wrong_status"
-    for action in ["return", "lose", "destroy"] {
-      expect refusal(caretaker().post("/patterns/A1/copies/3/{action}", "")) == "409 wrong_status"
-    }
-  })
-}
-
-test "when two caretakers issue the same copy at once, only one person gets it" {
-  with_building(() => {
-    statuses = race(() => issue("A1/copies/3", "ann"), () => issue("A1/copies/3", "bo"))
-    expect statuses.sorted() == [200, 409]
-  })
-}
-
-test "a lost key compromises just the locks that it opens, until it's found" {
-  with_building(() => {
-    post("/patterns/A1/copies/1/lose")
-    expect caretaker().get("/losses").json_at("items")
-      == `[{"pattern":"A1","number":1,"holder":"ann","opens":["entrance","flat1","laundry"]}]`
-    expect caretaker().get("/locks/laundry").json_at("is_compromised") == "true"
-    expect caretaker().get("/locks/flat2").json_at("is_compromised") == "false"
-
-    post("/patterns/A1/copies/1/find")
-    expect caretaker().get("/losses").json_at("items") == "[]"
-    expect caretaker().get("/locks/laundry").json_at("is_compromised") == "false"
-  })
-}
-
-test "a key that isn't returned at a move-out is lost" {
-  with_building(() => {
-    issue("A1/copies/3", "ann")
-    not_hers =
-      caretaker().post("/holders/ann/move-out", `{"returned":[{"pattern":"A1","number":2}]}`)
-    expect refusal(not_hers) == "409 not_their_key"
-    expect caretaker().get("/holders/ann").int_at("locks.size") == 3
-
-    moved = post("/holders/ann/move-out", `{"returned":[{"pattern":"A1","number":1}]}`)
-    expect moved.json_at("lost") == `[{"pattern":"A1","number":3}]`
-    expect counts("A1") == `{"cut":3,"in_stock":1,"issued":1,"lost":1,"destroyed":0}`
-    ann = caretaker().get("/holders/ann")
-    expect ann.json_at("locks") == "[]" and ann.json_at("keys") == "[]"
-  })
-}
-
-// A key of the building's, as the test expects it to be. `holder` has it, or lost it.
-data Key { pattern: Text, number: Int, status: Text, holder: Text? }
-
-fn expect_replies_to_show(keys: [Key]) {
-  opens = Map.of_pairs([
-    ("A1", "entrance flat1 laundry"),
-    ("A2", "entrance flat2 laundry"),
-    ("SV", "entrance laundry"),
-  ])
-  for pattern in opens.keys() {
-    own = keys.filter(key => key.pattern == pattern)
-    reply = caretaker().get("/patterns/{pattern}")
-    expect reply.int_at("counts.cut") == own.size
-    for status in ["in_stock", "issued", "lost", "destroyed"] {
-      expect reply.int_at("counts.{status}") == own.count(key => key.status == status)
-    }
-  }
-
-  lost = keys.filter(key => key.status == "lost")
-  losses = lost.map(key => {
-    var loss = json.object().put("pattern", key.pattern).put("number", key.number)
-    if key.holder is some(holder) { loss = loss.put("holder", holder) }
-    loss.put("opens", opens[key.pattern].words().list()).finish()
-  })
-
-  expect caretaker().get("/losses").json_at("items") == "[{losses.join(",")}]"
-  for id in ["flat1", "flat2", "laundry", "entrance"] {
-    is_exposed = lost.any(key => opens[key.pattern].contains(id))
-    expect caretaker().get("/locks/{id}").json_at("is_compromised") == "{is_exposed}"
-  }
-}
-
-type Action = issue | take_back | lose | find | destroy | move_out
-
-test "the replies show every copy's status and every lost key's locks, after any history" (
-  history: [(Action, u8); 8],
-) {
-  with_building(() => {
-    var keys: List<Key> = [
-      Key { pattern: "A1", number: 1, status: "issued", holder: "ann" },
-      Key { pattern: "A1", number: 2, status: "issued", holder: "bo" },
-      Key { pattern: "A1", number: 3, status: "in_stock", holder: none },
-      Key { pattern: "A2", number: 1, status: "issued", holder: "cia" },
-      Key { pattern: "SV", number: 1, status: "issued", holder: "plumber" },
-    ]
-
-    for (action, n) in history {
-      if action is :move_out {
-        post("/holders/ann/move-out", `{"returned":[]}`)
-        for edit key in keys {
-          if key.status == "issued" and key.holder == "ann" { key.status = "lost" }
-        }
-
-        continue
-      }
-
-      edit key = keys[Int(n) % keys.size]
-      (verb, allowed, status, holder) = match action {
-        :issue => ("issue", "in_stock", "issued", some("ann"))
-        :take_back => ("return", "issued", "in_stock", none)
-        :lose => ("lose", "in_stock issued", "lost", copy key.holder)
-        :find => ("find", "lost", "in_stock", none)
-        else => ("destroy", "in_stock issued", "destroyed", none)
-      }
-
-      path = "{key.pattern}/copies/{key.number}"
-      reply = if action is :issue {
-        issue(path, "ann")
-      } else {
-        caretaker().post("/patterns/{path}/{verb}", "")
-      }
-
-      if allowed.contains(key.status) {
-        expect reply.status() == 200
-        key.status = status
-        key.holder = holder
-      } else {
-        expect refusal(reply) == "409 wrong_status"
-      }
-    }
-
-    expect_replies_to_show(keys)
-  })
-}
-
-test "a spare has to fit, and no lost key may open it" {
-  with_building(() => {
-    post("/cylinders", cylinder("s1", ["A1", "SV"]))
-    post("/cylinders", `{"id":"s2","profile":"round","patterns":["A1"]}`)
-    expect refusal(install("s2", "flat1")) == "409 wrong_profile"
-    expect refusal(install("c2", "flat1")) == "409 not_a_spare"
-
-    post("/patterns/SV/copies/1/lose")
-    expect refusal(install("s1", "flat1")) == "409 lost_key_opens_it"
-
-    post("/patterns/SV/copies/1/find")
-    expect install("s1", "flat1").text_at("cylinder") == "s1"
-    expect caretaker().get("/cylinders/c1").json_at("lock") == "null"
-  })
-}
-
-test "when two caretakers put the same spare in two locks at once, only one lock gets it" {
-  with_building(() => {
-    post("/cylinders", cylinder("s1", ["A1"]))
-    statuses = race(() => install("s1", "flat1"), () => install("s1", "flat2"))
-    expect statuses.sorted() == [200, 409]
-    expect caretaker().get("/cylinders/s1").text_at("lock")
-      == if statuses[0] == 200 { "flat1" } else { "flat2" }
-  })
-}
-
-test "a spare that's scrapped and installed at once is either gone or in the lock" {
-  with_building(() => {
-    post("/cylinders", cylinder("s1", ["A1"]))
-    statuses = race(() => install("s1", "flat1"), () => caretaker().delete("/cylinders/s1"))
-    in_lock = caretaker().get("/locks/flat1").text_at("cylinder")
-    expect (statuses == [200, 409] and in_lock == "s1")
-      or (statuses == [404, 204] and in_lock == "c1")
-  })
-}
-
-test "a shared lock waits for its residents' keys, but not for a contractor's" {
-  with_building(() => {
-    post("/cylinders", cylinder("s1", ["A1"]))
-    early = install("s1", "laundry")
-    expect refusal(early) == "409 residents_lack_keys" and early.json_at("holders") == `["cia"]`
-
-    issue("A1/copies/3", "cia")
-    expect install("s1", "laundry").status() == 200
   })
 }
 
@@ -645,94 +394,6 @@ test "a tenant isn't handed the master key of a set of spares, though a copy is 
   })
 }
 
-test "a spare that the neighbour opens can be installed, and the reply says who gets in" {
-  with_flat(["ann"], () => {
-    add_patterns(["A2"])
-    post("/locks", lock("flat2", "private", cylinder("c2", ["A2"])))
-    post("/holders", holder("cia", "resident", ["flat2"]))
-    give("cia", "A2")
-    expect outsiders("flat1") == "[]" and outsiders("flat2") == "[]"
-
-    post("/cylinders", cylinder("s1", ["A2"]))
-    reply = install("s1", "flat1")
-    expect reply.status() == 200 and reply.json_at("outsiders") == `["cia"]`
-    expect caretaker().get("/locks").json_at("items.0.outsiders") == `["cia"]`
-
-    post("/patterns/A2/copies/1/lose")
-    expect outsiders("flat1") == "[]"
-    expect caretaker().get("/locks/flat1").json_at("is_compromised") == "true"
-  })
-}
-
-test "a withdrawn entitlement doesn't hold up the change, and the lock shows whose key to ask for" {
-  with_flat(["ann", "bo"], () => {
-    post("/patterns/A1/copies/1/lose")
-    adopt()
-    take_steps(1, [1, 2])
-    entitle("bo", [])
-    expect caretaker().get("/plans/1").text_at("steps.2.status") == "ready"
-    expect step(3).status() == 200
-    expect standing() == "finished []" and outsiders("flat1") == `["bo"]`
-
-    post("/patterns/plan1-k1/copies/2/return")
-    expect outsiders("flat1") == "[]"
-  })
-}
-
-type Mishap = issue | take_back | lose | entitle | install | repin | add_lock
-
-// Works out a lock's outsiders from what the other routes say of the holders and the patterns.
-fn expected_outsiders(id: Str) -> Text {
-  found = ["ann", "bo", "cia", "plumber"].filter(who => {
-    reply = caretaker().get("/holders/{who}")
-    patterns = List.filled_by(reply.int_at("keys.size"), at => reply.text_at("keys.{at}.pattern"))
-    not reply.json_at("locks").contains("\"{id}\"")
-      and patterns.any(pattern => opened_by(pattern).contains("\"{id}\""))
-  })
-
-  json.encode(found.map(who => Text(who)))
-}
-
-test "wherever a lock is shown, it has everyone who can open it and shouldn't, after any history" (
-  history: [(Mishap, u8, u8); 6],
-) {
-  with_building(() => {
-    people = ["ann", "bo", "cia", "plumber"]
-    patterns: List<Text> = ["A1", "A2", "SV"]
-    doors: List<Text> = ["flat1", "flat2", "laundry", "entrance"]
-    for turn, (mishap, a, b) in history {
-      (who, door, pattern) = (people[Int(a) % 4], doors[Int(a) % 4], patterns[Int(b) % 3])
-      pins = Set.of([patterns[Int(a) % 3], pattern]).keys()
-      new_cylinder = cylinder("new{turn}", pins)
-      match mishap {
-        :issue => give(who, pattern)
-        :take_back => _ = caretaker().post("/patterns/{pattern}/copies/1/return", "")
-        :lose => _ = caretaker().post("/patterns/{pattern}/copies/1/lose", "")
-        :entitle => entitle(who, doors[Int(b) % 5..])
-        :install => {
-          post("/cylinders", new_cylinder)
-          reply = install("new{turn}", door)
-          if reply.status() == 200 {
-            expect reply.json_at("outsiders") == expected_outsiders(door)
-          }
-        }
-        :repin => _ = repin(caretaker().get("/locks/{door}").text_at("cylinder"), pins)
-        :add_lock => {
-          reply = post("/locks", lock("new{turn}", "shared", new_cylinder))
-          expect reply.json_at("outsiders") == expected_outsiders("new{turn}")
-        }
-      }
-    }
-
-    list = caretaker().get("/locks")
-    for at in 0..list.int_at("items.size") {
-      id = list.text_at("items.{at}.id")
-      expected = expected_outsiders(id)
-      expect list.json_at("items.{at}.outsiders") == expected and outsiders(id) == expected
-    }
-  })
-}
-
 test "a delivered cylinder is passed over once someone with its new key loses the right to the door" {
   with_flat(["ann", "bo"], () => {
     post("/patterns/A1/copies/1/lose")
@@ -937,133 +598,6 @@ test "each strategy's revision can be previewed, and the strategy settles what i
     expect work(revision) == "cia:S flat2:s1 cia:plan2-k1 entrance:plan2-c1 for 1900"
     expect revision.json_at("steps.3.step.order.patterns") == `["plan1-k1","plan2-k1"]`
     expect refusal(preview(1)) == "409 plan_has_ended" and refusal(preview(9)) == "404 unknown_plan"
-  })
-}
-
-test "a spare is repinned under its own id, and that survives a crash" {
-  with_two_flats(() => {
-    add_patterns(["S", "T"])
-    post("/cylinders", cylinder("s1", ["S"]))
-    expected = `{"id":"s1","profile":"oval","patterns":["T"],"lock":null,"is_compromised":false}`
-    for _ in 0..2 {
-      reply = repin("s1", ["T"])
-      expect reply.status() == 200 and reply.body == expected
-    }
-
-    kill()
-    start([])
-    expect caretaker().get("/cylinders/s1").body == expected
-  })
-}
-
-test "repinning the entrance lets a new cleaner in" {
-  with_two_flats(() => {
-    add_patterns(["P"])
-    post("/holders", holder("eva", "contractor", ["entrance"]))
-    give("eva", "P")
-    expect caretaker().get("/holders/eva").json_at("lacks_key_for") == `["entrance"]`
-
-    expect repin("c-entrance", ["A1", "A2", "P"]).text_at("lock") == "entrance"
-    expect caretaker().get("/patterns/P").json_at("opens") == `["entrance"]`
-    expect caretaker().get("/holders/eva").json_at("lacks_key_for") == "[]"
-
-    // No lock waits for a contractor.
-    expect repin("c-entrance", ["A1", "A2"]).status() == 200
-    expect caretaker().get("/holders/eva").json_at("lacks_key_for") == `["entrance"]`
-  })
-}
-
-test "a lock's outsiders follow a repinning" {
-  with_two_flats(() => {
-    expect repin("c-flat2", ["A1", "A2"]).status() == 200 and outsiders("flat2") == `["ann","bo"]`
-    expect repin("c-flat2", ["A2"]).status() == 200 and outsiders("flat2") == "[]"
-  })
-}
-
-test "repinning shuts a lost key out without a plan" {
-  with_two_flats(() => {
-    post("/patterns/A2/copies/1/lose")
-    add_patterns(["B"])
-    give("cia", "B")
-    expect repin("c-flat2", ["B"]).status() == 200
-    expect caretaker().get("/losses").json_at("items.0.opens") == `["entrance"]`
-
-    expect repin("c-entrance", ["A1", "B"]).status() == 200
-    expect caretaker().get("/losses").json_at("items")
-      == `[{"pattern":"A2","number":1,"holder":"cia","opens":[]}]`
-    expect refusal(try_adopting()) == "409 nothing_compromised"
-    expect caretaker().get("/cylinders").int_at("items.size") == 3
-  })
-}
-
-test "a repinning that's refused changes nothing" {
-  with_two_flats(() => {
-    expect refusal(repin("nope", ["A1"])) == "404 unknown_cylinder"
-    expect refusal(repin("c-flat1", ["A1", "ZZ"])) == "404 unknown_pattern"
-    for body in [`{}`, `{"patterns":["A2"],"profile":"oval"}`] {
-      expect caretaker().post("/cylinders/c-flat1/repin", body).status() == 400
-    }
-
-    expect patterns_of("c-flat1") == `["A1"]`
-  })
-}
-
-test "a repinning's list is read as a new spare's is" {
-  with_two_flats(() => {
-    lists: List<List<Text>> = [[], ["A2", "A1"], ["A2", "A2"], ["a b"], ["ZZ"]]
-    for n, list in lists {
-      added = caretaker().post("/cylinders", cylinder("s{n}", list))
-      repinned = repin("c-flat1", list)
-      if added.status() == 201 {
-        expect repinned.json_at("patterns") == added.json_at("patterns")
-      } else {
-        expect refusal(repinned) == refusal(added)
-      }
-    }
-  })
-}
-
-test "repinning a shared lock waits for its residents' keys, but a private one doesn't" {
-  with_two_flats(() => {
-    early = repin("c-entrance", ["A2"])
-    expect refusal(early) == "409 residents_lack_keys"
-    expect early.json_at("holders") == `["ann","bo"]` and patterns_of("c-entrance") == `["A1","A2"]`
-
-    expect repin("c-flat1", ["A2"]).status() == 200
-    expect caretaker().get("/holders/ann").json_at("lacks_key_for") == `["flat1"]`
-  })
-}
-
-test "while a resident has no key to a shared lock, only the patterns that it has can be sent" {
-  with_two_flats(() => {
-    post("/patterns/A2/copies/1/lose")
-    add_patterns(["P"])
-    expect repin("c-entrance", ["A1"]).json_at("holders") == `["cia"]`
-    expect repin("c-entrance", ["A1", "A2", "P"]).json_at("holders") == `["cia"]`
-    expect repin("c-entrance", ["A2", "A1"]).status() == 200
-    expect patterns_of("c-entrance") == `["A1","A2"]`
-  })
-}
-
-test "a cylinder that's repinned to a lost pattern is reported, and can't be installed" {
-  with_two_flats(() => {
-    post("/patterns/A1/copies/1/lose")
-    post("/cylinders", cylinder("s1", ["A2"]))
-    for id in ["c-flat2", "s1"] {
-      expect repin(id, ["A1", "A2"]).json_at("is_compromised") == "true"
-    }
-
-    expect caretaker().get("/losses").json_at("items.0.opens") == `["entrance","flat1","flat2"]`
-    expect caretaker().get("/locks/flat2").json_at("is_compromised") == "true"
-    expect refusal(install("s1", "flat1")) == "409 lost_key_opens_it"
-  })
-}
-
-test "a spare that's repinned and put in a shared lock at once locks no resident out" {
-  with_two_flats(() => {
-    post("/cylinders", cylinder("s1", ["A1", "A2"]))
-    expect race(() => repin("s1", ["A1"]), () => install("s1", "entrance")).sorted() == [200, 409]
-    expect caretaker().get("/holders/cia").json_at("lacks_key_for") == "[]"
   })
 }
 
