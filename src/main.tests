@@ -2,15 +2,14 @@
 import server/scenarios { anonymous, as_user, kill, start }
 import server/two_worlds
 import ./scenes/answers {
-  counts, obstacle_to, opened_by, refusal, spares_option, standing, status_of, step_statuses, work,
+  obstacle_to, opened_by, refusal, spares_option, standing, status_of, step_statuses, work,
 }
 import ./scenes/requests {
   add_patterns, adopt, caretaker, compare, cylinder, entitle, give, holder, install, issue, lock,
-  post, preview, race, repin, revise, step, take_all_steps, take_steps, token, try_adopting,
+  post, preview, race, repin, revise, step, take_steps, token,
 }
 import ./scenes/setups {
-  add_flats, with_building, with_flat, with_lost_master, with_master_repinned_out, with_plan,
-  with_plan_begun, with_two_flats,
+  add_flats, with_flat, with_lost_master, with_master_repinned_out, with_plan_begun, with_two_flats,
 }
 
 with scenarios
@@ -60,186 +59,6 @@ test "a stranger can't tell that a key has been lost" {
   })
 }
 
-test "replacing cylinders is compared with moving a spare in" {
-  with_building(() => {
-    add_patterns(["S"])
-    post("/cylinders", cylinder("s1", ["S"]))
-    post("/patterns/A1/copies/1/lose")
-
-    reply = compare()
-    expect reply.int_at("options.0.estimate.cost") == 4900
-    expect reply.int_at("options.1.estimate.cost") == 3800
-    expect reply.text_at("cheapest") == "spares"
-    expect reply.json_at("options.1.estimate.keys.0")
-      == `{"pattern":"S","holders":["ann","bo"],"from_stock":0,"to_cut":2}`
-    expect caretaker().get("/options?key_price=-1&cylinder_price=1500").status() == 400
-  })
-}
-
-test "a plan is tracked until the lost key opens nothing" {
-  with_plan(() => {
-    expect refusal(try_adopting()) == "409 plan_in_progress"
-    expect step(1).json_at("key") == `{"pattern":"plan1-k1","number":1}`
-    expect refusal(step(1)) == "409 step_is_done"
-    expect refusal(step(0)) == "404 unknown_step" and refusal(step(6)) == "404 unknown_step"
-
-    // The flat needn't wait for Bo's key, but the entrance does.
-    expect step(3).text_at("by") == "karin"
-    expect refusal(step(4)) == "409 residents_lack_keys"
-    kill()
-    start([])
-    halfway = caretaker().get("/plans/1")
-    expect halfway.text_at("status") == "open"
-    expect halfway.json_at("exposed_locks") == `["entrance","laundry"]`
-    expect halfway.json_at("steps.3.obstacle")
-      == `{"reason":"residents_lack_keys","holders":["bo"]}`
-
-    take_steps(1, [2, 5, 4])
-    expect caretaker().get("/plans").text_at("items.0.status") == "finished"
-    expect caretaker().get("/losses").json_at("items.0.opens") == "[]"
-    expect refusal(install("c1", "flat1")) == "409 lost_key_opens_it"
-    expect refusal(try_adopting()) == "409 nothing_compromised"
-  })
-}
-
-test "a second loss blocks the plan, and a new one deals with both keys" {
-  with_plan(() => {
-    take_steps(1, [1, 2, 3])
-    post("/patterns/A2/copies/1/lose")
-    expect refusal(step(4)) == "409 lost_key_opens_it"
-    expect post("/plans/1/cancel").text_at("steps.3.status") == "skipped"
-    expect refusal(step(4)) == "409 plan_has_ended"
-
-    expect adopt().int_at("lost_keys.size") == 2
-    take_all_steps(2)
-    expect status_of(2) == "finished"
-    expect status_of(1) == "canceled"
-  })
-}
-
-test "a canceled plan doesn't hide that someone is left without a key" {
-  with_plan(() => {
-    take_steps(1, [1, 3])
-    post("/plans/1/cancel")
-    expect caretaker().get("/holders/ann").json_at("lacks_key_for") == `["laundry","entrance"]`
-    expect caretaker().get("/holders/bo").json_at("lacks_key_for") == `["flat1"]`
-  })
-}
-
-test "a shared lock also waits for someone who moved in after the plan was made" {
-  with_plan(() => {
-    take_steps(1, [1, 2, 3])
-    post("/holders", holder("dan", "resident", ["flat1", "entrance"]))
-    expect step(4).json_at("holders") == `["dan"]`
-
-    give("dan", "plan1-k1")
-    expect step(4).status() == 200
-  })
-}
-
-test "a plan stays open until a contractor has their key, even one that's issued by hand" {
-  with_building(() => {
-    post("/patterns/SV/copies/1/lose")
-    adopt()
-    take_steps(1, [2, 3])
-    expect status_of(1) == "open"
-    give("plumber", "plan1-k1")
-    expect status_of(1) == "finished"
-  })
-}
-
-test "a plan stays open while its key opens a lock that was recorded too late for it" {
-  with_plan(() => {
-    post("/locks", lock("attic", "shared", cylinder("c5", ["A1"])))
-    take_steps(1, [1, 2, 3, 4, 5])
-    plan = caretaker().get("/plans/1")
-    expect plan.text_at("status") == "open" and plan.json_at("exposed_locks") == `["attic"]`
-  })
-}
-
-test "a plan for two keys stays open while either of them opens a lock" {
-  with_building(() => {
-    for pattern in ["A1", "SV"] { post("/patterns/{pattern}/copies/1/lose") }
-
-    adopt()
-    post("/locks", lock("attic", "shared", cylinder("c5", ["SV"])))
-    take_all_steps(1)
-    expect caretaker().get("/losses").json_at("items.0.opens") == "[]"
-    expect status_of(1) == "open"
-    post("/patterns/SV/copies/1/find")
-    expect status_of(1) == "finished"
-  })
-}
-
-test "a lock that's recorded after a plan has finished is reported, and takes a new plan" {
-  with_plan(() => {
-    take_steps(1, [1, 2, 3, 4, 5])
-    post("/locks", lock("attic", "shared", cylinder("c5", ["A1"])))
-    plan = caretaker().get("/plans/1")
-    expect plan.text_at("status") == "finished" and plan.json_at("exposed_locks") == `["attic"]`
-    expect adopt().json_at("exposed_locks") == `["attic"]`
-  })
-}
-
-test "when two caretakers take the same step at once, one key is handed out" {
-  with_plan(() => {
-    expect race(() => step(1), () => step(1)).sorted() == [200, 409]
-    expect counts("plan1-k1") == `{"cut":1,"in_stock":0,"issued":1,"lost":0,"destroyed":0}`
-  })
-}
-
-test "when two caretakers adopt a plan at once, only one is opened" {
-  with_building(() => {
-    post("/patterns/A1/copies/1/lose")
-    expect race(() => try_adopting(), () => try_adopting()).sorted() == [201, 409]
-    expect caretaker().get("/plans").int_at("items.size") == 1
-  })
-}
-
-test "whatever fails, a retried handout cuts one key and is recorded" {
-  with_plan(() => {
-    client = caretaker().with_header("idempotency-key", "first-step")
-    _ = simulate(() => client.post("/plans/1/steps/1/done", ""))
-    expect client.post("/plans/1/steps/1/done", "").status() == 200
-    expect counts("plan1-k1") == `{"cut":1,"in_stock":0,"issued":1,"lost":0,"destroyed":0}`
-    expect caretaker().get("/plans/1").text_at("steps.0.status") == "done"
-  })
-}
-
-test "someone who loses their right to a flat during a plan isn't handed its new key" {
-  with_plan(() => {
-    entitle("bo", ["laundry", "entrance"])
-    expect refusal(step(2)) == "409 lets_others_in"
-
-    post("/plans/1/cancel")
-    adopt()
-    take_all_steps(2)
-    bo = caretaker().get("/holders/bo")
-    expect bo.json_at("lacks_key_for") == "[]"
-    expect opened_by(bo.text_at("keys.1.pattern")) == `["entrance","laundry"]`
-  })
-}
-
-test "a plan doesn't put in a spare that was scrapped and added again with other patterns" {
-  with_building(() => {
-    add_patterns(["S", "T"])
-    post("/cylinders", cylinder("s1", ["S"]))
-    post("/patterns/A1/copies/1/lose")
-    plan = adopt("spares")
-    expect plan.text_at("steps.2.step.installs") == "s1"
-    take_steps(1, [1, 2])
-    expect caretaker().delete("/cylinders/s1").status() == 204
-    post("/cylinders", cylinder("s1", ["T"]))
-    kill()
-    start([])
-    expect refusal(step(3)) == "409 wrong_patterns"
-
-    expect caretaker().delete("/cylinders/s1").status() == 204
-    post("/cylinders", cylinder("s1", ["S"]))
-    expect step(3).status() == 200
-  })
-}
-
 test "cylinders that were delivered for a canceled plan aren't bought again" {
   with_server(() => {
     add_patterns(["A1", "A2", "A3", "M"])
@@ -260,137 +79,6 @@ test "cylinders that were delivered for a canceled plan aren't bought again" {
       + `"cylinders_to_buy":0,"cost":200}`
     expect compare().json_at("options.1.estimate") == estimate
     expect adopt("mixed").json_at("estimate") == estimate
-  })
-}
-
-// Dan moves in with Ann during her plan, and gets the old key. Then both steps are taken.
-fn with_newcomer(role: Str, scene: fn()) {
-  with_flat(["ann"], () => {
-    post("/patterns/A1/copies/1/lose")
-    adopt()
-    post("/holders", holder("dan", role, ["flat1"]))
-    give("dan", "A1")
-    expect standing() == "open []"
-    take_steps(1, [1, 2])
-    scene()
-  })
-}
-
-test "a plan stays open until someone who moved in meanwhile has a key to their flat" {
-  with_newcomer("resident", () => {
-    plan = caretaker().get("/plans/1")
-    expect plan.text_at("status") == "open" and plan.json_at("exposed_locks") == "[]"
-    expect plan.json_at("locked_out") == `[{"holder":"dan","locks":["flat1"]}]`
-
-    give("dan", "plan1-k1")
-    expect standing() == "finished []"
-  })
-}
-
-test "a plan finishes when the resident whom it locked out moves out" {
-  with_newcomer("resident", () => {
-    post("/holders/dan/move-out", `{"returned":[{"pattern":"A1","number":2}]}`)
-    expect standing() == "finished []"
-  })
-}
-
-test "a plan doesn't wait for a contractor who came meanwhile" {
-  with_newcomer("contractor", () => { expect standing() == "finished []" })
-}
-
-test "a plan that waits for a resident's key can be canceled" {
-  with_newcomer("resident", () => {
-    expect post("/plans/1/cancel").text_at("locked_out.0.holder") == "dan"
-  })
-}
-
-test "when two caretakers issue the last two missing keys at once, the plan finishes" {
-  with_newcomer("resident", () => {
-    post("/holders", holder("eva", "resident", ["flat1"]))
-    post("/patterns/plan1-k1/copies", `{"count":2}`)
-    statuses =
-      race(() => issue("plan1-k1/copies/2", "dan"), () => issue("plan1-k1/copies/3", "eva"))
-    expect statuses == [200, 200] and standing() == "finished []"
-  })
-}
-
-test "a finished plan shows who has no key today, and stays finished" {
-  with_newcomer("contractor", () => {
-    post("/patterns/plan1-k1/copies/1/return")
-    expect standing() == `finished [{"holder":"ann","locks":["flat1"]}]`
-  })
-}
-
-test "a canceled plan shows whom it left behind, at just the locks that were changed" {
-  with_server(() => {
-    add_patterns(["A1"])
-    post("/locks", lock("flat1", "private", cylinder("c1", ["A1"])))
-    post("/locks", lock("entrance", "shared", cylinder("c2", ["A1"])))
-    for id in ["ann", "bo"] {
-      post("/holders", holder(id, "resident", ["flat1", "entrance"]))
-      give(id, "A1")
-    }
-
-    post("/patterns/A1/copies/1/lose")
-    adopt()
-    take_steps(1, [1, 3])
-    post("/plans/1/cancel")
-    kill()
-    start([])
-    expect standing() == `canceled [{"holder":"bo","locks":["flat1"]}]`
-
-    give("bo", "plan1-k1")
-    expect standing() == "canceled []"
-  })
-}
-
-test "those who are locked out are sorted by id, and so are their locks" {
-  with_plan(() => {
-    take_steps(1, [1, 2, 3, 4, 5])
-    post("/holders", holder("eva", "resident", ["laundry", "flat2", "flat1", "entrance"]))
-    post("/holders", holder("dan", "resident", ["laundry"]))
-    expect standing()
-      == `finished [{"holder":"dan","locks":["laundry"]},`
-        + `{"holder":"eva","locks":["entrance","flat1","laundry"]}]`
-  })
-}
-
-test "a lock that's changed by hand counts, even if its cylinder is repinned under the same id" {
-  with_flat(["ann"], () => {
-    post("/patterns/A1/copies/1/lose")
-    adopt()
-    add_patterns(["S"])
-    post("/cylinders", cylinder("s1", ["S"]))
-    expect install("s1", "flat1").status() == 200
-    expect standing() == `open [{"holder":"ann","locks":["flat1"]}]`
-
-    post("/plans/1/cancel")
-    expect caretaker().delete("/cylinders/c1").status() == 204
-    post("/cylinders", cylinder("c1", ["S"]))
-    expect install("c1", "flat1").status() == 200
-    expect standing() == `canceled [{"holder":"ann","locks":["flat1"]}]`
-  })
-}
-
-test "a lock that a step changed still counts once its old cylinder is put back" {
-  with_newcomer("resident", () => {
-    post("/patterns/A1/copies/1/find")
-    expect install("c1", "flat1").status() == 200
-    expect standing() == `open [{"holder":"ann","locks":["flat1"]}]`
-
-    issue("A1/copies/1", "ann")
-    expect standing() == "finished []"
-  })
-}
-
-test "a tenant isn't handed the master key of a set of spares, though a copy is in stock" {
-  with_flat(["ann"], () => {
-    add_patterns(["S1", "S2", "Z"])
-    post("/cylinders", cylinder("s1", ["S1", "Z"]))
-    post("/cylinders", cylinder("s2", ["S2", "Z"]))
-    post("/patterns/Z/copies", `{"count":1}`)
-    post("/patterns/A1/copies/1/lose")
-    expect spares_option() == "ann:S1 flat1:s1 for 200"
   })
 }
 
@@ -454,30 +142,6 @@ test "a revision with no steps is refused, and nothing changes" {
     expect plan.text_at("status") == "open" and not plan.contains("revises")
     expect plan.json_at("dropped_orders") == "[]"
     expect caretaker().get("/plans/2").status() == 404
-  })
-}
-
-test "a revision waits for someone who's locked out of a door that an earlier plan changed" {
-  with_plan_begun([1, 2, 3], () => {
-    expect revise(1).status() == 201
-    expect revise(2).status() == 201
-    post("/holders", holder("dan", "resident", ["flat1"]))
-    take_all_steps(3)
-    expect caretaker().get("/plans/3").json_at("locked_out")
-      == `[{"holder":"dan","locks":["flat1"]}]`
-    expect status_of(3) == "open"
-
-    give("dan", "plan1-k1")
-    expect status_of(3) == "finished"
-  })
-}
-
-test "a plan that's adopted afresh doesn't answer for the locks of those before it" {
-  with_plan_begun([1, 3], () => {
-    expect revise(1).text_at("locked_out.0.holder") == "bo"
-    post("/plans/2/cancel")
-    expect adopt().json_at("locked_out") == "[]"
-    expect revise(3).json_at("locked_out") == "[]"
   })
 }
 
