@@ -303,8 +303,8 @@ come and go, and cylinders are repinned.
 - **Repinning.** An order that would put a pattern back is blocked, dropped and replaced by one
   without it. Its delivery lets no other door's key back into a home.
 
-Only examples test when a revision gives up a spare, which patterns it carries over, and that a
-repinned lock's step is no longer needed. Other tests cover what the
+Only examples test when a revision gives up a spare, which patterns it carries over, that a repinned
+lock's step is no longer needed, and the five things to watch for. Other tests cover what the
 replies show, including that `GET /losses` lists every lost key and that a stranger can't tell that
 a key is lost. They also crash the server, and send it requests at the same time.
 

@@ -49,7 +49,7 @@ pub fn spares_option() -> Text {
   "{steps.join(" ")} for {reply.int_at("options.1.estimate.cost")}"
 }
 
-fn step_at(reply: Reply, at: Str) -> Text {
+pub fn step_at(reply: Reply, at: Str) -> Text {
   if reply.text_at("{at}.action") == "hand_out" {
     "{reply.text_at("{at}.holder")}:{reply.text_at("{at}.pattern")}"
   } else {

@@ -3,7 +3,7 @@ import json
 import server/scenarios
 import ./answers { counts, refusal }
 import ./requests { caretaker, issue, post, race }
-import ./setups { with_building }
+import ./setups { with_ann_and_cia, with_building }
 
 with scenarios
 
@@ -156,5 +156,19 @@ test "the replies show every copy's status and every lost key's locks, after any
     }
 
     expect_replies_to_show(keys)
+  })
+}
+
+test "up to 1,000 copies are cut at once, and up to 500 are listed" {
+  with_ann_and_cia(() => {
+    for body in [`{"count":0}`, `{"count":1001}`] {
+      expect caretaker().post("/patterns/S/copies", body).status() == 400
+    }
+
+    expect caretaker().post("/patterns/S/copies", `{"count":1000}`).status() == 201
+    expect counts("S") == `{"cut":1000,"in_stock":1000,"issued":0,"lost":0,"destroyed":0}`
+    expect caretaker().get("/patterns/S/copies").int_at("items.size") == 100
+    expect caretaker().get("/patterns/S/copies?limit=500").int_at("items.size") == 500
+    expect caretaker().get("/patterns/S/copies?limit=501").status() == 400
   })
 }

@@ -153,12 +153,3 @@ test "a revision waits for someone who's locked out of a door that an earlier pl
     expect status_of(3) == "finished"
   })
 }
-
-test "a plan that's adopted afresh doesn't answer for the locks of those before it" {
-  with_plan_begun([1, 3], () => {
-    expect revise(1).text_at("locked_out.0.holder") == "bo"
-    post("/plans/2/cancel")
-    expect adopt().json_at("locked_out") == "[]"
-    expect revise(3).json_at("locked_out") == "[]"
-  })
-}

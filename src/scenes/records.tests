@@ -1,4 +1,5 @@
 // Recording patterns, cylinders, locks and holders, and listing them.
+import json
 import server/scenarios
 import ../main { with_server }
 import ./answers { refusal }
@@ -11,6 +12,15 @@ test "an id has to fit in a path" {
   with_server(() => {
     for id in ["", "a/b", "..", "a b"] {
       expect caretaker().post("/patterns", "\{\"id\":\"{id}\"}").status() == 400
+    }
+  })
+}
+
+test "an id has at most 40 letters" {
+  with_server(() => {
+    for (size, status) in [(40, 201), (41, 400)] {
+      body = json.object().put("id", "a".repeat(size)).finish()
+      expect caretaker().post("/patterns", body).status() == status
     }
   })
 }

@@ -7,7 +7,8 @@ import ./requests {
   take_steps,
 }
 import ./setups {
-  add_flats, with_flat, with_lost_master, with_master_repinned_out, with_plan_begun, with_two_flats,
+  add_flats, begin_anns_plan, with_ann_and_cia, with_flat, with_lost_master,
+  with_master_repinned_out, with_plan_begun, with_two_flats,
 }
 
 with scenarios
@@ -17,9 +18,7 @@ with scenarios
 fn with_neighbours_key(scene: fn()) {
   with_server(() => {
     add_flats(["A1", "A2"], ["A2"])
-    post("/patterns/A1/copies/1/lose")
-    adopt()
-    take_steps(1, [1])
+    begin_anns_plan()
     scene()
   })
 }
@@ -159,5 +158,23 @@ test "an order that replaces another leaves out a master that has been repinned 
     expect revision.json_at("steps.1.step.order.patterns") == `["plan3-k1"]`
     take_steps(3, [1, 2, 3])
     expect status_of(3) == "finished" and opened_by("plan1-k1") == `["flat2"]`
+  })
+}
+
+test "an obstacle has either sorted patterns or holders, in the plan and in the refusal" {
+  with_ann_and_cia(() => {
+    expect repin("c-flat1", ["A1", "P", "M"]).status() == 200
+    begin_anns_plan()
+    expect repin("c-flat1", ["A1"]).status() == 200
+    expect obstacle_to(1, 2) == `{"reason":"repinned_out","patterns":["M","P"]}`
+    repinned = step(2)
+    expect refusal(repinned) == "409 repinned_out"
+    expect repinned.json_at("patterns") == `["M","P"]` and not repinned.contains("holders")
+
+    post("/patterns/plan1-k1/copies/1/lose")
+    expect obstacle_to(1, 2) == `{"reason":"lost_key_opens_it","holders":[]}`
+    exposed = step(2)
+    expect refusal(exposed) == "409 lost_key_opens_it"
+    expect exposed.json_at("holders") == "[]" and not exposed.contains("patterns")
   })
 }

@@ -61,18 +61,34 @@ pub fn with_flat(residents: [Str], scene: fn()) {
   })
 }
 
-// Ann and Bo have an A1 each, for flat 1, and Cia has an A2, for flat 2. The entrance takes both.
+// Ann has an A1, for flat 1, and Cia has an A2, for flat 2. The entrance takes both.
+fn add_two_flats() {
+  add_patterns(["A1", "A2"])
+  post("/locks", lock("flat1", "private", cylinder("c-flat1", ["A1"])))
+  post("/locks", lock("flat2", "private", cylinder("c-flat2", ["A2"])))
+  post("/locks", lock("entrance", "shared", cylinder("c-entrance", ["A1", "A2"])))
+  for (id, flat) in [("ann", 1), ("cia", 2)] {
+    post("/holders", holder(id, "resident", ["flat{flat}", "entrance"]))
+    give(id, "A{flat}")
+  }
+}
+
+// Ann has a second A1. The patterns M, P and S are in no cylinder yet.
+pub fn with_ann_and_cia(scene: fn()) {
+  with_server(() => {
+    add_two_flats()
+    give("ann", "A1")
+    add_patterns(["M", "P", "S"])
+    scene()
+  })
+}
+
+// Bo lives with Ann, and has the second A1.
 pub fn with_two_flats(scene: fn()) {
   with_server(() => {
-    add_patterns(["A1", "A2"])
-    post("/locks", lock("flat1", "private", cylinder("c-flat1", ["A1"])))
-    post("/locks", lock("flat2", "private", cylinder("c-flat2", ["A2"])))
-    post("/locks", lock("entrance", "shared", cylinder("c-entrance", ["A1", "A2"])))
-    for (id, flat) in [("ann", 1), ("bo", 1), ("cia", 2)] {
-      post("/holders", holder(id, "resident", ["flat{flat}", "entrance"]))
-      give(id, "A{flat}")
-    }
-
+    add_two_flats()
+    post("/holders", holder("bo", "resident", ["flat1", "entrance"]))
+    give("bo", "A1")
     scene()
   })
 }
@@ -88,7 +104,15 @@ pub fn with_plan_begun(done: [Int], scene: fn()) {
   })
 }
 
-// The two flats take these patterns. Ann lives in flat 1, and has an A1.
+// Ann loses an A1, and plan 1 hands her a plan1-k1. In `with_ann_and_cia`, step 2 then puts
+// plan1-c1 into her flat, and step 3 puts plan1-c2 into the entrance.
+pub fn begin_anns_plan() {
+  post("/patterns/A1/copies/1/lose")
+  adopt()
+  take_steps(1, [1])
+}
+
+// Just two flats, which take these patterns. Ann lives in flat 1, and has an A1.
 pub fn add_flats(flat1: List<Text>, flat2: List<Text>) {
   add_patterns(["A1", "A2", "M"])
   post("/locks", lock("flat1", "private", cylinder("c-flat1", flat1)))
