@@ -567,53 +567,6 @@ test "a plan lists whom it has locked out, and finishes just when the last of th
   }
 }
 
-// Plan 1 is for Ann's key and Cia's. Cia's has been found since.
-fn with_one_of_two_found() -> State {
-  var state = State { register: after_anns_loss() }
-  state.register.record(key("A2", 1), :lose)
-  state.book.adopt(edit state.register, :replace, usual_prices, Moment.epoch())
-  state.register.record(key("A2", 1), :find)
-  state
-}
-
-// Returns whether the stored data's rules let plan 1 be edited like this.
-fn State.allows(self, change: fn(edit Plan)) -> Bool {
-  var after = copy self, tx = saved_state.fake_tx("karin", Moment.epoch())
-  expect after.book.plans.update(1, change)
-  saved_state.run_rules(self, after, edit tx)
-  tx.broken_rule is none
-}
-
-test "the stored data's rules refuse a plan that's marked finished too soon" {
-  var state = with_one_of_two_found()
-  expect state.allows(plan => plan.status = :canceled)
-  expect not state.allows(plan => plan.status = :finished)
-
-  state.register.record(key("A1", 1), :find)
-  expect state.allows(plan => plan.status = :finished)
-}
-
-test "the stored data's rules refuse a plan that's marked finished with a resident locked out" {
-  var state = with_one_of_two_found()
-  for number in 1..=state.book.latest_steps().size {
-    state.book.take_step(edit state.register, 1, number, "karin", Moment.epoch())
-  }
-
-  expect state.allows(plan => plan.status = :finished)
-
-  state.register.add_holder("dan", entitled(:resident, ["flat1"]))
-  expect not state.allows(plan => plan.status = :finished)
-  expect state.allows(plan => plan.status = :canceled)
-}
-
-test "only an open plan changes, and it keeps its lost keys" {
-  var state = with_one_of_two_found()
-  expect not state.allows(plan => plan.lost_keys = [key("A2", 1)])
-
-  state.book.cancel(1, Moment.epoch())
-  expect not state.allows(plan => plan.status = :open)
-}
-
 // Returns false if there's no open plan, or its revision would have no steps.
 fn State.try_revising(edit self, strategy: Strategy) -> Bool {
   id = @book.plans.size()
@@ -1027,10 +980,15 @@ test "whatever is repinned out of a home, no delivered cylinder lets another doo
   })
 }
 
+// Lets a test edit a saved plan as no method would.
+pub fn tamper_with_plan(edit book: PlanBook, id: Int, change: fn(edit Plan)) {
+  expect book.plans.update(id, change)
+}
+
 // Leaves the plans as an earlier version would have saved them.
 fn PlanBook.forget_inherited(edit self) {
   for id in @plans.all().keys() {
-    expect @plans.update(id, plan => {
+    tamper_with_plan(edit self, id, plan => {
       for edit step in plan.proposal.steps {
         if edit step is :change_lock(change) { change.inherited = none }
       }
