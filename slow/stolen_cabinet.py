@@ -6,13 +6,13 @@ import tempfile
 from pathlib import Path
 
 sys.path.append(str(Path(__file__).resolve().parent.parent / "test"))
-from harness import PRICES, Server, call
-from many_losses import FLATS, add_building, lose_from_stock
+from harness import PRICES, Server, add_building, call
+from many_losses import FLATS, lose_from_stock
 
 with tempfile.TemporaryDirectory() as folder:
     os.chdir(folder)
     with Server("cabinet"):
-        add_building([])
+        add_building(FLATS)
         for flat in FLATS:
             lose_from_stock(flat, 3)
         for step in call("POST", "/plans", {"strategy": "replace", **PRICES})["steps"]:

@@ -1,4 +1,4 @@
-"""What the scripts need to run the built server, call it and time it."""
+"""What the scripts need to run the built server, fill it, call it and time it."""
 import http.client
 import json
 import os
@@ -72,3 +72,25 @@ def add_holder(name, role, locks, pattern):
 def give(name, pattern):
     number = call("POST", f"/patterns/{pattern}/copies", {"count": 1})["items"][0]["number"]
     call("POST", f"/patterns/{pattern}/copies/{number}/issue", {"holder": name})
+
+
+def add_lock(name, kind, patterns):
+    call("POST", "/locks", {"id": name, "kind": kind, "cylinder": cylinder(f"c-{name}", patterns)})
+
+
+def add_building(flats, rooms=()):
+    """Each flat has two residents, and takes the master M and a pattern of the flat's own name.
+
+    Its private `rooms` take just its own pattern, and the shared locks take them all.
+    """
+    for pattern in flats + ["M"]:
+        call("POST", "/patterns", {"id": pattern})
+    for lock in SHARED:
+        add_lock(lock, "shared", flats + ["M"])
+    for flat in flats:
+        add_lock(flat, "private", [flat, "M"])
+        own = [f"{flat}-{room}" for room in rooms]
+        for lock in own:
+            add_lock(lock, "private", [flat])
+        for person in "ab":
+            add_holder(flat + person, "resident", [flat] + own + SHARED, flat)

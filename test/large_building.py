@@ -3,29 +3,20 @@
 import json
 import os
 
-from harness import OPTIONS, PRICES, SHARED, Server, add_holder, call, cylinder, give
+from harness import OPTIONS, PRICES, SHARED, Server, add_building, add_holder, call, cylinder, give
 
 FLATS = int(os.environ.get("FLATS", "200"))
+HOMES = [f"flat{n}" for n in range(FLATS)]
 
 
-def add_building():
-    flats = [f"flat{n}" for n in range(FLATS)]
-    for pattern in flats + ["master", "reserve"]:
-        call("POST", "/patterns", {"id": pattern})
+def add_spares():
+    """The shared locks have a set that's keyed alike, and there's one for every tenth flat."""
+    call("POST", "/patterns", {"id": "reserve"})
     for lock in SHARED:
-        fitted = cylinder(lock, flats + ["master"])
-        call("POST", "/locks", {"id": lock, "kind": "shared", "cylinder": fitted})
         call("POST", "/cylinders", cylinder(f"reserve-{lock}", ["reserve"]))
-    for flat in flats:
-        fitted = cylinder(flat, [flat, "master"])
-        call("POST", "/locks", {"id": flat, "kind": "private", "cylinder": fitted})
-        for person in "ab":
-            add_holder(flat + person, "resident", [flat] + SHARED, flat)
     for n in range(FLATS // 10):
         call("POST", "/patterns", {"id": f"extra{n}"})
         call("POST", "/cylinders", cylinder(f"extra{n}", [f"extra{n}"]))
-    add_holder("janitor", "contractor", flats + SHARED, "master")
-    call("POST", "/patterns/master/copies", {"count": 1000})
 
 
 def lose_and_recover(pattern, strategy):
@@ -98,7 +89,7 @@ def revise_again_and_again():
 def repin_every_door():
     """A new key is let into every lock and lost, and its plan is done by repinning them all."""
     fitted = {}
-    for lock in [f"flat{n}" for n in range(FLATS)] + SHARED:
+    for lock in HOMES + SHARED:
         path = "/cylinders/" + call("GET", f"/locks/{lock}")["cylinder"]
         fitted[path + "/repin"] = call("GET", path)["patterns"]
     call("POST", "/patterns", {"id": "sweep"})
@@ -121,10 +112,13 @@ def repin_every_door():
 
 
 with Server("data") as server:
-    add_building()
+    add_building(HOMES)
+    add_spares()
+    add_holder("janitor", "contractor", HOMES + SHARED, "M")
+    call("POST", "/patterns/M/copies", {"count": 1000})
     # Everyone gets a reserve key, and the household and the janitor get one for the flat too.
     assert lose_and_recover("flat0", "spares") == (2 * FLATS + 1 + 3, 1 + len(SHARED))
-    assert lose_and_recover("master", "replace") == (1, FLATS - 1)
+    assert lose_and_recover("M", "replace") == (1, FLATS - 1)
     assert lose_and_recover("reserve", "replace") == (2 * FLATS + 1, len(SHARED))
 
     server.kill()

@@ -2,29 +2,10 @@
 """Runs the built server on a building of 1,000 flats that has thousands of lost keys."""
 import shutil
 
-from harness import OPTIONS, PRICES, SHARED, Server, add_holder, call, cylinder
+from harness import OPTIONS, PRICES, Server, add_building, call, cylinder
 
 FLATS = [f"flat{n}" for n in range(1000)]
 STRATEGIES = ["replace", "spares", "mixed"]
-
-
-def add_lock(name, kind, patterns):
-    call("POST", "/locks", {"id": name, "kind": kind, "cylinder": cylinder(f"c-{name}", patterns)})
-
-
-def add_building(rooms):
-    """Each flat also has these private rooms, which take just its own pattern."""
-    for pattern in FLATS + ["M"]:
-        call("POST", "/patterns", {"id": pattern})
-    for lock in SHARED:
-        add_lock(lock, "shared", FLATS + ["M"])
-    for flat in FLATS:
-        add_lock(flat, "private", [flat, "M"])
-        own = [f"{flat}-{room}" for room in rooms]
-        for lock in own:
-            add_lock(lock, "private", [flat])
-        for person in "ab":
-            add_holder(flat + person, "resident", [flat] + own + SHARED, flat)
 
 
 def lose_from_stock(pattern, count):
@@ -42,7 +23,7 @@ def size_and_cost(plan):
 
 def steal_the_key_cabinet():
     with Server("cabinet"):
-        add_building([])
+        add_building(FLATS)
         for flat in FLATS:
             lose_from_stock(flat, 3)
     for strategy in STRATEGIES:
@@ -70,7 +51,7 @@ def use_the_deliveries():
 
 def lose_one_key_after_many():
     with Server("old-losses"):
-        add_building(["storeroom", "letter-box"])
+        add_building(FLATS, ["storeroom", "letter-box"])
         for n in range(1500):
             call("POST", "/patterns", {"id": f"old{n}"})
             lose_from_stock(f"old{n}", 1)
