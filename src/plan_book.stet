@@ -8,7 +8,7 @@ import ./planner { Strategy, propose }
 import ./progress { Progress }
 import ./proposal { Estimate, LockChange, Prices, Proposal, Step, Unfinished, changes, is_as_found }
 import ./refusal { Refusal }
-import ./register { Lockout, Register, lists }
+import ./register { Lockout, Register, has_lockout }
 import ./sharing { Sharing }
 
 pub type PlanStatus = open | finished | canceled | revised
@@ -375,12 +375,12 @@ pub fn Plan.exposed_locks(self, register: Register) -> Set<LockId> {
 pub fn PlanBook.locked_out(self, register: Register, id: Int, plan: Plan) -> List<Lockout> {
   claim every holder: HolderId {
     every lock: LockId {
-      lists(result, holder, lock) == @leaves_out(register, id, plan, holder, lock)
+      has_lockout(result, holder, lock) == @leaves_out(register, id, plan, holder, lock)
     }
   }
 
   claim every lockout in result {
-    not lockout.locks.is_empty() and lists(result, lockout.holder, lockout.locks[0])
+    not lockout.locks.is_empty() and has_lockout(result, lockout.holder, lockout.locks[0])
   }
 
   register.lockouts(@changed_locks(register, id, plan).union(@changed_by_ancestors(register, id)))

@@ -448,7 +448,7 @@ pub fn Register.has_key_for(self, holder: HolderId, cylinder: Cylinder) -> Bool 
 }
 
 // Returns the entitled residents who would be locked out if the lock had this cylinder.
-pub fn Register.locked_out(self, lock: LockId, cylinder: Cylinder) -> List<HolderId> {
+pub fn Register.would_lock_out(self, lock: LockId, cylinder: Cylinder) -> List<HolderId> {
   claim result.is_empty() == every id: HolderId {
     if @holders.row(id) is some(holder) and holder.role is :resident and holder.locks.has(lock) {
       @has_key_for(id, cylinder)
@@ -471,7 +471,7 @@ pub spec fn Register.locks_out(self, holder: HolderId, lock: LockId) -> Bool {
 
 pub data Lockout is Json { holder: HolderId, locks: List<LockId> }
 
-pub spec fn lists(lockouts: [Lockout], holder: HolderId, lock: LockId) -> Bool {
+pub spec fn has_lockout(lockouts: [Lockout], holder: HolderId, lock: LockId) -> Bool {
   any lockout in lockouts { lockout.holder == holder and lockout.locks.has(lock) }
 }
 
@@ -479,12 +479,12 @@ pub spec fn lists(lockouts: [Lockout], holder: HolderId, lock: LockId) -> Bool {
 pub fn Register.lockouts(self, among: Set<LockId>) -> List<Lockout> {
   claim every holder: HolderId {
     every lock: LockId {
-      lists(result, holder, lock) == (among.has(lock) and @locks_out(holder, lock))
+      has_lockout(result, holder, lock) == (among.has(lock) and @locks_out(holder, lock))
     }
   }
 
   claim every lockout in result {
-    not lockout.locks.is_empty() and lists(result, lockout.holder, lockout.locks[0])
+    not lockout.locks.is_empty() and has_lockout(result, lockout.holder, lockout.locks[0])
   }
 
   @holders.all()
@@ -511,7 +511,7 @@ fn Register.can_open(self, holder: HolderId, lock: LockId) -> Bool {
 
 // Whether the cylinder fits the lock, keeps every lost key out, and if the lock is shared, lets
 // every entitled resident in.
-spec fn Register.suits(self, id: LockId, lock: Lock, cylinder: Cylinder) -> Bool {
+spec fn Register.may_install(self, id: LockId, lock: Lock, cylinder: Cylinder) -> Bool {
   @cylinders.row(lock.cylinder)?.profile == cylinder.profile
     and (every key: (PatternId, Int) {
       if @copies.row(key) is some(:lost(_)) { not cylinder.patterns.has(key.0) }
@@ -530,12 +530,12 @@ spec fn Register.suits(self, id: LockId, lock: Lock, cylinder: Cylinder) -> Bool
 
 // Returns why a lock can't be given this cylinder yet, or none if it can.
 pub fn Register.obstacle(self, id: LockId, lock: Lock, cylinder: Cylinder) -> Obstacle? {
-  claim (result is none) == @suits(id, lock, cylinder)
+  claim (result is none) == @may_install(id, lock, cylinder)
 
   if cylinder.profile != @cylinder_in(lock).profile { return Obstacle { reason: :wrong_profile } }
   if @is_compromised(cylinder) { return Obstacle { reason: :lost_key_opens_it } }
   if lock.kind is :private { return none }
-  holders = @locked_out(id, cylinder)
+  holders = @would_lock_out(id, cylinder)
   if holders.is_empty() { none } else { Obstacle { reason: :residents_lack_keys, holders } }
 }
 
@@ -545,7 +545,7 @@ pub fn Register.install(edit self, id: LockId, spare: CylinderId) {
     == ((old self).is_spare(spare)
       and (old @locks).row(id) is some(lock)
       and @cylinders.row(spare) is some(cylinder)
-      and (old self).suits(id, lock, cylinder))
+      and (old self).may_install(id, lock, cylinder))
   claim if succeeds { @locks.row(id)?.cylinder == spare }
 
   // Whoever has a lost key can't get through the door afterward.
@@ -636,5 +636,5 @@ pub fn Register.awaited_by_repinning(self, id: CylinderId, repinned: Cylinder) -
   claim result.is_empty() == @has_keys_for_repinning(id, repinned.patterns)
 
   lock = @lock_with(id) else return []
-  if @locks.get(lock)?.kind == :shared { @locked_out(lock, repinned) } else { [] }
+  if @locks.get(lock)?.kind == :shared { @would_lock_out(lock, repinned) } else { [] }
 }

@@ -84,7 +84,7 @@ pub State is saved_state.Stored {
     proved require kept_safe
 
     residents_get_in = all_installs(was, now, (id, kind, cylinder) => {
-      kind is :private or now.locked_out(id, cylinder).is_empty()
+      kind is :private or now.would_lock_out(id, cylinder).is_empty()
     })
 
     kept_access = tx.keeps_rule("a shared lock waits for its residents' keys", residents_get_in)
