@@ -99,7 +99,7 @@ fn Progress.of_handout(self, handout: Handout) -> Readiness {
   will_trespass =
     @targets.any((lock, cylinder) => cylinder.patterns.has(pattern) and not entitled.has(lock))
   if will_trespass or not entitled.has_all(used.opens) {
-    return :blocked(Obstacle { reason: :lets_others_in, holders: [holder] })
+    return :blocked(Obstacle { reason: :lets_others_in, about: :holders([holder]) })
   }
 
   :ready
@@ -123,9 +123,10 @@ fn Progress.of_change(self, change: LockChange) -> Readiness {
 
   holders = @survey.intruders(change.lock, cylinder)
   if not holders.is_empty() {
-    return :blocked(Obstacle { reason: :lets_others_in, holders })
+    return :blocked(Obstacle { reason: :lets_others_in, about: :holders(holders) })
   }
 
   patterns = change.repinned_out(@survey.doors[change.lock].cylinder).keys().sorted()
-  if patterns.is_empty() { :ready } else { :blocked(Obstacle { reason: :repinned_out, patterns }) }
+  if patterns.is_empty() { return :ready }
+  :blocked(Obstacle { reason: :repinned_out, about: :patterns(patterns) })
 }

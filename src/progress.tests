@@ -17,7 +17,7 @@ fn after(event: fn(edit Register)) -> (Readiness, Readiness) {
 }
 
 fn blocked(reason: Refusal, holders: List<HolderId> = []) -> Readiness {
-  :blocked(Obstacle { reason, holders })
+  :blocked(Obstacle { reason, about: :holders(holders) })
 }
 
 test "steps are ready if nothing has happened" {

@@ -1,3 +1,4 @@
+import format { Flat }
 import ./ids { HolderId, PatternId }
 
 // Every reason that the service gives for refusing a well-formed request. A case's name is the
@@ -29,4 +30,16 @@ pub table Refusal     | status: u16 | message: Literal {
 }
 
 // A refusal, along with the people or the patterns that it's about.
-pub data Obstacle { reason: Refusal, holders: List<HolderId> = [], patterns: List<PatternId> = [] }
+pub data Obstacle { reason: Refusal, about: Subject = :holders([]) }
+
+pub type Subject = holders(List<HolderId>) | patterns(List<PatternId>)
+
+// Every reply that shows an obstacle has just one of these fields.
+pub data SubjectFields { holders: List<HolderId>? = none, patterns: List<PatternId>? = none }
+
+pub fn Subject.fields(self) -> Flat<SubjectFields> {
+  match self {
+    :holders(holders) => Flat(SubjectFields { holders })
+    :patterns(patterns) => Flat(SubjectFields { patterns })
+  }
+}

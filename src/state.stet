@@ -1,12 +1,13 @@
 // The stored data, and the rules that every change to it has to pass.
 import error
-import json
+import format { Flat }
+import json { Json }
 import server/http { Request, Response, SignedIn }
 import server/saved_state { Tx }
 import server/store
 import ./ids { LockId }
 import ./plan_book { PlanBook }
-import ./refusal { Obstacle, Refusal }
+import ./refusal { Obstacle, Refusal, SubjectFields }
 import ./register { Cylinder, LockKind, Register }
 
 pub type State { pub register: Register = Register(), pub book: PlanBook = PlanBook() }
@@ -164,15 +165,11 @@ pub fn as_error(refusal: Refusal) -> error.Error {
   error.new(refusal.status, "{refusal.message}", code: "{refusal}")
 }
 
-// This has the same fields as any other error's response, and `holders` or `patterns` too.
-fn as_response(obstacle: Obstacle) -> Response {
-  Obstacle { reason, holders, patterns } = obstacle
-  start = json.object().put("error", reason.name).put("message", reason.message)
-  body = if patterns.is_empty() {
-    start.put("holders", holders)
-  } else {
-    start.put("patterns", patterns)
-  }
+// This has the same fields as any other error's response, and the obstacle's subject too.
+data ObstacleError is Json { error: Refusal, message: Literal, about: Flat<SubjectFields> }
 
-  http.json(reason.status, body.finish())
+fn as_response(obstacle: Obstacle) -> Response {
+  Obstacle { reason, about } = obstacle
+  body = ObstacleError { error: reason, message: reason.message, about: about.fields() }
+  http.json(reason.status, json.encode(body))
 }

@@ -12,7 +12,7 @@ fn Watched.expect_steps_to_respect_repinnings(self) {
     match plan.progress(@state.register).readiness(:change_lock(change)) {
       :ready => expect patterns == []
       :blocked(obstacle) if obstacle.reason is :repinned_out =>
-        expect patterns != [] and obstacle.patterns == patterns
+        expect patterns != [] and obstacle.about == :patterns(patterns)
       :blocked(_) | :not_needed => {}
     }
   }

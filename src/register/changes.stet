@@ -218,6 +218,9 @@ pub fn Register.repin(edit self, id: CylinderId, patterns: Set<PatternId>) {
   if not patterns.all(pattern => @patterns.has(pattern)) { fail Refusal.unknown_pattern }
   repinned = Cylinder { profile: was.profile, patterns }
   holders = @awaited_by_repinning(id, repinned)
-  if not holders.is_empty() { fail Obstacle { reason: :residents_lack_keys, holders } }
+  if not holders.is_empty() {
+    fail Obstacle { reason: :residents_lack_keys, about: :holders(holders) }
+  }
+
   @cylinders.put(id, repinned)
 }

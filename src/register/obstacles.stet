@@ -42,7 +42,11 @@ pub fn Register.obstacle(self, id: LockId, lock: Lock, cylinder: Cylinder) -> Ob
   if @is_compromised(cylinder) { return Obstacle { reason: :lost_key_opens_it } }
   if lock.kind is :private { return none }
   holders = @would_lock_out(id, cylinder)
-  if holders.is_empty() { none } else { Obstacle { reason: :residents_lack_keys, holders } }
+  if holders.is_empty() {
+    none
+  } else {
+    Obstacle { reason: :residents_lack_keys, about: :holders(holders) }
+  }
 }
 
 // Whether each resident who's entitled to a shared lock that has cylinder `id` holds one of these

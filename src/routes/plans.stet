@@ -1,15 +1,16 @@
 // The routes that compare ways of shutting the lost keys out, and follow the chosen one through.
 import error
+import format { Flat }
 import json { Json }
 import server/http { Request, Response }
 import server/verbs { Verbs }
 import ../copies { CopyId }
 import ../handover { Handover }
-import ../ids { CylinderId, HolderId, LockId, PatternId }
+import ../ids { CylinderId, LockId }
 import ../plan_book { PlanStatus, Receipt }
 import ../planner { Strategy, propose }
 import ../proposal { Estimate, Kronor, NewPattern, Prices, Step }
-import ../refusal { Obstacle, Refusal }
+import ../refusal { Refusal, SubjectFields }
 import ../register { Lockout }
 import ../state { Caretaker, State, as_error, database, write }
 import ./pages { Page, Wanted }
@@ -64,20 +65,7 @@ fn comparison(state: State, prices: Prices, handover: Handover) -> Comparison {
   Comparison { cheapest: cheapest.strategy, options }
 }
 
-data ObstacleView {
-  reason: Refusal,
-  holders: List<HolderId>? = none,
-  patterns: List<PatternId>? = none,
-}
-
-fn ObstacleView.new(obstacle: Obstacle) -> ObstacleView {
-  Obstacle { reason, holders, patterns } = obstacle
-  if patterns.is_empty() {
-    ObstacleView { reason, holders }
-  } else {
-    ObstacleView { reason, patterns }
-  }
-}
+data ObstacleView { reason: Refusal, about: Flat<SubjectFields> }
 
 data StepView {
   number: Int,
@@ -121,7 +109,7 @@ fn view(state: State, id: Int) -> PlanView {
         number,
         step,
         status: "blocked",
-        obstacle: ObstacleView(obstacle),
+        obstacle: ObstacleView { reason: obstacle.reason, about: obstacle.about.fields() },
       }
       :not_needed => StepView { number, step, status: "not_needed" }
     }
