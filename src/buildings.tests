@@ -1,7 +1,7 @@
 // Buildings and prices for other tests to start from.
 import ./copies { CopyId }
 import ./ids { CylinderId, HolderId, LockId, PatternId }
-import ./proposal { Prices, Step }
+import ./proposal { LockChange, Prices, Step }
 import ./register { Cylinder, Holder, Register, Role }
 
 pub const usual_prices = Prices { key_price: 200, cylinder_price: 1500 }
@@ -56,4 +56,8 @@ pub fn outline(steps: [Step]) -> Text {
   })
 
   parts.join(" ")
+}
+
+pub fn ordered(change: LockChange) -> Cylinder? {
+  if change.source() is :order(order) { order.cylinder } else { none }
 }

@@ -50,7 +50,7 @@ fn possible_successors(
   for made in proposal.new_patterns { locks[made.id] = [] }
 
   for change in proposal.lock_changes() {
-    order = change.order else continue
+    order = change.as_order()?.cylinder else continue
     removed = register.cylinders.get(change.removes) else continue
     dropped = removed.patterns.intersection(lost)
     if dropped.is_empty() { continue }
@@ -71,8 +71,8 @@ pub fn Handover.settled_locks(self, today: Survey) -> List<LockId> {
 
 // Returns the unspoiled new patterns that the lock's untaken order adds, if it has one.
 pub fn Handover.unspoiled(self, today: Survey, lock: LockId) -> Set<PatternId> {
-  change = @changes.get(lock) else return Set()
-  change.added()
+  order = @changes.get(lock)?.as_order() else return Set()
+  order.added()
     .difference(today.doors[lock].cylinder.patterns)
     .filter(pattern => not @is_spoiled(today, pattern, lock))
 }
@@ -87,12 +87,11 @@ fn Handover.is_spoiled(self, today: Survey, pattern: PatternId, lock: LockId) ->
 // Whether the lock's untaken order has a successor to the pattern, which `cylinder` takes too. One
 // that has been repinned out doesn't count.
 pub fn Handover.carries_successor(self, lost: PatternId, lock: LockId, cylinder: Cylinder) -> Bool {
-  change = @changes.get(lock) else return false
-  order = change.order else return false
+  order = @changes.get(lock)?.as_order() else return false
   successors = @successors.get(lost) else return false
   ordered = successors.filter(next => {
-    order.patterns.has(next)
-      and (cylinder.patterns.has(next) or change.inherited?.has(next) != true)
+    order.cylinder.patterns.has(next)
+      and (cylinder.patterns.has(next) or order.inherited?.has(next) != true)
   })
 
   not ordered.is_empty() and cylinder.patterns.has_all(ordered)
@@ -101,27 +100,30 @@ pub fn Handover.carries_successor(self, lost: PatternId, lock: LockId, cylinder:
 // Returns the lock's untaken order if it still serves, provided that everyone can get a key to it.
 pub fn Handover.sound_order(self, register: Register, today: Survey, lock: LockId) -> Cylinder? {
   change = try @changes.get(lock)
-  order = try change.order
-  if @changed.has(lock) or register.is_compromised(order) { return none }
+  order = try change.as_order()
+  if @changed.has(lock) or register.is_compromised(order.cylinder) { return none }
   if register.lock_with(change.installs) is not none { return none }
-  if register.cylinders.get(change.installs) is some(recorded) and recorded != order { return none }
+  if register.cylinders.get(change.installs) is some(recorded) and recorded != order.cylinder {
+    return none
+  }
 
   present = today.doors[lock].cylinder
-  if not change.repinned_out(present).is_empty() { return none }
-  added = order.patterns.difference(present.patterns)
-  if added.any(pattern => @is_spoiled(today, pattern, lock)) { none } else { order }
+  if not order.repinned_out(present).is_empty() { return none }
+  added = order.cylinder.patterns.difference(present.patterns)
+  if added.any(pattern => @is_spoiled(today, pattern, lock)) { none } else { order.cylinder }
 }
 
 // The same for a spare. `survey` also has the locks that patterns are planned to open.
 pub fn Handover.sound_spare(self, register: Register, survey: Survey, lock: LockId) -> Cylinder? {
   change = try @changes.get(lock)
-  if change.order is not none or @changed.has(lock) { return none }
+  :spare(pinned) = change.source() else return none
+  if @changed.has(lock) { return none }
   spare = try register.cylinders.get(change.installs)
   if register.lock_with(change.installs) is not none or register.is_compromised(spare) {
     return none
   }
 
-  is_repinned = change.spare is some(chosen) and chosen != spare
+  is_repinned = pinned is some(chosen) and chosen != spare
   serves = suits(survey, lock, spare, (pattern, other) => {
     not is_repinned and @sharing.is_planned(pattern, lock, other)
   })
@@ -134,6 +136,6 @@ pub fn Handover.dropped_orders(
   register: Register,
   kept: Set<CylinderId>,
 ) -> List<CylinderId> {
-  ordered = @changes.filter_map((_, change) => change.order.map(_ => copy change.installs))
+  ordered = @changes.filter_map((_, change) => change.as_order().map(_ => copy change.installs))
   ordered.filter(id => not kept.has(id) and register.lock_with(id) is none).sorted()
 }

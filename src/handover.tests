@@ -1,5 +1,7 @@
 // What revisions keep and hand out, in the building with two flats.
-import ./buildings { after_anns_loss, give, key, outline, oval, person, two_flats, usual_prices }
+import ./buildings {
+  after_anns_loss, give, key, ordered, outline, oval, person, two_flats, usual_prices,
+}
 import ./ids { HolderId }
 import ./planner { Strategy, propose }
 import ./register { Cylinder, Register }
@@ -145,7 +147,7 @@ test "only a lost pattern whose own successor is spoiled gets another, even if i
   state.register.move_out("cia", Set())
   revision = state.revised()
   expect revision.successors.keys() == ["plan1-k2", "A2"]
-  expect revision.lock_changes()[1].order == oval("SV plan1-k1 plan2-k2")
+  expect ordered(revision.lock_changes()[1]) == oval("SV plan1-k1 plan2-k2")
 }
 
 test "the successors of a plan that was saved without them are worked out from its old cylinders" {
@@ -289,7 +291,7 @@ test "an order that would put a pattern back is dropped, whether or not an outsi
   if each(false, true) { give(edit state.register, "cia", "S") }
   revision = state.revised()
   expect revision.dropped_orders == ["plan1-c1"]
-  expect revision.lock_changes()[0].order == oval("plan1-k1")
+  expect ordered(revision.lock_changes()[0]) == oval("plan1-k1")
 }
 
 test "a revision doesn't shut out a cleaner whom a repinning has let in since the order" {
@@ -299,7 +301,7 @@ test "a revision doesn't shut out a cleaner whom a repinning has let in since th
   state.register.repin("c4", oval("A1 A2 SV plan1-k1 S").patterns)
   revision = state.revised()
   expect outline(revision.steps) == "flat1:plan1-c1 entrance:plan2-c1 laundry:plan1-c3"
-  expect revision.lock_changes()[1].order == oval("A2 SV plan1-k1 S")
+  expect ordered(revision.lock_changes()[1]) == oval("A2 SV plan1-k1 S")
 }
 
 test "an order isn't kept to put back a pattern that a canceled plan gave to its lock and another" {
@@ -337,12 +339,12 @@ test "a delivered cylinder doesn't put back a neighbour's key or a master that w
 test "a lost pattern gets no further successor if one is repinned out and another is carried over" {
   var state = begun(after_anns_loss(), :replace, [3])
   state.register.repin("plan1-c1", oval("A1 plan1-k1").patterns)
-  expect state.revised().lock_changes()[0].order == oval("plan1-k1 plan2-k1")
+  expect ordered(state.revised().lock_changes()[0]) == oval("plan1-k1 plan2-k1")
 
   state.register.repin("plan1-c1", oval("A1").patterns)
   for id in "ann bo".words() { state.register.move_out(HolderId(id), Set()) }
 
-  expect state.revised().lock_changes()[0].order == oval("plan2-k1")
+  expect ordered(state.revised().lock_changes()[0]) == oval("plan2-k1")
 }
 
 test "a kept order may add a pattern that its lock has only taken for a while since it was placed" {

@@ -281,8 +281,8 @@ fn carry_out(edit register: Register, step: Step) -> CopyId? {
     :change_lock(change) => {
       // An ordered cylinder isn't recorded before now, or a canceled plan would leave a spare that
       // was never bought.
-      if change.order is some(cylinder) and not register.cylinders.has(change.installs) {
-        register.add_spare(change.installs, cylinder)
+      if change.source() is :order(order) and not register.cylinders.has(change.installs) {
+        register.add_spare(change.installs, order.cylinder)
       }
 
       register.install(change.lock, change.installs)

@@ -1,4 +1,5 @@
-import ./buildings { after_anns_loss, key, oval }
+import ./buildings { after_anns_loss, key, ordered, oval }
+import ./proposal { Order }
 import ./refusal { Obstacle }
 import ./state { State }
 import ./generated/driver {
@@ -22,7 +23,10 @@ fn PlanBook.forget_inherited(edit self) {
   for id in @plans.all().keys() {
     tamper_with_plan(edit self, id, plan => {
       for edit step in plan.proposal.steps {
-        if edit step is :change_lock(change) { change.inherited = none }
+        if edit step is :change_lock(change) and ordered(change) is some(cylinder) {
+          order = Order { cylinder, inherited: none }
+          change = LockChange(change.lock, change.removes, change.installs, :order(order))
+        }
       }
     })
   }
@@ -40,13 +44,13 @@ test "what an older plan's order inherits is worked out, unless the order before
     older.forget_inherited()
     before = if book.revises(id) is some(previous) { steps_of(book, previous, false) } else { [] }
     for change in changes_in(older.steps(id, saved_plan(older, id))) {
-      order = change.order else continue
+      order = ordered(change) else continue
       expected = order.patterns.intersection(watched.took[change.installs])
-      inferred = change.inherited else panic("an order notes what it inherits")
+      inferred = change.as_order()?.inherited else panic("an order notes what it inherits")
       expect expected.has_all(inferred)
       for missed in expected.difference(inferred) {
         expect changes_in(before).any(earlier => {
-          earlier.lock == change.lock and earlier.order?.patterns.has(missed) == true
+          earlier.lock == change.lock and ordered(earlier)?.patterns.has(missed) == true
         })
 
         expect Str(missed).starts_with("plan") and rounds.any(round => round.repinned is not none)
@@ -72,7 +76,7 @@ test "an older plan's order is blocked, dropped and passed over as a new one's i
 
   var revised = copy state
   expect try_revising(edit revised, :replace)
-  expect changes_left(revised)[0].order == oval("plan1-k1")
+  expect ordered(changes_left(revised)[0]) == oval("plan1-k1")
 
   cancel_and_take_deliveries(edit state)
   expect not spares_chosen(state).has("flat1")

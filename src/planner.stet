@@ -2,7 +2,9 @@
 // It only proposes. The register checks each step again as it's taken.
 import ./handover { Handover }
 import ./ids { CylinderId, HolderId, LockId, PatternId }
-import ./proposal { Handout, LockChange, NewPattern, Prices, Proposal, Step, Unfinished, changes }
+import ./proposal {
+  Handout, LockChange, NewPattern, Order, Prices, Proposal, Source, Step, Unfinished, changes,
+}
 import ./register { Cylinder, Register }
 import ./spares {
   Fit, best_fit, count_cylinders, delivered_fit, delivered_spares, key_to_kept, overtaken_orders,
@@ -48,7 +50,7 @@ pub fn propose(
   settled_locks = handover.settled_locks(today)
   draft.order_cylinders(register, handover, to_order, number)
   steps = draft.steps(today, settled_locks, compromised)
-  kept_orders = draft.kept_orders.sorted()
+  kept_orders = draft.kept_orders()
   dropped_orders = handover.dropped_orders(register, Set.of(kept_orders))
   Proposal {
     steps,
@@ -60,7 +62,19 @@ pub fn propose(
   }
 }
 
-data Choice { id: CylinderId, cylinder: Cylinder, is_new: Bool, inherited: Set<PatternId>? = none }
+// An order's `inherited` is as in `Order`. A kept one was placed by an earlier plan.
+type Origin = spare | new_order(inherited: Set<PatternId>) | kept_order(inherited: Set<PatternId>)
+
+// The cylinder that a lock is to get.
+data Choice { id: CylinderId, cylinder: Cylinder, origin: Origin }
+
+fn Choice.source(self) -> Source {
+  match @origin {
+    :spare => :spare(@cylinder)
+    :new_order(inherited) | :kept_order(inherited) =>
+      :order(Order { cylinder: @cylinder, inherited })
+  }
+}
 
 // In `survey`, people also have the keys that are planned for them, and patterns also open the
 // locks whose spares or earlier orders they fit. `carried` has what each lock's earlier order
@@ -71,7 +85,6 @@ type Draft {
   choices: Map<LockId, Choice> = Map(),
   new_patterns: List<NewPattern> = [],
   successors: Map<PatternId, PatternId> = Map(),
-  kept_orders: List<CylinderId> = [],
   carried: Map<LockId, Set<PatternId>> = Map(),
 }
 
@@ -108,7 +121,15 @@ fn Draft.new(
   draft
 }
 
-fn Draft.has_spare(self, lock: LockId) -> Bool { @choices.get(lock)?.is_new == false }
+fn Draft.has_spare(self, lock: LockId) -> Bool { @choices.get(lock)?.origin == :spare }
+
+fn Draft.kept_orders(self) -> List<CylinderId> {
+  kept = @choices.filter_map((_, choice) => {
+    if choice.origin is :kept_order(_) { some(copy choice.id) } else { none }
+  })
+
+  kept.sorted()
+}
 
 // Every kept cylinder is settled before any key, since a key mustn't open another's door later.
 fn Draft.take_over(
@@ -163,14 +184,12 @@ fn Draft.keep_cylinders(
     if @survey.has_keys_for_all(lock, cylinder) {
       change = handover.changes[lock]
       @unused.swap_remove(change.installs)
-      @choices[lock] = Choice {
-        id: change.installs,
-        cylinder,
-        is_new: change.order is not none,
-        inherited: change.inherited,
+      origin: Origin = match change.source() {
+        :order(order) => :kept_order(order.inherited else panic("a handover's orders have this"))
+        :spare(_) => :spare
       }
 
-      if change.order is not none { @kept_orders.push(change.installs) }
+      @choices[lock] = Choice { id: change.installs, cylinder, origin }
     } else {
       staying = today.doors[lock].cylinder.patterns.union(@carried[lock])
       for pattern in cylinder.patterns.difference(staying) {
@@ -225,7 +244,7 @@ fn Draft.use_spare(edit self, lock: LockId, fit: Fit) {
   @survey.plan_opening(lock, cylinder.patterns)
   for handout in fit.handouts { @give(handout.holder, handout.pattern) }
 
-  @choices[lock] = Choice { id: fit.spare, cylinder, is_new: false }
+  @choices[lock] = Choice { id: fit.spare, cylinder, origin: :spare }
 }
 
 // A new cylinder keeps those of the old one's patterns that aren't lost, so most people keep their
@@ -258,7 +277,7 @@ fn Draft.order_cylinders(
     }
 
     id = CylinderId(cylinder_ids.next_free(name => register.cylinders.has(CylinderId(name))))
-    @choices[lock] = Choice { id, cylinder, is_new: true, inherited }
+    @choices[lock] = Choice { id, cylinder, origin: :new_order(inherited) }
   }
 
   // A lost pattern gets a successor even if nobody needs it yet, for an empty flat's next tenant.
@@ -296,7 +315,7 @@ fn Draft.steps(self, take so_far: Survey, settled_locks: [LockId], locks: [LockI
   }
 
   for at, lock in locks {
-    Choice { id, cylinder, is_new, inherited } = @choices[lock]
+    Choice { id, cylinder, .. } = @choices[lock]
     door = @survey.doors[lock]
     for holder in door.entitled {
       invariant every other: LockId { changes(steps, other) == locks[..at].has(other) }
@@ -308,10 +327,9 @@ fn Draft.steps(self, take so_far: Survey, settled_locks: [LockId], locks: [LockI
       steps.push(:hand_out(Handout { holder, pattern }))
     }
 
-    order = if is_new { some(cylinder) } else { none }
-    spare = if is_new { none } else { some(cylinder) }
+    source = @choices[lock].source()
     removes = door.lock.cylinder
-    steps.push(:change_lock(LockChange { lock, removes, installs: id, order, spare, inherited }))
+    steps.push(:change_lock(LockChange(lock, removes, id, source)))
   }
 
   steps

@@ -1,4 +1,6 @@
-import ./buildings { after_anns_loss, give, key, outline, oval, person, two_flats, usual_prices }
+import ./buildings {
+  after_anns_loss, give, key, ordered, outline, oval, person, two_flats, usual_prices,
+}
 import ./proposal { Prices }
 
 fn replacing(register: Register) -> Proposal { propose(register, :replace, usual_prices, 1) }
@@ -16,7 +18,7 @@ test "with new cylinders, only the lost key's household needs keys" {
   proposal = replacing(register)
   expect outline(proposal.steps)
     == "ann:plan1-k1 bo:plan1-k1 flat1:plan1-c1 entrance:plan1-c2 laundry:plan1-c3"
-  expect proposal.steps[3] is :change_lock(change) and change.order == oval("A2 SV plan1-k1")
+  expect proposal.steps[3] is :change_lock(change) and ordered(change) == oval("A2 SV plan1-k1")
   expect proposal.estimate(register, usual_prices).cost == 2 * 200 + 3 * 1500
 }
 

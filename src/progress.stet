@@ -45,7 +45,7 @@ pub fn Progress.new(
 // If the caretaker has recorded an ordered cylinder, this is how it was delivered.
 fn Progress.target_of(self, change: LockChange) -> Cylinder? {
   if @changed.has(change.lock) { return @survey.doors[change.lock].cylinder }
-  @register.cylinders.get(change.installs) else change.order
+  @register.cylinders.get(change.installs) else change.as_order()?.cylinder
 }
 
 // Whether everyone whom the step would let through a door is entitled to it, or can open it now.
@@ -55,7 +55,8 @@ pub spec fn is_harmless(step: Step, register: Register) -> Bool {
       if register.lock_takes(lock, handout.pattern) { register.may_enter(handout.holder, lock) }
     }
     :change_lock(change) => {
-      cylinder = (register.cylinders.row(change.installs) else change.order) else return false
+      cylinder =
+        (register.cylinders.row(change.installs) else change.as_order()?.cylinder) else return false
       every key: (PatternId, Int) {
         if register.copies.row(key) is some(:issued(holder)) and cylinder.patterns.has(key.0) {
           register.may_enter(holder, change.lock)
@@ -71,7 +72,8 @@ pub fn Progress.readiness(self, step: Step) -> Readiness {
   // An order never brings back a pattern that its lock has stopped taking.
   claim if result is :ready
       and step is :change_lock(change)
-      and change.inherited is some(patterns) {
+      and change.source() is :order(order)
+      and order.inherited is some(patterns) {
     every pattern in patterns { @register.lock_takes(change.lock, pattern) }
   }
 
@@ -113,7 +115,7 @@ fn Progress.of_change(self, change: LockChange) -> Readiness {
   }
 
   // The plan's keys were chosen for these patterns, and an id can be given to another cylinder.
-  if (change.order else change.spare) is some(planned) and planned.patterns != cylinder.patterns {
+  if change.expected() is some(planned) and planned.patterns != cylinder.patterns {
     return :blocked(Obstacle { reason: :wrong_patterns })
   }
 
@@ -126,7 +128,8 @@ fn Progress.of_change(self, change: LockChange) -> Readiness {
     return :blocked(Obstacle { reason: :lets_others_in, about: :holders(holders) })
   }
 
-  patterns = change.repinned_out(@survey.doors[change.lock].cylinder).keys().sorted()
+  order = change.as_order() else return :ready
+  patterns = order.repinned_out(@survey.doors[change.lock].cylinder).keys().sorted()
   if patterns.is_empty() { return :ready }
   :blocked(Obstacle { reason: :repinned_out, about: :patterns(patterns) })
 }

@@ -4,8 +4,7 @@ import ./refusal { Refusal }
 
 const handout = Step.hand_out(Handout { holder: "ann", pattern: "S" })
 
-const change =
-  Step.change_lock(LockChange { lock: "flat1", removes: "c1", installs: "s1", order: none })
+const change = Step.change_lock(LockChange("flat1", "c1", "s1", :spare(none)))
 
 // Returns how a plan's two steps stand after something has happened.
 fn after(event: fn(edit Register)) -> (Readiness, Readiness) {

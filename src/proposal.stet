@@ -8,13 +8,29 @@ import ./register { Cylinder, Register }
 
 pub data Handout { holder: HolderId, pattern: PatternId }
 
-// `order` says what to buy from the locksmith, and `inherited` has those of its patterns that the
-// lock took when it was placed. If `installs` is a spare instead, `spare` says how it was pinned
-// when it was chosen. Older plans were saved without `inherited`, and the oldest without `spare`.
-pub data LockChange {
-  lock: LockId,
-  removes: CylinderId,
-  installs: CylinderId,
+// A cylinder to buy from the locksmith. `inherited` has those of its patterns that the lock took
+// when it was placed. Older plans were saved without that.
+pub data Order { cylinder: read Cylinder, inherited: read Set<PatternId>? }
+
+// Returns the patterns that the order would put back, if the lock has the `present` cylinder.
+pub fn Order.repinned_out(self, present: Cylinder) -> Set<PatternId> {
+  inherited = @inherited else return Set()
+  inherited.difference(present.patterns)
+}
+
+// Returns the patterns of the order that the lock didn't take when it was placed.
+pub fn Order.added(self) -> Set<PatternId> { @cylinder.patterns.difference(@inherited else Set()) }
+
+// Where a lock's next cylinder comes from. A spare was in the register when the plan chose it, and
+// `pinned` is how it was then, except in the oldest plans. An order stays an order when it's
+// delivered, or kept by a revision. It's only a spare to the plans after the one that gave it up.
+pub type Source = order(Order) | spare(pinned: read Cylinder?)
+
+// The private fields are how its `Source` is saved, and shown in a reply.
+pub type LockChange {
+  pub readonly lock: LockId,
+  pub readonly removes: CylinderId,
+  pub readonly installs: CylinderId,
   order: Cylinder?,
   spare: Cylinder? = none,
   inherited: Set<PatternId>? = none,
@@ -23,16 +39,42 @@ pub data LockChange {
 pub LockChange is Json { skip inherited }
 pub LockChange is store.Row
 
-// Returns the patterns that the order would put back, if the lock has the `present` cylinder.
-pub fn LockChange.repinned_out(self, present: Cylinder) -> Set<PatternId> {
-  inherited = @inherited else return Set()
-  inherited.difference(present.patterns)
+pub fn LockChange.new(
+  lock: LockId,
+  removes: CylinderId,
+  installs: CylinderId,
+  source: Source,
+) -> LockChange {
+  match source {
+    :order(Order { cylinder, inherited }) => LockChange {
+      lock,
+      removes,
+      installs,
+      order: cylinder,
+      inherited,
+    }
+    :spare(pinned) => LockChange { lock, removes, installs, order: none, spare: pinned }
+  }
 }
 
-// Returns the patterns of the order that the lock didn't take when it was placed.
-pub fn LockChange.added(self) -> Set<PatternId> {
-  order = @order else return Set()
-  order.patterns.difference(@inherited else Set())
+pub fn LockChange.source(self) -> Source {
+  cylinder = @order else return :spare(@spare)
+  :order(Order { cylinder, inherited: @inherited })
+}
+
+pub fn LockChange.as_order(self) -> read Order? {
+  match @source() {
+    :order(order) => order
+    :spare(_) => none
+  }
+}
+
+// Returns the cylinder that the plan chose its keys for.
+pub fn LockChange.expected(self) -> read Cylinder? {
+  match @source() {
+    :order(order) => order.cylinder
+    :spare(pinned) => pinned
+  }
 }
 
 // Whether the lock has the cylinder that the plan found there. That one took one of its `lost`
@@ -69,7 +111,7 @@ pub fn Proposal.lock_changes(self) -> List<LockChange> {
 
 pub fn Proposal.lacks_inherited(self) -> Bool {
   @steps.any(step => {
-    step is :change_lock(change) and change.order is not none and change.inherited is none
+    step is :change_lock(change) and change.source() is :order(order) and order.inherited is none
   })
 }
 
@@ -80,7 +122,7 @@ pub fn Proposal.infer_inherited(edit self, untaken: Map<LockId, LockChange>) {
   made = Set.of(@new_patterns.map(pattern => pattern.id))
   for edit step in @steps {
     if edit step is :change_lock(change) and change.order is some(order) {
-      carried = untaken.get(change.lock)?.added() else Set()
+      carried = untaken.get(change.lock)?.as_order()?.added() else Set()
       change.inherited = order.patterns.difference(made).difference(carried)
     }
   }
@@ -109,7 +151,7 @@ pub fn Proposal.estimate(self, register: Register, prices: Prices) -> Estimate {
     KeysNeeded { pattern, holders, from_stock, to_cut: holders.size - from_stock }
   })
 
-  orders = @steps.count(step => step is :change_lock(change) and change.order is not none)
+  orders = @steps.count(step => step is :change_lock(change) and change.source() is :order(_))
   cylinders_to_buy = orders - @kept_orders.size
   cost =
     keys.sum(needed => needed.to_cut) * prices.key_price + cylinders_to_buy * prices.cylinder_price

@@ -12,8 +12,7 @@ pub fn Sharing.new(register: Register, plans: [Unfinished]) -> Sharing {
   for plan in plans {
     var opens = Map<PatternId, Set<LockId>>()
     for change in plan.proposal.lock_changes() {
-      planned = change.order else change.spare
-      cylinder = (planned else register.cylinders.get(change.installs)) else continue
+      cylinder = (change.expected() else register.cylinders.get(change.installs)) else continue
       for pattern in cylinder.patterns { opens.get_or_insert(pattern, Set()).add(change.lock) }
     }
 

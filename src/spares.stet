@@ -79,7 +79,7 @@ pub fn delivered_spares(
     lost = patterns_of(plan.lost_keys)
     for step in plan.proposal.steps {
       :change_lock(change) = step else continue
-      order = change.order else continue
+      order = change.as_order()?.cylinder else continue
       if not locks.has(change.lock) or found.has(change.lock) { continue }
       if not is_as_found(register, change, lost) { continue }
       if order.patterns.has_any(strayed) { continue }
@@ -101,8 +101,9 @@ fn repinned_out(survey: Survey, plans: [Unfinished]) -> Map<LockId, Set<PatternI
   for plan in plans {
     for step in plan.proposal.steps {
       :change_lock(change) = step else continue
+      order = change.as_order() else continue
       present = survey.doors[change.lock].cylinder
-      found.get_or_insert(change.lock, Set()).add_all(change.repinned_out(present))
+      found.get_or_insert(change.lock, Set()).add_all(order.repinned_out(present))
     }
   }
 
@@ -120,8 +121,9 @@ pub fn overtaken_orders(
   for plan in plans {
     for step in plan.proposal.steps {
       :change_lock(change) = step else continue
+      order = change.as_order() else continue
       spare = spares.get(change.installs) else continue
-      if spare.patterns.has_any(change.repinned_out(survey.doors[change.lock].cylinder)) {
+      if spare.patterns.has_any(order.repinned_out(survey.doors[change.lock].cylinder)) {
         found[change.installs] = change.lock
       }
     }

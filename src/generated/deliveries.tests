@@ -1,5 +1,5 @@
 // What the next plan does with a canceled plan's orders, once they've been added as spares.
-import ../buildings { usual_prices }
+import ../buildings { ordered, usual_prices }
 import ../ids { CylinderId }
 import ../state { State }
 import ./driver { cancel_and_take_deliveries, expect_plan_to_work, spares_chosen, toggle }
@@ -17,7 +17,7 @@ test "wherever a plan is canceled, the next one uses every cylinder that was del
     var state = copy begun
     state.book.cancel(1, Moment.epoch())
     for n, step in steps[taken..] {
-      if step is :change_lock(change) and change.order is some(cylinder) {
+      if step is :change_lock(change) and ordered(change) is some(cylinder) {
         state.register.add_spare(CylinderId("delivered{n}"), cylinder)
       }
     }
@@ -58,7 +58,7 @@ fn State.expect_deliveries_to_keep_their_places(self) {
   var delivered = copy self
   cancel_and_take_deliveries(edit delivered)
   before = spares_chosen(delivered)
-  placed = changes_left(self).filter(change => before.get(change.lock) == change.order)
+  placed = changes_left(self).filter(change => before.get(change.lock) == ordered(change))
   for other in @register.locks.all().keys() {
     for pattern in Set.of(@register.patterns.all().keys()).difference(pins_of(@register, other)) {
       var state = copy delivered
@@ -66,7 +66,7 @@ fn State.expect_deliveries_to_keep_their_places(self) {
       chosen = spares_chosen(state)
       for change in placed {
         if change.lock != other
-            and change.order is some(order)
+            and ordered(change) is some(order)
             and not order.patterns.has(pattern) {
           expect chosen.get(change.lock) == order
         }

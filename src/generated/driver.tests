@@ -1,6 +1,6 @@
 // What a caretaker does with plans, made directly on the stored data.
 import server/saved_state
-import ../buildings { usual_prices }
+import ../buildings { ordered, usual_prices }
 import ../ids { CylinderId, LockId, PatternId }
 import ../plan_book { PlanBook }
 import ../planner { Strategy, propose }
@@ -10,7 +10,7 @@ import ../register { Cylinder, Register }
 import ../state { State }
 import ./models {
   access, changes_left, expect_no_harm, latest_steps, lockouts_at, locks_of, pins_of, saved_plan,
-  stepped_locks,
+  spare_in, stepped_locks,
 }
 
 // Makes a change as the server would. It may be refused, and the rules have to hold all the same.
@@ -105,7 +105,7 @@ pub fn cancel_and_take_deliveries(edit state: State) {
   left = changes_left(state)
   cancel_any(edit state.book)
   for change in left {
-    if change.order is some(order) {
+    if ordered(change) is some(order) {
       state.register.add_spare(CylinderId("delivered-{change.installs}"), order)
     }
   }
@@ -115,8 +115,10 @@ pub fn cancel_and_take_deliveries(edit state: State) {
 pub fn spares_chosen(state: State) -> Map<LockId, Cylinder> {
   proposal =
     propose(state.register, :spares, usual_prices, state.book.next_id(), state.book.unfinished())
-  Map.of_pairs(proposal.lock_changes()
-    .filter_map(change => { change.spare.map(spare => (copy change.lock, spare)) }))
+  Map.of_pairs(
+    proposal.lock_changes()
+      .filter_map(change => spare_in(change).map(spare => (copy change.lock, spare)))
+  )
 }
 
 // Adopts a plan, and takes its steps in order with nothing in between.

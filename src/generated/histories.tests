@@ -6,7 +6,7 @@
 // Use `Round`s for what takes a line of plans, such as a repinning that meets an earlier plan's
 // order. Every round tries to revise or adopt a plan, which turns seldom do several times in a row,
 // and `Watched` remembers what each lock took when its order was placed.
-import ../buildings { give, key, usual_prices }
+import ../buildings { give, key, ordered, usual_prices }
 import ../ids { CylinderId, HolderId, LockId, PatternId }
 import ../plan_book { PlanBook }
 import ../planner { Strategy }
@@ -76,7 +76,7 @@ pub fn Happening.apply(
       changes = latest_steps(book).filter(each => each is :change_lock(_))
       if changes.is_empty() { return }
       :change_lock(change) = nth(changes, step) else return
-      var cylinder = change.order else return
+      var cylinder = ordered(change) else return
       if extra_pattern is some(n) { cylinder.patterns.add(nth(patterns, n)) }
       register.add_spare(change.installs, cylinder)
     }
@@ -152,7 +152,7 @@ fn Watched.play(edit self, round: Round) {
   }
 
   for change in changes_left(@state) {
-    if change.order is not none and not @took.has(change.installs) {
+    if change.source() is :order(_) and not @took.has(change.installs) {
       @took[change.installs] = pins_of(@state.register, change.lock)
     }
   }
@@ -162,7 +162,7 @@ fn Watched.play(edit self, round: Round) {
 
 // The patterns of the change's order that its lock took when that was placed, and no longer takes.
 pub fn Watched.put_back_by(self, change: LockChange) -> Set<PatternId> {
-  order = change.order else return Set()
+  order = ordered(change) else return Set()
   present = pins_of(@state.register, change.lock)
   order.patterns.filter(pattern => @took[change.installs].has(pattern) and not present.has(pattern))
 }

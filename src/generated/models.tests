@@ -1,5 +1,6 @@
 // Slow, plain answers that come from reading the tables row by row. They check the program's own,
 // so they mustn't be rewritten to call the code that they check.
+import ../buildings { ordered }
 import ../ids { HolderId, LockId, PatternId }
 import ../plan_book { Plan, PlanBook }
 import ../proposal { LockChange, Step }
@@ -94,6 +95,10 @@ pub fn changes_in(steps: [Step]) -> List<LockChange> {
   steps.filter_map(step => if step is :change_lock(change) { some(change) } else { none })
 }
 
+pub fn spare_in(change: LockChange) -> Cylinder? {
+  if change.source() is :spare(pinned) { pinned } else { none }
+}
+
 // The open plan's lock changes that haven't been taken.
 pub fn changes_left(state: State) -> List<LockChange> {
   id = state.book.plans.size()
@@ -110,7 +115,7 @@ pub fn stepped_locks(book: PlanBook, id: Int) -> List<LockId> {
 }
 
 pub fn locks_of(plan: Plan) -> List<LockId> {
-  plan.proposal.lock_changes().map(change => change.lock)
+  changes_in(plan.proposal.steps).map(change => change.lock)
 }
 
 pub fn has_lost_pattern_in(plan: Plan, register: Register, lock: LockId) -> Bool {
@@ -120,21 +125,15 @@ pub fn has_lost_pattern_in(plan: Plan, register: Register, lock: LockId) -> Bool
 // Whether a revision should keep the order. `done` is the register once that revision is done.
 pub fn order_serves(state: State, change: LockChange, order: Cylinder, done: Register) -> Bool {
   if state.register.locks.get(change.lock)?.cylinder != change.removes { return false }
-  if not has_lost_pattern_in(
-    saved_plan(state.book, state.book.plans.size()),
-    state.register,
-    change.lock,
-  ) {
-    return false
-  }
-
+  latest = saved_plan(state.book, state.book.plans.size())
+  if not has_lost_pattern_in(latest, state.register, change.lock) { return false }
   present = state.register.cylinders.get(change.removes) else panic("a lock has a cylinder")
   people = state.register.holders.all().keys()
   unfinished = state.book.plans.all().values().filter(plan => plan.status is not :finished)
   is_spoiled = order.patterns.difference(present.patterns).any(pattern => {
     made_for = unfinished.flat_map(plan => {
       taking = changes_in(plan.proposal.steps)
-        .filter(each => (each.order else each.spare)?.patterns.has(pattern) == true)
+        .filter(each => (ordered(each) else spare_in(each))?.patterns.has(pattern) == true)
         .map(each => each.lock)
       if taking.has(change.lock) { taking } else { [] }
     })
@@ -158,5 +157,7 @@ pub fn order_serves(state: State, change: LockChange, order: Cylinder, done: Reg
     and state.register.lock_with(change.installs) is none
     and all_get_in
     and not is_spoiled
-    and present.patterns.has_all(change.inherited else panic("an order notes what it inherits"))
+    and present.patterns.has_all(
+      change.as_order()?.inherited else panic("an order notes what it inherits")
+    )
 }

@@ -7,7 +7,7 @@ import ../register { Holder, Register }
 import ../state { State }
 import ./driver { expect_plan_to_work, take_ready_steps }
 import ./inputs { Building, Few, nth_key }
-import ./models { latest_steps }
+import ./models { latest_steps, spare_in }
 
 test "a plan shuts the lost keys out, locks nobody out, and costs what it said" (
   building: Building,
@@ -83,7 +83,7 @@ test "no other key to a spare would fit fewer cylinders than the one that a resi
 
       expect steps.any(each => {
         each is :change_lock(change)
-          and change.spare is some(spare)
+          and spare_in(change) is some(spare)
           and spare.patterns.has(given)
           and not narrower.any(other => spare.patterns.has(other))
       })

@@ -1,4 +1,5 @@
 // No order undoes a repinning.
+import ../buildings { ordered }
 import ../planner { Strategy }
 import ./driver { try_revising }
 import ./histories { Round, Watched, watch }
@@ -21,7 +22,7 @@ fn Watched.expect_steps_to_respect_repinnings(self) {
 fn Watched.expect_revision_to_respect_repinnings(self, strategy: Strategy, is_delivered: Bool) {
   var revised = copy @state
   for change in changes_left(@state) {
-    if is_delivered and change.order is some(order) {
+    if is_delivered and ordered(change) is some(order) {
       revised.register.add_spare(change.installs, order)
     }
   }
@@ -33,7 +34,7 @@ fn Watched.expect_revision_to_respect_repinnings(self, strategy: Strategy, is_de
     expect patterns.is_empty() or revision.dropped_orders.has(change.installs)
     for next in revision.lock_changes().filter(next => next.lock == change.lock) {
       expect patterns.is_empty() or next.installs != change.installs
-      if next.order is some(order) { expect not order.patterns.has_any(patterns) }
+      if ordered(next) is some(order) { expect not order.patterns.has_any(patterns) }
     }
   }
 }

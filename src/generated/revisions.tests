@@ -1,5 +1,5 @@
 // What a revision keeps, and that it works.
-import ../buildings { usual_prices }
+import ../buildings { ordered, usual_prices }
 import ../ids { CylinderId }
 import ../planner { Strategy }
 import ../proposal { Proposal, Step }
@@ -17,7 +17,7 @@ import ./models {
 fn State.expect_orders(self, revision: Proposal, done: Register) -> Int {
   var kept = 0, dropped = List<CylinderId>()
   for change in changes_in(steps_of(@book, @book.plans.size(), false)) {
-    order = change.order else continue
+    order = ordered(change) else continue
     is_kept = revision.steps.has(:change_lock(change))
     expect is_kept == order_serves(self, change, order, done)
     if is_kept {
@@ -67,7 +67,7 @@ fn State.expect_revision_to_work(self, strategy: Strategy) {
   }
 
   if lockouts_at(done, locks) == [] { expect saved_plan(state.book, id).status == :finished }
-  orders = changes_in(plan.proposal.steps).count(change => change.order is not none)
+  orders = changes_in(plan.proposal.steps).count(change => change.source() is :order(_))
   bought = orders - @expect_orders(plan.proposal, done)
   expect plan.estimate.cost == (done.copies.size() - @register.copies.size()) * 200 + bought * 1500
   expect plan.proposal.new_patterns.size == done.patterns.size() - @register.patterns.size()
@@ -171,7 +171,7 @@ test "a revision keeps the cylinders that were delivered for a canceled plan" (
   if left.is_empty() { return }
   state.book.cancel(1, Moment.epoch())
   for change in left {
-    state.register.add_spare(change.installs, change.order else panic("`replace` only orders"))
+    state.register.add_spare(change.installs, ordered(change) else panic("`replace` only orders"))
   }
 
   state.book.adopt(edit state.register, :spares, usual_prices, Moment.epoch())

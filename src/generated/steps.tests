@@ -1,5 +1,5 @@
 // Carrying a plan out while other things happen.
-import ../buildings { give, usual_prices }
+import ../buildings { give, ordered, usual_prices }
 import ../ids { LockId }
 import ../plan_book { has_steps_left }
 import ../planner { Strategy }
@@ -54,9 +54,9 @@ test "a plan locks nobody out, however a cylinder that it counts on has come to 
   for step in latest_steps(adopted.book) {
     :change_lock(change) = step else continue
     var state = copy adopted
-    planned = (change.order else state.register.cylinders.get(change.installs))
+    planned = (ordered(change) else state.register.cylinders.get(change.installs))
       else panic("a plan orders a cylinder or uses a spare")
-    if change.order is none { state.register.scrap_spare(change.installs) }
+    if change.source() is :spare(_) { state.register.scrap_spare(change.installs) }
     pins = planned.patterns.difference(Set.of(dropped.map(n => nth(patterns, n))))
       .union(Set.of(added.map(n => nth(patterns, n))))
     state.register.add_spare(change.installs, Cylinder { ..planned, patterns: pins })
