@@ -1,7 +1,7 @@
 // What a revision takes over from the plans that it descends from.
-import ./copies { CopyId, patterns_of }
+import ./history { EarlierPlan, History }
 import ./ids { CylinderId, LockId, PatternId }
-import ./proposal { Handout, LockChange, Proposal }
+import ./proposal { Handout, LockChange, is_as_found }
 import ./register { Cylinder, Register }
 import ./sharing { Sharing }
 import ./spares { suits }
@@ -13,54 +13,35 @@ pub data Handover {
   locks: Set<LockId> = Set(),
   made: Set<PatternId> = Set(),
   successors: Map<PatternId, Set<PatternId>> = Map(),
-  // The latest one's untaken steps, and its locks that aren't as it found them.
+  // The latest one's untaken steps, and which of their locks have been changed by hand.
   handouts: List<Handout> = [],
   changes: Map<LockId, LockChange> = Map(),
   changed: Set<LockId> = Set(),
   sharing: Sharing = Sharing {},
 }
 
-// Ancestors are added oldest first.
-pub fn Handover.add_ancestor(
-  edit self,
-  register: Register,
-  proposal: Proposal,
-  lost_keys: [CopyId],
-) {
-  is_first = @locks.is_empty()
-  @locks.extend(proposal.lock_changes().map(change => change.lock))
-  @made.extend(proposal.new_patterns.map(made => made.id))
-  for lost, next in proposal.successors { @successors.get_or_insert(lost, Set()).add(next) }
+pub fn Handover.new(register: Register, history: History) -> Handover {
+  revised = history.ancestors().last() else return Handover {}
+  var handover = Handover { sharing: Sharing(history) }
+  for ancestor in history.ancestors() { handover.add_ancestor(ancestor) }
 
-  // The first plan only makes patterns along with a successor, so this one was saved without them.
-  if is_first and proposal.successors.is_empty() {
-    @successors = possible_successors(register, proposal, lost_keys)
-  }
-}
-
-// A successor was made for just the ordered locks whose old cylinders took the lost pattern. Some
-// of those may have been scrapped or repinned, and then several patterns may answer to that.
-fn possible_successors(
-  register: Register,
-  proposal: Proposal,
-  lost_keys: [CopyId],
-) -> Map<PatternId, Set<PatternId>> {
-  lost = patterns_of(lost_keys)
-  var locks: Map<PatternId, List<LockId>> = Map.of(lost.keys(), pattern => (pattern, []))
-  for made in proposal.new_patterns { locks[made.id] = [] }
-
-  for change in proposal.lock_changes() {
-    order = change.as_order()?.cylinder else continue
-    removed = register.cylinders.get(change.removes) else continue
-    dropped = removed.patterns.intersection(lost)
-    if dropped.is_empty() { continue }
-    for pattern in dropped.union(order.patterns) {
-      if edit locks.get(pattern) is some(found) { found.push(change.lock) }
+  for index in revised.untaken {
+    match revised.steps[index] {
+      :hand_out(handout) => handover.handouts.push(handout)
+      :change_lock(change) => {
+        handover.changes[change.lock] = change
+        if not is_as_found(register, change, revised.lost) { handover.changed.add(change.lock) }
+      }
     }
   }
 
-  made_for = proposal.new_patterns.map(made => made.id).group_by(id => copy locks[id])
-  Map.of(lost.keys(), pattern => (pattern, Set.of(made_for.get(locks[pattern]) else [])))
+  handover
+}
+
+fn Handover.add_ancestor(edit self, plan: EarlierPlan) {
+  @locks.extend(plan.lock_changes().map(change => change.lock))
+  @made.extend(plan.new_patterns.map(made => made.id))
+  for lost, next in plan.successors { @successors.get_or_insert(lost, Set()).extend(next) }
 }
 
 // Returns the locks that need no change. Private ones come first, since their keys open the others.
@@ -91,7 +72,7 @@ pub fn Handover.carries_successor(self, lost: PatternId, lock: LockId, cylinder:
   successors = @successors.get(lost) else return false
   ordered = successors.filter(next => {
     order.cylinder.patterns.has(next)
-      and (cylinder.patterns.has(next) or order.inherited?.has(next) != true)
+      and (cylinder.patterns.has(next) or not order.inherited_patterns().has(next))
   })
 
   not ordered.is_empty() and cylinder.patterns.has_all(ordered)

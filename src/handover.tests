@@ -3,9 +3,12 @@ import ./buildings {
   after_anns_loss, give, key, ordered, outline, oval, person, two_flats, usual_prices,
 }
 import ./ids { HolderId }
-import ./planner { Strategy, propose }
+import ./planner { Strategy }
+import ./proposal { Proposal }
 import ./register { Cylinder, Register }
 import ./state { State }
+import ./generated/driver { propose_afresh }
+import ./generated/models { changes_in }
 
 // Adopts plan 1, and takes the steps in `done`. With `replace` after Ann's loss, it has the steps
 // ann:plan1-k1 bo:plan1-k1 flat1:plan1-c1 entrance:plan1-c2 laundry:plan1-c3.
@@ -23,6 +26,8 @@ fn State.revised(edit self, strategy: Strategy = :replace) -> Proposal {
   id = @book.revise(edit @register, @book.plans.size(), strategy, usual_prices, Moment.epoch())
   @book.plans.get(id)?.proposal else panic("the revision has been saved")
 }
+
+fn Proposal.lock_changes(self) -> List<LockChange> { changes_in(@steps) }
 
 test "a contractor who has come since gets a key to a fitted cylinder, before anything else" {
   var state = begun(after_anns_loss(), :replace, [1, 2, 3, 5])
@@ -134,7 +139,7 @@ test "an untaken handout of a carried pattern stands, however often the order is
 
 // Plan 1 is for Ann's key and Cia's, and has changed both flats. Their new keys are plan1-k1 and
 // plan1-k2.
-fn with_both_flats_changed() -> State {
+pub fn with_both_flats_changed() -> State {
   var register = after_anns_loss()
   register.record(key("A2", 1), :lose)
   begun(register, :replace, [1, 2, 3, 4, 5])
@@ -148,25 +153,6 @@ test "only a lost pattern whose own successor is spoiled gets another, even if i
   revision = state.revised()
   expect revision.successors.keys() == ["plan1-k2", "A2"]
   expect ordered(revision.lock_changes()[1]) == oval("SV plan1-k1 plan2-k2")
-}
-
-test "the successors of a plan that was saved without them are worked out from its old cylinders" {
-  var state = with_both_flats_changed()
-  plan = state.book.plans.get(1) else panic("a plan has been adopted")
-  saved = Proposal { ..plan.proposal, successors: Map() }
-  if each(true, false) {
-    state.register.scrap_spare("c1")
-  } else {
-    state.register.repin("c1", oval("S").patterns)
-  }
-
-  var handover = Handover {}
-  handover.add_ancestor(state.register, saved, plan.lost_keys)
-  expect handover.successors["A1"].keys() == ["plan1-k1"]
-  expect handover.successors["A2"].keys() == ["plan1-k2"]
-
-  state.register.scrap_spare("c2")
-  expect possible_successors(state.register, saved, plan.lost_keys)["A1"].size == 2
 }
 
 // Plan 1 begins ann:S bo:S flat1:s1, and Ann has her key. Returns the cylinder that flat 1 gets if
@@ -198,7 +184,7 @@ test "a spare is kept, even by `replace`, just while a plan may still use it the
 }
 
 // Ann and Bo have a store too, and plan 1 begins ann:S bo:S flat1:s1 store:s2.
-fn with_spares_keyed_alike(done: [Int]) -> State {
+pub fn with_spares_keyed_alike(done: [Int]) -> State {
   var register = after_anns_loss()
   register.add_lock("store", :private, "c5", oval("A1"))
   for id in "ann bo".words() {
@@ -250,7 +236,7 @@ test "a canceled revision's delivered cylinder is passed over once its pattern i
     state.register.add_lock("flat3", :private, "c5", oval("plan1-k1"))
   }
 
-  afresh = propose(state.register, :spares, usual_prices, 3, state.book.unfinished())
+  afresh = propose_afresh(state, :spares)
   expect outline(afresh.steps).starts_with("flat1:d1") == not has_strayed
 }
 
@@ -326,8 +312,7 @@ fn delivery_after_repinning(patterns: Str) -> CylinderId {
   state.register.add_spare("d1", oval("A1 S plan1-k1"))
   state.register.repin("c1", oval(patterns).patterns)
   state.register.record(key("SV", 1), :lose)
-  propose(state.register, :spares, usual_prices, 2, state.book.unfinished())
-    .lock_changes()[0].installs
+  propose_afresh(state, :spares).lock_changes()[0].installs
 }
 
 test "a delivered cylinder doesn't put back a neighbour's key or a master that was repinned out" {

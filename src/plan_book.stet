@@ -2,14 +2,14 @@
 import json { Json }
 import server/store
 import ./copies { CopyId, patterns_of }
-import ./handover { Handover }
+import ./history { EarlierPlan, History }
 import ./ids { HolderId, LockId, PatternId }
-import ./planner { Strategy, propose }
+import ./older_plans
+import ./planner { Planner, Strategy }
 import ./progress { Progress }
-import ./proposal { Estimate, LockChange, Prices, Proposal, Step, Unfinished, changes, is_as_found }
+import ./proposal { Estimate, Prices, Proposal, Step, changes, is_as_found }
 import ./refusal { Refusal }
 import ./register { Lockout, Register, has_lockout }
-import ./sharing { Sharing }
 
 pub type PlanStatus = open | finished | canceled | revised
 
@@ -37,57 +37,71 @@ pub PlanBook is store.Tables
 
 pub fn PlanBook.new() -> PlanBook { PlanBook {} }
 
-pub fn PlanBook.next_id(self) -> Int { @plans.size() + 1 }
+// Returns the plan, ready to be shown or carried out, whichever version saved it.
+pub fn PlanBook.plan(self, id: Int) -> Plan {
+  var plan = @as_saved(id)
+  older_plans.repair_steps(edit plan.proposal.steps, () => @lineage(id))
+  plan
+}
 
-pub fn PlanBook.unfinished(self) -> List<Unfinished> {
+// This is only for ending a plan, and seeing how far it has come. To judge a step, use `plan`.
+fn PlanBook.as_saved(self, id: Int) -> Plan { @plans.get(id) else panic("a plan is never removed") }
+
+fn PlanBook.require_open(self, id: Int) {
+  status = @plans.read(id, plan => plan.status) else fail Refusal.unknown_plan
+  if status is not :open { fail Refusal.plan_has_ended }
+}
+
+fn PlanBook.is_taken(self, id: Int, index: Int) -> Bool { @receipts.has((id, index + 1)) }
+
+// Returns the indexes of the steps that haven't been taken.
+fn PlanBook.untaken(self, id: Int, plan: Plan) -> List<Int> {
+  List.filled_by(plan.proposal.steps.size, index => index).filter(index => not @is_taken(id, index))
+}
+
+// Returns the plan that plan `id` took over from, if it's a revision.
+pub fn PlanBook.revises(self, id: Int) -> Int? {
+  if @plans.read(id - 1, plan => plan.status) == :revised { id - 1 } else { none }
+}
+
+// Returns the first plan that plan `id` descends from, or else `id`.
+fn PlanBook.origin(self, id: Int) -> Int {
+  claim every earlier: Int { @descends_from(id, earlier) == (result <= earlier < id) }
+
+  var first = id
+  while @revises(first) is some(previous) { first = previous }
+
+  first
+}
+
+fn PlanBook.lineage(self, id: Int) -> List<EarlierPlan> {
+  first = @origin(id)
+  List.filled_by(id - first + 1, index => @recall(first + index))
+}
+
+fn PlanBook.recall(self, id: Int) -> EarlierPlan {
+  recalled = @plans.read(id, plan => {
+    EarlierPlan(plan.proposal, plan.lost_keys, @revises(id) is not none, @untaken(id, plan))
+  })
+
+  recalled else panic("a plan is never removed")
+}
+
+pub fn PlanBook.history_for_new_plan(self, register: Register) -> History { @history(register, 0) }
+
+pub fn PlanBook.history_for_revision(self, register: Register, id: Int) -> History {
+  @require_open(id)
+  @history(register, id - @origin(id) + 1)
+}
+
+fn PlanBook.history(self, register: Register, ancestor_count: Size) -> History {
   ids = @plans.all().keys().filter(id => @plans.read(id, plan => plan.status) != :finished)
-  var found = List<Unfinished>()
-  for plan in take @recall(ids) {
-    found.push(Unfinished { proposal: plan.proposal, lost_keys: plan.lost_keys })
-  }
-
+  var found = History { number: @next_id(), unfinished: ids.map(id => @recall(id)), ancestor_count }
+  older_plans.repair_history(edit found, register)
   found
 }
 
-// Returns the plans, and works out what their orders inherit if they were saved without that. A
-// revision has to come right after the plan that it revises.
-fn PlanBook.recall(self, ids: [Int]) -> List<Plan> {
-  var plans = List<Plan>()
-  for at, id in ids {
-    var plan = @plan(id)
-    if plan.proposal.lacks_inherited() {
-      untaken = @revises(id).map(previous => @untaken_changes(previous, plans[at - 1]))
-      plan.proposal.infer_inherited(untaken else Map())
-    }
-
-    plans.push(plan)
-  }
-
-  plans
-}
-
-// Returns the plans that plan `id` descends from, oldest first, and then that plan.
-fn PlanBook.lineage(self, id: Int) -> List<Plan> {
-  first = @origin(id)
-  @recall(List.filled_by(id - first + 1, index => first + index))
-}
-
-// Returns the steps of plan `id`, whose orders say what they inherit even if it's an older plan.
-pub fn PlanBook.steps(self, id: Int, plan: Plan) -> List<Step> {
-  if not plan.proposal.lacks_inherited() { return plan.proposal.steps }
-  @lineage(id).last()?.proposal.steps else panic("a plan is in its own lineage")
-}
-
-fn PlanBook.untaken_changes(self, id: Int, plan: Plan) -> Map<LockId, LockChange> {
-  var untaken = Map<LockId, LockChange>()
-  for index, step in plan.proposal.steps {
-    if step is :change_lock(change) and not @receipts.has((id, index + 1)) {
-      untaken[change.lock] = change
-    }
-  }
-
-  untaken
-}
+fn PlanBook.next_id(self) -> Int { @plans.size() + 1 }
 
 // Whether the plan is for just the lost keys that open something, and changes just those locks.
 spec fn Plan.deals_with_losses_in(self, register: Register) -> Bool {
@@ -114,7 +128,7 @@ pub fn PlanBook.adopt(
 
   id = @next_id()
   if @plans.get(id - 1)?.status == :open { fail Refusal.plan_in_progress }
-  plan = @draw_up(register, strategy, prices, Handover {}, now)
+  plan = @draw_up(register, strategy, prices, @history_for_new_plan(register), now)
   if plan.lost_keys.is_empty() { fail Refusal.nothing_compromised }
   @begin(edit register, id, plan)
   id
@@ -150,50 +164,11 @@ pub fn PlanBook.revise(
   claim identical(register.cylinders, (old register).cylinders)
   claim identical(@receipts, old @receipts)
 
-  plan = @draw_up(register, strategy, prices, @handover(register, id), now)
+  plan = @draw_up(register, strategy, prices, @history_for_revision(register, id), now)
   if plan.proposal.steps.is_empty() { fail Refusal.nothing_compromised }
-  @plans.put(id, Plan { ..@open_plan(id), status: :revised, ended: now })
+  @end(id, :revised, now)
   @begin(edit register, id + 1, plan)
   id + 1
-}
-
-// Returns what a revision of plan `id` would take over.
-pub fn PlanBook.handover(self, register: Register, id: Int) -> Handover {
-  plan = @open_plan(id)
-  sharing = Sharing(register, @unfinished())
-  lineage = @lineage(id)
-  var handover = Handover {
-    changes: @untaken_changes(id, lineage[lineage.size - 1]),
-    changed: @changed_locks(register, id, plan),
-    sharing,
-  }
-
-  for ancestor in lineage {
-    handover.add_ancestor(register, ancestor.proposal, ancestor.lost_keys)
-  }
-
-  for index, step in plan.proposal.steps {
-    if step is :hand_out(handout) and not @receipts.has((id, index + 1)) {
-      handover.handouts.push(handout)
-    }
-  }
-
-  handover
-}
-
-// Returns the plan that plan `id` took over from, if it's a revision.
-pub fn PlanBook.revises(self, id: Int) -> Int? {
-  if @plans.read(id - 1, plan => plan.status) == :revised { id - 1 } else { none }
-}
-
-// Returns the first plan that plan `id` descends from, or else `id`.
-fn PlanBook.origin(self, id: Int) -> Int {
-  claim every earlier: Int { @descends_from(id, earlier) == (result <= earlier < id) }
-
-  var first = id
-  while @revises(first) is some(previous) { first = previous }
-
-  first
 }
 
 fn PlanBook.draw_up(
@@ -201,7 +176,7 @@ fn PlanBook.draw_up(
   register: Register,
   strategy: Strategy,
   prices: Prices,
-  handover: Handover,
+  history: History,
   now: Moment,
 ) -> Plan {
   claim result.deals_with_losses_in(register) and result.status is :open
@@ -218,7 +193,7 @@ fn PlanBook.draw_up(
     }
   }
 
-  proposal = propose(register, strategy, prices, @next_id(), @unfinished(), handover)
+  proposal = Planner(register, history).propose(strategy, prices)
   estimate = proposal.estimate(register, prices)
   Plan { strategy, lost_keys, proposal, estimate, started: now }
 }
@@ -229,17 +204,12 @@ fn PlanBook.begin(edit self, edit register: Register, id: Int, take plan: Plan) 
   @plans.insert(id, plan)
 }
 
-fn PlanBook.plan(self, id: Int) -> Plan { @plans.get(id) else panic("a plan is never removed") }
-
-fn PlanBook.open_plan(self, id: Int) -> Plan {
-  plan = @plans.get(id) else fail Refusal.unknown_plan
-  if plan.status is not :open { fail Refusal.plan_has_ended }
-  plan
+fn PlanBook.end(edit self, id: Int, status: PlanStatus, now: Moment) {
+  @require_open(id)
+  @plans.put(id, Plan { ..@as_saved(id), status, ended: now })
 }
 
-pub fn PlanBook.cancel(edit self, id: Int, now: Moment) {
-  @plans.put(id, Plan { ..@open_plan(id), status: :canceled, ended: now })
-}
+pub fn PlanBook.cancel(edit self, id: Int, now: Moment) { @end(id, :canceled, now) }
 
 pub spec fn PlanBook.has_taken_step_since(self, earlier: PlanBook) -> Bool {
   any step: (Int, Int) {
@@ -258,8 +228,9 @@ pub fn PlanBook.take_step(
 ) -> ignorable Receipt {
   claim if succeeds { register.lets_no_stranger_in(old register) }
 
-  plan = @open_plan(id)
-  steps = @steps(id, plan)
+  @require_open(id)
+  plan = @plan(id)
+  steps = plan.proposal.steps
   if not 1 <= number <= steps.size { fail Refusal.unknown_step }
   if @receipts.has((id, number)) { fail Refusal.step_is_done }
   step = steps[number - 1]
@@ -329,13 +300,7 @@ pub fn PlanBook.track(edit self, register: Register, now: Moment) {
 
 fn PlanBook.has_work_left(self, register: Register, id: Int, plan: Plan) -> Bool {
   progress = plan.progress(register)
-  for index, step in plan.proposal.steps {
-    if not @receipts.has((id, index + 1)) and progress.readiness(step) is not :not_needed {
-      return true
-    }
-  }
-
-  false
+  @untaken(id, plan).any(index => progress.is_needed(plan.proposal.steps[index]))
 }
 
 pub fn Plan.progress(self, register: Register) -> Progress {
@@ -400,7 +365,7 @@ fn PlanBook.changed_by_ancestors(self, register: Register, id: Int) -> Set<LockI
       }
     }
 
-    changed.add_all(@changed_locks(register, earlier, @plan(earlier)))
+    changed.add_all(@changed_locks(register, earlier, @as_saved(earlier)))
   }
 
   changed
@@ -447,7 +412,7 @@ fn PlanBook.changed_locks(self, register: Register, id: Int, plan: Plan) -> Set<
   var changed = Set<LockId>()
   for index, step in plan.proposal.steps {
     if step is :change_lock(change)
-        and (@receipts.has((id, index + 1)) or not is_as_found(register, change, lost)) {
+        and (@is_taken(id, index) or not is_as_found(register, change, lost)) {
       changed.add(change.lock)
     }
   }

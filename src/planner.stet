@@ -1,9 +1,10 @@
 // Works out which cylinder each compromised lock gets, who needs which keys, and in what order.
 // It only proposes. The register checks each step again as it's taken.
 import ./handover { Handover }
+import ./history { EarlierPlan, History }
 import ./ids { CylinderId, HolderId, LockId, PatternId }
 import ./proposal {
-  Handout, LockChange, NewPattern, Order, Prices, Proposal, Source, Step, Unfinished, changes,
+  Handout, LockChange, NewPattern, Order, Prices, Proposal, Source, Step, changes,
 }
 import ./register { Cylinder, Register }
 import ./spares {
@@ -20,21 +21,30 @@ fn Strategy.accepts(self, fit: Fit, prices: Prices) -> Bool {
   self is :spares or fit.keys_to_cut * prices.key_price < prices.cylinder_price
 }
 
-// `number` is the one that the plan would get, and goes in the ids of what's new. `unfinished` has
-// the earlier plans whose orders may be among the spares, oldest first.
-pub fn propose(
-  register: Register,
-  strategy: Strategy,
-  prices: Prices,
-  number: Int,
-  unfinished: [Unfinished] = [],
-  handover: Handover = Handover {},
-) -> Proposal {
-  // It changes every lock that a lost key opens, and no other.
-  claim every lock: LockId { changes(result.steps, lock) == register.is_exposed(lock) }
+// What every strategy starts from. `compromised` has the locks in the order that they're changed.
+pub type Planner {
+  pub readonly register: read Register,
+  history: read History,
+  handover: Handover,
+  today: Survey,
+  compromised: List<LockId>,
+}
+  claim every lock: LockId { @compromised.has(lock) == @register.is_exposed(lock) }
+
+pub fn Planner.new(register: Register, history: History) -> Planner {
+  claim identical(result.register, register)
 
   today = Survey(register)
   compromised = today.compromised_locks()
+  Planner { register, history, handover: Handover(register, history), today, compromised }
+}
+
+pub fn Planner.propose(self, strategy: Strategy, prices: Prices) -> Proposal {
+  // It changes every lock that a lost key opens, and no other.
+  claim every lock: LockId { changes(result.steps, lock) == @register.is_exposed(lock) }
+
+  Planner { register, history, handover, today, compromised } = self
+  History { number, unfinished, .. } = history
   var draft = Draft(register, today, strategy, prices, unfinished, handover)
 
   // Where a spare takes an order's place, that order's patterns won't open the lock after all, so
@@ -95,7 +105,7 @@ fn Draft.new(
   today: Survey,
   strategy: Strategy,
   prices: Prices,
-  unfinished: [Unfinished],
+  unfinished: [EarlierPlan],
   handover: Handover,
   spared: Set<LockId> = Set(),
 ) -> Draft {

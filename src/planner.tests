@@ -3,10 +3,25 @@ import ./buildings {
 }
 import ./proposal { Prices }
 
-fn replacing(register: Register) -> Proposal { propose(register, :replace, usual_prices, 1) }
+fn first_plan(register: Register, strategy: Strategy, prices: Prices = usual_prices) -> Proposal {
+  Planner(register, History {}).propose(strategy, prices)
+}
+
+fn replacing(register: Register) -> Proposal { first_plan(register, :replace) }
 
 fn planned(register: Register, strategy: Strategy) -> Text {
-  outline(propose(register, strategy, usual_prices, 1).steps)
+  outline(first_plan(register, strategy).steps)
+}
+
+// Plan 1 was to replace the cylinders, and was canceled before any step.
+fn with_plan_canceled(register: Register) -> History {
+  proposal = replacing(register)
+  untaken = List.filled_by(proposal.steps.size, index => index)
+  History { number: 2, unfinished: [EarlierPlan(proposal, register.lost_keys(), false, untaken)] }
+}
+
+fn planned_after(history: History, register: Register) -> Text {
+  outline(Planner(register, history).propose(:spares, usual_prices).steps)
 }
 
 test "nothing is proposed if no lost key opens a lock" {
@@ -175,25 +190,23 @@ test "a resident gets a delivered cylinder's new key, though more cylinders take
   register.record(key("A1", 1), :find)
   register.install("flat1", "s1")
   register.record(key("A1", 1), :lose)
-  canceled = Unfinished { proposal: replacing(register), lost_keys: register.lost_keys() }
+  canceled = with_plan_canceled(register)
   register.add_pattern("plan1-k1", "")
   register.add_spare("d1", oval("S plan1-k1"))
   for id in "d2 d3".words() { register.add_spare(CylinderId(id), oval("A2 SV plan1-k1")) }
 
-  expect outline(propose(register, :spares, usual_prices, 2, [canceled]).steps)
-    .starts_with("ann:plan1-k1 bo:plan1-k1 flat1:d1")
+  expect planned_after(canceled, register).starts_with("ann:plan1-k1 bo:plan1-k1 flat1:d1")
 }
 
 test "a delivered cylinder is an ordinary spare once its new pattern has gone to another flat" {
   var register = after_anns_loss()
-  canceled = Unfinished { proposal: replacing(register), lost_keys: register.lost_keys() }
+  canceled = with_plan_canceled(register)
   register.add_pattern("plan1-k1", "")
   register.add_spare("s1", oval("plan1-k1"))
-  expect outline(propose(register, :spares, usual_prices, 2, [canceled]).steps).contains("flat1:s1")
+  expect planned_after(canceled, register).contains("flat1:s1")
 
   register.add_lock("flat3", :private, "c5", oval("plan1-k1"))
-  expect not outline(propose(register, :spares, usual_prices, 2, [canceled]).steps)
-    .contains("flat1:s1")
+  expect not planned_after(canceled, register).contains("flat1:s1")
 }
 
 test "the spare whose keys are in stock is chosen, and only the rest are cut" {
@@ -201,7 +214,7 @@ test "the spare whose keys are in stock is chosen, and only the rest are cut" {
   register.add_spare("s1", oval("S"))
   register.add_spare("t1", oval("T"))
   register.cut("T", 1)
-  estimate = propose(register, :spares, usual_prices, 1).estimate(register, usual_prices)
+  estimate = first_plan(register, :spares).estimate(register, usual_prices)
   expect estimate.keys.map(needed => "{needed.pattern} {needed.from_stock}+{needed.to_cut}")
     == ["T 1+1", "S 0+4", "plan1-k1 0+2"]
   expect estimate.cost == 7 * 200 + 1500
@@ -211,7 +224,7 @@ test "a mixed plan leaves a spare out where everyone's new keys would cost more 
   var register = after_anns_loss()
   register.add_spare("s1", oval("S"))
   register.add_spare("t1", oval("T"))
-  proposal = propose(register, :mixed, Prices { key_price: 400, cylinder_price: 1500 }, 1)
+  proposal = first_plan(register, :mixed, Prices { key_price: 400, cylinder_price: 1500 })
   expect outline(proposal.steps)
     == "ann:S bo:S flat1:s1 ann:plan1-k1 bo:plan1-k1 entrance:plan1-c1 laundry:plan1-c2"
 }

@@ -48,6 +48,17 @@ fn Progress.target_of(self, change: LockChange) -> Cylinder? {
   @register.cylinders.get(change.installs) else change.as_order()?.cylinder
 }
 
+pub fn Progress.is_needed(self, step: Step) -> Bool {
+  match step {
+    :hand_out(Handout { holder, pattern }) => @survey.people[holder].entitled.any(lock => {
+      @targets.get(lock) is some(cylinder)
+        and cylinder.patterns.has(pattern)
+        and not @survey.can_open(holder, cylinder)
+    })
+    :change_lock(change) => not @changed.has(change.lock)
+  }
+}
+
 // Whether everyone whom the step would let through a door is entitled to it, or can open it now.
 pub spec fn is_harmless(step: Step, register: Register) -> Bool {
   match step {
@@ -78,6 +89,7 @@ pub fn Progress.readiness(self, step: Step) -> Readiness {
   }
 
   proof keeps_out_as_the_register_does(@survey, @register)
+  if not @is_needed(step) { return :not_needed }
   match step {
     :hand_out(handout) => @of_handout(handout)
     :change_lock(change) => @of_change(change)
@@ -87,13 +99,6 @@ pub fn Progress.readiness(self, step: Step) -> Readiness {
 fn Progress.of_handout(self, handout: Handout) -> Readiness {
   Handout { holder, pattern } = handout
   entitled = @survey.people[holder].entitled
-  is_needed = entitled.any(lock => {
-    @targets.get(lock) is some(cylinder)
-      and cylinder.patterns.has(pattern)
-      and not @survey.can_open(holder, cylinder)
-  })
-
-  if not is_needed { return :not_needed }
   used = @survey.patterns[pattern]
   if used.is_lost { return :blocked(Obstacle { reason: :pattern_is_lost }) }
 
@@ -108,7 +113,6 @@ fn Progress.of_handout(self, handout: Handout) -> Readiness {
 }
 
 fn Progress.of_change(self, change: LockChange) -> Readiness {
-  if @changed.has(change.lock) { return :not_needed }
   cylinder = @target_of(change) else return :blocked(Obstacle { reason: :unknown_cylinder })
   if @register.lock_with(change.installs) is not none {
     return :blocked(Obstacle { reason: :not_a_spare })

@@ -2,7 +2,6 @@
 import json { Json }
 import server/http
 import server/store
-import ./copies { CopyId }
 import ./ids { CylinderId, HolderId, LockId, PatternId }
 import ./register { Cylinder, Register }
 
@@ -12,14 +11,17 @@ pub data Handout { holder: HolderId, pattern: PatternId }
 // when it was placed. Older plans were saved without that.
 pub data Order { cylinder: read Cylinder, inherited: read Set<PatternId>? }
 
+pub fn Order.inherited_patterns(self) -> read Set<PatternId> {
+  @inherited else panic("an older plan is repaired before its orders are judged")
+}
+
 // Returns the patterns that the order would put back, if the lock has the `present` cylinder.
 pub fn Order.repinned_out(self, present: Cylinder) -> Set<PatternId> {
-  inherited = @inherited else return Set()
-  inherited.difference(present.patterns)
+  @inherited_patterns().difference(present.patterns)
 }
 
 // Returns the patterns of the order that the lock didn't take when it was placed.
-pub fn Order.added(self) -> Set<PatternId> { @cylinder.patterns.difference(@inherited else Set()) }
+pub fn Order.added(self) -> Set<PatternId> { @cylinder.patterns.difference(@inherited_patterns()) }
 
 // Where a lock's next cylinder comes from. A spare was in the register when the plan chose it, and
 // `pinned` is how it was then, except in the oldest plans. An order stays an order when it's
@@ -77,6 +79,8 @@ pub fn LockChange.expected(self) -> read Cylinder? {
   }
 }
 
+pub fn LockChange.set_inherited(edit self, take patterns: Set<PatternId>) { @inherited = patterns }
+
 // Whether the lock has the cylinder that the plan found there. That one took one of its `lost`
 // patterns, which tells it from one that has been repinned to shut them all out.
 pub fn is_as_found(register: Register, change: LockChange, lost: Set<PatternId>) -> Bool {
@@ -104,32 +108,6 @@ pub data Proposal {
   kept_orders: List<CylinderId> = [],
   dropped_orders: List<CylinderId> = [],
 }
-
-pub fn Proposal.lock_changes(self) -> List<LockChange> {
-  @steps.filter_map(step => if step is :change_lock(change) { some(change) } else { none })
-}
-
-pub fn Proposal.lacks_inherited(self) -> Bool {
-  @steps.any(step => {
-    step is :change_lock(change) and change.source() is :order(order) and order.inherited is none
-  })
-}
-
-// An order's patterns came from its lock, unless they're new, or the previous plan's `untaken`
-// order added them. The lock may have been repinned to take one of those too, but nothing records
-// that.
-pub fn Proposal.infer_inherited(edit self, untaken: Map<LockId, LockChange>) {
-  made = Set.of(@new_patterns.map(pattern => pattern.id))
-  for edit step in @steps {
-    if edit step is :change_lock(change) and change.order is some(order) {
-      carried = untaken.get(change.lock)?.as_order()?.added() else Set()
-      change.inherited = order.patterns.difference(made).difference(carried)
-    }
-  }
-}
-
-// An earlier plan that didn't finish, so its orders may have been delivered and not fitted.
-pub data Unfinished { proposal: Proposal, lost_keys: List<CopyId> }
 
 // The locksmith's prices for cutting one key, and for one new cylinder.
 pub type Kronor = Int where 0 <= it <= 1_000_000

@@ -1,18 +1,17 @@
 // Which locks earlier plans meant to share a pattern. Once a plan has changed one of those locks,
 // the pattern mustn't look like another door's when the rest are judged.
+import ./history { History }
 import ./ids { LockId, PatternId }
-import ./proposal { Unfinished }
-import ./register { Register }
 
 // A pattern has a group of locks for each plan that used it.
 pub data Sharing { groups: Map<PatternId, List<Set<LockId>>> = Map() }
 
-pub fn Sharing.new(register: Register, plans: [Unfinished]) -> Sharing {
+pub fn Sharing.new(history: History) -> Sharing {
   var sharing = Sharing {}
-  for plan in plans {
+  for plan in history.unfinished {
     var opens = Map<PatternId, Set<LockId>>()
-    for change in plan.proposal.lock_changes() {
-      cylinder = (change.expected() else register.cylinders.get(change.installs)) else continue
+    for change in plan.lock_changes() {
+      cylinder = change.expected() else continue
       for pattern in cylinder.patterns { opens.get_or_insert(pattern, Set()).add(change.lock) }
     }
 

@@ -1,7 +1,7 @@
 // Decides whether a spare suits a lock, and which keys would have to be handed out for it.
-import ./copies { patterns_of }
+import ./history { EarlierPlan }
 import ./ids { CylinderId, HolderId, LockId, PatternId }
-import ./proposal { Handout, Unfinished, is_as_found }
+import ./proposal { Handout, is_as_found }
 import ./register { Cylinder, Register }
 import ./survey { Survey }
 
@@ -59,7 +59,7 @@ pub fn delivered_spares(
   survey: Survey,
   locks: Set<LockId>,
   spares: Map<CylinderId, Cylinder>,
-  unfinished: [Unfinished],
+  unfinished: [EarlierPlan],
 ) -> Map<LockId, CylinderId> {
   var alike = Map<(Text, List<PatternId>), List<CylinderId>>(), found = Map<LockId, CylinderId>()
   for id, spare in spares {
@@ -68,20 +68,18 @@ pub fn delivered_spares(
 
   var in_place = Set<PatternId>()
   for plan in unfinished {
-    for made in plan.proposal.new_patterns {
+    for made in plan.new_patterns {
       if Set.of(made.opens).has_all(survey.patterns[made.id].opens) { in_place.add(made.id) }
     }
   }
 
   taken_out = repinned_out(survey, unfinished)
   for plan in reverse unfinished {
-    strayed = Set.of(plan.proposal.new_patterns.map(made => made.id)).difference(in_place)
-    lost = patterns_of(plan.lost_keys)
-    for step in plan.proposal.steps {
-      :change_lock(change) = step else continue
+    strayed = Set.of(plan.new_patterns.map(made => made.id)).difference(in_place)
+    for change in plan.lock_changes() {
       order = change.as_order()?.cylinder else continue
       if not locks.has(change.lock) or found.has(change.lock) { continue }
-      if not is_as_found(register, change, lost) { continue }
+      if not is_as_found(register, change, plan.lost) { continue }
       if order.patterns.has_any(strayed) { continue }
       if order.patterns.has_any(taken_out[change.lock]) { continue }
       added = order.patterns.difference(survey.doors[change.lock].cylinder.patterns)
@@ -96,11 +94,10 @@ pub fn delivered_spares(
 
 // Returns the patterns that each of the plans' locks took when an order was placed, and no longer
 // takes.
-fn repinned_out(survey: Survey, plans: [Unfinished]) -> Map<LockId, Set<PatternId>> {
+fn repinned_out(survey: Survey, plans: [EarlierPlan]) -> Map<LockId, Set<PatternId>> {
   var found = Map<LockId, Set<PatternId>>()
   for plan in plans {
-    for step in plan.proposal.steps {
-      :change_lock(change) = step else continue
+    for change in plan.lock_changes() {
       order = change.as_order() else continue
       present = survey.doors[change.lock].cylinder
       found.get_or_insert(change.lock, Set()).add_all(order.repinned_out(present))
@@ -115,12 +112,11 @@ fn repinned_out(survey: Survey, plans: [Unfinished]) -> Map<LockId, Set<PatternI
 pub fn overtaken_orders(
   survey: Survey,
   spares: Map<CylinderId, Cylinder>,
-  plans: [Unfinished],
+  plans: [EarlierPlan],
 ) -> Map<CylinderId, LockId> {
   var found = Map<CylinderId, LockId>()
   for plan in plans {
-    for step in plan.proposal.steps {
-      :change_lock(change) = step else continue
+    for change in plan.lock_changes() {
       order = change.as_order() else continue
       spare = spares.get(change.installs) else continue
       if spare.patterns.has_any(order.repinned_out(survey.doors[change.lock].cylinder)) {

@@ -3,14 +3,14 @@ import server/saved_state
 import ../buildings { ordered, usual_prices }
 import ../ids { CylinderId, LockId, PatternId }
 import ../plan_book { PlanBook }
-import ../planner { Strategy, propose }
-import ../proposal { Prices }
+import ../planner { Planner, Strategy }
+import ../proposal { Prices, Proposal }
 import ../refusal { Obstacle, Refusal }
 import ../register { Cylinder, Register }
 import ../state { State }
 import ./models {
-  access, changes_left, expect_no_harm, latest_steps, lockouts_at, locks_of, pins_of, saved_plan,
-  spare_in, stepped_locks,
+  access, changes_in, changes_left, expect_no_harm, latest_steps, lockouts_at, locks_of, pins_of,
+  saved_plan, spare_in, stepped_locks,
 }
 
 // Makes a change as the server would. It may be refused, and the rules have to hold all the same.
@@ -111,13 +111,16 @@ pub fn cancel_and_take_deliveries(edit state: State) {
   }
 }
 
+pub fn propose_afresh(state: State, strategy: Strategy) -> Proposal {
+  history = state.book.history_for_new_plan(state.register)
+  Planner(state.register, history).propose(strategy, usual_prices)
+}
+
 // Returns the spare that a new plan would put in each lock.
 pub fn spares_chosen(state: State) -> Map<LockId, Cylinder> {
-  proposal =
-    propose(state.register, :spares, usual_prices, state.book.next_id(), state.book.unfinished())
+  changes = changes_in(propose_afresh(state, :spares).steps)
   Map.of_pairs(
-    proposal.lock_changes()
-      .filter_map(change => spare_in(change).map(spare => (copy change.lock, spare)))
+    changes.filter_map(change => spare_in(change).map(spare => (copy change.lock, spare)))
   )
 }
 

@@ -1,7 +1,8 @@
 // What a new plan chooses, and that it works if its steps are taken as they come.
+import ../history { History }
 import ../ids { LockId, PatternId }
 import ../plan_book { PlanBook }
-import ../planner { Strategy, propose }
+import ../planner { Planner, Strategy }
 import ../proposal { Handout, Prices }
 import ../register { Holder, Register }
 import ../state { State }
@@ -17,8 +18,10 @@ test "a plan shuts the lost keys out, locks nobody out, and costs what it said" 
   var register = building.register(), book = PlanBook()
   for (n, strategy) in losses {
     _ = register.record(nth_key(register, n), :lose) catch :wrong_status { continue }
-    mixed = propose(register, :mixed, prices, 9).estimate(register, prices)
-    expect mixed.cost <= propose(register, :replace, prices, 9).estimate(register, prices).cost
+    no_history = History { number: 9 }
+    planner = Planner(register, no_history)
+    mixed = planner.propose(:mixed, prices).estimate(register, prices)
+    expect mixed.cost <= planner.propose(:replace, prices).estimate(register, prices).cost
     expect_plan_to_work(edit book, edit register, strategy, prices)
   }
 }

@@ -4,7 +4,7 @@ import ../planner { Strategy }
 import ./driver { try_revising }
 import ./histories { Round, Watched, watch }
 import ./inputs { Building }
-import ./models { changes_left, saved_plan }
+import ./models { changes_in, changes_left, saved_plan }
 
 fn Watched.expect_steps_to_respect_repinnings(self) {
   for change in changes_left(@state) {
@@ -32,7 +32,7 @@ fn Watched.expect_revision_to_respect_repinnings(self, strategy: Strategy, is_de
   for change in changes_left(@state) {
     patterns = @put_back_by(change)
     expect patterns.is_empty() or revision.dropped_orders.has(change.installs)
-    for next in revision.lock_changes().filter(next => next.lock == change.lock) {
+    for next in changes_in(revision.steps).filter(next => next.lock == change.lock) {
       expect patterns.is_empty() or next.installs != change.installs
       if ordered(next) is some(order) { expect not order.patterns.has_any(patterns) }
     }

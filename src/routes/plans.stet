@@ -5,13 +5,13 @@ import json { Json }
 import server/http { Request, Response }
 import server/verbs { Verbs }
 import ../copies { CopyId }
-import ../handover { Handover }
+import ../history { History }
 import ../ids { CylinderId, LockId }
 import ../plan_book { PlanStatus, Receipt }
-import ../planner { Strategy, propose }
+import ../planner { Planner, Strategy }
 import ../proposal { Estimate, Kronor, NewPattern, Prices, Step }
 import ../refusal { Refusal, SubjectFields }
-import ../register { Lockout }
+import ../register { Lockout, Register }
 import ../state { Caretaker, State, as_error, database, write }
 import ./pages { Page, Wanted }
 
@@ -37,24 +37,28 @@ data Option {
 data Comparison is Json { cheapest: Strategy, options: List<Option> }
 
 fn compare(_: Caretaker, request: Request, prices: Prices) -> Comparison {
-  database.read(request, state => comparison(state, prices, Handover {}))
+  database.read(request, state => {
+    comparison(state.register, state.book.history_for_new_plan(state.register), prices)
+  })
 }
 
 fn compare_revisions(_: Caretaker, request: Request, id: Int, prices: Prices) -> Comparison {
   database.read(request, state => {
-    handover = state.book.handover(state.register, id) catch refusal { fail as_error(refusal) }
-    comparison(state, prices, handover)
+    history = state.book.history_for_revision(state.register, id) catch refusal {
+      fail as_error(refusal)
+    }
+
+    comparison(state.register, history, prices)
   })
 }
 
-fn comparison(state: State, prices: Prices, handover: Handover) -> Comparison {
-  unfinished = state.book.unfinished()
-  number = state.book.next_id()
+fn comparison(register: Register, history: History, prices: Prices) -> Comparison {
+  planner = Planner(register, history)
   options = Strategy.all.map(strategy => {
-    proposal = propose(state.register, strategy, prices, number, unfinished, handover)
+    proposal = planner.propose(strategy, prices)
     Option {
       strategy,
-      estimate: proposal.estimate(state.register, prices),
+      estimate: proposal.estimate(register, prices),
       new_patterns: proposal.new_patterns,
       dropped_orders: proposal.dropped_orders,
       steps: proposal.steps,
@@ -92,9 +96,10 @@ data PlanView is Json {
 }
 
 fn view(state: State, id: Int) -> PlanView {
-  plan = error.found(state.book.plans.get(id))
+  if not state.book.plans.has(id) { fail error.not_found() }
+  plan = state.book.plan(id)
   progress = plan.progress(state.register)
-  planned = state.book.steps(id, plan)
+  planned = plan.proposal.steps
   steps = List.filled_by(planned.size, index => {
     number = index + 1
     step = planned[index]
