@@ -1,4 +1,5 @@
 // What a revision takes over from the plans that it descends from.
+import ./draft { Choice, Origin }
 import ./history { EarlierPlan, History }
 import ./ids { CylinderId, LockId, PatternId }
 import ./proposal { Handout, LockChange, is_as_found }
@@ -79,7 +80,7 @@ pub fn Handover.carries_successor(self, lost: PatternId, lock: LockId, cylinder:
 }
 
 // Returns the lock's untaken order if it still serves, provided that everyone can get a key to it.
-pub fn Handover.sound_order(self, register: Register, today: Survey, lock: LockId) -> Cylinder? {
+pub fn Handover.sound_order(self, register: Register, today: Survey, lock: LockId) -> Choice? {
   change = try @changes.get(lock)
   order = try change.as_order()
   if @changed.has(lock) or register.is_compromised(order.cylinder) { return none }
@@ -91,11 +92,13 @@ pub fn Handover.sound_order(self, register: Register, today: Survey, lock: LockI
   present = today.doors[lock].cylinder
   if not order.repinned_out(present).is_empty() { return none }
   added = order.cylinder.patterns.difference(present.patterns)
-  if added.any(pattern => @is_spoiled(today, pattern, lock)) { none } else { order.cylinder }
+  if added.any(pattern => @is_spoiled(today, pattern, lock)) { return none }
+  origin = Origin.kept_order(order.inherited_patterns())
+  Choice { id: change.installs, cylinder: order.cylinder, origin }
 }
 
 // The same for a spare. `survey` also has the locks that patterns are planned to open.
-pub fn Handover.sound_spare(self, register: Register, survey: Survey, lock: LockId) -> Cylinder? {
+pub fn Handover.sound_spare(self, register: Register, survey: Survey, lock: LockId) -> Choice? {
   change = try @changes.get(lock)
   :spare(pinned) = change.source() else return none
   if @changed.has(lock) { return none }
@@ -109,7 +112,11 @@ pub fn Handover.sound_spare(self, register: Register, survey: Survey, lock: Lock
     not is_repinned and @sharing.is_planned(pattern, lock, other)
   })
 
-  if serves { spare } else { none }
+  if serves {
+    Choice { id: change.installs, cylinder: spare, origin: :spare }
+  } else {
+    none
+  }
 }
 
 pub fn Handover.dropped_orders(

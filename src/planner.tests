@@ -1,7 +1,9 @@
 import ./buildings {
   after_anns_loss, give, key, ordered, outline, oval, person, two_flats, usual_prices,
 }
-import ./proposal { Prices }
+import ./history { EarlierPlan }
+import ./ids { CylinderId }
+import ./proposal { NewPattern }
 
 fn first_plan(register: Register, strategy: Strategy, prices: Prices = usual_prices) -> Proposal {
   Planner(register, History {}).propose(strategy, prices)

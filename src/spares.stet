@@ -1,4 +1,5 @@
 // Decides whether a spare suits a lock, and which keys would have to be handed out for it.
+import ./draft { Draft }
 import ./history { EarlierPlan }
 import ./ids { CylinderId, HolderId, LockId, PatternId }
 import ./proposal { Handout, is_as_found }
@@ -11,37 +12,26 @@ pub fn safe_spares(register: Register) -> Map<CylinderId, Cylinder> {
   })
 }
 
-// Returns how many cylinders take each pattern, whether they're in locks or are spares.
-pub fn count_cylinders(register: Register) -> Map<PatternId, Int> {
-  var counts: Map<PatternId, Int> = Map.of(register.patterns.all().keys(), id => (id, 0))
-  for cylinder in register.cylinders.all().values() {
-    for pattern in cylinder.patterns { counts.increment(pattern) }
-  }
-
-  counts
-}
-
 pub data Fit { spare: CylinderId, handouts: List<Handout> = [], keys_to_cut: Int = 0 }
 
 // Returns the spare that takes the fewest new keys, and then the fewest handouts. One round of keys
 // covers a whole set of spares that are keyed alike, so such a set is kept for the shared locks, of
 // which `shared_left` still need a cylinder.
 pub fn best_fit(
-  survey: Survey,
+  draft: Draft,
   lock: LockId,
-  spares: Map<CylinderId, Cylinder>,
   overtaken: Map<CylinderId, LockId>,
   shared_left: Int,
-  cylinder_counts: Map<PatternId, Int>,
 ) -> Fit? {
+  spares = draft.unused
   var set_sizes = Map<List<PatternId>, Int>()
   for _, spare in spares { set_sizes.increment(keying(spare)) }
 
-  var fits = spares.filter_map((id, spare) => try_fit(survey, lock, id, spare, cylinder_counts))
+  var fits = spares.filter_map((id, spare) => try_fit(draft, lock, id, spare))
   fits.retain(fit => overtaken.get(fit.spare) != lock)
   fits.min_by(fit => {
     reach = max(1, min(set_sizes[keying(spares[fit.spare])], shared_left))
-    match survey.doors[lock].lock.kind {
+    match draft.survey.doors[lock].lock.kind {
       :private => (reach, fit.keys_to_cut, fit.handouts.size, fit.spare)
       :shared =>
         (fit.keys_to_cut.ceil_div(reach), fit.handouts.size.ceil_div(reach), -reach, fit.spare)
@@ -151,39 +141,25 @@ pub fn suits(
     and has_successors(survey, door.cylinder, spare, is_planned)
 }
 
-fn try_fit(
-  survey: Survey,
-  lock: LockId,
-  id: CylinderId,
-  spare: Cylinder,
-  cylinder_counts: Map<PatternId, Int>,
-) -> Fit? {
-  if not suits(survey, lock, spare, (_, _) => false) { return none }
-  with_keys(survey, lock, id, spare, (holder, pattern) => {
-    breadth(survey, holder, pattern, cylinder_counts)
-  })
+fn try_fit(draft: Draft, lock: LockId, id: CylinderId, spare: Cylinder) -> Fit? {
+  if not suits(draft.survey, lock, spare, (_, _) => false) { return none }
+  with_keys(draft.survey, lock, id, spare, (holder, pattern) => { breadth(draft, holder, pattern) })
 }
 
 // A master that's only in spares opens no lock yet, but more cylinders take it than a flat's key.
-fn breadth(
-  survey: Survey,
-  holder: HolderId,
-  pattern: PatternId,
-  cylinder_counts: Map<PatternId, Int>,
-) -> Int {
-  if survey.people[holder].role is :resident { cylinder_counts[pattern] } else { 0 }
+fn breadth(draft: Draft, holder: HolderId, pattern: PatternId) -> Int {
+  if draft.survey.people[holder].role is :resident { draft.cylinder_counts[pattern] } else { 0 }
 }
 
 // Chooses a key to a cylinder that a revision keeps or finds fitted. Those in `made` come first.
 pub fn key_to_kept(
-  survey: Survey,
+  draft: Draft,
   holder: HolderId,
   cylinder: Cylinder,
   made: Set<PatternId>,
-  cylinder_counts: Map<PatternId, Int>,
 ) -> PatternId? {
-  (_, chosen) = try key_for(survey, holder, cylinder, Map(), pattern => {
-    (not made.has(pattern), breadth(survey, holder, pattern, cylinder_counts))
+  (_, chosen) = try key_for(draft.survey, holder, cylinder, Map(), pattern => {
+    (not made.has(pattern), breadth(draft, holder, pattern))
   })
 
   chosen
