@@ -21,6 +21,9 @@ fn Choice.source(self) -> Source {
   }
 }
 
+// A spare that has an order's id is `barred_from` that order's lock, if it would undo a repinning.
+pub data Spare { cylinder: Cylinder, barred_from: LockId? }
+
 pub data Draft {
   // Here people also have the keys that are planned for them, and patterns also open the locks
   // whose spares or earlier orders they fit.
@@ -28,7 +31,7 @@ pub data Draft {
   // How many cylinders take each pattern today, whether they're in locks or are spares.
   cylinder_counts: Map<PatternId, Int>,
   // The spares that are left to choose from.
-  unused: Map<CylinderId, Cylinder> = Map(),
+  unused: Map<CylinderId, Spare> = Map(),
   // The patterns that each lock's earlier order passes on to a new one.
   carried: Map<LockId, Set<PatternId>> = Map(),
   choices: Map<LockId, Choice> = Map(),

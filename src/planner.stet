@@ -1,18 +1,19 @@
 // Works out which cylinder each compromised lock gets, who needs which keys, and in what order.
 // It only proposes. The register checks each step again as it's taken.
+import ./deliveries { delivered_fit, find_deliveries }
 import ./draft { Choice, Draft }
 import ./handover { Handover }
 import ./history { History }
 import ./ids { LockId, PatternId }
+import ./key_choice { Fit, key_to_kept }
 import ./orders {
   NewIds, give_promised_keys, locks_lacking_keys, locks_lacking_successors, make_patterns,
   order_cylinders,
 }
 import ./proposal { Prices, Proposal, changes }
 import ./register { Cylinder, Register }
-import ./spares {
-  Fit, best_fit, delivered_fit, delivered_spares, key_to_kept, overtaken_orders, safe_spares,
-}
+import ./repinnings { Repinnings }
+import ./spares { best_fit, safe_spares }
 import ./survey { Survey }
 
 // `spares` uses one wherever it suits, and `mixed` only where its keys cost less than a cylinder.
@@ -30,6 +31,7 @@ pub type Planner {
   history: read History,
   handover: Handover,
   today: Survey,
+  repinnings: Repinnings,
   cylinder_counts: Map<PatternId, Int>,
   compromised: List<LockId>,
   settled: List<LockId>,
@@ -41,10 +43,11 @@ pub fn Planner.new(register: Register, history: History) -> Planner {
 
   handover = Handover(register, history)
   today = Survey(register)
+  repinnings = Repinnings(register, today, history)
   cylinder_counts = count_cylinders(register)
   compromised = today.compromised_locks()
   settled = handover.settled_locks(today)
-  Planner { register, history, handover, today, cylinder_counts, compromised, settled }
+  Planner { register, history, handover, today, repinnings, cylinder_counts, compromised, settled }
 }
 
 fn count_cylinders(register: Register) -> Map<PatternId, Int> {
@@ -93,7 +96,7 @@ fn Planner.use_existing_cylinders(
   spared: Set<LockId>,
 ) -> Draft {
   var draft = Draft { survey: @today, cylinder_counts: @cylinder_counts }
-  if strategy is not :replace { draft.unused = safe_spares(@register) }
+  if strategy is not :replace { draft.unused = safe_spares(@register, @repinnings) }
 
   // Every kept cylinder is settled before any key, since a key mustn't open another's door later.
   @carry_over(edit draft, spared)
@@ -163,31 +166,32 @@ fn Planner.supply_keys(self, edit draft: Draft, lock: LockId, cylinder: Cylinder
 }
 
 fn Planner.use_deliveries(self, edit draft: Draft, strategy: Strategy, prices: Prices) {
-  locks = Set.of(draft.undecided(@compromised))
-  delivered = delivered_spares(@register, draft.survey, locks, draft.unused, @history.unfinished)
+  locks = draft.undecided(@compromised)
+  delivered = find_deliveries(draft, locks, @register, @history, @repinnings)
 
   // These come before any handout, or a new master key would look like the first flat's own.
-  for lock, id in delivered { draft.survey.plan_opening(lock, draft.unused[id].patterns) }
+  for lock, id in delivered {
+    draft.survey.plan_opening(lock, draft.unused[id].cylinder.patterns)
+  }
 
   for lock, id in delivered {
-    fit = delivered_fit(draft.survey, lock, id, draft.unused[id]) else continue
+    fit = delivered_fit(draft, lock, id) else continue
     if strategy.accepts(fit, prices) { use_spare(edit draft, lock, fit) }
   }
 }
 
 fn Planner.use_spares(self, edit draft: Draft, strategy: Strategy, prices: Prices) {
-  overtaken = overtaken_orders(@today, draft.unused, @history.unfinished)
   locks = draft.undecided(@compromised)
   shared_count = locks.count(lock => @today.doors[lock].lock.kind is :shared)
   for at, lock in locks {
     shared_left = min(shared_count, locks.size - at)  // The shared locks come last.
-    fit = best_fit(draft, lock, overtaken, shared_left) else continue
+    fit = best_fit(draft, lock, shared_left) else continue
     if strategy.accepts(fit, prices) { use_spare(edit draft, lock, fit) }
   }
 }
 
 fn use_spare(edit draft: Draft, lock: LockId, fit: Fit) {
-  choice = Choice { id: fit.spare, cylinder: draft.unused[fit.spare], origin: :spare }
+  choice = Choice { id: fit.spare, cylinder: draft.unused[fit.spare].cylinder, origin: :spare }
   draft.survey.plan_opening(lock, choice.cylinder.patterns)
   for handout in fit.handouts { draft.give(handout.holder, handout.pattern) }
 
