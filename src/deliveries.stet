@@ -19,6 +19,7 @@ pub fn find_deliveries(
   history: History,
   repinnings: Repinnings,
 ) -> Map<LockId, CylinderId> {
+  if draft.unused.is_empty() { return Map() }
   var alike = Map<Make, List<CylinderId>>()
   for id, spare in draft.unused { alike.get_or_insert(make_of(spare.cylinder), []).push(id) }
 

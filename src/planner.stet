@@ -202,7 +202,7 @@ fn Planner.order_the_rest(self, edit draft: Draft) {
   locks = draft.undecided(@compromised)
   var new_ids = NewIds { register: @register, plan: @history.number }
   order_cylinders(edit draft, locks, edit new_ids)
-  give_promised_keys(edit draft, locks)
+  if not @handover.handouts.is_empty() { give_promised_keys(edit draft, locks) }
 
   // A lost pattern gets a successor even if nobody needs it yet, for an empty flat's next tenant.
   // Whoever still lacks a key gets one, of a pattern that opens just the locks that they'd miss.
