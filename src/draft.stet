@@ -91,7 +91,7 @@ pub fn Draft.steps(
   steps
 }
 
-// At a lock that needs no change, someone may have none of the cylinder's keys, and gets no step.
+// At a lock that needs no change, someone who isn't allowed any of its keys gets no step.
 fn Draft.add_handouts(
   self,
   edit steps: List<Step>,

@@ -8,7 +8,7 @@ import ./register { Cylinder, Register }
 pub data Handout { holder: HolderId, pattern: PatternId }
 
 // A cylinder to buy from the locksmith. `inherited` has those of its patterns that the lock took
-// when it was placed. Older plans were saved without that.
+// when it was placed. Older plans were saved without that, and older_plans.stet works it out.
 pub data Order { cylinder: read Cylinder, inherited: read Set<PatternId>? }
 
 pub fn Order.inherited_patterns(self) -> read Set<PatternId> {
@@ -25,7 +25,8 @@ pub fn Order.added(self) -> Set<PatternId> { @cylinder.patterns.difference(@inhe
 
 // Where a lock's next cylinder comes from. A spare was in the register when the plan chose it, and
 // `pinned` is how it was then, except in the oldest plans. An order stays an order when it's
-// delivered, or kept by a revision. It's only a spare to the plans after the one that gave it up.
+// delivered, or kept by a revision. Once it's dropped or its plan is canceled, its delivery is just
+// a spare.
 pub type Source = order(Order) | spare(pinned: read Cylinder?)
 
 // The private fields are how its `Source` is saved, and shown in a reply.

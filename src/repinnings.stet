@@ -5,7 +5,7 @@ import ./register { Cylinder, Register }
 import ./survey { Survey }
 
 // `taken_out` has the patterns that each lock took when an order was placed, and no longer takes.
-// `barred` has the cylinders that are recorded under an order's id, and take one of that order's.
+// `barred` has cylinders that have an order's id and take such a pattern, each with its lock.
 pub type Repinnings {
   taken_out: Map<LockId, Set<PatternId>> = Map(),
   barred: Map<CylinderId, LockId> = Map(),

@@ -99,10 +99,9 @@ fn view(state: State, id: Int) -> PlanView {
   if not state.book.plans.has(id) { fail error.not_found() }
   plan = state.book.plan(id)
   progress = plan.progress(state.register)
-  planned = plan.proposal.steps
-  steps = List.filled_by(planned.size, index => {
+  steps = List.filled_by(plan.proposal.steps.size, index => {
     number = index + 1
-    step = planned[index]
+    step = plan.proposal.steps[index]
     if state.book.receipts.get((id, number)) is some(receipt) {
       return StepView { number, step, status: "done", receipt }
     }

@@ -1,6 +1,6 @@
 // Repinning a cylinder while no plan is open.
 import server/scenarios { kill, start }
-import ./answers { patterns_of, refusal }
+import ./answers { opened_by, patterns_of, refusal }
 import ./requests {
   add_patterns, caretaker, cylinder, give, holder, install, post, race, repin, try_adopting,
 }
@@ -32,7 +32,7 @@ test "repinning the entrance lets a new cleaner in" {
     expect caretaker().get("/holders/eva").json_at("lacks_key_for") == `["entrance"]`
 
     expect repin("c-entrance", ["A1", "A2", "P"]).text_at("lock") == "entrance"
-    expect caretaker().get("/patterns/P").json_at("opens") == `["entrance"]`
+    expect opened_by("P") == `["entrance"]`
     expect caretaker().get("/holders/eva").json_at("lacks_key_for") == "[]"
 
     // No lock waits for a contractor.

@@ -1,5 +1,5 @@
-// The requests that a caretaker sends. Those that return nothing, or a reply that's `ignorable`,
-// have to succeed. The rest leave the test to judge the reply.
+// The requests that a caretaker sends. `post`, `adopt` and those that return nothing have to
+// succeed. The rest leave the test to judge the reply.
 import json
 import tasks
 import server/scenarios { Reply, TestClient, as_user }
