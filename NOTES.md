@@ -59,7 +59,8 @@ README.md explains the words, and gives the rules that aren't here.
   the locks that need no change.
 - A new cylinder takes the old one's patterns, apart from the lost ones. Each person who is left
   without a key gets one of a new pattern, which opens just the locks that they'd miss. Someone who
-  had a key but no entitlement gets none.
+  had a key but no entitlement gets none. Each lost pattern also gets a new one in its place, its
+  successor, even if nobody needs that yet.
 - A plan only hands someone a key if they're entitled to every door that it opens, or will open once
   the plan is done.
 
@@ -85,10 +86,11 @@ README.md explains the words, and gives the rules that aren't here.
 
 ### What a revision keeps
 - It keeps an order that has been recorded as a spare, if that has the order's id and is just as
-  ordered. One that it drops is a delivery, as a canceled plan's is.
+  ordered. Keeping an order doesn't count as placing it again. A dropped order's delivery is a spare
+  like a canceled plan's.
 - It keeps a spare that's been repinned, if a plan may use it there as it is now.
 - If a plan gave one pattern to two locks, that's not held against either when it's revised. It
-  neither spoils the pattern nor rules out a spare. That goes for an earlier, canceled plan too.
+  rules out neither an order nor a spare. That goes for an earlier, canceled plan too.
 - If spares can't all be kept, since someone may not have the key that they share, the lock where
   that person would lack a key gives up its spare. Shared locks give theirs up first.
 - Only the previous plan's order for a lock passes its patterns on. A lost pattern gets a new
