@@ -1,6 +1,6 @@
 // Buildings and prices for other tests to start from.
 import ./copies { CopyId }
-import ./ids { CylinderId, HolderId, LockId, PatternId }
+import ./ids { HolderId, LockId, PatternId }
 import ./proposal { LockChange, Prices, Step }
 import ./register { Cylinder, Holder, Register, Role }
 

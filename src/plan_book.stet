@@ -180,6 +180,9 @@ fn PlanBook.draw_up(
   now: Moment,
 ) -> Plan {
   claim result.deals_with_losses_in(register) and result.status is :open
+  claim every lock: LockId {
+    if register.is_exposed(lock) { not result.lost_keys.is_empty() }
+  }
 
   openings = register.openings()
   lost_keys = register.lost_keys().filter(key => not openings.of(key.pattern).is_empty())
